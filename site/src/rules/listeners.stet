@@ -1,0 +1,78 @@
+// How well a group knows a book, and so which of the three shelves it belongs on.
+import time { Date }
+import ./books { Book }
+import ./families { Child, ChildId }
+import ./sessions { Session, heard_at, last_heard }
+
+// How long a book rests before a child is ready for it again.
+pub type RestWeeks = Int where 1 <= it <= 12
+
+// The children who are expected on a day, with the history that they bring.
+pub data Group { children: List<Child>, day: Date, rest_weeks: RestWeeks, sessions: List<Session> }
+
+// What a book is to one child. Those who are rested or recent are its returning listeners.
+pub type Listener = new | rested | recent
+
+pub data Tally { new: Size = 0, rested: Size = 0, recent: Size = 0 }
+
+pub table Shelf | label: Str {
+  new_to_most   | "New to most"
+  ready         | "Ready to return"
+  too_recent    | "Heard too recently"
+}
+
+pub fn Group.listener(self, child: ChildId, book: Book) -> Listener {
+  claim (result == :new) == not @has_heard(child, book)
+  claim (result == :recent) == @has_heard_lately(child, book)
+
+  last = last_heard(@sessions, child, book, @day) else return :new
+  if @day.day_number() - last.day_number() < @rest_weeks * 7 { :recent } else { :rested }
+}
+
+pub fn Group.tally(self, book: Book) -> Tally {
+  // The new and the returning listeners add up to the group.
+  claim result.new + result.returning() == @children.size
+  claim result.new == @children.count(child => not @has_heard(child.id, book))
+  claim result.recent == @children.count(child => @has_heard_lately(child.id, book))
+
+  var tally = Tally {}
+  for child in @children {
+    match @listener(child.id, book) {
+      :new => tally.new += 1
+      :rested => tally.rested += 1
+      :recent => tally.recent += 1
+    }
+  }
+
+  tally
+}
+
+pub fn Tally.returning(self) -> Int { @rested + @recent }
+
+// "Most" is more than half. Any other book is too recent once a third of the group has heard it
+// lately, so that one or two regulars can't keep a favorite from everyone else.
+pub fn Tally.shelf(self) -> Shelf {
+  claim (result == :new_to_most) == (2 * @new > @new + @rested + @recent)
+  claim if result != :new_to_most and @recent > 0 {
+    (result == :too_recent) == (2 * @recent >= @new + @rested)
+  }
+
+  // A book that half the room has just heard is never offered, and one that nobody has just heard
+  // is never held back.
+  claim if @recent > 0 and @recent >= @new + @rested { result == :too_recent }
+  claim if @recent == 0 { result != :too_recent }
+
+  if @new > @returning() { return :new_to_most }
+  if @recent > 0 and 3 * @recent >= @new + @returning() { :too_recent } else { :ready }
+}
+
+pub spec fn Group.has_heard(self, child: ChildId, book: Book) -> Bool {
+  any session in @sessions { heard_at(session, child, book, @day) }
+}
+
+pub spec fn Group.has_heard_lately(self, child: ChildId, book: Book) -> Bool {
+  any session in @sessions {
+    heard_at(session, child, book, @day)
+      and session.day.day_number() + 7 * @rest_weeks > @day.day_number()
+  }
+}

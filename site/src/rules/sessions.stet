@@ -1,0 +1,36 @@
+// The story hours that have been held, which are the only record of who has heard what.
+import json { Json }
+import time { Date }
+import ./books { Book }
+import ./families { ChildId }
+
+// `children` are those who came, who may not be the ones that were expected.
+pub data Session { key id: Int, day: Date, books: List<Book>, children: List<ChildId> }
+
+pub Session is Json
+
+// Returns the day of each session, up to and including `until`, at which the child heard the book.
+pub fn days_heard(sessions: [Session], child: ChildId, book: Book, until: Date) -> List<Date> {
+  sessions
+    .filter(it => it.day <= until and it.children.has(child) and it.books.has(book))
+    .map(it => it.day)
+}
+
+pub fn last_heard(sessions: [Session], child: ChildId, book: Book, until: Date) -> Date? {
+  // A child has heard a book if, and only if, they came to a session where it was read.
+  claim (result is not none) == any it in sessions { heard_at(it, child, book, until) }
+
+  // The day is that of the latest such session, whatever order they were recorded in.
+  claim if result is some(day) {
+    any it in sessions { heard_at(it, child, book, until) and it.day == day }
+      and every it in sessions {
+        if heard_at(it, child, book, until) { it.day <= day }
+      }
+  }
+
+  days_heard(sessions, child, book, until).max()
+}
+
+pub spec fn heard_at(session: Session, child: ChildId, book: Book, until: Date) -> Bool {
+  session.children.has(child) and session.books.has(book) and session.day <= until
+}
