@@ -1,0 +1,24 @@
+// When books are out of the library.
+import json { Json }
+import time { Date }
+import ./books { Book }
+
+pub data Loan { book: Book, from: Date, due: Date } where from <= due
+
+pub Loan is Json
+
+// A book is still out on the day that it's due, since it may come back after story hour.
+pub fn Loan.covers(self, day: Date) -> Bool { @from <= day <= @due }
+
+// Returns when the book is due, or none if it's in the library on that day.
+pub fn due_back(loans: [Loan], book: Book, day: Date) -> Date? {
+  claim (result is not none) == is_out(loans, book, day)
+
+  loans.filter(loan => loan.book == book and loan.covers(day)).map(loan => loan.due).max()
+}
+
+pub spec fn is_out(loans: [Loan], book: Book, day: Date) -> Bool {
+  any loan in loans {
+    loan.book == book and not (day < loan.from or loan.due < day)
+  }
+}
