@@ -1,0 +1,62 @@
+// What the librarian is looking for in a book.
+import json { Json }
+import ./books { Book, PictureSize, Theme }
+
+// `least_pictures` are the smallest that can be seen from the back of the room.
+pub table Room | label: Str    | seats: Size | least_pictures: PictureSize {
+  corner       | "Cozy corner" | 8           | :small
+  story_room   | "Story room"  | 16          | :medium
+  hall         | "Big hall"    | 40          | :big
+}
+
+pub table Length | label: Str          | max_minutes: Size? {
+  any_length     | "Any length"        | none
+  middling       | "5 minutes or less" | 5
+  short          | "3 minutes or less" | 3
+}
+
+pub table JoiningIn | label: Str   | least_chances: Size {
+  any_amount        | "Any number" | 0
+  a_few             | "3 or more"  | 3
+  lots              | "8 or more"  | 8
+}
+
+pub data Wishes {
+  theme: Theme? = none,
+  room: Room = :story_room,
+  length: Length = :any_length,
+  least_pictures: PictureSize = :small,
+  joining_in: JoiningIn = :any_amount,
+}
+
+pub Wishes is Json
+
+pub fn Wishes.allow(self, book: Book) -> Bool {
+  @is_on_theme(book) and @room.can_see(book) and @passes_filters(book)
+}
+
+pub fn Room.can_see(self, book: Book) -> Bool { book.pictures.is_at_least(@least_pictures) }
+
+pub fn Wishes.is_on_theme(self, book: Book) -> Bool {
+  theme = @theme else return true
+  book.themes.has(theme)
+}
+
+fn Wishes.passes_filters(self, book: Book) -> Bool {
+  if @length.max_minutes is some(limit) and book.minutes > limit { return false }
+  book.pictures.is_at_least(@least_pictures) and book.chances >= @joining_in.least_chances
+}
+
+pub fn Wishes.without_filters(self) -> Wishes { Wishes { theme: @theme, room: @room } }
+
+// What became of the theme's books.
+pub data Narrowing { shown: Size = 0, too_small_for_room: Size = 0, filtered_out: Size = 0 }
+
+pub fn Wishes.narrowing(self) -> Narrowing {
+  on_theme = Book.all.filter(book => @is_on_theme(book))
+  Narrowing {
+    shown: on_theme.count(book => @allow(book)),
+    too_small_for_room: on_theme.count(book => not @room.can_see(book)),
+    filtered_out: on_theme.count(book => @room.can_see(book) and not @passes_filters(book)),
+  }
+}
