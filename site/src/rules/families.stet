@@ -9,3 +9,5 @@ pub data Family { key id: Int, name: Text, children: List<Child> }
 pub ChildId is Json
 pub Child is Json
 pub Family is Json
+
+pub fn Family.child_ids(self) -> List<ChildId> { @children.map(child => child.id) }

@@ -1,0 +1,77 @@
+// Everything that the page keeps between visits.
+import json { Json }
+import time { Date }
+import ./books { Book }
+import ./families { Child, ChildId, Family }
+import ./listeners { Group, RestWeeks }
+import ./loans { Loan, is_out }
+import ./picks { Picks }
+import ./sessions { Session }
+import ./wishes { Wishes }
+
+// The story hour that's being planned.
+pub data Plan {
+  chosen_day: Date? = none,
+  expected: List<ChildId> = [],
+  wishes: Wishes = Wishes {},
+  rest_weeks: RestWeeks = 4,
+  picks: Picks = Picks(),
+}
+
+pub data Library {
+  families: List<Family> = [],
+  sessions: List<Session> = [],
+  loans: List<Loan> = [],
+  plan: Plan = Plan {},
+  // Ids are never reused, so a new child can't inherit the history of one who has left.
+  last_id: Int = 0,
+}
+
+pub Library is Json
+
+// A plan for a day that has gone by moves on to today.
+pub fn Plan.day(self, today: Date) -> Date {
+  if @chosen_day is some(day) and day > today { day } else { today }
+}
+
+pub fn Plan.set_expected(edit self, children: [ChildId], is_expected: Bool) {
+  @expected.retain(id => not children.has(id))
+  if is_expected { @expected.extend(children) }
+}
+
+pub fn Library.children(self) -> List<Child> { @families.flat_map(family => family.children) }
+
+pub fn Library.group(self, today: Date) -> Group {
+  Group {
+    children: @children().filter(child => @plan.expected.has(child.id)),
+    day: @plan.day(today),
+    rest_weeks: @plan.rest_weeks,
+    sessions: @sessions,
+  }
+}
+
+pub fn Library.stack(self, today: Date) -> List<Book> {
+  claim every book in result { not is_out(@loans, book, @plan.day(today)) }
+
+  @plan.picks.stack(@loans, @plan.day(today))
+}
+
+pub fn Library.add_family(edit self, name: Str, child_names: [Text]) -> Family {
+  var family = Family { id: @new_id(), name, children: [] }
+  for child_name in child_names {
+    family.children.push(Child { id: ChildId(@new_id()), name: child_name })
+  }
+
+  @families.push(family)
+  family
+}
+
+pub fn Library.add_session(edit self, day: Date, books: List<Book>, children: List<ChildId>) {
+  id = @new_id()
+  @sessions.push(Session { id, day, books, children })
+}
+
+fn Library.new_id(edit self) -> Int {
+  @last_id += 1
+  @last_id
+}

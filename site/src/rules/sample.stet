@@ -1,0 +1,88 @@
+// The made-up library of a first visit. Its dates are counted from today, so it never looks stale.
+import time { Date }
+import ./books { Book }
+import ./library { Library }
+import ./loans { Loan }
+
+table SampleFamily | surname: Str | children: List<Text> | is_expected: Bool {
+  abara            | "Abara"      | ["Zuri"]             | true
+  bennett          | "Bennett"    | ["Ollie", "Pip"]     | true
+  chen             | "Chen"       | ["Mia"]              | true
+  diaz             | "Díaz"       | ["Mateo"]            | true
+  eriksen          | "Eriksen"    | ["Freya"]            | true
+  farouk           | "Farouk"     | ["Layla"]            | false
+  gupta            | "Gupta"      | ["Anya", "Rohan"]    | true
+  hughes           | "Hughes"     | ["Theo"]             | true
+  ivanov           | "Ivanov"     | ["Nina"]             | false
+  jones            | "Jones"      | ["Amari"]            | false
+  kim              | "Kim"        | ["Juno"]             | true
+  lopez            | "López"      | ["Sofía", "Nico"]    | false
+}
+
+const weeks = 12
+
+table books_read(weeks_ago: Int) -> List<Book> {
+  12   => [:rabbit, :soup, :moon, :tractor]
+  11   => [:panda, :umbrella, :train, :cat]
+  10   => [:egg, :carrot, :drum, :star]
+  9    => [:rabbit, :bus, :thunder, :apple]
+  8    => [:snail, :sun, :rocket, :heart]
+  7    => [:panda, :tractor, :banana, :dog]
+  6    => [:cake, :moon, :rainbow]
+  5    => [:egg, :soup, :bath, :cat]
+  4    => [:rabbit, :train, :ghost, :bus]
+  3    => [:cat, :squirrel, :star, :snow]
+  2    => [:dog, :drum, :truck, :panda]
+  1    => [:cat, :dog, :bus, :apple]
+  else => []
+}
+
+// The register has an x for each week that the child came, from twelve weeks ago to last week.
+table register(child: Str) -> Str {
+  "Zuri"  => "xx.xxx.xxxxx"
+  "Ollie" => "x.xx.x.xx.xx"
+  "Pip"   => "x.xx...xx.x."
+  "Mia"   => "xxxxxxxxxxxx"
+  "Mateo" => ".xxx.xx.xxx."
+  "Freya" => "xxxxxx......"
+  "Layla" => "........xxxx"
+  "Anya"  => "xx.xx..xx.xx"
+  "Rohan" => "xx.xx..x..xx"
+  "Theo"  => "x.x.xxx.x..x"
+  "Nina"  => "xxx.xx.x.x.."
+  "Amari" => "..xx.x.xxxx."
+  "Sofía" => ".x..x.x..x.x"
+  "Nico"  => "......x..x.x"
+  else    => "............"
+}
+
+pub fn sample_library(today: Date) -> Library {
+  var library = Library { loans: sample_loans(today) }
+  library.plan.wishes.theme = :animals
+  for row in SampleFamily.all {
+    family = library.add_family(row.surname, row.children)
+    library.plan.set_expected(family.child_ids(), row.is_expected)
+  }
+
+  for week in 0..weeks {
+    weeks_ago = weeks - week
+    came = library.children().filter(child => register(child.name)[week] == 'x')
+    library.add_session(shift(today, -7 * weeks_ago), books_read(weeks_ago), came.map(it => it.id))
+  }
+
+  library
+}
+
+fn sample_loans(today: Date) -> List<Loan> {
+  [
+    Loan { book: :fish, from: shift(today, -5), due: shift(today, 9) },
+    Loan { book: :moon, from: shift(today, -3), due: shift(today, 11) },
+    Loan { book: :plane, from: shift(today, -14), due: today },
+    Loan { book: :cookie, from: shift(today, -10), due: shift(today, 4) },
+    Loan { book: :rabbit, from: shift(today, 5), due: shift(today, 12) },
+  ]
+}
+
+fn shift(day: Date, days: Int) -> Date {
+  day.plus_days(days) else panic("the device's clock is off the calendar")
+}
