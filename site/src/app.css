@@ -1,0 +1,15 @@
+.app {
+  display: grid;
+  grid-template-columns: minmax(0, 1fr);
+  gap: 1rem;
+  max-width: 92rem;
+  margin-inline: auto;
+  padding: 1rem clamp(0.75rem, 2vw, 2rem) 2rem;
+}
+
+header { display: flex; flex-wrap: wrap; align-items: center; gap: 0.5rem 0.75rem }
+header img { width: 2.75rem }
+hgroup { flex: 1 1 14rem }
+h1 { font-size: 1.7rem; line-height: 1.1 }
+hgroup p { margin: 0; color: var(--muted-foreground) }
+main { min-width: 0; padding: 0 }
