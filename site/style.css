@@ -16,3 +16,20 @@
 h1, h2, h3, p { margin: 0 }
 h1, h2, h3 { font-weight: 700; letter-spacing: 0 }
 h2 { font-size: 1.35rem }
+
+/* A shelf has the color of the kind of listener that it's about. */
+.is-new, .is-new_to_most { --tone: light-dark(#27794a, #7fcf9b) }
+.is-rested, .is-ready { --tone: light-dark(#9a6200, #f2b134) }
+.is-recent, .is-too_recent { --tone: light-dark(#7a5a9e, #c0a6e4) }
+
+.ink-tomato { --cover: #c9462c; --cover-text: #fff8e8 }
+.ink-marigold { --cover: #f5bb45; --cover-text: #3d2606 }
+.ink-meadow { --cover: #a3cb72; --cover-text: #1d3512 }
+.ink-sky { --cover: #8ecbe6; --cover-text: #10324a }
+.ink-rose { --cover: #f4b0be; --cover-text: #54182b }
+.ink-night { --cover: #2c4478; --cover-text: #fff8e8 }
+.ink-plum { --cover: #6f4a8e; --cover-text: #fff8e8 }
+
+/* A list that's laid out by its own rules. */
+.bare { margin: 0; padding: 0; list-style: none }
+.bare > li { margin: 0 }

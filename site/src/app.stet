@@ -1,4 +1,5 @@
 import ./views/rug { Rug }
+import ./views/shelves { Shelves }
 
 view Page() {
   <div class="app">
@@ -9,6 +10,6 @@ view Page() {
         <p>"Fresh stories and welcome old favorites, for whoever's on the rug."</p>
       </hgroup>
     </header>
-    <main><Rug/></main>
+    <main><Rug/><Shelves/></main>
   </div>
 }

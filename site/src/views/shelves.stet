@@ -1,0 +1,58 @@
+// The three shelves of books.
+import ../rules/finder { Listing, books_on }
+import ../rules/listeners { Shelf }
+import ../state
+import ./cover { Cover }
+import ./tally { TallyDots, tally_text }
+
+table explanation(shelf: Shelf) -> Str {
+  :new_to_most => "More than half have never heard these."
+  :ready       => "Old favorites that have had a rest."
+  :too_recent  => "A third or more heard these recently."
+}
+
+table when_empty(shelf: Shelf) -> Str {
+  :new_to_most => "No fresh stories fit these choices."
+  :ready       => "No rested favorites fit these choices."
+  :too_recent  => "None of these books needs a rest."
+}
+
+pub view Shelves() {
+  if state.group.children.is_empty() {
+    <p class="nothing">"Tick a family on the rug, and the books will sort themselves for them."</p>
+  } else {
+    <div class="shelves">
+      for shelf in Shelf.all { <Bookcase shelf={shelf}/> }
+    </div>
+  }
+}
+
+view Bookcase(shelf: Shelf) {
+  live listings = books_on(shelf, state.group, state.plan.wishes, state.library.loans)
+
+  <section class="shelf is-{shelf.name}" aria-label={shelf.label}>
+    <header>
+      <h2>{shelf.label}</h2>
+      <span class="count">{@listings.size.with_noun("book", "books")}</span>
+      <p>{explanation(shelf)}</p>
+    </header>
+    if @listings.is_empty() { <p class="nothing">{when_empty(shelf)}</p> }
+    <ul class="bare">
+      for listing in @listings { <BookCard listing={listing}/> }
+    </ul>
+  </section>
+}
+
+view BookCard(listing: Listing) {
+  book = listing.book
+
+  <li id="book-{book.name}" class.on-loan={listing.due is not none}>
+    <div class="ledge"><Cover book={book}/></div>
+    <div class="about">
+      <TallyDots tally={listing.tally}/>
+      <p class="tally">{tally_text(listing.tally)}</p>
+      <p class="fact">"{book.minutes} min · {book.pictures.label}"</p>
+      <p class="fact">"{book.chances.with_noun("chance", "chances")} to join in"</p>
+    </div>
+  </li>
+}

@@ -1,0 +1,47 @@
+// The answers here were worked out by hand from the register in rules/sample.stet.
+import test_tabs { css, open_tab }
+import ./helpers { text_of, titles_on }
+
+with test_tabs
+
+test "the animal books are sorted for the ten expected children" {
+  tab = open_tab("/")
+  expect tab.texts(css(".is-new_to_most .title")) == [
+    "Little Bird, Big Wind",
+    "Come Out, Turtle",
+    "Who Sat on the Cake?",
+    "Mine, Said Squirrel",
+    "Do Fish Wear Pajamas?",
+  ]
+  expect titles_on(tab, :ready) == "Snail Is Nearly There | Tap, Tap, Who's In? | Hop, Hop, Flop"
+  expect titles_on(tab, :too_recent) == "Cat Says No | Panda's Big Yawn | Muddy, Muddy Dog"
+  expect text_of(tab, ".shelf .count") == "5 books | 3 books | 3 books"
+}
+
+test "a card gives the book's facts, and a dot for each child" {
+  tab = open_tab("/")
+  expect text_of(tab, "#book-cat .tally") == "1 new · 9 returning"
+  expect text_of(tab, "#book-cat .fact") == "3 min · Big pictures | 12 chances to join in"
+  dots = ["new", "rested", "recent"].map(kind => tab.count(css("#book-cat .dot.is-{kind}")))
+  expect dots == [1, 2, 7]
+}
+
+test "the same book is new, ready or too recent, depending on who comes" {
+  for (family, shelf) in [
+    ("Kim", Shelf.new_to_most),
+    ("Eriksen", Shelf.ready),
+    ("Chen", Shelf.too_recent),
+  ] {
+    tab = open_tab("/")
+    tab.click("No one")
+    tab.click(family)
+    expect Shelf.all.filter(it => titles_on(tab, it).contains("Cat Says No")) == [shelf]
+  }
+}
+
+test "with nobody expected, the page asks for a family" {
+  tab = open_tab("/")
+  tab.click("No one")
+  expect tab.count(css(".shelf")) == 0
+  expect text_of(tab, ".nothing").starts_with("Tick a family")
+}
