@@ -1,5 +1,4 @@
-import ./views/rug { Rug }
-import ./views/shelves { Shelves }
+import ./views/planner { Planner }
 
 view Page() {
   <div class="app">
@@ -10,6 +9,6 @@ view Page() {
         <p>"Fresh stories and welcome old favorites, for whoever's on the rug."</p>
       </hgroup>
     </header>
-    <main><Rug/><Shelves/></main>
+    <main><Planner/></main>
   </div>
 }

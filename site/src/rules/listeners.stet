@@ -5,7 +5,9 @@ import ./families { Child, ChildId }
 import ./sessions { Session, heard_at, last_heard }
 
 // How long a book rests before a child is ready for it again.
-pub type RestWeeks = Int where 1 <= it <= 12
+pub type RestWeeks = Int where 1 <= it <= max_rest_weeks
+
+pub const max_rest_weeks = 12
 
 // The children who are expected on a day, with the history that they bring.
 pub data Group { children: List<Child>, day: Date, rest_weeks: RestWeeks, sessions: List<Session> }

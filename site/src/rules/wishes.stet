@@ -9,10 +9,10 @@ pub table Room | label: Str    | seats: Size | least_pictures: PictureSize {
   hall         | "Big hall"    | 40          | :big
 }
 
-pub table Length | label: Str          | max_minutes: Size? {
-  any_length     | "Any length"        | none
-  middling       | "5 minutes or less" | 5
-  short          | "3 minutes or less" | 3
+pub table Length | label: Str    | max_minutes: Size? {
+  any_length     | "Any length"  | none
+  middling       | "Up to 5 min" | 5
+  short          | "Up to 3 min" | 3
 }
 
 pub table JoiningIn | label: Str   | least_chances: Size {

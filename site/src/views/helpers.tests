@@ -1,6 +1,11 @@
 import test_tabs { BrowserTab, css }
+import time { Date }
 import ../rules/listeners { Shelf }
 
 pub fn text_of(tab: BrowserTab, selector: Str) -> Text { tab.texts(css(selector)).join(" | ") }
 
 pub fn titles_on(tab: BrowserTab, shelf: Shelf) -> Text { text_of(tab, ".is-{shelf.name} .title") }
+
+pub fn in_days(count: Int) -> Date {
+  time.date(Clock.now()).plus_days(count) else panic("no such day")
+}

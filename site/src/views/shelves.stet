@@ -28,7 +28,7 @@ pub view Shelves() {
 }
 
 view Bookcase(shelf: Shelf) {
-  live listings = books_on(shelf, state.group, state.plan.wishes, state.library.loans)
+  live listings = books_on(shelf, state.group, state.wishes, state.library.loans)
 
   <section class="shelf is-{shelf.name}" aria-label={shelf.label}>
     <header>
