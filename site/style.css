@@ -6,6 +6,7 @@
   --radius: 10px;
   --font-heading: "Iowan Old Style", "Palatino Linotype", Palatino, Georgia, "Liberation Serif", serif;
   --paper: light-dark(#fbf5e9, #1d1a17);
+  --wood: light-dark(#c99a63, #7a5a38);
   --line: light-dark(#e6dac3, #3d372f);
 }
 
@@ -18,9 +19,9 @@ h1, h2, h3 { font-weight: 700; letter-spacing: 0 }
 h2 { font-size: 1.35rem }
 
 /* A shelf has the color of the kind of listener that it's about. */
-.is-new, .is-new_to_most { --tone: light-dark(#27794a, #7fcf9b) }
-.is-rested, .is-ready { --tone: light-dark(#9a6200, #f2b134) }
-.is-recent, .is-too_recent { --tone: light-dark(#7a5a9e, #c0a6e4) }
+.is-new, .is-new_to_most { --tone: light-dark(#27794a, #7fcf9b); --wash: light-dark(#e9f2e1, #1f2a22) }
+.is-rested, .is-ready { --tone: light-dark(#8f5a00, #f2b134); --wash: light-dark(#fcedcb, #2e2718) }
+.is-recent, .is-too_recent { --tone: light-dark(#7a5a9e, #c0a6e4); --wash: light-dark(#f0e9f2, #28232f) }
 
 .ink-tomato { --cover: #c9462c; --cover-text: #fff8e8 }
 .ink-marigold { --cover: #f5bb45; --cover-text: #3d2606 }

@@ -1,3 +1,4 @@
+import widgets/toasts
 import ./views/planner { Planner }
 
 view Page() {
@@ -10,5 +11,6 @@ view Page() {
       </hgroup>
     </header>
     <main><Planner/></main>
+    <toasts.ToastList/>
   </div>
 }

@@ -2,8 +2,11 @@
 import locale
 import storage
 import time { Date }
+import widgets/toasts
+import ./rules/books { Book }
 import ./rules/families { ChildId }
 import ./rules/listeners { RestWeeks }
+import ./rules/picks { Refusal }
 import ./rules/sample { sample_library }
 import ./rules/wishes { Wishes }
 
@@ -15,6 +18,8 @@ pub live library = @store.value
 pub live plan = @library.plan
 pub live wishes = @plan.wishes
 pub live group = @library.group(@today)
+pub live stack = @library.stack(@today)
+pub live set_aside = @plan.picks.set_aside(@library.loans, @group.day)
 
 fn local_today() -> Date {
   now = Clock.now()
@@ -36,3 +41,20 @@ pub fn set_expected(children: [ChildId], is_expected: Bool) {
 pub fn set_day(day: Date) { @store.change(it => it.plan.chosen_day = day) }
 pub fn set_wishes(chosen: Wishes) { @store.change(it => it.plan.wishes = chosen) }
 pub fn set_rest_weeks(weeks: RestWeeks) { @store.change(it => it.plan.rest_weeks = weeks) }
+
+// The page offers only books that can be added, but another tab may have just changed that.
+pub fn add_to_stack(book: Book) {
+  day = @today
+  @store.change(it => it.add_to_stack(book, day)) catch refusal {
+    toasts.show(explain(refusal), kind: :warning)
+  }
+}
+
+table explain(refusal: Refusal) -> Str {
+  :on_loan        => "That book is on loan that day."
+  :already_picked => "That book is already in the stack."
+  :full           => "The stack is full."
+}
+
+pub fn remove_from_stack(book: Book) { @store.change(it => it.plan.picks.remove(book)) }
+pub fn arrange_stack(order: [Book]) { @store.change(it => it.plan.picks.arrange(order)) }

@@ -56,6 +56,11 @@ pub fn Library.stack(self, today: Date) -> List<Book> {
   @plan.picks.stack(@loans, @plan.day(today))
 }
 
+pub fn Library.add_to_stack(edit self, book: Book, today: Date) {
+  day = @plan.day(today)
+  @plan.picks.add(book, @loans, day)
+}
+
 pub fn Library.add_family(edit self, name: Str, child_names: [Text]) -> Family {
   var family = Family { id: @new_id(), name, children: [] }
   for child_name in child_names {

@@ -49,6 +49,11 @@ pub fn Group.tally(self, book: Book) -> Tally {
   tally
 }
 
+// The children who have already heard every one of these books.
+pub fn Group.with_nothing_new(self, books: [Book]) -> List<Child> {
+  @children.filter(child => books.all(book => @listener(child.id, book) != :new))
+}
+
 pub fn Tally.returning(self) -> Int { @rested + @recent }
 
 // "Most" is more than half. Any other book is too recent once a third of the group has heard it

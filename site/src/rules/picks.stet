@@ -6,6 +6,9 @@ import ./loans { Loan, due_back, is_out }
 
 pub const max_books = 5
 
+// About as much reading as toddlers will sit through.
+pub const comfortable_minutes = 18
+
 pub type Refusal = on_loan | already_picked | full
 
 // `books` is private, so the only way to get a stack is to ask for one day's, which leaves out what
@@ -51,6 +54,8 @@ pub fn Picks.arrange(edit self, order: [Book]) {
 
   @books.sort_by(book => order.find(book) else order.size)
 }
+
+pub fn total_minutes(books: [Book]) -> Int { books.sum(book => book.minutes) }
 
 fn has_no_repeats(books: [Book]) -> Bool {
   books.all(book => books.count(other => other == book) == 1)

@@ -1,7 +1,8 @@
 .choices { display: grid; grid-template-columns: minmax(0, 1fr); gap: 0.7rem }
 
 .themes { display: flex; flex-wrap: wrap; gap: 0.4rem }
-.themes button { flex: 1 1 auto; border-radius: 2rem }
+.themes button { flex: 1 1 auto; border: 1px solid var(--line); border-radius: 2rem; background: var(--card) }
+.themes button:hover { border-color: var(--primary) }
 .themes button[aria-pressed="true"] { color: var(--primary-foreground); background: var(--primary) }
 
 .fields { display: grid; grid-template-columns: repeat(auto-fit, minmax(8.75rem, 1fr)); align-items: start; gap: 0.5rem }

@@ -1,5 +1,6 @@
 import test_tabs { BrowserTab, css }
 import time { Date }
+import ../rules/books { Book }
 import ../rules/listeners { Shelf }
 
 pub fn text_of(tab: BrowserTab, selector: Str) -> Text { tab.texts(css(selector)).join(" | ") }
@@ -9,3 +10,9 @@ pub fn titles_on(tab: BrowserTab, shelf: Shelf) -> Text { text_of(tab, ".is-{she
 pub fn in_days(count: Int) -> Date {
   time.date(Clock.now()).plus_days(count) else panic("no such day")
 }
+
+pub fn add_books(tab: BrowserTab, books: [Book]) {
+  for book in books { tab.click("Add to stack: {book.title}") }
+}
+
+pub fn stacked(tab: BrowserTab) -> Text { text_of(tab, ".spine strong") }

@@ -3,6 +3,7 @@ import ../rules/finder { Listing, books_on }
 import ../rules/listeners { Shelf }
 import ../state
 import ./cover { Cover }
+import ./stack { PickButton }
 import ./tally { TallyDots, tally_text }
 
 table explanation(shelf: Shelf) -> Str {
@@ -54,5 +55,6 @@ view BookCard(listing: Listing) {
       <p class="fact">"{book.minutes} min · {book.pictures.label}"</p>
       <p class="fact">"{book.chances.with_noun("chance", "chances")} to join in"</p>
     </div>
+    <div class="action"><PickButton listing={listing}/></div>
   </li>
 }

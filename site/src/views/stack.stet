@@ -1,0 +1,139 @@
+// The stack of books to read, drawn as a pile of spines.
+import icons { Icon }
+import locale
+import extra/sortable { Sortable }
+import ../rules/books { Book }
+import ../rules/finder { Listing }
+import ../rules/picks { comfortable_minutes, max_books, total_minutes }
+import ../state
+import ./cover { color_class }
+import ./tally { tally_text }
+
+pub view StackPanel() {
+  <aside id="stack" aria-labelledby="stack-title" tabindex="-1">
+    <hgroup>
+      <h2 id="stack-title">"Your stack"</h2>
+      <p>{locale.date(state.group.day, :full)}</p>
+    </hgroup>
+    <Pile/>
+    <SetAside/>
+    if not state.stack.is_empty() { <Verdict/> }
+  </aside>
+}
+
+pub fn stack_size_text(stack: [Book]) -> Text {
+  "{stack.size.with_noun("book", "books")} · {total_minutes(stack)} minutes"
+}
+
+view Pile() {
+  fn move_book(move: sortable.Move<Book>) {
+    var order = copy state.stack
+    move.apply(edit order, book => book)
+    state.arrange_stack(order)
+  }
+
+  <div class="pile">
+    if state.stack.is_empty() {
+      <p class="outline">"Add up to {max_books} books from the shelves."</p>
+    } else {
+      <Sortable
+        items={state.stack}
+        id={book => book}
+        name={book => book.title}
+        label="Reading order"
+        on.move={move_book(value)}
+      >
+        view row(book) { <Spine book={book}/> }
+      </Sortable>
+    }
+  </div>
+}
+
+view Spine(book: Book) {
+  <div class="spine {color_class(book)}">
+    <div>
+      <strong>{book.title}</strong>
+      <small>"{book.minutes} min · {tally_text(state.group.tally(book))}"</small>
+    </div>
+    <button
+      class="plain"
+      aria-label="Take out {book.title}"
+      on.click={state.remove_from_stack(book)}
+    >
+      <Icon name={icons.x}/>
+    </button>
+  </div>
+}
+
+view SetAside() {
+  for book in state.set_aside {
+    <p class="set-aside" role="status">
+      "“{book.title}” is on loan that day, so it's out of the stack. "
+      <button
+        class="link"
+        aria-label="Dismiss {book.title}"
+        on.click={state.remove_from_stack(book)}
+      >
+        "Dismiss"
+      </button>
+    </p>
+  }
+}
+
+// What the stack as a whole will be like for this group.
+view Verdict() {
+  live left_out = state.group.with_nothing_new(state.stack).map(child => child.name)
+  live too_recent = state.stack.filter(book => state.group.tally(book).shelf() == :too_recent)
+
+  <p class="total">{stack_size_text(state.stack)}</p>
+  <ul class="bare verdict" aria-live="polite">
+    if not @left_out.is_empty() {
+      <li class="is-rested">
+        <Icon name={icons.repeat}/>"Nothing new for {locale.list(@left_out)}."
+      </li>
+    } else if not state.group.children.is_empty() {
+      <li class="is-new"><Icon name={icons.sparkles}/>"Every child hears something new."</li>
+    }
+    for book in @too_recent {
+      <li class="is-recent">
+        <Icon name={icons.hourglass}/>"“{book.title}” could use a longer rest."
+      </li>
+    }
+    if total_minutes(state.stack) > comfortable_minutes {
+      <li class="is-rested">
+        <Icon name={icons.clock}/>"That's over {comfortable_minutes} minutes. Plan a wiggle break."
+      </li>
+    }
+  </ul>
+}
+
+// The button that puts a book in the stack or takes it out, or else the reason that it can't go in.
+pub view PickButton(listing: Listing) {
+  book = listing.book
+  is_picked = state.stack.has(book)
+  is_full = not is_picked and state.stack.size == max_books
+  label = if is_picked {
+    "In the stack"
+  } else if is_full {
+    "Stack is full"
+  } else {
+    "Add to stack"
+  }
+
+  if listing.due is some(due) {
+    <p class="loan">"On loan · due {locale.date(due, :month_and_day)}"</p>
+  } else {
+    <button
+      class="small pick"
+      class.picked={is_picked}
+      aria-label="{label}: {book.title}"
+      disabled={is_full}
+      on.click={if is_picked { state.remove_from_stack(book) } else { state.add_to_stack(book) }}
+    >
+      if not is_full {
+        <Icon name={if is_picked { icons.check } else { icons.plus }}/>
+      }
+      {label}
+    </button>
+  }
+}
