@@ -13,3 +13,7 @@ hgroup { flex: 1 1 14rem }
 h1 { font-size: 1.7rem; line-height: 1.1 }
 hgroup p { margin: 0; color: var(--muted-foreground) }
 main { min-width: 0; padding: 0 }
+
+@media print {
+  header { display: none }
+}

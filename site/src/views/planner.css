@@ -10,3 +10,7 @@
   .beside { position: sticky; top: 1rem }
   .jump { display: none }
 }
+
+@media print {
+  .planner { display: none }
+}

@@ -1,6 +1,7 @@
 // The main screen, on which a story hour is planned.
 import ../state
 import ./choices { Choices }
+import ./printout { Printout }
 import ./rug { Rug }
 import ./shelves { Shelves }
 import ./stack { StackPanel }
@@ -17,4 +18,5 @@ pub view Planner() {
     </div>
     <div class="beside"><StackPanel/></div>
   </div>
+  <Printout/>
 }

@@ -47,6 +47,8 @@ hgroup p { margin: 0; font-size: 0.8rem; color: var(--muted-foreground) }
 .set-aside { padding: 0.5rem 0.7rem; border-radius: var(--radius); font-size: 0.82rem; background: var(--warning-soft) }
 .set-aside button { font-size: inherit }
 
+.actions { display: grid; gap: 0.4rem }
+
 .pick { border: 1px solid var(--line); border-radius: 2rem; background: var(--card) }
 .pick:enabled:hover { border-color: var(--primary) }
 .picked { color: var(--primary-foreground); background: var(--primary) }

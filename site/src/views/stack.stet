@@ -18,6 +18,7 @@ pub view StackPanel() {
     <Pile/>
     <SetAside/>
     if not state.stack.is_empty() { <Verdict/> }
+    <Actions/>
   </aside>
 }
 
@@ -105,6 +106,14 @@ view Verdict() {
       </li>
     }
   </ul>
+}
+
+view Actions() {
+  <div class="actions">
+    <button class="primary" disabled={state.stack.is_empty()} on.click={Window.print()}>
+      <Icon name={icons.printer}/>"Print the stack"
+    </button>
+  </div>
 }
 
 // The button that puts a book in the stack or takes it out, or else the reason that it can't go in.

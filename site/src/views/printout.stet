@@ -1,0 +1,41 @@
+// The sheet that the librarian takes to the shelves and then to the rug. It shows only on paper.
+import locale
+import ../rules/books { Book, cue }
+import ../state
+import ./cover { Cover }
+import ./stack { stack_size_text }
+import ./tally { tally_text }
+
+pub view Printout() {
+  live expected = state.group.children.size.with_noun("child", "children")
+
+  <article class="printout">
+    <header>
+      <h1>"Story hour, {locale.date(state.group.day, :full)}"</h1>
+      <p>"{state.wishes.room.label} · {@expected} expected · {stack_size_text(state.stack)}"</p>
+    </header>
+    if state.stack.is_empty() { <p>"There are no books in the stack yet."</p> }
+    <ol class="bare">
+      for position, book in state.stack key book {
+        <PrintedBook number={position + 1} book={book}/>
+      }
+    </ol>
+    <h2>"Who came?"</h2>
+    <ul class="bare register">
+      for child in state.group.children { <li>{child.name}</li> }
+    </ul>
+    <p class="others">"Anyone else:"</p>
+  </article>
+}
+
+view PrintedBook(number: Int, book: Book) {
+  <li>
+    <Cover book={book}/>
+    <div>
+      <h2>"{number}. {book.title}"</h2>
+      <p>"{book.author} · {book.minutes} min · {tally_text(state.group.tally(book))}"</p>
+      <p class="cue">{cue(book)}</p>
+    </div>
+    <strong class="mark">{book.shelf_mark()}</strong>
+  </li>
+}
