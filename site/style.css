@@ -15,8 +15,8 @@
 }
 
 h1, h2, h3, p { margin: 0 }
-h1, h2, h3 { font-weight: 700; letter-spacing: 0 }
-h2 { font-size: 1.35rem }
+h1, h2, h3 { font-family: var(--font-heading); font-weight: 700; letter-spacing: 0 }
+h2 { font-size: 1.45rem }
 
 /* A shelf has the color of the kind of listener that it's about. */
 .is-new, .is-new_to_most { --tone: light-dark(#27794a, #7fcf9b); --wash: light-dark(#e9f2e1, #1f2a22) }

@@ -58,3 +58,8 @@ table explain(refusal: Refusal) -> Str {
 
 pub fn remove_from_stack(book: Book) { @store.change(it => it.plan.picks.remove(book)) }
 pub fn arrange_stack(order: [Book]) { @store.change(it => it.plan.picks.arrange(order)) }
+
+pub fn add_suggestions(count: Size) -> Size {
+  day = @today
+  @store.change(it => it.add_suggestions(count, day))
+}

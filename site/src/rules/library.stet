@@ -7,6 +7,7 @@ import ./listeners { Group, RestWeeks }
 import ./loans { Loan, is_out }
 import ./picks { Picks }
 import ./sessions { Session }
+import ./suggest { next_book }
 import ./wishes { Wishes }
 
 // The story hour that's being planned.
@@ -59,6 +60,17 @@ pub fn Library.stack(self, today: Date) -> List<Book> {
 pub fn Library.add_to_stack(edit self, book: Book, today: Date) {
   day = @plan.day(today)
   @plan.picks.add(book, @loans, day)
+}
+
+// Adds up to `count` books after those that are there, and returns how many it found.
+pub fn Library.add_suggestions(edit self, count: Size, today: Date) -> Size {
+  group = @group(today)
+  for added in 0..count {
+    book = next_book(@stack(today), group, @plan.wishes, @loans) else return added
+    @add_to_stack(book, today) catch _ { return added }
+  }
+
+  count
 }
 
 pub fn Library.add_family(edit self, name: Str, child_names: [Text]) -> Family {

@@ -2,6 +2,7 @@
 import icons { Icon }
 import locale
 import extra/sortable { Sortable }
+import widgets/toasts
 import ../rules/books { Book }
 import ../rules/finder { Listing }
 import ../rules/picks { comfortable_minutes, max_books, total_minutes }
@@ -108,8 +109,24 @@ view Verdict() {
   </ul>
 }
 
+fn suggest() {
+  wanted = if state.stack.is_empty() { 3 } else { 1 }
+  if state.add_suggestions(wanted) < wanted {
+    toasts.show(
+      "No more fresh or rested books on these shelves fit in {comfortable_minutes} minutes."
+    )
+  }
+}
+
 view Actions() {
   <div class="actions">
+    <button
+      disabled={state.group.children.is_empty() or state.stack.size == max_books}
+      on.click={suggest()}
+    >
+      <Icon name={icons.wand_sparkles}/>
+      if state.stack.is_empty() { "Suggest a stack" } else { "Suggest one more" }
+    </button>
     <button class="primary" disabled={state.stack.is_empty()} on.click={Window.print()}>
       <Icon name={icons.printer}/>"Print the stack"
     </button>

@@ -71,3 +71,14 @@ test "the keys change the reading order" {
   tab.reload()
   expect stacked(tab) == "Cat Says No | Hop, Hop, Flop"
 }
+
+test "a suggested stack has two fresh stories around an old favorite" {
+  tab = open_tab("/")
+  tab.click("Suggest a stack")
+  expect stacked(tab) == "Little Bird, Big Wind | Hop, Hop, Flop | Who Sat on the Cake?"
+  tab.click("Suggest one more")
+  expect text_of(tab, ".total") == "4 books · 17 minutes"
+  tab.click("Suggest one more")
+  expect text_of(tab, ".total") == "4 books · 17 minutes"
+  expect tab.has_text(css(".toast"), "No more fresh or rested books")
+}

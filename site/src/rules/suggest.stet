@@ -1,0 +1,38 @@
+// Suggests books for the stack.
+import ./books { Book }
+import ./finder { Listing, listing }
+import ./listeners { Group, Shelf }
+import ./loans { Loan, is_out }
+import ./picks { comfortable_minutes, total_minutes }
+import ./wishes { Wishes }
+
+// The first aim is that every child hears something new, and the second that there's one old
+// favorite. Ties go to the book that fewest have just heard, and then to the liveliest.
+pub fn next_book(stack: [Book], group: Group, wishes: Wishes, loans: [Loan]) -> Book? {
+  claim if result is some(book) {
+    wishes.allow(book)
+      and not is_out(loans, book, group.day)
+      and group.tally(book).shelf() != :too_recent
+      and not stack.has(book)
+      and total_minutes(stack) + book.minutes <= 18
+  }
+
+  waiting = Group { ..group, children: group.with_nothing_new(stack) }
+  has_favorite = stack.any(book => group.tally(book).shelf() != :new_to_most)
+  wanted: Shelf = if has_favorite { :new_to_most } else { :ready }
+
+  listings = Book.all.map(book => listing(book, group, loans))
+  candidates = listings.filter(it => wishes.allow(it.book) and could_join(stack, it))
+  best = try candidates.min_by(it => {
+    (-waiting.tally(it.book).new, it.tally.shelf() != wanted, it.tally.recent, -it.book.chances)
+  })
+
+  best.book
+}
+
+fn could_join(stack: [Book], candidate: Listing) -> Bool {
+  candidate.due is none
+    and candidate.tally.shelf() != :too_recent
+    and not stack.has(candidate.book)
+    and total_minutes(stack) + candidate.book.minutes <= comfortable_minutes
+}
