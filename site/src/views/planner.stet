@@ -1,5 +1,7 @@
 // The main screen, on which a story hour is planned.
+import ../rules/books { Book }
 import ../state
+import ./book_dialog { BookDialog }
 import ./choices { Choices }
 import ./printout { Printout }
 import ./rug { Rug }
@@ -7,16 +9,19 @@ import ./shelves { Shelves }
 import ./stack { StackPanel }
 
 pub view Planner() {
+  var open_book: Book? = none
+
   <div class="planner">
     <div class="across"><Rug/></div>
     <div class="finder">
       <Choices/>
-      <Shelves/>
+      <Shelves on.open={@open_book = value}/>
       <button class="jump" on.click={Window.scroll_to("stack")}>
         "Your stack ({state.stack.size})"
       </button>
     </div>
     <div class="beside"><StackPanel/></div>
   </div>
+  if @open_book is some(book) { <BookDialog book={book} on.close={@open_book = none}/> }
   <Printout/>
 }

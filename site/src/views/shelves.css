@@ -11,6 +11,8 @@ ul { display: grid; grid-template-columns: repeat(auto-fill, minmax(8.75rem, 1fr
 li { display: flex; flex-direction: column }
 
 .ledge { padding-inline: 0.45rem; border-bottom: 7px solid var(--wood); box-shadow: 0 4px 3px -2px #0003 }
+.ledge button { display: block; width: 100%; padding: 0; transform-origin: bottom left; transition: rotate 0.15s }
+.ledge button:hover { rotate: -2.5deg }
 .on-loan .ledge :global(.cover) { opacity: 0.5; filter: grayscale(0.9) }
 
 .about { flex: 1; padding: 0.6rem 0.45rem 0; line-height: 1.35 }

@@ -1,4 +1,5 @@
 // The three shelves of books.
+import ../rules/books { Book }
 import ../rules/finder { Listing, books_on }
 import ../rules/listeners { Shelf }
 import ../state
@@ -18,17 +19,17 @@ table when_empty(shelf: Shelf) -> Str {
   :too_recent  => "None of these books needs a rest."
 }
 
-pub view Shelves() {
+pub view Shelves(on.open: Book) {
   if state.group.children.is_empty() {
     <p class="nothing">"Tick a family on the rug, and the books will sort themselves for them."</p>
   } else {
     <div class="shelves">
-      for shelf in Shelf.all { <Bookcase shelf={shelf}/> }
+      for shelf in Shelf.all { <Bookcase shelf={shelf} on.open={on.open(value)}/> }
     </div>
   }
 }
 
-view Bookcase(shelf: Shelf) {
+view Bookcase(shelf: Shelf, on.open: Book) {
   live listings = books_on(shelf, state.group, state.wishes, state.library.loans)
 
   <section class="shelf is-{shelf.name}" aria-label={shelf.label}>
@@ -39,16 +40,22 @@ view Bookcase(shelf: Shelf) {
     </header>
     if @listings.is_empty() { <p class="nothing">{when_empty(shelf)}</p> }
     <ul class="bare">
-      for listing in @listings { <BookCard listing={listing}/> }
+      for listing in @listings {
+        <BookCard listing={listing} on.open={on.open(listing.book)}/>
+      }
     </ul>
   </section>
 }
 
-view BookCard(listing: Listing) {
+view BookCard(listing: Listing, on.open) {
   book = listing.book
 
   <li id="book-{book.name}" class.on-loan={listing.due is not none}>
-    <div class="ledge"><Cover book={book}/></div>
+    <div class="ledge">
+      <button class="plain" aria-label="About {book.title}" on.click={on.open()}>
+        <Cover book={book}/>
+      </button>
+    </div>
     <div class="about">
       <TallyDots tally={listing.tally}/>
       <p class="tally">{tally_text(listing.tally)}</p>

@@ -15,7 +15,7 @@ pub view TallyDots(tally: Tally) {
 
 pub view DotKey() {
   <p class="key">
-    "Each dot is a child:"
+    "Open a cover for names. Each dot is a child:"
     <span><i class="dot is-new"></i>"new to it"</span>
     <span><i class="dot is-rested"></i>"ready for it again"</span>
     <span><i class="dot is-recent"></i>"heard it recently"</span>

@@ -1,0 +1,76 @@
+// One book, with who in the group has heard it, and when.
+import icons { Icon }
+import locale
+import widgets/dialog
+import ../rules/books { Book, cue }
+import ../rules/families { Child }
+import ../rules/finder
+import ../rules/listeners { Listener }
+import ../rules/sessions { days_heard }
+import ../state
+import ./cover { Cover }
+import ./face { Face, Mood }
+import ./stack { PickButton }
+import ./tally { tally_text }
+
+table reaction(listener: Listener) -> (Str, Mood) {
+  :new    => ("New to it", :amazed)
+  :rested => ("Ready for it again", :happy)
+  :recent => ("Heard it recently", :sleepy)
+}
+
+pub view BookDialog(book: Book, on.close) {
+  live listing = finder.listing(book, state.group, state.library.loans)
+
+  <dialog.Dialog class="book" aria-label={book.title} on.close={on.close()}>
+    <button class="ghost icon close" aria-label="Close" on.click={on.close()}>
+      <Icon name={icons.x}/>
+    </button>
+    <div class="front">
+      <Cover book={book}/>
+      <div class="facts">
+        <h2>{book.title}</h2>
+        <p class="muted">
+          "{book.author} · {book.shelf_mark()} · {book.themes.map(theme => theme.label).join(", ")}"
+        </p>
+        <p>
+          "{book.minutes} min · {book.pictures.label} · {book.chances.with_noun("chance", "chances")} to join in"
+        </p>
+        <p class="cue">{cue(book)}</p>
+        <div class="row">
+          <PickButton listing={@listing}/><strong>{tally_text(@listing.tally)}</strong>
+        </div>
+      </div>
+    </div>
+    for listener in Listener.all { <Listeners book={book} kind={listener}/> }
+  </dialog.Dialog>
+}
+
+view Listeners(book: Book, kind: Listener) {
+  live children = state.group.children.filter(child => state.group.listener(child.id, book) == kind)
+
+  if @children.is_empty() { return }
+
+  (heading, mood) = reaction(kind)
+
+  <section class="listeners is-{kind.name}">
+    <h3>"{heading} ({@children.size})"</h3>
+    <ul class="bare">
+      for child in @children {
+        <li>
+          <Face child={child.id} mood={mood}/>
+          <span>{child.name}</span>
+          <LastHeard child={child} book={book}/>
+        </li>
+      }
+    </ul>
+  </section>
+}
+
+view LastHeard(child: Child, book: Book) {
+  days = days_heard(state.library.sessions, child.id, book, state.group.day)
+  last = days.max() else return
+
+  <small>{locale.date(last, :month_and_day)}</small>
+  if days.size > 1 { <small>"{days.size} times"</small> }
+}
