@@ -9,6 +9,7 @@ import ./rules/listeners { RestWeeks }
 import ./rules/picks { Refusal }
 import ./rules/sample { sample_library }
 import ./rules/wishes { Wishes }
+import ./rules/loans
 
 pub var today = local_today()
 
@@ -63,3 +64,6 @@ pub fn add_suggestions(count: Size) -> Size {
   day = @today
   @store.change(it => it.add_suggestions(count, day))
 }
+
+pub fn add_loan(loan: loans.Loan) { @store.change(it => it.loans.push(loan)) }
+pub fn end_loan(loan: loans.Loan) { @store.change(it => it.loans.retain(other => other != loan)) }

@@ -10,6 +10,7 @@ import ../rules/sessions { days_heard }
 import ../state
 import ./cover { Cover }
 import ./face { Face, Mood }
+import ./lending { Lending }
 import ./stack { PickButton }
 import ./tally { tally_text }
 
@@ -43,6 +44,7 @@ pub view BookDialog(book: Book, on.close) {
       </div>
     </div>
     for listener in Listener.all { <Listeners book={book} kind={listener}/> }
+    <Lending book={book}/>
   </dialog.Dialog>
 }
 

@@ -1,0 +1,38 @@
+import test_tabs { css, open_tab }
+import ./helpers { add_books, in_days, stacked, text_of }
+
+with test_tabs
+
+test "lending a book takes it out of the stack, until it's back" {
+  tab = open_tab("/")
+  add_books(tab, [:cat, :rabbit])
+  tab.click("About Cat Says No")
+  tab.click("Add a loan")
+  tab.click("Save the loan")
+  expect text_of(tab, ".lending p") == "On loan from Mar 1 to Mar 15."
+  tab.click("Close")
+  expect stacked(tab) == "Hop, Hop, Flop"
+  tab.click("About Cat Says No")
+  tab.click("It's back")
+  tab.click("Close")
+  expect stacked(tab) == "Cat Says No | Hop, Hop, Flop"
+  expect text_of(tab, "#book-fish .loan") == "On loan · due Mar 10"
+}
+
+test "a loan with missing or impossible dates isn't saved" {
+  tab = open_tab("/")
+  tab.click("About Cat Says No")
+  for (from, due) in [
+    ("", in_days(3)),
+    ("{in_days(4)}", in_days(3)),
+    ("{in_days(-5)}", in_days(-1)),
+  ] {
+    tab.click("Add a loan")
+    tab.type("Out from", from)
+    tab.type("Due back", "{due}")
+    tab.click("Save the loan")
+    expect tab.is_visible(css(".lending [role=alert]"))
+    tab.click("Cancel")
+    expect tab.count(css(".lending p")) == 0
+  }
+}
