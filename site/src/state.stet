@@ -6,10 +6,11 @@ import widgets/toasts
 import ./rules/books { Book }
 import ./rules/families { ChildId }
 import ./rules/listeners { RestWeeks }
-import ./rules/picks { Refusal }
+import ./rules/picks { Picks, Refusal }
 import ./rules/sample { sample_library }
+import ./rules/sessions { Session }
 import ./rules/wishes { Wishes }
-import ./rules/loans
+import ./rules/loans { Loan }
 
 pub var today = local_today()
 
@@ -65,5 +66,21 @@ pub fn add_suggestions(count: Size) -> Size {
   @store.change(it => it.add_suggestions(count, day))
 }
 
-pub fn add_loan(loan: loans.Loan) { @store.change(it => it.loans.push(loan)) }
-pub fn end_loan(loan: loans.Loan) { @store.change(it => it.loans.retain(other => other != loan)) }
+pub fn add_loan(loan: Loan) { @store.change(it => it.loans.push(loan)) }
+pub fn end_loan(loan: Loan) { @store.change(it => it.loans.retain(other => other != loan)) }
+
+// Today's session as it was planned. It gets its id when it's recorded.
+pub live planned_session = Session {
+  id: 0,
+  day: @today,
+  books: @stack,
+  children: @group.children.map(child => child.id),
+}
+
+// Records the session, and clears the stack for the next one.
+pub fn finish_story_hour(session: Session) {
+  @store.change(it => {
+    it.add_session(session.day, session.books, session.children)
+    it.plan.picks = Picks()
+  })
+}

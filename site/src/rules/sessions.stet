@@ -9,6 +9,15 @@ pub data Session { key id: Int, day: Date, books: List<Book>, children: List<Chi
 
 pub Session is Json
 
+// Why a session can't go in the history.
+pub type Flaw = in_the_future | no_books | nobody_came
+
+pub fn Session.flaw(self, today: Date) -> Flaw? {
+  if @day > today { return :in_the_future }
+  if @books.is_empty() { return :no_books }
+  if @children.is_empty() { :nobody_came } else { none }
+}
+
 // Returns the day of each session, up to and including `until`, at which the child heard the book.
 pub fn days_heard(sessions: [Session], child: ChildId, book: Book, until: Date) -> List<Date> {
   sessions

@@ -1,15 +1,24 @@
 // The main screen, on which a story hour is planned.
+import widgets/toasts
 import ../rules/books { Book }
+import ../rules/sessions { Session }
 import ../state
 import ./book_dialog { BookDialog }
 import ./choices { Choices }
 import ./printout { Printout }
 import ./rug { Rug }
+import ./session_dialog { SessionDialog }
 import ./shelves { Shelves }
 import ./stack { StackPanel }
 
+fn record(session: Session) {
+  state.finish_story_hour(session)
+  toasts.show("Recorded. The shelves now know who heard what.", kind: :success)
+}
+
 pub view Planner() {
   var open_book: Book? = none
+  var is_recording = false
 
   <div class="planner">
     <div class="across"><Rug/></div>
@@ -20,8 +29,17 @@ pub view Planner() {
         "Your stack ({state.stack.size})"
       </button>
     </div>
-    <div class="beside"><StackPanel/></div>
+    <div class="beside"><StackPanel on.record={@is_recording = true}/></div>
   </div>
   if @open_book is some(book) { <BookDialog book={book} on.close={@open_book = none}/> }
+  if @is_recording {
+    <SessionDialog
+      key="new"
+      title="Record this story hour"
+      initial={state.planned_session}
+      on.save={record(value)}
+      on.close={@is_recording = false}
+    />
+  }
   <Printout/>
 }

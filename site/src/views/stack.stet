@@ -10,7 +10,7 @@ import ../state
 import ./cover { color_class }
 import ./tally { tally_text }
 
-pub view StackPanel() {
+pub view StackPanel(on.record) {
   <aside id="stack" aria-labelledby="stack-title" tabindex="-1">
     <hgroup>
       <h2 id="stack-title">"Your stack"</h2>
@@ -19,7 +19,7 @@ pub view StackPanel() {
     <Pile/>
     <SetAside/>
     if not state.stack.is_empty() { <Verdict/> }
-    <Actions/>
+    <Actions on.record={on.record()}/>
   </aside>
 }
 
@@ -118,7 +118,7 @@ fn suggest() {
   }
 }
 
-view Actions() {
+view Actions(on.record) {
   <div class="actions">
     <button
       disabled={state.group.children.is_empty() or state.stack.size == max_books}
@@ -130,6 +130,11 @@ view Actions() {
     <button class="primary" disabled={state.stack.is_empty()} on.click={Window.print()}>
       <Icon name={icons.printer}/>"Print the stack"
     </button>
+    if not state.stack.is_empty() and state.group.day == state.today {
+      <button class="ghost" on.click={on.record()}>
+        <Icon name={icons.book_check}/>"We read these"
+      </button>
+    }
   </div>
 }
 

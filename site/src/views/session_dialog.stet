@@ -1,0 +1,93 @@
+// The form that says what was read at a session, and who was there to hear it.
+import text_search
+import time { Date }
+import widgets/combobox
+import widgets/dialog
+import ../rules/books { Book }
+import ../rules/families { ChildId }
+import ../rules/sessions { Flaw, Session }
+import ../state
+import ./face { Face }
+
+table explain(flaw: Flaw) -> Str {
+  :in_the_future => "That day hasn't come yet."
+  :no_books      => "Add at least one book."
+  :nobody_came   => "Tick at least one child."
+}
+
+pub view SessionDialog(title: Str, initial: Session, on.save: Session, on.close) {
+  var day: Date? = initial.day
+  var books = initial.books
+  var came = initial.children
+  var problem = ""
+
+  fn save() {
+    held_on = @day else return
+    session = Session { ..initial, day: held_on, books: @books, children: @came }
+    if session.flaw(state.today) is some(flaw) {
+      @problem = explain(flaw)
+    } else {
+      on.save(session)
+      on.close()
+    }
+  }
+
+  // A stray click outside doesn't close this kind of dialog, so it can't lose the ticks.
+  <dialog.AlertDialog class="session" aria-label={title} on.close={on.close()}>
+    <h2>{title}</h2>
+    <form on.submit={save()}>
+      <label>"Held on" <input type="date" required value={edit @day}/></label>
+      <BooksField books={edit @books}/>
+      <Attendance came={edit @came}/>
+      if not @problem.is_empty() { <p class="danger" role="alert">{@problem}</p> }
+      <footer>
+        <button type="button" on.click={on.close()}>"Cancel"</button>
+        <button class="primary">"Save the session"</button>
+      </footer>
+    </form>
+  </dialog.AlertDialog>
+}
+
+fn option_for(book: Book) -> combobox.Option {
+  combobox.Option { value: book.name, label: book.title }
+}
+
+view BooksField(edit books: List<Book>) {
+  var search = ""
+
+  <div class="books">
+    <label for="books-read">"Books read"</label>
+    <combobox.MultiSelect
+      id="books-read"
+      placeholder="Add a title"
+      chosen={@books.map(option_for)}
+      options={Book.all.filter(book => text_search.contains(book.title, @search)).map(option_for)}
+      no_options="No book has that title."
+      on.search={@search = value}
+      on.change={@books = value.filter_map(option => Book.from_name(option.value))}
+    />
+  </div>
+}
+
+view Attendance(edit came: List<ChildId>) {
+  <fieldset>
+    <legend>"Who came?"</legend>
+    <small class="muted">"Only these children will count as having heard the books."</small>
+    <div class="attendance">
+      for child in state.library.children() {
+        <label>
+          <input
+            type="checkbox"
+            aria-label="{child.name} came"
+            checked={@came.has(child.id)}
+            on.change={
+              if checked { @came.push(child.id) } else { @came.retain(id => id != child.id) }
+            }
+          />
+          <Face child={child.id}/>
+          <span>{child.name}</span>
+        </label>
+      }
+    </div>
+  </fieldset>
+}

@@ -1,0 +1,53 @@
+import test_tabs { css, open_tab, role }
+import ./helpers { add_books, in_days, stacked, text_of, titles_on }
+
+with test_tabs
+
+test "a recorded book is heard by those who came, and not by those who were only expected" {
+  tab = open_tab("/")
+  add_books(tab, [:bird])
+  tab.click("We read these")
+  tab.click("Juno came")
+  tab.click("Layla came")
+  tab.click("Save the session")
+  expect stacked(tab) == ""
+  expect titles_on(tab, :too_recent).contains("Little Bird, Big Wind")
+  expect text_of(tab, "#book-bird .tally") == "1 new · 9 returning"
+  tab.click("Everyone")
+  expect text_of(tab, "#book-bird .tally") == "5 new · 10 returning"
+}
+
+test "a book that was swapped at the last minute is recorded in place of the planned one" {
+  tab = open_tab("/")
+  add_books(tab, [:bird])
+  tab.click("We read these")
+  tab.press_in("Books read", "backspace")
+  tab.type("Books read", "turtle")
+  tab.click(role(:option, "Come Out, Turtle"))
+  tab.click("Save the session")
+  expect text_of(tab, "#book-bird .tally") == "10 new · 0 returning"
+  expect text_of(tab, "#book-turtle .tally") == "0 new · 10 returning"
+}
+
+test "a form that's refused or abandoned records nothing" {
+  tab = open_tab("/")
+  add_books(tab, [:bird])
+  tab.click("We read these")
+  tab.click("Juno came")
+  tab.type("Held on", "{in_days(1)}")
+  tab.click("Save the session")
+  expect text_of(tab, "form > [role=alert]") == "That day hasn't come yet."
+  tab.press("escape")
+  expect stacked(tab) == "Little Bird, Big Wind"
+  expect text_of(tab, "#book-bird .tally") == "10 new · 0 returning"
+  tab.click("We read these")
+  expect tab.is_checked("Juno came")
+}
+
+test "a stack for a later day can't be recorded yet" {
+  tab = open_tab("/")
+  add_books(tab, [:bird])
+  expect tab.is_visible("We read these")
+  tab.type("Day", "{in_days(1)}")
+  expect not tab.is_visible("We read these")
+}
