@@ -34,3 +34,10 @@ h2 { font-size: 1.45rem }
 /* A list that's laid out by its own rules. */
 .bare { margin: 0; padding: 0; list-style: none }
 .bare > li { margin: 0 }
+
+/* A table on a card, with a heading and its controls above it. */
+.ledger { display: grid; grid-template-columns: minmax(0, 1fr); gap: 0.75rem; padding: 1.1rem; border: 1px solid var(--line); border-radius: 1rem; background: var(--card) }
+.ledger > header { display: flex; flex-wrap: wrap; align-items: center; gap: 0.5rem }
+.ledger hgroup { flex: 1 1 16rem }
+
+.book-tag { display: inline-block; padding: 0.2rem 0.55rem; border-left: 4px solid #0003; border-radius: 2px 6px 6px 2px; font: 700 0.88rem var(--font-heading); color: var(--cover-text); background: var(--cover); print-color-adjust: exact }

@@ -12,7 +12,7 @@ header img { width: 2.75rem }
 hgroup { flex: 1 1 14rem }
 h1 { font-size: 1.7rem; line-height: 1.1 }
 hgroup p { margin: 0; color: var(--muted-foreground) }
-main { min-width: 0; padding: 0 }
+main, .screen { min-width: 0; margin: 0; padding: 0 }
 
 @media print {
   header { display: none }

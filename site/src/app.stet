@@ -1,7 +1,16 @@
+import widgets/tabs
 import widgets/toasts
+import ./views/history { History }
 import ./views/planner { Planner }
 
+table Screen | label: Str {
+  planner    | "Find books"
+  history    | "Past sessions"
+}
+
 view Page() {
+  var screen = Screen.planner
+
   <div class="app">
     <header>
       <img src="/icon.svg" alt=""/>
@@ -9,8 +18,24 @@ view Page() {
         <h1>"Books for Story Hour"</h1>
         <p>"Fresh stories and welcome old favorites, for whoever's on the rug."</p>
       </hgroup>
+      <tabs.Tabs
+        id="screens"
+        aria-label="Screens"
+        items={Screen.all}
+        selected={@screen}
+        on.select={@screen = value}
+      >
+        view label(item) { {item.label} }
+      </tabs.Tabs>
     </header>
-    <main><Planner/></main>
+    <main>
+      <tabs.Panel id="screens" class="screen">
+        match @screen {
+          :planner => <Planner/>
+          :history => <History/>
+        }
+      </tabs.Panel>
+    </main>
     <toasts.ToastList/>
   </div>
 }

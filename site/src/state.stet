@@ -84,3 +84,6 @@ pub fn finish_story_hour(session: Session) {
     it.plan.picks = Picks()
   })
 }
+
+pub fn put_session(session: Session) { @store.change(it => it.put_session(session)) }
+pub fn delete_session(id: Int) { @store.change(it => it.delete_session(id)) }

@@ -88,6 +88,14 @@ pub fn Library.add_session(edit self, day: Date, books: List<Book>, children: Li
   @sessions.push(Session { id, day, books, children })
 }
 
+pub fn Library.delete_session(edit self, id: Int) { @sessions.retain(session => session.id != id) }
+
+// Corrects a session, or brings back one that was deleted.
+pub fn Library.put_session(edit self, session: Session) {
+  @delete_session(session.id)
+  @sessions.push(session)
+}
+
 fn Library.new_id(edit self) -> Int {
   @last_id += 1
   @last_id

@@ -1,0 +1,101 @@
+// The sessions that have been held, which can be corrected or deleted.
+import fields
+import icons { Icon }
+import locale
+import time { Date }
+import extra/data_table
+import widgets/toasts
+import ../rules/sessions { Session }
+import ../state
+import ./cover { color_class }
+import ./session_dialog { SessionDialog }
+
+// The titles and the names are spelled out so that the table can search them.
+data SessionRow { day: Date, titles: Text, names: Text, headcount: Int, session: Session }
+
+pub SessionRow is fields.Fields
+
+fn row_for(session: Session) -> SessionRow {
+  came = state.library.children().filter(child => session.children.has(child.id))
+  SessionRow {
+    day: session.day,
+    titles: session.books.map(book => book.title).join(", "),
+    names: came.map(child => child.name).join(", "),
+    headcount: came.size,
+    session,
+  }
+}
+
+action delete(session: Session) {
+  overlap if running
+
+  state.delete_session(session.id)
+  if await toasts.show_with_button(
+    "The session on {locale.date(session.day)} was deleted.",
+    "Undo",
+  ) {
+    state.put_session(session)
+  }
+}
+
+pub view History() {
+  var editing: Session? = none
+  live columns = [
+    data_table.column("day", "Day"),
+    data_table.column("titles", "Books read", sortable: false, cell_class: "wrap"),
+    data_table.column("names", "Who came", sortable: false, cell_class: "wrap"),
+    data_table.column("headcount", "Headcount", searchable: false),
+    data_table.actions_column("Changes", width: 104),
+  ]
+  live rows = state.library.sessions.map(session => row_for(session))
+  live table = data_table.table(@rows, row => "{row.session.id}", @columns, default_sort: "-day")
+
+  <div class="ledger">
+    <header>
+      <hgroup>
+        <h2>"Who heard what"</h2>
+        <p>"A child has heard a book only if they share a row here."</p>
+      </hgroup>
+      <data_table.Search table={@table}/>
+    </header>
+    <data_table.Table table={@table} label="Sessions" empty="No story hours are recorded yet.">
+      view cell(row, field) {
+        match field {
+          "day" => "{locale.date(row.day)}"
+          "titles" => <Titles session={row.session}/>
+          "actions" => <RowButtons session={row.session} on.correct={@editing = row.session}/>
+          else => "{@table.cell_text(row, field)}"
+        }
+      }
+    </data_table.Table>
+    <data_table.Footer table={@table}/>
+  </div>
+  if @editing is some(session) {
+    <SessionDialog
+      key={session.id}
+      title="Correct this session"
+      initial={session}
+      on.save={state.put_session(value)}
+      on.close={@editing = none}
+    />
+  }
+}
+
+view Titles(session: Session) {
+  <div class="titles">
+    for book in session.books {
+      <span class="book-tag {color_class(book)}">{book.title}</span>
+    }
+  </div>
+}
+
+view RowButtons(session: Session, on.correct) {
+  day = locale.date(session.day)
+
+  <button class="ghost icon" aria-label="Correct {day}" on.click={on.correct()}>
+    <Icon name={icons.pencil}/>
+  </button>
+  <button class="ghost icon" aria-label="Delete {day}" on.click={delete(session)}>
+    <Icon name={icons.trash_2}/>
+  </button>
+}

@@ -1,0 +1,43 @@
+import test_tabs { css, open_tab }
+import ./helpers { text_of }
+
+with test_tabs
+
+test "the latest session comes first, with its books and its children" {
+  tab = open_tab("/")
+  tab.click("Past sessions")
+  expect tab.count(css("tbody tr")) == 12
+  expect text_of(tab, "tbody tr:first-child .book-tag")
+    == "Cat Says No | Muddy, Muddy Dog | Room on the Red Bus? | One Red Apple, Two"
+  cells = tab.texts(css("tbody tr:first-child > *"))
+  expect cells[0] == "Feb 22, 2027" and cells[3] == "9"
+  expect cells[2] == "Zuri, Ollie, Mia, Layla, Anya, Rohan, Theo, Sofía, Nico"
+}
+
+test "a search finds the sessions that have both a child and a book" {
+  tab = open_tab("/")
+  tab.click("Past sessions")
+  tab.type(css(".ledger header input"), "pip panda")
+  expect text_of(tab, "tbody tr > :first-child") == "Feb 15, 2027"
+}
+
+test "a child who is taken off the register hasn't heard the book after all" {
+  tab = open_tab("/")
+  tab.click("Past sessions")
+  tab.click("Correct Jan 18, 2027")
+  tab.click("Mia came")
+  tab.click("Save the session")
+  expect tab.count(css("tbody tr")) == 12
+  tab.click("Find books")
+  expect text_of(tab, "#book-cake .tally") == "8 new · 2 returning"
+}
+
+test "a deleted session stops counting, and Undo brings it back" {
+  tab = open_tab("/")
+  tab.click("Past sessions")
+  tab.click("Delete Jan 18, 2027")
+  tab.click("Find books")
+  expect text_of(tab, "#book-cake .tally") == "10 new · 0 returning"
+  tab.click("Undo")
+  expect text_of(tab, "#book-cake .tally") == "7 new · 3 returning"
+}
