@@ -1,11 +1,14 @@
+import widgets/dialog
 import widgets/tabs
 import widgets/toasts
+import ./views/children { Children }
 import ./views/history { History }
 import ./views/planner { Planner }
 
 table Screen | label: Str {
   planner    | "Find books"
   history    | "Past sessions"
+  children   | "Children"
 }
 
 view Page() {
@@ -33,9 +36,11 @@ view Page() {
         match @screen {
           :planner => <Planner/>
           :history => <History/>
+          :children => <Children/>
         }
       </tabs.Panel>
     </main>
+    <dialog.ConfirmDialog/>
     <toasts.ToastList/>
   </div>
 }

@@ -87,3 +87,12 @@ pub fn finish_story_hour(session: Session) {
 
 pub fn put_session(session: Session) { @store.change(it => it.put_session(session)) }
 pub fn delete_session(id: Int) { @store.change(it => it.delete_session(id)) }
+
+pub fn welcome_family(name: Str, child_names: [Text]) {
+  @store.change(it => {
+    family = it.add_family(name, child_names)
+    it.plan.set_expected(family.child_ids(), true)
+  })
+}
+
+pub fn remove_child(id: ChildId) { @store.change(it => it.remove_child(id)) }

@@ -83,6 +83,14 @@ pub fn Library.add_family(edit self, name: Str, child_names: [Text]) -> Family {
   family
 }
 
+// A family goes when its last child does.
+pub fn Library.remove_child(edit self, id: ChildId) {
+  for edit family in @families { family.children.retain(child => child.id != id) }
+  for edit session in @sessions { session.children.retain(child => child != id) }
+  @families.retain(family => not family.children.is_empty())
+  @plan.set_expected([id], false)
+}
+
 pub fn Library.add_session(edit self, day: Date, books: List<Book>, children: List<ChildId>) {
   id = @new_id()
   @sessions.push(Session { id, day, books, children })

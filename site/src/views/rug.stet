@@ -2,8 +2,10 @@
 import ../rules/families { Family }
 import ../state
 import ./face { Face }
+import ./family_dialog { FamilyDialog }
 
 pub view Rug() {
+  var is_adding = false
   live everyone = state.library.children().map(child => child.id)
   live size = state.group.children.size
 
@@ -14,12 +16,14 @@ pub view Rug() {
       <div class="row">
         <button class="small" on.click={state.set_expected(@everyone, true)}>"Everyone"</button>
         <button class="small" on.click={state.set_expected(@everyone, false)}>"No one"</button>
+        <button class="small" on.click={@is_adding = true}>"Add a family"</button>
       </div>
     </header>
     <ul>
       for family in state.library.families { <FamilySpot family={family}/> }
     </ul>
   </section>
+  if @is_adding { <FamilyDialog on.close={@is_adding = false}/> }
 }
 
 // The tick is for the whole family, and a face is for one child, as when a sibling stays home.

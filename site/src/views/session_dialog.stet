@@ -55,7 +55,7 @@ fn option_for(book: Book) -> combobox.Option {
 view BooksField(edit books: List<Book>) {
   var search = ""
 
-  <div class="books">
+  <div class="labeled">
     <label for="books-read">"Books read"</label>
     <combobox.MultiSelect
       id="books-read"

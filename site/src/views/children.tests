@@ -1,0 +1,46 @@
+import test_tabs { BrowserTab, css, open_tab }
+import ./helpers { text_of }
+
+with test_tabs
+
+fn row_of(tab: BrowserTab, name: Str) -> Text? {
+  tab.texts(css("tbody tr")).first_where(row => row.starts_with(name))
+}
+
+test "a child's row counts only the sessions that they came to" {
+  tab = open_tab("/")
+  tab.click("Children")
+  expect row_of(tab, "Mia") == "Mia Chen Cat Says No 4 times Feb 22, 2027 12 28"
+  expect row_of(tab, "Nico") == "Nico López Cat Says No 2 times Feb 22, 2027 3 10"
+  expect row_of(tab, "Juno") == "Juno Kim No repeats yet Not yet 0 0"
+}
+
+test "a new family is expected, and inherits nothing from a namesake who left" {
+  tab = open_tab("/")
+  tab.click("Children")
+  tab.click("Remove Mia")
+  tab.click("Remove")
+  tab.click("Find books")
+  expect not tab.is_visible("Chen")
+  tab.click("Add a family")
+  tab.type("Family name", " Chen ")
+  tab.paste("Children's names", "Mia,")
+  tab.type("Children's names", "Bo")
+  tab.click("Add to the rug")
+  expect tab.is_checked("Chen")
+  expect text_of(tab, ".headcount") == "11 children expected"
+  expect text_of(tab, "#book-cat .tally") == "3 new · 8 returning"
+}
+
+test "a half-filled form adds nobody, and a removal can be declined" {
+  tab = open_tab("/")
+  tab.click("Children")
+  tab.click("Add a family")
+  tab.type("Family name", "Ng")
+  tab.click("Add to the rug")
+  expect tab.is_visible("Give the family's name, and at least one child's.")
+  tab.click("Cancel")
+  tab.click("Remove Mia")
+  tab.click("Cancel")
+  expect tab.count(css("tbody tr")) == 15
+}
