@@ -13,7 +13,9 @@ hgroup { flex: 1 1 14rem }
 h1 { font-size: 1.7rem; line-height: 1.1 }
 hgroup p { margin: 0; color: var(--muted-foreground) }
 main, .screen { min-width: 0; margin: 0; padding: 0 }
+footer, footer button { font-size: 0.8rem }
+footer { text-align: center; color: var(--muted-foreground) }
 
 @media print {
-  header { display: none }
+  header, footer { display: none }
 }

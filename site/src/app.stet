@@ -1,6 +1,7 @@
 import widgets/dialog
 import widgets/tabs
 import widgets/toasts
+import ./state
 import ./views/children { Children }
 import ./views/history { History }
 import ./views/planner { Planner }
@@ -31,6 +32,11 @@ view Page() {
         view label(item) { {item.label} }
       </tabs.Tabs>
     </header>
+    if state.is_unreadable {
+      <p class="alert warning">
+        "What was saved here couldn't be read, so this is the sample library."
+      </p>
+    }
     <main>
       <tabs.Panel id="screens" class="screen">
         match @screen {
@@ -40,7 +46,29 @@ view Page() {
         }
       </tabs.Panel>
     </main>
+    <Footer/>
     <dialog.ConfirmDialog/>
     <toasts.ToastList/>
   </div>
+}
+
+view Footer() {
+  action start_over() {
+    skip if running
+
+    detail = "Your own sessions, families and loans will be replaced by the made-up ones."
+    if await dialog.confirm(
+      "Start over?",
+      detail: detail,
+      accept: "Replace them",
+      is_destructive: true,
+    ) {
+      state.start_over()
+    }
+  }
+
+  <footer>
+    "The books, families and histories are made up. Your changes stay in this browser. "
+    <button class="link" on.click={start_over()}>"Start over"</button>
+  </footer>
 }

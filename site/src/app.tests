@@ -7,4 +7,16 @@ test "saved text that can't be read gives way to the sample" {
   tab.store(:local, "story-hour", "not a library")
   tab.reload()
   expect tab.texts(css(".headcount")) == ["10 children expected"]
+  expect tab.has_text(css(".alert"), "couldn't be read")
+}
+
+test "starting over asks first" {
+  tab = open_tab("/")
+  tab.click("Everyone")
+  tab.click("Start over")
+  tab.click("Cancel")
+  expect tab.texts(css(".headcount")) == ["15 children expected"]
+  tab.click("Start over")
+  tab.click("Replace them")
+  expect tab.texts(css(".headcount")) == ["10 children expected"]
 }

@@ -5,6 +5,7 @@ import time { Date }
 import widgets/toasts
 import ./rules/books { Book }
 import ./rules/families { ChildId }
+import ./rules/library { Library }
 import ./rules/listeners { RestWeeks }
 import ./rules/picks { Picks, Refusal }
 import ./rules/sample { sample_library }
@@ -17,6 +18,7 @@ pub var today = local_today()
 live store = storage.slot("story-hour", sample_library(@today))
 
 pub live library = @store.value
+pub live is_unreadable = @store.is_unreadable
 pub live plan = @library.plan
 pub live wishes = @plan.wishes
 pub live group = @library.group(@today)
@@ -96,3 +98,10 @@ pub fn welcome_family(name: Str, child_names: [Text]) {
 }
 
 pub fn remove_child(id: ChildId) { @store.change(it => it.remove_child(id)) }
+
+pub fn start_over() {
+  sample = sample_library(@today)
+
+  // An Undo that's still on offer may hold an old id, so the count carries on.
+  @store.change(it => it = Library { ..sample, last_id: max(it.last_id, sample.last_id) })
+}
