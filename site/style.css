@@ -17,6 +17,7 @@
 h1, h2, h3, p { margin: 0 }
 h1, h2, h3 { font-family: var(--font-heading); font-weight: 700; letter-spacing: 0 }
 h2 { font-size: 1.45rem }
+dialog > h2 { margin-bottom: 0.8rem }
 
 /* A shelf has the color of the kind of listener that it's about. */
 .is-new, .is-new_to_most { --tone: light-dark(#27794a, #7fcf9b); --wash: light-dark(#e9f2e1, #1f2a22) }
@@ -36,7 +37,7 @@ h2 { font-size: 1.45rem }
 .bare > li { margin: 0 }
 
 /* A table on a card, with a heading and its controls above it. */
-.ledger { display: grid; grid-template-columns: minmax(0, 1fr); gap: 0.75rem; padding: 1.1rem; border: 1px solid var(--line); border-radius: 1rem; background: var(--card) }
+.ledger { display: grid; grid-template-columns: minmax(0, 1fr); gap: 0.75rem; padding: 1.1rem; border: 1px solid var(--line); border-radius: 1rem; background: var(--background) }
 .ledger > header { display: flex; flex-wrap: wrap; align-items: center; gap: 0.5rem }
 .ledger hgroup { flex: 1 1 16rem }
 

@@ -20,3 +20,13 @@ test "starting over asks first" {
   tab.click("Replace them")
   expect tab.texts(css(".headcount")) == ["10 children expected"]
 }
+
+test "every screen fits a phone" {
+  tab = open_tab("/")
+  tab.resize(360, 740)
+  tab.click("Suggest a stack")
+  for screen in Screen.all {
+    tab.click(screen.label)
+    expect not tab.overflows_horizontally(css("html"))
+  }
+}

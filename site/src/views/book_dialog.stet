@@ -43,7 +43,9 @@ pub view BookDialog(book: Book, on.close) {
         </div>
       </div>
     </div>
-    for listener in Listener.all { <Listeners book={book} kind={listener}/> }
+    <div class="audience">
+      for listener in Listener.all { <Listeners book={book} kind={listener}/> }
+    </div>
     <Lending book={book}/>
   </dialog.Dialog>
 }

@@ -5,7 +5,7 @@
 .themes button:hover { border-color: var(--primary) }
 .themes button[aria-pressed="true"] { color: var(--primary-foreground); background: var(--primary) }
 
-.fields { display: grid; grid-template-columns: repeat(auto-fit, minmax(8.75rem, 1fr)); align-items: start; gap: 0.5rem }
+.fields { display: grid; grid-template-columns: repeat(auto-fit, minmax(8.5rem, 1fr)); align-items: start; gap: 0.5rem }
 .fields label { gap: 0.15rem; margin: 0; font-size: 0.78rem }
 .fields :is(input, select) { width: 100%; min-width: 0 }
 .fields small { color: var(--destructive) }
@@ -13,3 +13,8 @@
 .summary { display: flex; flex-wrap: wrap; align-items: center; gap: 0.25rem 0.75rem; font-size: 0.8rem; color: var(--muted-foreground) }
 .summary strong { color: var(--foreground) }
 .summary button { font-size: inherit }
+
+@media (max-width: 77rem) {
+  .themes button { flex-grow: 0; padding-inline: 0.55rem }
+  .fields { grid-template-columns: repeat(auto-fit, minmax(max(8.75rem, 30%), 1fr)) }
+}

@@ -1,10 +1,17 @@
-// A drawing of a toddler. Their looks come from their id, so they're the same everywhere.
+// A drawing of a toddler. Their looks come from their id and their family's, so they're the same
+// everywhere, and siblings look alike.
 import ../rules/families { ChildId }
+import ../state
 
 pub type Mood = happy | amazed | sleepy
 
-const skins: List<Literal> = ["#f8d5b8", "#c68a5b", "#8d5a3b", "#e3ac7f"]
-const hairs: List<Literal> = ["#2e2320", "#6b4226", "#231c1c", "#4a2f22", "#b5562b", "#c99a3f"]
+const skins: List<Literal> = [
+  "#c68a5b", "#96603f", "#e3ac7f", "#f8d5b8", "#b57a4e", "#f8d5b8", "#f3c6a0",
+]
+
+const hairs: List<Literal> = [
+  "#6b4226", "#231c1c", "#c99a3f", "#b5562b", "#2e2320", "#4a2f22", "#231c1c", "#2e2320",
+]
 
 const shirts: List<Literal> = [
   "#e8694a", "#f2b134", "#6fb7d8", "#ee9bb0", "#9bc46a", "#a98fd6", "#f08f3e",
@@ -12,15 +19,16 @@ const shirts: List<Literal> = [
 
 pub view Face(child: ChildId, mood: Mood = :happy) {
   id = Int(child)
+  family = state.library.families.first_where(it => it.child_ids().has(child))?.id else id
 
   <svg viewBox="0 0 48 54" aria-hidden="true">
     <path d="M8 54v-2a16 15 0 0 1 32 0v2z" fill={shirts[id.floor_mod(shirts.size)]}/>
-    <g fill={skins[id.floor_mod(skins.size)]}>
+    <g fill={skins[family.floor_mod(skins.size)]}>
       <circle cx="9" cy="27" r="3.2"/>
       <circle cx="39" cy="27" r="3.2"/>
       <circle cx="24" cy="25" r="15"/>
     </g>
-    <g fill={hairs[id.floor_mod(hairs.size)]}><Hair cut={id.floor_mod(5)}/></g>
+    <g fill={hairs[family.floor_mod(hairs.size)]}><Hair cut={id.floor_mod(5)}/></g>
     <g fill="#ee6f5e" opacity="0.4">
       <circle cx="14.5" cy="30.5" r="2.6"/>
       <circle cx="33.5" cy="30.5" r="2.6"/>

@@ -7,7 +7,7 @@
 
 @media (min-width: 62rem) {
   .planner { grid-template-columns: minmax(0, 1fr) 18.5rem }
-  .beside { position: sticky; top: 1rem }
+  .beside { position: sticky; top: 1rem; max-height: calc(100dvh - 2rem); overflow-y: auto }
   .jump { display: none }
 }
 

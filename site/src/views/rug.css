@@ -12,6 +12,7 @@
 header { display: flex; flex-wrap: wrap; align-items: baseline; gap: 0.25rem 0.75rem; margin-bottom: 0.7rem }
 h2 { color: inherit }
 .headcount { flex: 1 0 auto }
+header small { color: inherit; opacity: 0.85 }
 header button { border: 1px solid #ffffff55; color: inherit; background: transparent; box-shadow: none }
 header button:hover { background: #ffffff22 }
 
@@ -20,6 +21,7 @@ ul { display: flex; flex-wrap: wrap; justify-content: center; gap: 0.4rem; margi
 li {
   display: grid;
   flex: 1 1 auto;
+  max-width: 11rem;
   justify-content: center;
   gap: 0.15rem;
   margin: 0;
@@ -40,8 +42,11 @@ li.coming { --ring: #1c5f5c; --ring-foreground: white; color: #33281f; backgroun
 
 label { display: flex; align-items: center; justify-content: center; gap: 0.3rem; font-size: 0.8rem; font-weight: 600; color: inherit; cursor: pointer }
 label input { margin: 0 }
+label input:not(:checked) { background-color: var(--cream) }
 li span { max-width: 8rem; overflow: hidden; text-overflow: ellipsis; white-space: nowrap }
 
 @media (max-width: 40rem) {
-  .rug { --face-size: 2.25rem; padding-inline: 1.1rem }
+  .rug { --face-size: 2.1rem; padding-inline: 1.1rem }
+  ul { display: grid; grid-template-columns: repeat(auto-fill, minmax(4.7rem, 1fr)); gap: 0.3rem }
+  li { padding-inline: 0.1rem }
 }

@@ -13,6 +13,7 @@ pub view Rug() {
     <header>
       <h2 id="rug-title">"Who's coming?"</h2>
       <p class="headcount" role="status">"{@size.with_noun("child", "children")} expected"</p>
+      <small class="wide-only">"A sibling staying home? Click their face."</small>
       <div class="row">
         <button class="small" on.click={state.set_expected(@everyone, true)}>"Everyone"</button>
         <button class="small" on.click={state.set_expected(@everyone, false)}>"No one"</button>

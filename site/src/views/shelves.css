@@ -7,7 +7,7 @@ h2 { color: var(--tone) }
 .count { font-size: 0.8rem; font-weight: 600; color: var(--tone) }
 header p { width: 100%; font-size: 0.8rem; color: var(--muted-foreground) }
 
-ul { display: grid; grid-template-columns: repeat(auto-fill, minmax(8.75rem, 1fr)); row-gap: 1.1rem }
+ul { display: grid; grid-template-columns: repeat(auto-fill, minmax(8.25rem, 1fr)); row-gap: 1.1rem }
 li { display: flex; flex-direction: column }
 
 .ledge { padding-inline: 0.45rem; border-bottom: 7px solid var(--wood); box-shadow: 0 4px 3px -2px #0003 }
@@ -22,6 +22,8 @@ li { display: flex; flex-direction: column }
 
 .nothing { padding: 2.5rem 1rem; text-align: center; color: var(--muted-foreground) }
 
-@media (max-width: 44rem) {
+/* Below this width, three shelves side by side would have room for only one book each. */
+@media (max-width: 77rem) {
   .shelves { grid-template-columns: minmax(0, 1fr) }
+  ul { grid-template-columns: repeat(auto-fill, minmax(8.75rem, 1fr)) }
 }

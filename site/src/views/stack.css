@@ -6,7 +6,6 @@ aside {
   border: 1px solid var(--line);
   border-radius: 1rem;
   background: var(--card);
-  box-shadow: 0 6px 20px -10px #4a341855;
   outline: none;
 }
 
