@@ -101,6 +101,11 @@ view Verdict() {
         <Icon name={icons.hourglass}/>"“{book.title}” could use a longer rest."
       </li>
     }
+    for book in state.stack if not state.wishes.room.can_see(book) {
+      <li class="is-rested">
+        <Icon name={icons.glasses}/>"“{book.title}” will be hard to see in this room."
+      </li>
+    }
     if total_minutes(state.stack) > comfortable_minutes {
       <li class="is-rested">
         <Icon name={icons.clock}/>"That's over {comfortable_minutes} minutes. Plan a wiggle break."

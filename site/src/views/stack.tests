@@ -82,3 +82,11 @@ test "a suggested stack has two fresh stories around an old favorite" {
   expect text_of(tab, ".total") == "4 books · 17 minutes"
   expect tab.has_text(css(".toast"), "No more fresh or rested books")
 }
+
+test "a move to a larger room points out the book that no longer suits it" {
+  tab = open_tab("/")
+  add_books(tab, [:bird, :snail])
+  tab.type("Room", "Big hall (40)")
+  expect tab.texts(css(".verdict li"))[1..]
+    == ["“Snail Is Nearly There” will be hard to see in this room."]
+}
