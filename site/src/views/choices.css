@@ -15,6 +15,6 @@
 .summary button { font-size: inherit }
 
 @media (max-width: 77rem) {
-  .themes button { flex-grow: 0; padding-inline: 0.55rem }
+  .themes button { flex-grow: 0; gap: 0.3rem; padding-inline: 0.5rem; font-size: 0.78rem }
   .fields { grid-template-columns: repeat(auto-fit, minmax(max(8.75rem, 30%), 1fr)) }
 }

@@ -44,7 +44,7 @@ pub view History() {
     data_table.column("day", "Day"),
     data_table.column("titles", "Books read", sortable: false, cell_class: "wrap"),
     data_table.column("names", "Who came", sortable: false, cell_class: "wrap"),
-    data_table.column("headcount", "Headcount", searchable: false),
+    data_table.column("headcount", "Headcount", cell_class: "wide-only", searchable: false),
     data_table.actions_column("Changes", width: 104),
   ]
   live rows = state.library.sessions.map(session => row_for(session))
@@ -92,10 +92,12 @@ view Titles(session: Session) {
 view RowButtons(session: Session, on.correct) {
   day = locale.date(session.day)
 
-  <button class="ghost icon" aria-label="Correct {day}" on.click={on.correct()}>
-    <Icon name={icons.pencil}/>
-  </button>
-  <button class="ghost icon" aria-label="Delete {day}" on.click={delete(session)}>
-    <Icon name={icons.trash_2}/>
-  </button>
+  <div class="buttons">
+    <button class="ghost icon" aria-label="Correct {day}" on.click={on.correct()}>
+      <Icon name={icons.pencil}/>
+    </button>
+    <button class="ghost icon" aria-label="Delete {day}" on.click={delete(session)}>
+      <Icon name={icons.trash_2}/>
+    </button>
+  </div>
 }

@@ -45,8 +45,13 @@ label input { margin: 0 }
 label input:not(:checked) { background-color: var(--cream) }
 li span { max-width: 8rem; overflow: hidden; text-overflow: ellipsis; white-space: nowrap }
 
+@media (max-width: 77rem) {
+  .rug { --face-size: 2.1rem }
+  li { padding-inline: 0.3rem }
+}
+
 @media (max-width: 40rem) {
-  .rug { --face-size: 2.1rem; padding-inline: 1.1rem }
+  .rug { padding-inline: 1.1rem }
   ul { display: grid; grid-template-columns: repeat(auto-fill, minmax(4.7rem, 1fr)); gap: 0.3rem }
   li { padding-inline: 0.1rem }
 }
