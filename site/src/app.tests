@@ -1,4 +1,5 @@
 import test_tabs { css, open_tab }
+import ./views/helpers { numbers_in }
 
 with test_tabs
 
@@ -28,5 +29,19 @@ test "every screen fits a phone" {
   for screen in Screen.all {
     tab.click(screen.label)
     expect not tab.overflows_horizontally(css("html"))
+  }
+}
+
+test "after any clicking about, the counts add up and no loaned book is in the stack" {
+  set_time_limit(5m)
+  tab = open_tab("/")
+  tab.click("Suggest a stack")
+  for _ in 0..30 {
+    tab.run_random_steps(5)
+    tab.reload()
+    expected = numbers_in(tab.texts(css(".headcount"))[0]).sum()
+    expect tab.texts(css(".shelf .tally")).all(tally => numbers_in(tally).sum() == expected)
+    on_loan = tab.texts(css(".on-loan .title"))
+    expect not tab.texts(css(".spine strong")).any(title => on_loan.has(title))
   }
 }

@@ -43,6 +43,12 @@ pub fn Plan.set_expected(edit self, children: [ChildId], is_expected: Bool) {
 pub fn Library.children(self) -> List<Child> { @families.flat_map(family => family.children) }
 
 pub fn Library.group(self, today: Date) -> Group {
+  claim result.sessions == @sessions and result.day == @plan.day(today)
+  claim every child in result.children { @plan.expected.has(child.id) }
+  claim every family in @families {
+    every child in family.children { result.children.has(child) == @plan.expected.has(child.id) }
+  }
+
   Group {
     children: @children().filter(child => @plan.expected.has(child.id)),
     day: @plan.day(today),

@@ -51,6 +51,8 @@ pub fn Group.tally(self, book: Book) -> Tally {
 
 // The children who have already heard every one of these books.
 pub fn Group.with_nothing_new(self, books: [Book]) -> List<Child> {
+  claim result == @children.filter(child => books.all(book => @has_heard(child.id, book)))
+
   @children.filter(child => books.all(book => @listener(child.id, book) != :new))
 }
 

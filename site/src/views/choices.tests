@@ -1,5 +1,5 @@
-import test_tabs { css, open_tab, wait }
-import ./helpers { in_days, text_of, titles_on }
+import test_tabs { css, open_blank_tab, open_tab, wait }
+import ./helpers { in_days, numbers_in, text_of, titles_on }
 
 with test_tabs
 
@@ -67,8 +67,18 @@ test "every card's listeners add up to the headcount" {
   tab.type("Room", "Cozy corner (8)")
   for (step, size) in [("Pip", 9), ("López", 11), ("Everyone", 15)] {
     tab.click(step)
-    totals = tab.texts(css(".shelf .tally"))
-      .map(text => text.split(' ').list().filter_map(word => word.to_int()).sum())
+    totals = tab.texts(css(".shelf .tally")).map(text => numbers_in(text).sum())
     expect totals == List.filled(42, size)
   }
+}
+
+test "today is the librarian's own, wherever she is" {
+  days = ["Kiritimati", "Honolulu"].map(island => {
+    tab = open_blank_tab(browser: island)
+    tab.set_time_zone("Pacific/{island}")
+    tab.visit("/")
+    tab.value("Day")
+  })
+
+  expect days[0] > days[1]
 }

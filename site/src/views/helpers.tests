@@ -16,3 +16,7 @@ pub fn add_books(tab: BrowserTab, books: [Book]) {
 }
 
 pub fn stacked(tab: BrowserTab) -> Text { text_of(tab, ".spine strong") }
+
+pub fn numbers_in(text: Str) -> List<Int> {
+  text.split(' ').list().filter_map(word => word.to_int())
+}

@@ -1,4 +1,4 @@
-import test_tabs { css, open_tab }
+import test_tabs { css, open_tab, wait }
 import ./helpers { add_books, in_days, stacked, text_of }
 
 with test_tabs
@@ -89,4 +89,24 @@ test "a move to a larger room points out the book that no longer suits it" {
   tab.type("Room", "Big hall (40)")
   expect tab.texts(css(".verdict li"))[1..]
     == ["“Snail Is Nearly There” will be hard to see in this room."]
+}
+
+test "a move that's abandoned leaves the order alone" {
+  tab = open_tab("/")
+  add_books(tab, [:rabbit, :cat])
+  tab.press_in(css(".pile li:first-child > button"), "space")
+  tab.press("down")
+  tab.press("escape")
+  expect stacked(tab) == "Hop, Hop, Flop | Cat Says No"
+}
+
+test "a saved stack loses a book whose loan began while the page was closed" {
+  tab = open_tab("/")
+  add_books(tab, [:rabbit, :cat])
+  tab.close()
+  wait(24h * 6)
+  later = open_tab("/")
+  expect stacked(later) == "Cat Says No"
+  later.click("Dismiss Hop, Hop, Flop")
+  expect later.count(css(".set-aside")) == 0
 }
