@@ -20,9 +20,17 @@ h2 { font-size: 1.45rem }
 dialog > h2 { margin-bottom: 0.8rem }
 
 /* A shelf has the color of the kind of listener that it's about. */
-.is-new, .is-new_to_most { --tone: light-dark(#27794a, #7fcf9b); --wash: light-dark(#e9f2e1, #1f2a22) }
+.is-new, .is-new_to_most {
+  --tone: light-dark(#27794a, #7fcf9b);
+  --wash: light-dark(#e9f2e1, #1f2a22);
+}
+
 .is-rested, .is-ready { --tone: light-dark(#8f5a00, #f2b134); --wash: light-dark(#fcedcb, #2e2718) }
-.is-recent, .is-too_recent { --tone: light-dark(#7a5a9e, #c0a6e4); --wash: light-dark(#f0e9f2, #28232f) }
+
+.is-recent, .is-too_recent {
+  --tone: light-dark(#7a5a9e, #c0a6e4);
+  --wash: light-dark(#f0e9f2, #28232f);
+}
 
 .ink-tomato { --cover: #c9462c; --cover-text: #fff8e8 }
 .ink-marigold { --cover: #f5bb45; --cover-text: #3d2606 }
@@ -37,11 +45,29 @@ dialog > h2 { margin-bottom: 0.8rem }
 .bare > li { margin: 0 }
 
 /* A table on a card, with a heading and its controls above it. */
-.ledger { display: grid; grid-template-columns: minmax(0, 1fr); gap: 0.75rem; padding: 1.1rem; border: 1px solid var(--line); border-radius: 1rem; background: var(--background) }
+.ledger {
+  display: grid;
+  grid-template-columns: minmax(0, 1fr);
+  gap: 0.75rem;
+  padding: 1.1rem;
+  border: 1px solid var(--line);
+  border-radius: 1rem;
+  background: var(--background);
+}
+
 .ledger > header { display: flex; flex-wrap: wrap; align-items: center; gap: 0.5rem }
 .ledger hgroup { flex: 1 1 16rem }
 
-.book-tag { display: inline-block; padding: 0.2rem 0.55rem; border-left: 4px solid #0003; border-radius: 2px 6px 6px 2px; font: 700 0.88rem var(--font-heading); color: var(--cover-text); background: var(--cover); print-color-adjust: exact }
+.book-tag {
+  display: inline-block;
+  padding: 0.2rem 0.55rem;
+  border-left: 4px solid #0003;
+  border-radius: 2px 6px 6px 2px;
+  font: 700 0.88rem var(--font-heading);
+  color: var(--cover-text);
+  background: var(--cover);
+  print-color-adjust: exact;
+}
 
 /* A field whose label has to stand outside it. */
 .labeled { display: grid; gap: 0.35rem }

@@ -7,11 +7,11 @@ import ./rules/books { Book }
 import ./rules/families { ChildId }
 import ./rules/library { Library }
 import ./rules/listeners { RestWeeks }
+import ./rules/loans { Loan }
 import ./rules/picks { Picks, Refusal }
 import ./rules/sample { sample_library }
 import ./rules/sessions { Session }
 import ./rules/wishes { Wishes }
-import ./rules/loans { Loan }
 
 pub var today = local_today()
 

@@ -11,7 +11,7 @@ import ../state
 import ./cover { Cover }
 import ./face { Face, Mood }
 import ./lending { Lending }
-import ./stack { PickButton }
+import ./pick_button { PickButton }
 import ./tally { tally_text }
 
 table reaction(listener: Listener) -> (Str, Mood) {

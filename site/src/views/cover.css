@@ -26,6 +26,27 @@
   text-wrap: balance;
 }
 
-.picture { display: grid; place-items: center; inset: 36% 23% 14% 27%; border-radius: 50%; color: #33281f; background: #fff8e8 }
-.picture :global(svg) { width: 34cqw; height: 34cqw; stroke-width: 1.4; fill: color-mix(in srgb, var(--cover) 35%, transparent) }
-.author { inset: auto 0 3.5% 4%; font-size: 6.5cqw; font-weight: 600; line-height: 1; letter-spacing: 0.08em; text-transform: uppercase }
+.picture {
+  display: grid;
+  place-items: center;
+  inset: 36% 23% 14% 27%;
+  border-radius: 50%;
+  color: #33281f;
+  background: #fff8e8;
+}
+
+.picture :global(svg) {
+  width: 34cqw;
+  height: 34cqw;
+  stroke-width: 1.4;
+  fill: color-mix(in srgb, var(--cover) 35%, transparent);
+}
+
+.author {
+  inset: auto 0 3.5% 4%;
+  font-size: 6.5cqw;
+  font-weight: 600;
+  line-height: 1;
+  letter-spacing: 0.08em;
+  text-transform: uppercase;
+}

@@ -9,14 +9,36 @@
   outline-offset: -9px;
 }
 
-header { display: flex; flex-wrap: wrap; align-items: baseline; gap: 0.25rem 0.75rem; margin-bottom: 0.7rem }
+header {
+  display: flex;
+  flex-wrap: wrap;
+  align-items: baseline;
+  gap: 0.25rem 0.75rem;
+  margin-bottom: 0.7rem;
+}
+
 h2 { color: inherit }
 .headcount { flex: 1 0 auto }
 header small { color: inherit; opacity: 0.85 }
-header button { border: 1px solid #ffffff55; color: inherit; background: transparent; box-shadow: none }
+
+header button {
+  border: 1px solid #ffffff55;
+  color: inherit;
+  background: transparent;
+  box-shadow: none;
+}
+
 header button:hover { background: #ffffff22 }
 
-ul { display: flex; flex-wrap: wrap; justify-content: center; gap: 0.4rem; margin: 0; padding: 0; list-style: none }
+ul {
+  display: flex;
+  flex-wrap: wrap;
+  justify-content: center;
+  gap: 0.4rem;
+  margin: 0;
+  padding: 0;
+  list-style: none;
+}
 
 li {
   display: grid;
@@ -34,13 +56,33 @@ li {
 li.coming { --ring: #1c5f5c; --ring-foreground: white; color: #33281f; background: var(--cream) }
 
 .children { display: flex; flex-wrap: wrap; justify-content: center; gap: 0.2rem }
-.child { display: grid; justify-items: center; gap: 0.1rem; padding: 0; font-size: 0.75rem; color: inherit; background: none }
+
+.child {
+  display: grid;
+  justify-items: center;
+  gap: 0.1rem;
+  padding: 0;
+  font-size: 0.75rem;
+  color: inherit;
+  background: none;
+}
+
 .child :global(svg) { transform-origin: bottom; transition: scale 0.2s, opacity 0.2s, rotate 0.2s }
 .child:hover :global(svg) { rotate: -5deg }
 .child[aria-pressed="false"] :global(svg) { scale: 0.85; opacity: 0.6; filter: grayscale(0.8) }
 .coming .child[aria-pressed="false"] span { text-decoration: line-through }
 
-label { display: flex; align-items: center; justify-content: center; gap: 0.3rem; font-size: 0.8rem; font-weight: 600; color: inherit; cursor: pointer }
+label {
+  display: flex;
+  align-items: center;
+  justify-content: center;
+  gap: 0.3rem;
+  font-size: 0.8rem;
+  font-weight: 600;
+  color: inherit;
+  cursor: pointer;
+}
+
 label input { margin: 0 }
 label input:not(:checked) { background-color: var(--cream) }
 li span { max-width: 8rem; overflow: hidden; text-overflow: ellipsis; white-space: nowrap }

@@ -1,17 +1,46 @@
-.shelves { display: grid; grid-template-columns: repeat(3, minmax(0, 1fr)); align-items: start; gap: 0.75rem }
+.shelves {
+  display: grid;
+  grid-template-columns: repeat(3, minmax(0, 1fr));
+  align-items: start;
+  gap: 0.75rem;
+}
 
 .shelf { padding: 0.8rem 0.5rem 1rem; border-radius: 1rem; background: var(--wash) }
 
-header { display: flex; flex-wrap: wrap; align-items: baseline; justify-content: space-between; margin: 0 0.4rem 0.8rem }
+header {
+  display: flex;
+  flex-wrap: wrap;
+  align-items: baseline;
+  justify-content: space-between;
+  margin: 0 0.4rem 0.8rem;
+}
+
 h2 { color: var(--tone) }
 .count { font-size: 0.8rem; font-weight: 600; color: var(--tone) }
 header p { width: 100%; font-size: 0.8rem; color: var(--muted-foreground) }
 
-ul { display: grid; grid-template-columns: repeat(auto-fill, minmax(8.25rem, 1fr)); row-gap: 1.1rem }
+ul {
+  display: grid;
+  grid-template-columns: repeat(auto-fill, minmax(8.25rem, 1fr));
+  row-gap: 1.1rem;
+}
+
 li { display: flex; flex-direction: column }
 
-.ledge { padding-inline: 0.45rem; border-bottom: 7px solid var(--wood); box-shadow: 0 4px 3px -2px #0003 }
-.ledge button { display: block; width: 100%; padding: 0; transform-origin: bottom left; transition: rotate 0.15s }
+.ledge {
+  padding-inline: 0.45rem;
+  border-bottom: 7px solid var(--wood);
+  box-shadow: 0 4px 3px -2px #0003;
+}
+
+.ledge button {
+  display: block;
+  width: 100%;
+  padding: 0;
+  transform-origin: bottom left;
+  transition: rotate 0.15s;
+}
+
 .ledge button:hover { rotate: -2.5deg }
 .on-loan .ledge :global(.cover) { opacity: 0.5; filter: grayscale(0.9) }
 

@@ -4,7 +4,7 @@ import ../rules/finder { Listing, books_on }
 import ../rules/listeners { Shelf }
 import ../state
 import ./cover { Cover }
-import ./stack { PickButton }
+import ./pick_button { PickButton }
 import ./tally { TallyDots, tally_text }
 
 table explanation(shelf: Shelf) -> Str {

@@ -12,7 +12,16 @@ aside {
 hgroup p { margin: 0; font-size: 0.8rem; color: var(--muted-foreground) }
 
 .pile { border-bottom: 7px solid var(--wood) }
-.outline { margin: 0 0.5rem; padding: 2.2rem 1.5rem; border: 2px dashed var(--line); border-bottom: 0; border-radius: 8px 8px 0 0; text-align: center; color: var(--muted-foreground) }
+
+.outline {
+  margin: 0 0.5rem;
+  padding: 2.2rem 1.5rem;
+  border: 2px dashed var(--line);
+  border-bottom: 0;
+  border-radius: 8px 8px 0 0;
+  text-align: center;
+  color: var(--muted-foreground);
+}
 
 /* The sortable list's rows lose their boxes, and lie a little askew, as books in a pile do. */
 .pile :global(ul) { gap: 2px; min-height: 0 }
@@ -40,15 +49,14 @@ hgroup p { margin: 0; font-size: 0.8rem; color: var(--muted-foreground) }
 .spine button { display: grid; place-items: center; width: 1.6rem; height: 2rem; color: inherit }
 
 .total { font-weight: 700; text-align: center }
-.verdict { display: grid; gap: 0.3rem; font-size: 0.82rem }
-.verdict li { display: flex; gap: 0.45rem; color: var(--tone) }
-.verdict :global(svg) { flex: none; width: 1rem; height: 1rem; margin-top: 0.1rem }
-.set-aside { padding: 0.5rem 0.7rem; border-radius: var(--radius); font-size: 0.82rem; background: var(--warning-soft) }
+
+.set-aside {
+  padding: 0.5rem 0.7rem;
+  border-radius: var(--radius);
+  font-size: 0.82rem;
+  background: var(--warning-soft);
+}
+
 .set-aside button { font-size: inherit }
 
 .actions { display: grid; gap: 0.4rem }
-
-.pick { border: 1px solid var(--line); border-radius: 2rem; background: var(--card) }
-.pick:enabled:hover { border-color: var(--primary) }
-.picked { color: var(--primary-foreground); background: var(--primary) }
-.loan { padding: 0.25rem 0.3rem; border: 1px dashed; border-radius: 4px; font-size: 0.72rem; font-weight: 600; text-align: center; color: var(--destructive) }

@@ -4,11 +4,11 @@ import locale
 import extra/sortable { Sortable }
 import widgets/toasts
 import ../rules/books { Book }
-import ../rules/finder { Listing }
 import ../rules/picks { comfortable_minutes, max_books, total_minutes }
 import ../state
 import ./cover { color_class }
 import ./tally { tally_text }
+import ./verdict { Verdict }
 
 pub view StackPanel(on.record) {
   <aside id="stack" aria-labelledby="stack-title" tabindex="-1">
@@ -18,7 +18,10 @@ pub view StackPanel(on.record) {
     </hgroup>
     <Pile/>
     <SetAside/>
-    if not state.stack.is_empty() { <Verdict/> }
+    if not state.stack.is_empty() {
+      <p class="total">{stack_size_text(state.stack)}</p>
+      <Verdict/>
+    }
     <Actions on.record={on.record()}/>
   </aside>
 }
@@ -82,38 +85,6 @@ view SetAside() {
   }
 }
 
-// What the stack as a whole will be like for this group.
-view Verdict() {
-  live left_out = state.group.with_nothing_new(state.stack).map(child => child.name)
-  live too_recent = state.stack.filter(book => state.group.tally(book).shelf() == :too_recent)
-
-  <p class="total">{stack_size_text(state.stack)}</p>
-  <ul class="bare verdict" aria-live="polite">
-    if not @left_out.is_empty() {
-      <li class="is-rested">
-        <Icon name={icons.repeat}/>"Nothing new for {locale.list(@left_out)}."
-      </li>
-    } else if not state.group.children.is_empty() {
-      <li class="is-new"><Icon name={icons.sparkles}/>"Every child hears something new."</li>
-    }
-    for book in @too_recent {
-      <li class="is-recent">
-        <Icon name={icons.hourglass}/>"“{book.title}” could use a longer rest."
-      </li>
-    }
-    for book in state.stack if not state.wishes.room.can_see(book) {
-      <li class="is-rested">
-        <Icon name={icons.glasses}/>"“{book.title}” will be hard to see in this room."
-      </li>
-    }
-    if total_minutes(state.stack) > comfortable_minutes {
-      <li class="is-rested">
-        <Icon name={icons.clock}/>"That's over {comfortable_minutes} minutes. Plan a wiggle break."
-      </li>
-    }
-  </ul>
-}
-
 fn suggest() {
   wanted = if state.stack.is_empty() { 3 } else { 1 }
   if state.add_suggestions(wanted) < wanted {
@@ -141,35 +112,4 @@ view Actions(on.record) {
       </button>
     }
   </div>
-}
-
-// The button that puts a book in the stack or takes it out, or else the reason that it can't go in.
-pub view PickButton(listing: Listing) {
-  book = listing.book
-  is_picked = state.stack.has(book)
-  is_full = not is_picked and state.stack.size == max_books
-  label = if is_picked {
-    "In the stack"
-  } else if is_full {
-    "Stack is full"
-  } else {
-    "Add to stack"
-  }
-
-  if listing.due is some(due) {
-    <p class="loan">"On loan · due {locale.date(due, :month_and_day)}"</p>
-  } else {
-    <button
-      class="small pick"
-      class.picked={is_picked}
-      aria-label="{label}: {book.title}"
-      disabled={is_full}
-      on.click={if is_picked { state.remove_from_stack(book) } else { state.add_to_stack(book) }}
-    >
-      if not is_full {
-        <Icon name={if is_picked { icons.check } else { icons.plus }}/>
-      }
-      {label}
-    </button>
-  }
 }

@@ -1,0 +1,36 @@
+// The button that puts a book in the stack or takes it out, or else the reason that it can't go in.
+import icons { Icon }
+import locale
+import ../rules/finder { Listing }
+import ../rules/picks { max_books }
+import ../state
+
+pub view PickButton(listing: Listing) {
+  book = listing.book
+  is_picked = state.stack.has(book)
+  is_full = not is_picked and state.stack.size == max_books
+  label = if is_picked {
+    "In the stack"
+  } else if is_full {
+    "Stack is full"
+  } else {
+    "Add to stack"
+  }
+
+  if listing.due is some(due) {
+    <p class="loan">"On loan · due {locale.date(due, :month_and_day)}"</p>
+  } else {
+    <button
+      class="small pick"
+      class.picked={is_picked}
+      aria-label="{label}: {book.title}"
+      disabled={is_full}
+      on.click={if is_picked { state.remove_from_stack(book) } else { state.add_to_stack(book) }}
+    >
+      if not is_full {
+        <Icon name={if is_picked { icons.check } else { icons.plus }}/>
+      }
+      {label}
+    </button>
+  }
+}
