@@ -36,3 +36,16 @@ test "a loan with missing or impossible dates isn't saved" {
     expect tab.count(css(".lending p")) == 0
   }
 }
+
+test "a book that comes back keeps its later loan" {
+  tab = open_tab("/")
+  tab.click("About Hop, Hop, Flop")
+  tab.click("Add a loan")
+  tab.type("Due back", "{in_days(0)}")
+  tab.click("Save the loan")
+  expect text_of(tab, "dialog .loan") == "On loan · due Mar 1"
+  tab.click("It's back")
+  expect text_of(tab, ".lending p") == "On loan from Mar 6 to Mar 13."
+  tab.click("Cancel the loan")
+  expect tab.count(css(".lending p")) == 0
+}

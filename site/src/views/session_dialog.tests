@@ -51,3 +51,12 @@ test "a stack for a later day can't be recorded yet" {
   tab.type("Day", "{in_days(1)}")
   expect not tab.is_visible("We read these")
 }
+
+test "a story hour that's recorded late counts from the day that it was held" {
+  tab = open_tab("/")
+  add_books(tab, [:bird])
+  tab.click("We read these")
+  tab.type("Held on", "{in_days(-28)}")
+  tab.click("Save the session")
+  expect titles_on(tab, :ready).contains("Little Bird, Big Wind")
+}
