@@ -36,7 +36,7 @@ These are proved of the functions in site/src/rules, for every history, group an
 - **A book that's on loan that day is never in the stack,** even if it was picked before the loan was made or the day was changed.
 - A stack has at most five books, and no repeats. A book is refused only if it's on loan, it's already there, or the stack is full.
 - The shelves follow the lines above, and a book that passes the filters is on just one of them. Which books pass is only tested.
-- A suggested book passes the filters, isn't on loan or on the *too recently* shelf, and keeps the stack within 18 minutes. That one is found, and which, is only tested.
+- A suggested book passes the filters, isn't on loan or on the *too recently* shelf, and keeps the stack within 18 minutes. Adding up the minutes is only tested, and so is whether a book is found, and which.
 
 Everything else is only tested. That includes all that the page draws and prints, which day it's planning, saving, the forms, and changes to sessions, loans and families. Page tests read the shelves, the counts, the tables and the printout back, and compare them with answers worked out by hand. No test opens the browser's own print dialog.
 
