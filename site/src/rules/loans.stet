@@ -14,6 +14,16 @@ pub fn Loan.covers(self, day: Date) -> Bool { @from <= day <= @due }
 pub fn due_back(loans: [Loan], book: Book, day: Date) -> Date? {
   claim (result is not none) == is_out(loans, book, day)
 
+  // Where loans overlap, it's the last of their due days.
+  claim if result is some(due) {
+    any loan in loans {
+      loan.book == book and loan.from <= day <= due and loan.due == due
+    }
+      and every loan in loans {
+        if loan.book == book and loan.from <= day { loan.due <= due }
+      }
+  }
+
   loans.filter(loan => loan.book == book and loan.covers(day)).map(loan => loan.due).max()
 }
 
