@@ -1,10 +1,13 @@
 import widgets/dialog
 import widgets/tabs
 import widgets/toasts
+import ./printer { BrowserPrinter, Printer }
 import ./state
 import ./views/children { Children }
 import ./views/history { History }
 import ./views/planner { Planner }
+
+with Printer = BrowserPrinter {}
 
 table Screen | label: Str {
   planner    | "Find books"

@@ -1,5 +1,6 @@
 import test_tabs { css, open_tab }
-import ./helpers { add_books, in_days, text_of }
+import ../printer { Printer }
+import ./helpers { add_books, in_days, stacked, text_of }
 
 with test_tabs
 
@@ -32,4 +33,19 @@ test "there's nothing to print until the stack has a book" {
   expect tab.is_disabled("Print the stack")
   add_books(tab, [:snail])
   expect tab.is_enabled("Print the stack")
+}
+
+type FakePrinter {}
+
+FakePrinter is Printer {
+  fn print(self) {}
+}
+
+test "the button prints once, and leaves the stack to be recorded" with Printer = FakePrinter {} {
+  tab = open_tab("/")
+  add_books(tab, [:snail])
+  expect Printer.print.calls.size == 0
+  tab.click("Print the stack")
+  expect Printer.print.calls.size == 1
+  expect stacked(tab) == "Snail Is Nearly There"
 }

@@ -3,6 +3,7 @@ import icons { Icon }
 import locale
 import extra/sortable { Sortable }
 import widgets/toasts
+import ../printer { Printer }
 import ../rules/books { Book }
 import ../rules/picks { comfortable_minutes, max_books, total_minutes }
 import ../state
@@ -103,7 +104,7 @@ view Actions(on.record) {
       <Icon name={icons.wand_sparkles}/>
       if state.stack.is_empty() { "Suggest a stack" } else { "Suggest one more" }
     </button>
-    <button class="primary" disabled={state.stack.is_empty()} on.click={Window.print()}>
+    <button class="primary" disabled={state.stack.is_empty()} on.click={Printer.print()}>
       <Icon name={icons.printer}/>"Print the stack"
     </button>
     if not state.stack.is_empty() and state.group.day == state.today {
