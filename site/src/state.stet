@@ -8,7 +8,7 @@ import ./rules/families { ChildId }
 import ./rules/library { Library }
 import ./rules/listeners { RestWeeks }
 import ./rules/loans { Loan }
-import ./rules/picks { Picks, Refusal }
+import ./rules/picks { Refusal }
 import ./rules/sample { sample_library }
 import ./rules/sessions { Session }
 import ./rules/wishes { Wishes }
@@ -79,14 +79,7 @@ pub live planned_session = Session {
   children: @group.children.map(child => child.id),
 }
 
-// Records the session, and clears the stack for the next one.
-pub fn finish_story_hour(session: Session) {
-  @store.change(it => {
-    it.add_session(session.day, session.books, session.children)
-    it.plan.picks = Picks()
-  })
-}
-
+pub fn finish_story_hour(session: Session) { @store.change(it => it.finish_story_hour(session)) }
 pub fn put_session(session: Session) { @store.change(it => it.put_session(session)) }
 pub fn delete_session(id: Int) { @store.change(it => it.delete_session(id)) }
 

@@ -98,14 +98,38 @@ pub fn Library.remove_child(edit self, id: ChildId) {
 }
 
 pub fn Library.add_session(edit self, day: Date, books: List<Book>, children: List<ChildId>) {
+  claim @sessions == old @sessions + [Session { id: @last_id, day, books, children }]
+  claim self == Library { ..old self, sessions: @sessions, last_id: @last_id }
+
   id = @new_id()
   @sessions.push(Session { id, day, books, children })
 }
 
-pub fn Library.delete_session(edit self, id: Int) { @sessions.retain(session => session.id != id) }
+// Records the session under a new id, and clears the stack for the next one.
+pub fn Library.finish_story_hour(edit self, session: Session) {
+  claim @sessions == old @sessions + [Session { ..session, id: @last_id }]
+  claim @plan == Plan { ..old @plan, picks: Picks() }
+  claim @families == old @families and @loans == old @loans
+
+  // Nobody forgets a book because another story hour was held, even on the same day.
+  claim every earlier in old @sessions { @sessions.has(earlier) }
+
+  @add_session(session.day, session.books, session.children)
+  @plan.picks = Picks()
+}
+
+pub fn Library.delete_session(edit self, id: Int) {
+  claim @sessions == (old @sessions).filter(session => session.id != id)
+  claim self == Library { ..old self, sessions: @sessions }
+
+  @sessions.retain(session => session.id != id)
+}
 
 // Corrects a session, or brings back one that was deleted.
 pub fn Library.put_session(edit self, session: Session) {
+  claim @sessions == (old @sessions).filter(other => other.id != session.id) + [session]
+  claim self == Library { ..old self, sessions: @sessions }
+
   @delete_session(session.id)
   @sessions.push(session)
 }

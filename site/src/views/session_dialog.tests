@@ -1,4 +1,4 @@
-import test_tabs { css, open_tab, role }
+import test_tabs { css, in_row, open_tab, role }
 import ./helpers { add_books, in_days, stacked, text_of, titles_on }
 
 with test_tabs
@@ -59,4 +59,23 @@ test "a story hour that's recorded late counts from the day that it was held" {
   tab.type("Held on", "{in_days(-28)}")
   tab.click("Save the session")
   expect titles_on(tab, :ready).contains("Little Bird, Big Wind")
+}
+
+test "an afternoon story hour leaves the morning's in the history" {
+  tab = open_tab("/")
+  for book in [Book.bird, :turtle] {
+    add_books(tab, [book])
+    tab.click("We read these")
+    if book == :turtle { tab.click("Juno came") }
+    tab.click("Save the session")
+  }
+
+  tab.reload()
+  expect text_of(tab, "#book-bird .tally") == "0 new · 10 returning"
+  expect text_of(tab, "#book-turtle .tally") == "1 new · 9 returning"
+  tab.click("Past sessions")
+  expect tab.count(css("tbody tr")) == 14
+  tab.click(in_row("Come Out, Turtle", "Delete Mar 1, 2027"))
+  expect tab.count(css("tbody tr")) == 13
+  expect text_of(tab, "tbody tr:first-child .book-tag") == "Little Bird, Big Wind"
 }
