@@ -11,3 +11,7 @@ pub Child is Json
 pub Family is Json
 
 pub fn Family.child_ids(self) -> List<ChildId> { @children.map(child => child.id) }
+
+pub spec fn Family.without(self, id: ChildId) -> Family {
+  Family { ..self, children: @children.filter(child => child.id != id) }
+}

@@ -36,6 +36,12 @@ pub fn Plan.day(self, today: Date) -> Date {
 }
 
 pub fn Plan.set_expected(edit self, children: [ChildId], is_expected: Bool) {
+  claim every id: ChildId {
+    @expected.has(id) == if children.has(id) { is_expected } else { (old @expected).has(id) }
+  }
+
+  claim self == Plan { ..old self, expected: @expected }
+
   @expected.retain(id => not children.has(id))
   if is_expected { @expected.extend(children) }
 }
@@ -91,8 +97,26 @@ pub fn Library.add_family(edit self, name: Str, child_names: [Text]) -> Family {
 
 // A family goes when its last child does.
 pub fn Library.remove_child(edit self, id: ChildId) {
+  // The child leaves their family, the register of every session and the plan.
+  claim @families == (old @families).map(it => it.without(id)).filter(it => it.children.size > 0)
+  claim @sessions == (old @sessions).map(it => it.without(id))
+  claim not @plan.expected.has(id)
+
+  // Nobody else loses their place, their tick or a session that they came to.
+  claim every family in old @families {
+    every child in family.children { @children().has(child) == (child.id != id) }
+  }
+  claim every other: ChildId {
+    if other != id { @plan.expected.has(other) == (old @plan).expected.has(other) }
+  }
+  claim every i in 0..@sessions.size {
+    every other in (old @sessions)[i].children { @sessions[i].children.has(other) == (other != id) }
+  }
+  claim @loans == old @loans and @plan == Plan { ..old @plan, expected: @plan.expected }
+
   for edit family in @families { family.children.retain(child => child.id != id) }
   for edit session in @sessions { session.children.retain(child => child != id) }
+  prove @families == (old @families).map(it => it.without(id))
   @families.retain(family => not family.children.is_empty())
   @plan.set_expected([id], false)
 }

@@ -43,3 +43,7 @@ pub fn last_heard(sessions: [Session], child: ChildId, book: Book, until: Date) 
 pub spec fn heard_at(session: Session, child: ChildId, book: Book, until: Date) -> Bool {
   session.children.has(child) and session.books.has(book) and session.day <= until
 }
+
+pub spec fn Session.without(self, id: ChildId) -> Session {
+  Session { ..self, children: @children.filter(child => child != id) }
+}

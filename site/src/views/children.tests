@@ -44,3 +44,20 @@ test "a half-filled form adds nobody, and a removal can be declined" {
   tab.click("Cancel")
   expect tab.count(css("tbody tr")) == 15
 }
+
+test "a child's removal leaves every other row as it was, even a sibling's" {
+  tab = open_tab("/")
+  tab.click("Children")
+  var rows = tab.texts(css("tbody tr"))
+  for name in ["Sofía", "Pip", "Mia", "Nico"] {
+    tab.click("Remove {name}")
+    tab.click("Remove")
+    rows.retain(row => not row.starts_with(name))
+    expect tab.texts(css("tbody tr")) == rows
+  }
+
+  expect rows.size == 11
+  tab.click("Find books")
+  expect text_of(tab, ".headcount") == "8 children expected"
+  expect tab.is_checked("Bennett") and not tab.is_visible("López")
+}
