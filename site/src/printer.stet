@@ -1,4 +1,4 @@
-// The browser's print dialog. A test can't see that open, so it's behind a port that a test can fake.
+// The browser's print dialog. A test can't see that open, so it's behind a port, to be faked.
 
 pub port Printer {
   print()

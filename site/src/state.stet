@@ -5,7 +5,6 @@ import time { Date }
 import widgets/toasts
 import ./rules/books { Book }
 import ./rules/families { ChildId }
-import ./rules/library { Library }
 import ./rules/listeners { RestWeeks }
 import ./rules/loans { Loan }
 import ./rules/picks { Refusal }
@@ -93,8 +92,6 @@ pub fn welcome_family(name: Str, child_names: [Text]) {
 pub fn remove_child(id: ChildId) { @store.change(it => it.remove_child(id)) }
 
 pub fn start_over() {
-  sample = sample_library(@today)
-
-  // An Undo that's still on offer may hold an old id, so the count carries on.
-  @store.change(it => it = Library { ..sample, last_id: max(it.last_id, sample.last_id) })
+  day = @today
+  @store.change(it => sample.start_over(edit it, day))
 }

@@ -15,3 +15,29 @@ pub fn Family.child_ids(self) -> List<ChildId> { @children.map(child => child.id
 pub spec fn Family.without(self, id: ChildId) -> Family {
   Family { ..self, children: @children.filter(child => child.id != id) }
 }
+
+pub spec fn have_distinct_ids(children: [Child]) -> Bool {
+  every i in 0..children.size {
+    every j in 0..i { children[i].id != children[j].id }
+  }
+}
+
+pub spec fn are_distinct(families: [Family]) -> Bool {
+  every i in 0..families.size {
+    have_distinct_ids(families[i].children)
+      and every j in 0..i { share_no_id(families[i], families[j]) }
+  }
+}
+
+spec fn share_no_id(a: Family, b: Family) -> Bool {
+  a.id != b.id and every child in a.children {
+    every other in b.children { child.id != other.id }
+  }
+}
+
+pub proof fn children_are_distinct(families: [Family]) {
+  require are_distinct(families)
+  claim have_distinct_ids(families.flat_map(family => family.children))
+
+  if families.size > 0 { children_are_distinct(families[..families.size - 1]) }
+}

@@ -2,7 +2,7 @@
 import json { Json }
 import time { Date }
 import ./books { Book }
-import ./families { Child, ChildId, Family }
+import ./families { Child, ChildId, Family, are_distinct, children_are_distinct, have_distinct_ids }
 import ./listeners { Group, RestWeeks }
 import ./loans { Loan, is_out }
 import ./picks { Picks }
@@ -19,16 +19,33 @@ pub data Plan {
   picks: Picks = Picks(),
 }
 
-pub data Library {
-  families: List<Family> = [],
-  sessions: List<Session> = [],
-  loans: List<Loan> = [],
-  plan: Plan = Plan {},
-  // Ids are never reused, so a new child can't inherit the history of one who has left.
-  last_id: Int = 0,
+pub type Library {
+  pub readonly families: List<Family> = [],
+  pub readonly sessions: List<Session> = [],
+  pub loans: List<Loan> = [],
+  pub plan: Plan = Plan {},
+  pub readonly last_id: Int = 0,
 }
+  // No two children share an id, and nor do two families or two sessions.
+  // allow(slow-guard): a thousand families are checked in a moment, as the library is loaded
+  claim are_distinct(@families)
+  // allow(slow-guard): so are ten years of daily sessions
+  claim every i in 0..@sessions.size {
+    every j in 0..i { @sessions[i].id != @sessions[j].id }
+  }
+  // Every id that's in use has been counted, and the count never goes back. So a new child can't
+  // inherit the history of one who has left.
+  claim every family in @families {
+    family.id <= @last_id and every child in family.children { Int(child.id) <= @last_id }
+  }
+  claim every session in @sessions {
+    session.id <= @last_id and every child in session.children { Int(child) <= @last_id }
+  }
+  claim every method { @last_id >= old @last_id }
 
 pub Library is Json
+
+pub fn Library.new() -> Library { Library {} }
 
 // A plan for a day that has gone by moves on to today.
 pub fn Plan.day(self, today: Date) -> Date {
@@ -48,13 +65,34 @@ pub fn Plan.set_expected(edit self, children: [ChildId], is_expected: Bool) {
 
 pub fn Library.children(self) -> List<Child> { @families.flat_map(family => family.children) }
 
+// A form or an Undo may still name a child who has since been removed.
+fn Library.still_here(self, ids: [ChildId]) -> List<ChildId> {
+  claim every id: ChildId {
+    result.has(id)
+      == (ids.has(id) and any family in @families {
+        any child in family.children { child.id == id }
+      })
+  }
+
+  ids.filter(id => @families.any(family => family.children.any(child => child.id == id)))
+}
+
 pub fn Library.group(self, today: Date) -> Group {
   claim result.sessions == @sessions and result.day == @plan.day(today)
+  claim result.rest_weeks == @plan.rest_weeks
+
+  // Nobody is counted twice, and nobody who has left is counted at all.
+  claim have_distinct_ids(result.children)
+  claim every child in result.children {
+    any family in @families { family.children.has(child) }
+  }
+
   claim every child in result.children { @plan.expected.has(child.id) }
   claim every family in @families {
     every child in family.children { result.children.has(child) == @plan.expected.has(child.id) }
   }
 
+  proof children_are_distinct(@families)
   Group {
     children: @children().filter(child => @plan.expected.has(child.id)),
     day: @plan.day(today),
@@ -86,8 +124,21 @@ pub fn Library.add_suggestions(edit self, count: Size, today: Date) -> Size {
 }
 
 pub fn Library.add_family(edit self, name: Str, child_names: [Text]) -> Family {
+  claim result.name == name and result.children.map(child => child.name) == child_names
+  claim @families == old @families + [result]
+  claim @sessions == old @sessions and @loans == old @loans and @plan == old @plan
+  claim result.id > old @last_id and every child in result.children { Int(child.id) > old @last_id }
+
+  // A child who has just joined has heard nothing.
+  claim every child in result.children {
+    every session in @sessions { not session.children.has(child.id) }
+  }
+
   var family = Family { id: @new_id(), name, children: [] }
   for child_name in child_names {
+    invariant have_distinct_ids(family.children)
+    invariant every child in family.children { old @last_id < Int(child.id) <= @last_id }
+
     family.children.push(Child { id: ChildId(@new_id()), name: child_name })
   }
 
@@ -106,12 +157,15 @@ pub fn Library.remove_child(edit self, id: ChildId) {
   claim every family in old @families {
     every child in family.children { @children().has(child) == (child.id != id) }
   }
+
   claim every other: ChildId {
     if other != id { @plan.expected.has(other) == (old @plan).expected.has(other) }
   }
+
   claim every i in 0..@sessions.size {
     every other in (old @sessions)[i].children { @sessions[i].children.has(other) == (other != id) }
   }
+
   claim @loans == old @loans and @plan == Plan { ..old @plan, expected: @plan.expected }
 
   for edit family in @families { family.children.retain(child => child.id != id) }
@@ -122,16 +176,21 @@ pub fn Library.remove_child(edit self, id: ChildId) {
 }
 
 pub fn Library.add_session(edit self, day: Date, books: List<Book>, children: List<ChildId>) {
-  claim @sessions == old @sessions + [Session { id: @last_id, day, books, children }]
-  claim self == Library { ..old self, sessions: @sessions, last_id: @last_id }
+  claim @sessions
+    == old @sessions + [Session { id: @last_id, day, books, children: old @still_here(children) }]
+  claim @last_id > old @last_id
+  claim @families == old @families and @loans == old @loans and @plan == old @plan
 
+  came = @still_here(children)
   id = @new_id()
-  @sessions.push(Session { id, day, books, children })
+  @sessions.push(Session { id, day, books, children: came })
 }
 
 // Records the session under a new id, and clears the stack for the next one.
 pub fn Library.finish_story_hour(edit self, session: Session) {
-  claim @sessions == old @sessions + [Session { ..session, id: @last_id }]
+  claim @sessions
+    == old @sessions
+      + [Session { ..session, id: @last_id, children: old @still_here(session.children) }]
   claim @plan == Plan { ..old @plan, picks: Picks() }
   claim @families == old @families and @loans == old @loans
 
@@ -149,14 +208,21 @@ pub fn Library.delete_session(edit self, id: Int) {
   @sessions.retain(session => session.id != id)
 }
 
-// Corrects a session, or brings back one that was deleted.
+// Corrects a session, or brings back one that was deleted. A child who has left since stays off it.
 pub fn Library.put_session(edit self, session: Session) {
-  claim @sessions == (old @sessions).filter(other => other.id != session.id) + [session]
-  claim self == Library { ..old self, sessions: @sessions }
+  spec kept = Session { ..session, children: old @still_here(session.children) }
+  claim @sessions == (old @sessions).filter(other => other.id != session.id) + [kept]
+  claim @families == old @families and @loans == old @loans and @plan == old @plan
 
+  came = @still_here(session.children)
   @delete_session(session.id)
-  @sessions.push(session)
+
+  // The id is beyond the count if the browser's storage was cleared while Undo was on offer.
+  @last_id = max(@last_id, session.id)
+  @sessions.push(Session { ..session, children: came })
 }
+
+pub fn Library.clear(edit self) { self = Library { last_id: @last_id } }
 
 fn Library.new_id(edit self) -> Int {
   @last_id += 1

@@ -1,6 +1,6 @@
 import ./helpers { in_days, today }
 import ./listeners { Tally }
-import ./sample { sample_library }
+import ./sample { sample_library, start_over }
 
 test "the sample's group is the children of the ticked families" {
   names = sample_library(today).group(today).children.map(child => child.name)
@@ -32,4 +32,48 @@ test "a plan keeps a day that's still to come, but not one that has gone" {
 test "the library reads back as it was saved" {
   library = sample_library(today)
   expect json.try_decode<Library>(json.encode(library)) == library
+}
+
+test "starting over gives the same sample, under ids that were never used" {
+  var library = sample_library(today)
+  used = Int(library.add_family("Ng", ["Bo"]).children[0].id)
+  start_over(edit library, today)
+  expect library.children().size == 15 and library.sessions.size == 12 and library.loans.size == 5
+  expect library.children().all(child => Int(child.id) > used)
+  expect library.sessions.all(session => session.id > used)
+  expect library.group(today).tally(:cat) == Tally { new: 1, rested: 2, recent: 7 }
+}
+
+test "a session that comes back to a library that was wiped takes no later session's id" {
+  var library = Library()
+  library.put_session(Session { id: 1, day: today, books: [:cat], children: [ChildId(4)] })
+  library.add_session(today, [:dog], [])
+  expect library.sessions.map(session => session.id) == [1, 2]
+  expect library.sessions[0].children.is_empty()
+}
+
+// Child 5 has left. The first release's Undo could put such a child back on a register.
+const saved = """
+  \{"families":[
+    \{"id":1,"name":"Ng","children":[\{"id":2,"name":"Bo"\}]\},
+    \{"id":3,"name":"Oz","children":[\{"id":4,"name":"Al"\}]\}],
+  "sessions":[
+    \{"id":6,"day":"2027-01-01","books":["cat"],"children":[2,5]\},
+    \{"id":7,"day":"2027-01-01","books":["dog"],"children":[4]\}],
+  "last_id":7\}
+  """
+
+expect json.try_decode<Library>(saved) is not none
+
+test "a saved library isn't loaded if an id is repeated, or would be given out again" {
+  (good, bad) = each(
+    (`"id":3`, `"id":1`),
+    (`"id":4`, `"id":2`),
+    (`"id":7`, `"id":6`),
+    (`"id":3`, `"id":8`),
+    (`"id":4`, `"id":8`),
+    (`"id":7`, `"id":8`),
+    ("[2,5]", "[2,8]"),
+  )
+  expect json.try_decode<Library>(saved.replace(good, bad)) is none
 }

@@ -57,7 +57,19 @@ table register(child: Str) -> Str {
 }
 
 pub fn sample_library(today: Date) -> Library {
-  var library = Library { loans: sample_loans(today) }
+  var library = Library()
+  start_over(edit library, today)
+  library
+}
+
+// Replaces everything with the sample. That gets new ids, since an Undo that's still on offer, or a
+// form in another tab, may hold an old one.
+pub fn start_over(edit library: Library, today: Date) {
+  claim library.last_id >= old library.last_id
+  claim has_only_ids_after(library, old library.last_id)
+
+  library.clear()
+  library.loans = sample_loans(today)
   library.plan.wishes.theme = :animals
   for row in SampleFamily.all {
     family = library.add_family(row.surname, row.children)
@@ -69,8 +81,12 @@ pub fn sample_library(today: Date) -> Library {
     came = library.children().filter(child => register(child.name)[week] == 'x')
     library.add_session(shift(today, -7 * weeks_ago), books_read(weeks_ago), came.map(it => it.id))
   }
+}
 
-  library
+spec fn has_only_ids_after(library: Library, used: Int) -> Bool {
+  every session in library.sessions { session.id > used } and every family in library.families {
+    family.id > used and every child in family.children { Int(child.id) > used }
+  }
 }
 
 fn sample_loans(today: Date) -> List<Loan> {

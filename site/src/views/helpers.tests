@@ -1,6 +1,8 @@
+import json
 import test_tabs { BrowserTab, css }
 import time { Date }
 import ../rules/books { Book }
+import ../rules/library { Library }
 import ../rules/listeners { Shelf }
 
 pub fn text_of(tab: BrowserTab, selector: Str) -> Text { tab.texts(css(selector)).join(" | ") }
@@ -19,4 +21,15 @@ pub fn stacked(tab: BrowserTab) -> Text { text_of(tab, ".spine strong") }
 
 pub fn numbers_in(text: Str) -> List<Int> {
   text.split(' ').list().filter_map(word => word.to_int())
+}
+
+pub fn record(tab: BrowserTab, books: [Book]) {
+  add_books(tab, books)
+  tab.click("We read these")
+  tab.click("Save the session")
+}
+
+pub fn saved_library(tab: BrowserTab) -> Library {
+  text = tab.stored(:local, "story-hour") else panic("nothing is saved")
+  json.decode_saved<Library>(text)
 }

@@ -1,5 +1,5 @@
 import test_tabs { css, open_tab }
-import ./helpers { text_of }
+import ./helpers { record, saved_library, text_of }
 
 with test_tabs
 
@@ -40,4 +40,30 @@ test "a deleted session stops counting, and Undo brings it back" {
   expect text_of(tab, "#book-cake .tally") == "10 new · 0 returning"
   tab.click("Undo")
   expect text_of(tab, "#book-cake .tally") == "7 new · 3 returning"
+}
+
+test "Undo doesn't bring back the attendance of a child who was removed meanwhile" {
+  tab = open_tab("/")
+  tab.click("Past sessions")
+  tab.click("Delete Feb 22, 2027")
+  tab.click("Children")
+  tab.click("Remove Mia")
+  tab.click("Remove")
+  tab.click("Undo")
+  restored = saved_library(tab).sessions[11]
+  expect "{restored.day}" == "2027-02-22" and restored.children.size == 8
+}
+
+test "an Undo after starting over replaces no session, and gives nobody another's history" {
+  tab = open_tab("/")
+  record(tab, [:bird])
+  tab.click("Past sessions")
+  tab.click("Delete Mar 1, 2027")
+  tab.click("Start over")
+  tab.click("Replace them")
+  tab.click("Find books")
+  record(tab, [:turtle])
+  tab.click("Undo")
+  expect text_of(tab, "#book-turtle .tally") == "0 new · 10 returning"
+  expect text_of(tab, "#book-bird .tally") == "10 new · 0 returning"
 }
