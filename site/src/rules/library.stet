@@ -5,9 +5,9 @@ import ./books { Book }
 import ./families { Child, ChildId, Family, are_distinct, children_are_distinct, have_distinct_ids }
 import ./listeners { Group, RestWeeks }
 import ./loans { Loan, is_out }
-import ./picks { Picks }
+import ./picks { Picks, has_no_repeats }
 import ./sessions { Session }
-import ./suggest { next_book }
+import ./suggest { fits, is_suitable, next_book }
 import ./wishes { Wishes }
 
 // The story hour that's being planned.
@@ -49,6 +49,9 @@ pub fn Library.new() -> Library { Library {} }
 
 // A plan for a day that has gone by moves on to today.
 pub fn Plan.day(self, today: Date) -> Date {
+  claim result >= today and (result == today or @chosen_day == result)
+  claim if @chosen_day is some(chosen) { result >= chosen }
+
   if @chosen_day is some(day) and day > today { day } else { today }
 }
 
@@ -104,16 +107,43 @@ pub fn Library.group(self, today: Date) -> Group {
 pub fn Library.stack(self, today: Date) -> List<Book> {
   claim every book in result { not is_out(@loans, book, @plan.day(today)) }
 
+  // Every other pick is there, in the order that she chose.
+  claim result == @plan.picks.picked().filter(book => not is_out(@loans, book, @plan.day(today)))
+  claim result.size <= 5 and has_no_repeats(result)
+
   @plan.picks.stack(@loans, @plan.day(today))
 }
 
 pub fn Library.add_to_stack(edit self, book: Book, today: Date) {
+  spec before = old @stack(today)
+  claim fails == (is_out(@loans, book, @plan.day(today)) or before.has(book) or before.size == 5)
+  claim if fails { self == old self } else { @stack(today) == before + [book] }
+  claim differ_only_in_picks(self, old self)
+
   day = @plan.day(today)
   @plan.picks.add(book, @loans, day)
 }
 
 // Adds up to `count` books after those that are there, and returns how many it found.
 pub fn Library.add_suggestions(edit self, count: Size, today: Date) -> Size {
+  spec before = old @stack(today)
+  spec listeners = old @group(today)
+  claim result <= count and @stack(today).size == before.size + result
+  claim @stack(today)[..before.size] == before
+  claim every book in @stack(today) {
+    before.has(book) or is_suitable(book, listeners, @plan.wishes, @loans)
+  }
+
+  claim if result > 0 { @stack(today).sum(book => book.minutes) <= 18 } else { self == old self }
+  claim differ_only_in_picks(self, old self)
+
+  // It stops short only if the stack is full, or no suitable book is left that fits.
+  claim if result < count and @stack(today).size < 5 {
+    every book in Book.all {
+      not (is_suitable(book, listeners, @plan.wishes, @loans) and fits(book, @stack(today)))
+    }
+  }
+
   group = @group(today)
   for added in 0..count {
     book = next_book(@stack(today), group, @plan.wishes, @loans) else return added
@@ -121,6 +151,13 @@ pub fn Library.add_suggestions(edit self, count: Size, today: Date) -> Size {
   }
 
   count
+}
+
+spec fn differ_only_in_picks(a: Library, b: Library) -> Bool {
+  a.families == b.families
+    and a.sessions == b.sessions
+    and a.loans == b.loans
+    and a.plan == Plan { ..b.plan, picks: a.plan.picks }
 }
 
 pub fn Library.add_family(edit self, name: Str, child_names: [Text]) -> Family {

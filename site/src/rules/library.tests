@@ -77,3 +77,21 @@ test "a saved library isn't loaded if an id is repeated, or would be given out a
   )
   expect json.try_decode<Library>(saved.replace(good, bad)) is none
 }
+
+test "suggestions follow her own picks, and are for the day that's planned" {
+  var library = sample_library(today)
+  library.add_to_stack(:bird, today)
+
+  // The rabbit would be today's old favorite, but is on loan in five days.
+  library.plan.chosen_day = in_days(5)
+  expect library.add_to_stack(:rabbit, today) fails :on_loan
+  expect library.add_suggestions(1, today) == 1
+  expect library.stack(today) == [:bird, :egg]
+}
+
+test "suggestions stop at a full stack, even with minutes to spare" {
+  var library = sample_library(today)
+  for book in [Book.apple, :egg, :rabbit, :sun] { library.add_to_stack(book, today) }
+  expect library.add_suggestions(3, today) == 1
+  expect library.stack(today).size == 5
+}

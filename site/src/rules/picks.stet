@@ -20,6 +20,9 @@ pub Picks is Json
 
 pub fn Picks.new() -> Picks { Picks { books: [] } }
 
+// For claims in other modules. Code can't call this.
+pub spec fn Picks.picked(self) -> [Book] { @books }
+
 pub fn Picks.stack(self, loans: [Loan], day: Date) -> List<Book> {
   claim every book in result { not is_out(loans, book, day) }
   claim result == @books.filter(book => not is_out(loans, book, day))
@@ -30,6 +33,8 @@ pub fn Picks.stack(self, loans: [Loan], day: Date) -> List<Book> {
 
 // The picks that are out on that day. They return to the stack if the day or the loan changes.
 pub fn Picks.set_aside(self, loans: [Loan], day: Date) -> List<Book> {
+  claim result == @books.filter(book => is_out(loans, book, day))
+
   @books.filter(book => due_back(loans, book, day) is not none)
 }
 
@@ -46,7 +51,11 @@ pub fn Picks.add(edit self, book: Book, loans: [Loan], day: Date) {
   @books = stack + [book]
 }
 
-pub fn Picks.remove(edit self, book: Book) { @books.retain(other => other != book) }
+pub fn Picks.remove(edit self, book: Book) {
+  claim @books == (old @books).filter(other => other != book)
+
+  @books.retain(other => other != book)
+}
 
 // Any pick that `order` leaves out goes last.
 pub fn Picks.arrange(edit self, order: [Book]) {
@@ -57,6 +66,6 @@ pub fn Picks.arrange(edit self, order: [Book]) {
 
 pub fn total_minutes(books: [Book]) -> Int { books.sum(book => book.minutes) }
 
-fn has_no_repeats(books: [Book]) -> Bool {
+pub fn has_no_repeats(books: [Book]) -> Bool {
   books.all(book => books.count(other => other == book) == 1)
 }
