@@ -6,6 +6,7 @@ import ./state
 import ./views/children { Children }
 import ./views/history { History }
 import ./views/planner { Planner }
+import ./views/saving { SavingWarning }
 
 with Printer = BrowserPrinter {}
 
@@ -35,11 +36,7 @@ view Page() {
         view label(item) { {item.label} }
       </tabs.Tabs>
     </header>
-    if state.is_unreadable {
-      <p class="alert warning">
-        "What was saved here couldn't be read, so this is the sample library."
-      </p>
-    }
+    <SavingWarning/>
     <main>
       <tabs.Panel id="screens" class="screen">
         match @screen {

@@ -1,5 +1,6 @@
 // The library as it's saved in the browser, and the changes that the views can make to it.
 import locale
+import router
 import storage
 import time { Date }
 import widgets/toasts
@@ -14,10 +15,11 @@ import ./rules/wishes { Wishes }
 
 pub var today = local_today()
 
-live store = storage.slot("story-hour", sample_library(@today))
+live store = storage.slot("story-hour", sample_library(@today), shows_notice: false)
 
 pub live library = @store.value
 pub live is_unreadable = @store.is_unreadable
+pub live has_unsaved_changes = @store.has_failed
 pub live plan = @library.plan
 pub live wishes = @plan.wishes
 pub live group = @library.group(@today)
@@ -36,6 +38,14 @@ task follow_the_date {
     @today = local_today()
   }
 }
+
+task guard_unsaved_changes {
+  run while @has_unsaved_changes
+
+  await router.ask_before_leaving("Leave, and lose the changes that aren't saved?")
+}
+
+pub fn save_again() { @store.change(_ => {}) }
 
 pub fn set_expected(children: [ChildId], is_expected: Bool) {
   @store.change(it => it.plan.set_expected(children, is_expected))

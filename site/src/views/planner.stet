@@ -13,7 +13,11 @@ import ./stack { StackPanel }
 
 fn record(session: Session) {
   state.finish_story_hour(session)
-  toasts.show("Recorded. The shelves now know who heard what.", kind: :success)
+  if state.has_unsaved_changes {
+    toasts.show("This session isn't saved. See the warning at the top of the page.", kind: :error)
+  } else {
+    toasts.show("Recorded. The shelves now know who heard what.", kind: :success)
+  }
 }
 
 pub view Planner() {
