@@ -8,6 +8,13 @@ import ./views/history { History }
 import ./views/planner { Planner }
 import ./views/saving { SavingWarning }
 
+// These can't be undone, so they never happen without a yes.
+claim before state.start_over() { dialog.confirm returned true }
+claim before state.remove_child(_) { dialog.confirm returned true }
+
+// No handler goes around the check for saved text that can't be read.
+claim never uses Storage.set except [state.change, state.start_over]
+
 with Printer = BrowserPrinter {}
 
 table Screen | label: Str {
@@ -36,7 +43,7 @@ view Page() {
         view label(item) { {item.label} }
       </tabs.Tabs>
     </header>
-    <SavingWarning/>
+    <SavingWarning on.replace={start_over()}/>
     <main>
       <tabs.Panel id="screens" class="screen">
         match @screen {
@@ -52,21 +59,21 @@ view Page() {
   </div>
 }
 
-view Footer() {
-  action start_over() {
-    skip if running
+action start_over() {
+  skip if running
 
-    detail = "Your own sessions, families and loans will be replaced by the made-up ones."
-    if await dialog.confirm(
-      "Start over?",
-      detail: detail,
-      accept: "Replace them",
-      is_destructive: true,
-    ) {
-      state.start_over()
-    }
+  detail = "Your own sessions, families and loans will be replaced by the made-up ones."
+  if await dialog.confirm(
+    "Start over?",
+    detail: detail,
+    accept: "Replace them",
+    is_destructive: true,
+  ) {
+    state.start_over()
   }
+}
 
+view Footer() {
   <footer>
     "The books, families and histories are made up. Your changes stay in this browser. "
     <button class="link" on.click={start_over()}>"Start over"</button>

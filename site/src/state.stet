@@ -1,4 +1,5 @@
 // The library as it's saved in the browser, and the changes that the views can make to it.
+import browser
 import locale
 import router
 import storage
@@ -6,6 +7,7 @@ import time { Date }
 import widgets/toasts
 import ./rules/books { Book }
 import ./rules/families { ChildId }
+import ./rules/library { Library }
 import ./rules/listeners { RestWeeks }
 import ./rules/loans { Loan }
 import ./rules/picks { Refusal }
@@ -13,13 +15,19 @@ import ./rules/sample { sample_library }
 import ./rules/sessions { Session }
 import ./rules/wishes { Wishes }
 
+const storage_key = "story-hour"
+
 pub var today = local_today()
 
-live store = storage.slot("story-hour", sample_library(@today), shows_notice: false)
+live store = storage.slot(storage_key, sample_library(@today), shows_notice: false)
 
-pub live library = @store.value
+// While the saved text can't be read, changes go to this copy of the sample, to leave that text alone.
+var stand_in: Library? = none
+
+pub live library = if @is_unreadable and @stand_in is some(stand_in) { stand_in } else { @store.value }
 pub live is_unreadable = @store.is_unreadable
-pub live has_unsaved_changes = @store.has_failed
+pub live has_failed_to_save = @store.has_failed
+pub live has_unsaved_changes = @has_failed_to_save or (@is_unreadable and @stand_in is not none)
 pub live plan = @library.plan
 pub live wishes = @plan.wishes
 pub live group = @library.group(@today)
@@ -45,20 +53,37 @@ task guard_unsaved_changes {
   await router.ask_before_leaving("Leave, and lose the changes that aren't saved?")
 }
 
-pub fn save_again() { @store.change(_ => {}) }
+// Every change but starting over goes through here.
+fn change<R: Owned, E>(make_change: pure fn(edit Library) -> R fails E) -> R fails E {
+  // A tab that was asleep may not have heard that another wrote what it can't read.
+  @store.read_again()
+  if not @is_unreadable { return @store.change(make_change) }
 
-pub fn set_expected(children: [ChildId], is_expected: Bool) {
-  @store.change(it => it.plan.set_expected(children, is_expected))
+  var changed = copy @library
+  answer = make_change(edit changed)
+  @stand_in = changed
+  answer
 }
 
-pub fn set_day(day: Date) { @store.change(it => it.plan.chosen_day = day) }
-pub fn set_wishes(chosen: Wishes) { @store.change(it => it.plan.wishes = chosen) }
-pub fn set_rest_weeks(weeks: RestWeeks) { @store.change(it => it.plan.rest_weeks = weeks) }
+pub fn save_again() { change(_ => {}) }
+
+pub fn download_saved_text() {
+  text = Storage.get(:local, storage_key) else return
+  Files.download(File([text], "story-hour.json"))
+}
+
+pub fn set_expected(children: [ChildId], is_expected: Bool) {
+  change(it => it.plan.set_expected(children, is_expected))
+}
+
+pub fn set_day(day: Date) { change(it => it.plan.chosen_day = day) }
+pub fn set_wishes(chosen: Wishes) { change(it => it.plan.wishes = chosen) }
+pub fn set_rest_weeks(weeks: RestWeeks) { change(it => it.plan.rest_weeks = weeks) }
 
 // The page offers only books that can be added, but another tab may have just changed that.
 pub fn add_to_stack(book: Book) {
   day = @today
-  @store.change(it => it.add_to_stack(book, day)) catch refusal {
+  change(it => it.add_to_stack(book, day)) catch refusal {
     toasts.show(explain(refusal), kind: :warning)
   }
 }
@@ -69,16 +94,16 @@ table explain(refusal: Refusal) -> Str {
   :full           => "The stack is full."
 }
 
-pub fn remove_from_stack(book: Book) { @store.change(it => it.plan.picks.remove(book)) }
-pub fn arrange_stack(order: [Book]) { @store.change(it => it.plan.picks.arrange(order)) }
+pub fn remove_from_stack(book: Book) { change(it => it.plan.picks.remove(book)) }
+pub fn arrange_stack(order: [Book]) { change(it => it.plan.picks.arrange(order)) }
 
 pub fn add_suggestions(count: Size) -> Size {
   day = @today
-  @store.change(it => it.add_suggestions(count, day))
+  change(it => it.add_suggestions(count, day))
 }
 
-pub fn add_loan(loan: Loan) { @store.change(it => it.loans.push(loan)) }
-pub fn end_loan(loan: Loan) { @store.change(it => it.loans.retain(other => other != loan)) }
+pub fn add_loan(loan: Loan) { change(it => it.loans.push(loan)) }
+pub fn end_loan(loan: Loan) { change(it => it.loans.retain(other => other != loan)) }
 
 // Today's session as it was planned. It gets its id when it's recorded.
 pub live planned_session = Session {
@@ -88,20 +113,21 @@ pub live planned_session = Session {
   children: @group.children.map(child => child.id),
 }
 
-pub fn finish_story_hour(session: Session) { @store.change(it => it.finish_story_hour(session)) }
-pub fn put_session(session: Session) { @store.change(it => it.put_session(session)) }
-pub fn delete_session(id: Int) { @store.change(it => it.delete_session(id)) }
+pub fn finish_story_hour(session: Session) { change(it => it.finish_story_hour(session)) }
+pub fn put_session(session: Session) { change(it => it.put_session(session)) }
+pub fn delete_session(id: Int) { change(it => it.delete_session(id)) }
 
 pub fn welcome_family(name: Str, child_names: [Text]) {
-  @store.change(it => {
+  change(it => {
     family = it.add_family(name, child_names)
     it.plan.set_expected(family.child_ids(), true)
   })
 }
 
-pub fn remove_child(id: ChildId) { @store.change(it => it.remove_child(id)) }
+pub fn remove_child(id: ChildId) { change(it => it.remove_child(id)) }
 
 pub fn start_over() {
   day = @today
+  @stand_in = none
   @store.change(it => sample.start_over(edit it, day))
 }

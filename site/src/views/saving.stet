@@ -1,10 +1,18 @@
 // Warnings that what's on the page isn't what's saved in the browser.
 import ../state
 
-pub view SavingWarning() {
+pub view SavingWarning(on.replace) {
   if state.is_unreadable {
     <div class="alert warning saving" role="alert">
-      <p>"What was saved here couldn't be read, so this is the sample library."</p>
+      <p>
+        <strong>"What was saved here couldn't be read, so this is the sample library. "</strong>
+        "Your changes won't be saved until you replace what's there."
+        if state.has_failed_to_save { " Replacing it failed, so the storage may be full." }
+      </p>
+      <button class="small" on.click={state.download_saved_text()}>
+        "Download what was saved"
+      </button>
+      <button class="small" on.click={on.replace()}>"Replace it"</button>
     </div>
   } else if state.has_unsaved_changes {
     <div class="alert danger saving" role="alert">

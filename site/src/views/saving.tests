@@ -1,5 +1,5 @@
-import test_tabs { css, open_tab, wait }
-import ./helpers { record, text_of }
+import test_tabs { BrowserTab, css, open_blank_tab, open_tab, wait }
+import ./helpers { record, saved_library, text_of }
 
 with test_tabs
 
@@ -52,4 +52,63 @@ test "if another tab saves first, its session is kept, and this tab goes on warn
   tab.reload()
   expect text_of(tab, "#book-bird .tally") == unheard
   expect text_of(tab, "#book-turtle .tally") == heard
+}
+
+const damaged = `{"families":[{"id":1,"name":"Díaz"`
+
+fn open_damaged() -> BrowserTab {
+  tab = open_blank_tab()
+  tab.store(:local, "story-hour", damaged)
+  tab.visit("/")
+  tab
+}
+
+test "text that can't be read is left alone while the sample is used, and can be downloaded" {
+  tab = open_damaged()
+  tab.click("Everyone")
+  record(tab, [:bird])
+  expect text_of(tab, "#book-bird .tally") == "0 new · 15 returning"
+  expect text_of(tab, ".toast").starts_with("This session isn't saved.")
+  expect text_of(tab, ".saving").starts_with("What was saved here couldn't be read")
+  tab.click("Download what was saved")
+  expect tab.downloads().map(file => file.text()) == [damaged]
+  tab.reload()
+  expect tab.browser_messages() == ["Leave site?"]
+  expect tab.stored(:local, "story-hour") == damaged
+}
+
+test "text that can't be read is replaced only after a yes, and then saving resumes" {
+  tab = open_damaged()
+  tab.click("Everyone")
+  tab.click("Replace it")
+  tab.click("Cancel")
+  expect tab.stored(:local, "story-hour") == damaged
+  tab.click("Replace it")
+  tab.click("Replace them")
+  record(tab, [:bird])
+  expect tab.count(css(".saving")) == 0 and saved_library(tab).sessions.size == 13
+  expect text_of(tab, "#book-bird .tally") == heard
+}
+
+test "an open tab doesn't write over text that it can't read, even if it slept through that" {
+  tab = open_tab("/")
+  tab.click("No one")
+  tab.store(:local, "story-hour", damaged, is_heard: each(true, false))
+  tab.click("Everyone")
+  expect tab.stored(:local, "story-hour") == damaged
+  expect text_of(tab, ".saving").starts_with("What was saved here couldn't be read")
+}
+
+test "a replacement that finds the storage full says so, and can be tried again" {
+  tab = open_damaged()
+  tab.set_storage_full(true)
+  tab.click("Replace it")
+  tab.click("Replace them")
+  expect text_of(tab, ".saving").contains("Replacing it failed")
+  expect tab.stored(:local, "story-hour") == damaged
+  tab.set_storage_full(false)
+  tab.click("Replace it")
+  tab.click("Replace them")
+  record(tab, [:bird])
+  expect tab.count(css(".saving")) == 0 and saved_library(tab).sessions.size == 13
 }
