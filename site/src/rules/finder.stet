@@ -23,6 +23,8 @@ pub fn books_on(shelf: Shelf, group: Group, wishes: Wishes, loans: [Loan]) -> Li
     it.tally == group.tally(it.book) and (it.due is not none) == is_out(loans, it.book, group.day)
   }
 
+  claim every it in result { it.due == due_back(loans, it.book, group.day) }
+
   var found = Book.all.map(book => listing(book, group, loans))
   found.retain(it => wishes.allow(it.book) and it.tally.shelf() == shelf)
   found.sort_by(it => (it.due is not none, it.tally.recent, it.tally.rested))

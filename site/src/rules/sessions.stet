@@ -20,6 +20,8 @@ pub fn Session.flaw(self, today: Date) -> Flaw? {
 
 // Returns the day of each session, up to and including `until`, at which the child heard the book.
 pub fn days_heard(sessions: [Session], child: ChildId, book: Book, until: Date) -> List<Date> {
+  claim result.size == sessions.count(it => heard_at(it, child, book, until))
+
   sessions
     .filter(it => it.day <= until and it.children.has(child) and it.books.has(book))
     .map(it => it.day)

@@ -49,3 +49,13 @@ test "a book that comes back keeps its later loan" {
   tab.click("Cancel the loan")
   expect tab.count(css(".lending p")) == 0
 }
+
+test "a book with two loans at once is out until both have ended" {
+  tab = open_tab("/")
+  tab.click("About Do Fish Wear Pajamas?")
+  tab.click("Add a loan")
+  tab.click("Save the loan")
+  expect text_of(tab, "dialog .loan") == "On loan · due Mar 15"
+  tab.click(css(".lending .row:nth-child(2) button"))
+  expect text_of(tab, "dialog .loan") == "On loan · due Mar 10"
+}
