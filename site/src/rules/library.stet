@@ -69,7 +69,7 @@ pub fn Plan.set_expected(edit self, children: [ChildId], is_expected: Bool) {
 pub fn Library.children(self) -> List<Child> { @families.flat_map(family => family.children) }
 
 // A form or an Undo may still name a child who has since been removed.
-fn Library.still_here(self, ids: [ChildId]) -> List<ChildId> {
+pub fn Library.still_here(self, ids: [ChildId]) -> List<ChildId> {
   claim every id: ChildId {
     result.has(id)
       == (ids.has(id) and any family in @families {

@@ -23,7 +23,8 @@ pub view SessionDialog(title: Str, initial: Session, on.save: Session, on.close)
 
   fn save() {
     held_on = @day else return
-    session = Session { ..initial, day: held_on, books: @books, children: @came }
+    children = state.library.still_here(@came)
+    session = Session { ..initial, day: held_on, books: @books, children }
     if session.flaw(state.today) is some(flaw) {
       @problem = explain(flaw)
     } else {

@@ -1,5 +1,5 @@
 import test_tabs { css, in_row, open_tab, role }
-import ./helpers { add_books, in_days, stacked, text_of, titles_on }
+import ./helpers { add_books, in_days, saved_library, stacked, text_of, titles_on }
 
 with test_tabs
 
@@ -78,4 +78,26 @@ test "an afternoon story hour leaves the morning's in the history" {
   tab.click(in_row("Come Out, Turtle", "Delete Mar 1, 2027"))
   expect tab.count(css("tbody tr")) == 13
   expect text_of(tab, "tbody tr:first-child .book-tag") == "Little Bird, Big Wind"
+}
+
+test "a form whose children have all gone, by another tab's doing, records nothing" {
+  (tab, other) = (open_tab("/"), open_tab("/"))
+  add_books(tab, [:bird])
+  tab.click("We read these")
+  other.click("Start over")
+  other.click("Replace them")
+  tab.click("Save the session")
+  expect text_of(tab, "form > [role=alert]") == "Tick at least one child."
+  expect saved_library(tab).sessions.size == 12
+}
+
+test "two tabs that have the form open at once each record a session of their own" {
+  (tab, other) = (open_tab("/"), open_tab("/"))
+  add_books(tab, [:bird])
+  tab.click("We read these")
+  other.click("We read these")
+  other.click("Juno came")
+  tab.click("Save the session")
+  other.click("Save the session")
+  expect saved_library(tab).sessions[12..].map(session => session.children.size) == [10, 9]
 }
