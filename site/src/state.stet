@@ -21,10 +21,16 @@ pub var today = local_today()
 
 live store = storage.slot(storage_key, sample_library(@today), shows_notice: false)
 
-// While the saved text can't be read, changes go to this copy of the sample, to leave that text alone.
+// While the saved text can't be read, changes go to this copy of the sample, to leave that text
+// alone.
 var stand_in: Library? = none
 
-pub live library = if @is_unreadable and @stand_in is some(stand_in) { stand_in } else { @store.value }
+pub live library = if @is_unreadable and @stand_in is some(stand_in) {
+  stand_in
+} else {
+  @store.value
+}
+
 pub live is_unreadable = @store.is_unreadable
 pub live has_failed_to_save = @store.has_failed
 pub live has_unsaved_changes = @has_failed_to_save or (@is_unreadable and @stand_in is not none)
@@ -65,7 +71,9 @@ fn change<R: Owned, E>(make_change: pure fn(edit Library) -> R fails E) -> R fai
   answer
 }
 
-pub fn save_again() { change(_ => {}) }
+pub fn save_again() {
+  change(_ => {})
+}
 
 pub fn download_saved_text() {
   text = Storage.get(:local, storage_key) else return

@@ -9,9 +9,14 @@ import ./wishes { Wishes }
 // The first aim is that every child hears something new, and the second that there's one old
 // favorite. Ties go to the book that fewest have just heard, and then to the liveliest.
 pub fn next_book(stack: [Book], group: Group, wishes: Wishes, loans: [Loan]) -> Book? {
-  claim if result is some(book) { is_suitable(book, group, wishes, loans) and fits(book, stack) }
+  claim if result is some(book) {
+    is_suitable(book, group, wishes, loans) and fits(book, stack)
+  }
+
   claim if result is none {
-    every book in Book.all { not (is_suitable(book, group, wishes, loans) and fits(book, stack)) }
+    every book in Book.all {
+      not (is_suitable(book, group, wishes, loans) and fits(book, stack))
+    }
   }
 
   waiting = Group { ..group, children: group.with_nothing_new(stack) }
@@ -35,7 +40,9 @@ fn could_join(stack: [Book], candidate: Listing) -> Bool {
 }
 
 pub spec fn is_suitable(book: Book, group: Group, wishes: Wishes, loans: [Loan]) -> Bool {
-  wishes.allow(book) and not is_out(loans, book, group.day) and group.tally(book).shelf() != :too_recent
+  wishes.allow(book)
+    and not is_out(loans, book, group.day)
+    and group.tally(book).shelf() != :too_recent
 }
 
 pub spec fn fits(book: Book, stack: [Book]) -> Bool {

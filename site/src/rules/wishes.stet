@@ -34,13 +34,16 @@ pub Wishes is Json
 pub fn Wishes.allow(self, book: Book) -> Bool {
   // The limits are spelled out as the page words them, so that a slip in a table is caught too.
   spec is_off_theme = @theme is some(theme) and not book.themes.has(theme)
-  spec is_too_long = (@length == :short and book.minutes > 3) or (@length == :middling and book.minutes > 5)
-  spec is_too_quiet = (@joining_in == :a_few and book.chances < 3) or (@joining_in == :lots and book.chances < 8)
+  spec is_too_long =
+    (@length == :short and book.minutes > 3) or (@length == :middling and book.minutes > 5)
+  spec is_too_quiet =
+    (@joining_in == :a_few and book.chances < 3) or (@joining_in == :lots and book.chances < 8)
   spec is_too_small = match book.pictures {
     :small => @room != :corner or @least_pictures != :small
     :medium => @room == :hall or @least_pictures == :big
     :big => false
   }
+
   claim result == not (is_off_theme or is_too_long or is_too_quiet or is_too_small)
 
   @is_on_theme(book) and @room.can_see(book) and @passes_filters(book)
