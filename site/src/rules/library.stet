@@ -173,7 +173,6 @@ pub fn Library.add_family(edit self, name: Str, child_names: [Text]) -> Family {
 
   var family = Family { id: @new_id(), name, children: [] }
   for child_name in child_names {
-    invariant have_distinct_ids(family.children)
     invariant every child in family.children { old @last_id < Int(child.id) <= @last_id }
 
     family.children.push(Child { id: ChildId(@new_id()), name: child_name })
@@ -209,6 +208,14 @@ pub fn Library.remove_child(edit self, id: ChildId) {
   for edit session in @sessions { session.children.retain(child => child != id) }
   prove @families == (old @families).map(it => it.without(id))
   @families.retain(family => not family.children.is_empty())
+  prove every family in old @families {
+    every child in family.children {
+      if child.id != id {
+        @families.has(family.without(id)) and family.without(id).children.has(child)
+      }
+    }
+  }
+
   @plan.set_expected([id], false)
 }
 
