@@ -67,3 +67,16 @@ test "an Undo after starting over replaces no session, and gives nobody another'
   expect text_of(tab, "#book-turtle .tally") == "0 new · 10 returning"
   expect text_of(tab, "#book-bird .tally") == "10 new · 0 returning"
 }
+
+test "correcting an old session doesn't make it anyone's latest" {
+  tab = open_tab("/")
+  tab.click("Past sessions")
+  tab.click("Correct Dec 14, 2026")
+  tab.click("Save the session")
+  tab.click("Children")
+  expect tab.texts(css("tbody tr")).has("Mia Chen Cat Says No 4 times Feb 22, 2027 12 28")
+  tab.click("Find books")
+  tab.click("About Panda's Big Yawn")
+  expect text_of(tab, "dialog .is-rested :is(span, small)")
+    == "Freya | Jan 11 | 2 times | Theo | Jan 11"
+}

@@ -101,3 +101,16 @@ test "two tabs that have the form open at once each record a session of their ow
   other.click("Save the session")
   expect saved_library(tab).sessions[12..].map(session => session.children.size) == [10, 9]
 }
+
+test "a pick that was set aside for a loan isn't recorded as read" {
+  tab = open_tab("/")
+  add_books(tab, [:turtle, :bird])
+  tab.click("About Come Out, Turtle")
+  tab.click("Add a loan")
+  tab.click("Save the loan")
+  tab.click("Close")
+  tab.click("We read these")
+  tab.click("Save the session")
+  expect text_of(tab, "#book-bird .tally") == "0 new · 10 returning"
+  expect text_of(tab, "#book-turtle .tally") == "10 new · 0 returning"
+}
