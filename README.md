@@ -26,19 +26,36 @@ The brief doesn't settle these, so they were decided here.
 - **Where are the lines between the shelves?** A book is *new to most* if more than half of the group have never heard it. Otherwise it's *heard too recently* if a third or more heard it less than four weeks ago, and *ready to return* if not. The four weeks can be set from 1 to 12.
 - **What if a book is new to most, but a third have just heard it?** It stays on *new to most*, behind the fresher books, and its dots show the split.
 - **Is a book out on the day that it's due?** Yes, since it may come back after story hour. From the next day it's taken to be back, so an overdue book needs a new loan.
+- **What if the saved library can't be read?** It's left as it is, and can be downloaded. The sample can be used meanwhile, but nothing is saved until she agrees to replace it.
 
 ## The rules that it keeps
 
-These are proved of the functions in site/src/rules, for every history, group and day.
+These are proved of the functions in site/src/rules, for every library and day. The proofs reach the `Library` methods that the page calls, and stop there.
 
-- **A child has heard a book if, and only if, they came to a session where it was read,** on or before the day that's being planned. Their latest hearing decides whether it's recent.
-- **New and returning listeners add up to the expected group.** The group has every ticked child, and none who isn't ticked.
-- **A book that's on loan that day is never in the stack,** even if it was picked before the loan was made or the day was changed.
-- A stack has at most five books, and no repeats. A book is refused only if it's on loan, it's already there, or the stack is full.
-- The shelves follow the lines above, and a book that passes the filters is on just one of them. Which books pass is only tested.
-- A suggested book passes the filters, isn't on loan or on the *too recently* shelf, and keeps the stack within 18 minutes. Adding up the minutes is only tested, and so is whether a book is found, and which.
+**Planning**
 
-Everything else is only tested. That includes all that the page draws and prints, which day it's planning, saving, the forms, and changes to sessions, loans and families. Page tests read the shelves, the counts, the tables and the printout back, and compare them with answers worked out by hand. No test opens the browser's own print dialog.
+- **A child has heard a book if, and only if, they came to a session where it was read,** on or before the day that's being planned. Their latest hearing and the chosen weeks of rest decide whether it's recent.
+- **New and returning listeners add up to the expected group.** The group has every ticked child once, and nobody else.
+- **A book that's on loan that day is never in the stack,** even if it was picked before the loan was made or the day was changed. Every other pick is there, in order. If several loans cover that day, the book is due on the last of their due days.
+- A stack has at most five books, and no repeats. A book is refused only if it's on loan, it's already there, or the stack is full. Otherwise it goes last.
+- A book passes the filters if, and only if, it suits the theme, the room and the three limits. It's then on just one shelf, by the lines above.
+- Suggestions go after her own picks. Each passes the filters, isn't on loan or on the *too recently* shelf, and keeps the stack within 18 minutes. They stop short only if the stack is full or no such book is left. Which book is chosen is only tested.
+
+**The history**
+
+- Recording, correcting or deleting a session leaves every other session as it was, even one on the same day. A session is stored with just the given children who haven't left.
+- Removing a child takes them off their family, every session and the plan. Nobody else loses their place, their tick or a session.
+- No two children share an id, and nor do two families or two sessions. A new one gets an id above all that were used before, even after starting over, so a new child has heard nothing.
+
+**The page as a whole.** These rest on Stet's experimental model of pages.
+
+- Starting over and removing a child happen only after a yes in a dialog.
+- Apart from starting over, everything is saved through one function. That it leaves unreadable text alone is only tested.
+- A request to print calls the browser's `print` once. That the button makes the request is tested with a fake printer, and no test opens the browser's own dialog.
+
+**Checked at run time.** A saved library is checked as it's loaded. If it repeats an id, has one that would be given out again, or breaks the stack's limits, it's treated as unreadable.
+
+**Only tested.** That's everything else: all that the page draws and prints, that each control passes the right values to the right rule, today's date, the order of a shelf or a rearranged stack, the figures under *Children*, the forms, adding and ending loans, and saving, including with full storage, unreadable text or two tabs. Page tests read the shelves, the counts, the tables and the printout back, and compare them with answers worked out by hand.
 
 ## Other things that you may notice
 
@@ -47,11 +64,13 @@ Everything else is only tested. That includes all that the page draws and prints
 - A picked book that's on loan that day is set aside, with a note. It returns if the day or the loan changes, unless another book has been added meanwhile.
 - Suggestions try first to give every child something new, and then to include one old favorite.
 - A plan is for today or later, and moves on to today once its day has passed. A session is recorded for today or earlier, and recording it clears the stack.
+- If a save fails, the change stays on the page, under a warning with a button to try again, and the browser asks before the page is left. If another tab saves meanwhile, its work is kept, and this tab can't save until it's reloaded.
+- Undo brings a session back without any child who has since been removed. Starting over makes all the children anew, so their faces change, and a session that's brought back afterward has nobody.
 - The collection is fixed, and lives in site/src/rules/books.stet.
 
 ## The code
 
-site/src/rules has the rules and the sample, with no vars or views. site/src/state.stet saves the library, and site/src/views draws it. saved/ records the layout of what's saved.
+site/src/rules has the rules and the sample, with no vars or views. site/src/state.stet saves the library, and site/src/views draws it. site/src/printer.stet puts printing behind a port, for the tests. saved/ records the layout of what's saved.
 
 The page uses Stet's look, icons, tabs, dialogs, toasts, MultiSelect, extra/sortable and extra/data_table. It leaves three parts that might have fitted:
 
