@@ -26,11 +26,8 @@ pub fn books_on(shelf: Shelf, group: Group, wishes: Wishes, loans: [Loan]) -> Li
   claim every it in result { it.due == due_back(loans, it.book, group.day) }
 
   var found = Book.all.map(book => listing(book, group, loans))
-  prove every it in found {
-    it.tally == group.tally(it.book) and it.due == due_back(loans, it.book, group.day)
-  }
-
   found.retain(it => wishes.allow(it.book) and it.tally.shelf() == shelf)
   found.sort_by(it => (it.due is not none, it.tally.recent, it.tally.rested))
+  prove every it in found { it == listing(it.book, group, loans) }
   found
 }

@@ -207,6 +207,10 @@ pub fn Library.remove_child(edit self, id: ChildId) {
   for edit family in @families { family.children.retain(child => child.id != id) }
   for edit session in @sessions { session.children.retain(child => child != id) }
   prove @families == (old @families).map(it => it.without(id))
+  prove every family in @families {
+    every child in family.children { child.id != id }
+  }
+
   @families.retain(family => not family.children.is_empty())
   prove every family in old @families {
     every child in family.children {
