@@ -37,8 +37,9 @@ pub live has_unsaved_changes = @has_failed_to_save or (@is_unreadable and @stand
 pub live plan = @library.plan
 pub live wishes = @plan.wishes
 pub live group = @library.group(@today)
+pub live stock = @library.stock(@today)
 pub live stack = @library.stack(@today)
-pub live set_aside = @plan.picks.set_aside(@library.loans, @group.day)
+pub live set_aside = @plan.picks.set_aside(@stock)
 
 fn local_today() -> Date {
   now = Clock.now()

@@ -2,32 +2,32 @@
 import time { Date }
 import ./books { Book }
 import ./listeners { Group, Shelf, Tally }
-import ./loans { Loan, due_back, is_out }
+import ./loans { Stock }
 import ./wishes { Wishes }
 
 // A book as it stands for one group on one day. `due` is none unless it's on loan.
 pub data Listing { key book: Book, tally: Tally, due: Date? }
 
-pub fn listing(book: Book, group: Group, loans: [Loan]) -> Listing {
-  Listing { book, tally: group.tally(book), due: due_back(loans, book, group.day) }
+pub fn listing(book: Book, group: Group, stock: Stock) -> Listing {
+  Listing { book, tally: group.tally(book), due: stock.due_back(book) }
 }
 
 // The freshest books come first, and those that are on loan come last.
-pub fn books_on(shelf: Shelf, group: Group, wishes: Wishes, loans: [Loan]) -> List<Listing> {
+pub fn books_on(shelf: Shelf, group: Group, wishes: Wishes, stock: Stock) -> List<Listing> {
   // A book that suits the wishes is on its own shelf and on no other.
   claim every book in Book.all {
     result.any(it => it.book == book) == (wishes.allow(book) and group.tally(book).shelf() == shelf)
   }
 
   claim every it in result {
-    it.tally == group.tally(it.book) and (it.due is not none) == is_out(loans, it.book, group.day)
+    it.tally == group.tally(it.book) and (it.due is not none) == stock.is_out(it.book)
   }
 
-  claim every it in result { it.due == due_back(loans, it.book, group.day) }
+  claim every it in result { it.due == stock.due_back(it.book) }
 
-  var found = Book.all.map(book => listing(book, group, loans))
+  var found = Book.all.map(book => listing(book, group, stock))
   found.retain(it => wishes.allow(it.book) and it.tally.shelf() == shelf)
   found.sort_by(it => (it.due is not none, it.tally.recent, it.tally.rested))
-  prove every it in found { it == listing(it.book, group, loans) }
+  prove every it in found { it == listing(it.book, group, stock) }
   found
 }

@@ -1,8 +1,9 @@
-import ./helpers { group_of, session, today }
+import ./helpers { all_in, group_of, session, stock_with, today }
+import ./loans { Loan }
 import ./wishes { Narrowing }
 
 fn allowed(wishes: Wishes) -> List<Book> {
-  books_on(:new_to_most, group_of(1, []), wishes, []).map(it => it.book)
+  books_on(:new_to_most, group_of(1, []), wishes, all_in).map(it => it.book)
 }
 
 test "a larger room needs larger pictures" {
@@ -32,6 +33,6 @@ test "a book that's left out is counted under one reason" {
 test "the freshest books come first, and a loaned one comes last" {
   group = group_of(5, [session(7, [:bus], [1]), session(70, [:rocket], [1, 2])])
   loans = [Loan { book: :boat, from: today, due: today }]
-  shelf = books_on(:new_to_most, group, Wishes { theme: :vehicles, room: :hall }, loans)
+  shelf = books_on(:new_to_most, group, Wishes { theme: :vehicles, room: :hall }, stock_with(loans))
   expect shelf.map(it => it.book) == [:tractor, :truck, :rocket, :bus, :boat]
 }

@@ -2,6 +2,7 @@ import time { Date }
 import ./books { Book }
 import ./families { Child, ChildId }
 import ./listeners { Group }
+import ./loans { Loan, Stock }
 import ./sessions { Session }
 
 pub const today = Date { year: 2027, month: 1, day: 8 }
@@ -17,3 +18,9 @@ pub fn group_of(size: Size, sessions: List<Session>) -> Group {
   children = List.filled_by(size, i => Child { id: ChildId(i + 1), name: "Child {i + 1}" })
   Group { children, day: today, rest_weeks: 4, sessions }
 }
+
+pub fn stock_with(loans: List<Loan>, days_ahead: Int = 0) -> Stock {
+  Stock { loans, day: in_days(days_ahead) }
+}
+
+pub const all_in = stock_with([])

@@ -4,7 +4,7 @@ import time { Date }
 import ./books { Book }
 import ./families { Child, ChildId, Family, are_distinct, children_are_distinct, have_distinct_ids }
 import ./listeners { Group, RestWeeks }
-import ./loans { Loan, is_out }
+import ./loans { Loan, Stock }
 import ./picks { Picks, has_no_repeats }
 import ./sessions { Session }
 import ./suggest { fits, is_suitable, next_book }
@@ -104,24 +104,26 @@ pub fn Library.group(self, today: Date) -> Group {
   }
 }
 
+pub fn Library.stock(self, today: Date) -> Stock { Stock { loans: @loans, day: @plan.day(today) } }
+
 pub fn Library.stack(self, today: Date) -> List<Book> {
-  claim every book in result { not is_out(@loans, book, @plan.day(today)) }
+  claim every book in result { not @stock(today).is_out(book) }
 
   // Every other pick is there, in the order that she chose.
-  claim result == @plan.picks.picked().filter(book => not is_out(@loans, book, @plan.day(today)))
+  claim result == @plan.picks.picked().filter(book => not @stock(today).is_out(book))
   claim result.size <= 5 and has_no_repeats(result)
 
-  @plan.picks.stack(@loans, @plan.day(today))
+  @plan.picks.stack(@stock(today))
 }
 
 pub fn Library.add_to_stack(edit self, book: Book, today: Date) {
   spec before = old @stack(today)
-  claim fails == (is_out(@loans, book, @plan.day(today)) or before.has(book) or before.size == 5)
+  claim fails == (@stock(today).is_out(book) or before.has(book) or before.size == 5)
   claim if fails { self == old self } else { @stack(today) == before + [book] }
   claim differ_only_in_picks(self, old self)
 
-  day = @plan.day(today)
-  @plan.picks.add(book, @loans, day)
+  stock = @stock(today)
+  @plan.picks.add(book, stock)
 }
 
 // Adds up to `count` books after those that are there, and returns how many it found.
@@ -131,7 +133,7 @@ pub fn Library.add_suggestions(edit self, count: Size, today: Date) -> Size {
   claim result <= count and @stack(today).size == before.size + result
   claim @stack(today)[..before.size] == before
   claim every book in @stack(today) {
-    before.has(book) or is_suitable(book, listeners, @plan.wishes, @loans)
+    before.has(book) or is_suitable(book, listeners, @plan.wishes, @stock(today))
   }
 
   claim if result > 0 { @stack(today).sum(book => book.minutes) <= 18 } else { self == old self }
@@ -140,13 +142,13 @@ pub fn Library.add_suggestions(edit self, count: Size, today: Date) -> Size {
   // It stops short only if the stack is full, or no suitable book is left that fits.
   claim if result < count and @stack(today).size < 5 {
     every book in Book.all {
-      not (is_suitable(book, listeners, @plan.wishes, @loans) and fits(book, @stack(today)))
+      not (is_suitable(book, listeners, @plan.wishes, @stock(today)) and fits(book, @stack(today)))
     }
   }
 
   group = @group(today)
   for added in 0..count {
-    book = next_book(@stack(today), group, @plan.wishes, @loans) else return added
+    book = next_book(@stack(today), group, @plan.wishes, @stock(today)) else return added
     @add_to_stack(book, today) catch _ { return added }
   }
 

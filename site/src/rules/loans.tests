@@ -1,17 +1,17 @@
-import ./helpers { in_days, today }
+import ./helpers { in_days, stock_with }
 
 fn loan(book: Book, from: Int, due: Int) -> Loan {
   Loan { book, from: in_days(from), due: in_days(due) }
 }
 
 test "of two loans that overlap, the later due day counts, whichever was made first" {
-  expect due_back([loan(:cat, -5, 2), loan(:cat, 0, 9)], :cat, today) == in_days(9)
-  expect due_back([loan(:cat, -5, 9), loan(:cat, 0, 2)], :cat, today) == in_days(9)
+  expect stock_with([loan(:cat, -5, 2), loan(:cat, 0, 9)]).due_back(:cat) == in_days(9)
+  expect stock_with([loan(:cat, -5, 9), loan(:cat, 0, 2)]).due_back(:cat) == in_days(9)
 }
 
 test "another book's loan, or one that hasn't begun, doesn't move the due day" {
   loans = [loan(:cat, 0, 2), loan(:dog, 0, 9), loan(:cat, 5, 90_000)]
-  expect due_back(loans, :cat, today) == in_days(2)
-  expect due_back(loans, :cat, in_days(3)) is none
-  expect due_back([], :cat, today) is none
+  expect stock_with(loans).due_back(:cat) == in_days(2)
+  expect stock_with(loans, days_ahead: 3).due_back(:cat) is none
+  expect stock_with([]).due_back(:cat) is none
 }

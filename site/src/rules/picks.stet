@@ -1,8 +1,7 @@
 // The books that the librarian has picked, and the stack that they make on a given day.
 import json { Json }
-import time { Date }
 import ./books { Book }
-import ./loans { Loan, due_back, is_out }
+import ./loans { Stock }
 
 pub const max_books = 5
 
@@ -23,29 +22,29 @@ pub fn Picks.new() -> Picks { Picks { books: [] } }
 // For claims in other modules. Code can't call this.
 pub spec fn Picks.picked(self) -> [Book] { @books }
 
-pub fn Picks.stack(self, loans: [Loan], day: Date) -> List<Book> {
-  claim every book in result { not is_out(loans, book, day) }
-  claim result == @books.filter(book => not is_out(loans, book, day))
+pub fn Picks.stack(self, stock: Stock) -> List<Book> {
+  claim every book in result { not stock.is_out(book) }
+  claim result == @books.filter(book => not stock.is_out(book))
   claim result.size <= 5 and has_no_repeats(result)
 
-  @books.filter(book => due_back(loans, book, day) is none)
+  @books.filter(book => stock.due_back(book) is none)
 }
 
 // The picks that are out on that day. They return to the stack if the day or the loan changes.
-pub fn Picks.set_aside(self, loans: [Loan], day: Date) -> List<Book> {
-  claim result == @books.filter(book => is_out(loans, book, day))
+pub fn Picks.set_aside(self, stock: Stock) -> List<Book> {
+  claim result == @books.filter(book => stock.is_out(book))
 
-  @books.filter(book => due_back(loans, book, day) is not none)
+  @books.filter(book => stock.due_back(book) is not none)
 }
 
 // Puts the book last in that day's stack. It takes the place of any that were set aside.
-pub fn Picks.add(edit self, book: Book, loans: [Loan], day: Date) {
-  spec before = old @stack(loans, day)
-  claim fails == (is_out(loans, book, day) or before.has(book) or before.size == 5)
-  claim if fails { identical(self, old self) } else { @stack(loans, day) == before + [book] }
+pub fn Picks.add(edit self, book: Book, stock: Stock) {
+  spec before = old @stack(stock)
+  claim fails == (stock.is_out(book) or before.has(book) or before.size == 5)
+  claim if fails { identical(self, old self) } else { @stack(stock) == before + [book] }
 
-  stack = @stack(loans, day)
-  if due_back(loans, book, day) is not none { fail Refusal.on_loan }
+  stack = @stack(stock)
+  if stock.due_back(book) is not none { fail Refusal.on_loan }
   if stack.has(book) { fail Refusal.already_picked }
   if stack.size == max_books { fail Refusal.full }
   @books = stack + [book]

@@ -2,20 +2,20 @@
 import ./books { Book }
 import ./finder { Listing, listing }
 import ./listeners { Group, Shelf }
-import ./loans { Loan, is_out }
+import ./loans { Stock }
 import ./picks { comfortable_minutes, total_minutes }
 import ./wishes { Wishes }
 
 // The first aim is that every child hears something new, and the second that there's one old
 // favorite. Ties go to the book that fewest have just heard, and then to the liveliest.
-pub fn next_book(stack: [Book], group: Group, wishes: Wishes, loans: [Loan]) -> Book? {
+pub fn next_book(stack: [Book], group: Group, wishes: Wishes, stock: Stock) -> Book? {
   claim if result is some(book) {
-    is_suitable(book, group, wishes, loans) and fits(book, stack)
+    is_suitable(book, group, wishes, stock) and fits(book, stack)
   }
 
   claim if result is none {
     every book in Book.all {
-      not (is_suitable(book, group, wishes, loans) and fits(book, stack))
+      not (is_suitable(book, group, wishes, stock) and fits(book, stack))
     }
   }
 
@@ -23,7 +23,7 @@ pub fn next_book(stack: [Book], group: Group, wishes: Wishes, loans: [Loan]) -> 
   has_favorite = stack.any(book => group.tally(book).shelf() != :new_to_most)
   wanted: Shelf = if has_favorite { :new_to_most } else { :ready }
 
-  listings = Book.all.map(book => listing(book, group, loans))
+  listings = Book.all.map(book => listing(book, group, stock))
   candidates = listings.filter(it => wishes.allow(it.book) and could_join(stack, it))
   best = try candidates.min_by(it => {
     (-waiting.tally(it.book).new, it.tally.shelf() != wanted, it.tally.recent, -it.book.chances)
@@ -39,10 +39,8 @@ fn could_join(stack: [Book], candidate: Listing) -> Bool {
     and total_minutes(stack) + candidate.book.minutes <= comfortable_minutes
 }
 
-pub spec fn is_suitable(book: Book, group: Group, wishes: Wishes, loans: [Loan]) -> Bool {
-  wishes.allow(book)
-    and not is_out(loans, book, group.day)
-    and group.tally(book).shelf() != :too_recent
+pub spec fn is_suitable(book: Book, group: Group, wishes: Wishes, stock: Stock) -> Bool {
+  wishes.allow(book) and not stock.is_out(book) and group.tally(book).shelf() != :too_recent
 }
 
 pub spec fn fits(book: Book, stack: [Book]) -> Bool {

@@ -21,7 +21,7 @@ table reaction(listener: Listener) -> (Str, Mood) {
 }
 
 pub view BookDialog(book: Book, on.close) {
-  live listing = finder.listing(book, state.group, state.library.loans)
+  live listing = finder.listing(book, state.group, state.stock)
 
   <dialog.Dialog class="book" aria-label={book.title} on.close={on.close()}>
     <button class="ghost icon close" aria-label="Close" on.click={on.close()}>

@@ -30,7 +30,7 @@ pub view Shelves(on.open: Book) {
 }
 
 view Bookcase(shelf: Shelf, on.open: Book) {
-  live listings = books_on(shelf, state.group, state.wishes, state.library.loans)
+  live listings = books_on(shelf, state.group, state.wishes, state.stock)
 
   <section class="shelf is-{shelf.name}" aria-label={shelf.label}>
     <header>
