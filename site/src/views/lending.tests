@@ -1,4 +1,4 @@
-import test_tabs { css, open_tab }
+import test_tabs { css, open_tab, wait }
 import ./helpers { add_books, in_days, stacked, text_of }
 
 with test_tabs
@@ -58,4 +58,22 @@ test "a book with two loans at once is out until both have ended" {
   expect text_of(tab, "dialog .loan") == "On loan · due Mar 15"
   tab.click(css(".lending .row:nth-child(2) button"))
   expect text_of(tab, "dialog .loan") == "On loan · due Mar 10"
+}
+
+test "an overdue book stays out of the stack until it's back" {
+  tab = open_tab("/")
+  add_books(tab, [:bird, :cat])
+  tab.click("About Little Bird, Big Wind")
+  tab.click("Add a loan")
+  tab.click("Save the loan")
+  tab.close()
+  wait(24h * 15)
+  later = open_tab("/")
+  later.type("Day", "{in_days(each(0, 7))}")
+  expect stacked(later) == "Cat Says No"
+  expect text_of(later, "#book-bird .loan") == "Overdue · due Mar 15"
+  later.click("About Little Bird, Big Wind")
+  later.click("It's back")
+  later.click("Close")
+  expect stacked(later) == "Little Bird, Big Wind | Cat Says No"
 }
