@@ -109,6 +109,12 @@ pub fn Library.stock(self, today: Date) -> Stock { Stock { loans: @loans, day: @
 pub fn Library.stack(self, today: Date) -> List<Book> {
   claim every book in result { not @stock(today).is_out(book) }
 
+  // She's never sent for a book that has gone out and hasn't come back, unless it's still expected
+  // before the story hour.
+  claim every loan in @loans {
+    if result.has(loan.book) and loan.from <= today { today <= loan.due < @plan.day(today) }
+  }
+
   // Every other pick is there, in the order that she chose.
   claim result == @plan.picks.picked().filter(book => not @stock(today).is_out(book))
   claim result.size <= 5 and has_no_repeats(result)
