@@ -25,7 +25,7 @@ The brief doesn't settle these, so they were decided here.
 
 - **Where are the lines between the shelves?** A book is *new to most* if more than half of the group have never heard it. Otherwise it's *heard too recently* if a third or more heard it less than four weeks ago, and *ready to return* if not. The four weeks can be set from 1 to 12.
 - **What if a book is new to most, but a third have just heard it?** It stays on *new to most*, behind the fresher books, and its dots show the split.
-- **Is a book out on the day that it's due?** Yes, since it may come back after story hour. From the next day it's taken to be back, so an overdue book needs a new loan.
+- **Is a book out on the day that it's due?** Yes, since it may come back after story hour. A plan for a later day expects it back. But once it's overdue, it's out on every day until she opens its cover and presses **It's back**.
 - **What if the saved library can't be read?** It's left as it is, and can be downloaded. The sample can be used meanwhile, but nothing is saved until she agrees to replace it.
 
 ## The rules that it keeps
@@ -36,7 +36,7 @@ These are proved of the functions in site/src/rules, for every library and day. 
 
 - **A child has heard a book if, and only if, they came to a session where it was read,** on or before the day that's being planned. Their latest hearing and the chosen weeks of rest decide whether it's recent.
 - **New and returning listeners add up to the expected group.** The group has every ticked child once, and nobody else.
-- **A book that's on loan that day is never in the stack,** even if it was picked before the loan was made or the day was changed. Every other pick is there, in order. If several loans cover that day, the book is due on the last of their due days.
+- **A book that's on loan that day is never in the stack,** even if it was picked before the loan was made or the day was changed. Nor is an overdue one. Every other pick is there, in order. If several loans cover that day, the book is due on the last of their due days.
 - A stack has at most five books, and no repeats. A book is refused only if it's on loan, it's already there, or the stack is full. Otherwise it goes last.
 - A book passes the filters if, and only if, it suits the theme, the room and the three limits. It's then on just one shelf, by the lines above.
 - Suggestions go after her own picks. Each passes the filters, isn't on loan or on the *too recently* shelf, and keeps the stack within 18 minutes. They stop short only if the stack is full or no such book is left. Which book is chosen is only tested.

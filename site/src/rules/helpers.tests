@@ -20,7 +20,7 @@ pub fn group_of(size: Size, sessions: List<Session>) -> Group {
 }
 
 pub fn stock_with(loans: List<Loan>, days_ahead: Int = 0) -> Stock {
-  Stock { loans, day: in_days(days_ahead) }
+  Stock { loans, day: in_days(days_ahead), today }
 }
 
 pub const all_in = stock_with([])

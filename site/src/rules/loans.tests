@@ -15,3 +15,9 @@ test "another book's loan, or one that hasn't begun, doesn't move the due day" {
   expect stock_with(loans, days_ahead: 3).due_back(:cat) is none
   expect stock_with([]).due_back(:cat) is none
 }
+
+test "a book that's due today is expected by next week, but one that was due yesterday isn't" {
+  next_week = stock_with([loan(:cat, -14, 0), loan(:dog, -14, -1)], days_ahead: 7)
+  expect next_week.due_back(:cat) is none
+  expect next_week.due_back(:dog) == in_days(-1)
+}

@@ -9,7 +9,7 @@ const usual_loan_days = 14
 
 pub view Lending(book: Book) {
   var is_adding = false
-  live loans = state.library.loans.filter(loan => loan.book == book and loan.due >= state.today)
+  live loans = state.library.loans.filter(loan => loan.book == book)
 
   <section class="lending" aria-label="Loans" tabindex="-1">
     for i, loan in @loans key i {

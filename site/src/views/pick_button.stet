@@ -18,7 +18,8 @@ pub view PickButton(listing: Listing) {
   }
 
   if listing.due is some(due) {
-    <p class="loan">"On loan · due {locale.date(due, :month_and_day)}"</p>
+    status = if due < state.today { "Overdue" } else { "On loan" }
+    <p class="loan">"{status} · due {locale.date(due, :month_and_day)}"</p>
   } else {
     <button
       class="small pick"
