@@ -110,3 +110,12 @@ test "a saved stack loses a book whose loan began while the page was closed" {
   later.click("Dismiss Hop, Hop, Flop")
   expect later.count(css(".set-aside")) == 0
 }
+
+test "a book that's set aside keeps its place when another is added" {
+  tab = open_tab("/")
+  add_books(tab, [:rabbit])
+  tab.type("Day", "{in_days(5)}")
+  add_books(tab, [:cat])
+  tab.type("Day", "{in_days(4)}")
+  expect stacked(tab) == "Hop, Hop, Flop | Cat Says No"
+}
