@@ -104,7 +104,9 @@ pub fn Library.group(self, today: Date) -> Group {
   }
 }
 
-pub fn Library.stock(self, today: Date) -> Stock { Stock { loans: @loans, day: @plan.day(today), today } }
+pub fn Library.stock(self, today: Date) -> Stock {
+  Stock { loans: @loans, day: @plan.day(today), today }
+}
 
 pub fn Library.stack(self, today: Date) -> List<Book> {
   claim every book in result { not @stock(today).is_out(book) }

@@ -43,6 +43,14 @@ pub fn Picks.add(edit self, book: Book, stock: Stock) {
   claim fails == (stock.is_out(book) or before.has(book) or before.size == 5)
   claim if fails { identical(self, old self) } else { @stack(stock) == before + [book] }
 
+  // No pick is lost, except for one that has to make room.
+  claim if (old @books).size < 5 {
+    every pick in old @books { @books.has(pick) }
+  }
+
+  claim @books.size >= (old @books).size
+  claim every pick in @books { pick == book or (old @books).has(pick) }
+
   stack = @stack(stock)
   if stock.due_back(book) is not none { fail Refusal.on_loan }
   if stack.has(book) { fail Refusal.already_picked }
