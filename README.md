@@ -61,7 +61,7 @@ These are proved of the functions in site/src/rules, for every library and day. 
 
 - The story room needs medium or big pictures, and the hall needs big ones. A group that's too large for the room gets a warning.
 - A book that's too recent can still be added by hand. The stack warns about it, about running over 18 minutes, and about pictures that a new room makes too small.
-- A picked book that's on loan that day is set aside, with a note. It returns if the day or the loan changes, unless another book has been added meanwhile.
+- A picked book that's on loan that day is set aside, with a note. It returns if the day or the loan changes, unless its place has been needed: a sixth pick replaces the last that's set aside.
 - Suggestions try first to give every child something new, and then to include one old favorite.
 - A plan is for today or later, and moves on to today once its day has passed. A session is recorded for today or earlier, and recording it clears the stack.
 - If a save fails, the change stays on the page, under a warning with a button to try again, and the browser asks before the page is left. If another tab saves meanwhile, its work is kept, and this tab can't save until it's reloaded.

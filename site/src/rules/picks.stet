@@ -37,7 +37,8 @@ pub fn Picks.set_aside(self, stock: Stock) -> List<Book> {
   @books.filter(book => stock.due_back(book) is not none)
 }
 
-// Puts the book last in that day's stack. It takes the place of any that were set aside.
+// Puts the book last in that day's stack. If there are five picks already, it takes the place of
+// the last that was set aside.
 pub fn Picks.add(edit self, book: Book, stock: Stock) {
   spec before = old @stack(stock)
   claim fails == (stock.is_out(book) or before.has(book) or before.size == 5)
@@ -55,7 +56,18 @@ pub fn Picks.add(edit self, book: Book, stock: Stock) {
   if stock.due_back(book) is not none { fail Refusal.on_loan }
   if stack.has(book) { fail Refusal.already_picked }
   if stack.size == max_books { fail Refusal.full }
-  @books = stack + [book]
+  if @books.size == max_books {
+    spare = @books.find_last_where(pick => stock.due_back(pick) is not none)
+      else panic("a stack that's short of its picks has one set aside")
+    spec picks = @books
+    _ = @books.remove(spare)
+    prove picks == picks[..spare] + [picks[spare]] + picks[spare + 1..]
+    prove @books == picks[..spare] + picks[spare + 1..]
+    prove @stack(stock) == stack
+  }
+
+  prove not @books.has(book) and has_no_repeats(@books)
+  @books.push(book)
 }
 
 pub fn Picks.remove(edit self, book: Book) {
