@@ -80,3 +80,38 @@ test "correcting an old session doesn't make it anyone's latest" {
   expect text_of(tab, "dialog .is-rested :is(span, small)")
     == "Freya | Jan 11 | 2 times | Theo | Jan 11"
 }
+
+test "a form that was left open doesn't undo another tab's correction or deletion" {
+  (tab, other) = (open_tab("/"), open_tab("/"))
+  tab.click("Past sessions")
+  tab.click("Correct Feb 22, 2027")
+  other.click("Past sessions")
+  if each(true, false) {
+    other.click("Correct Feb 22, 2027")
+    other.click("Mia came")
+    other.click("Save the session")
+  } else {
+    other.click("Delete Feb 22, 2027")
+  }
+
+  sessions = saved_library(other).sessions
+  tab.click("Juno came")
+  tab.click("Save the session")
+  expect saved_library(tab).sessions == sessions
+  expect text_of(tab, "form > [role=alert]").starts_with("This session was changed or deleted")
+  expect tab.is_checked("Juno came")
+}
+
+test "an Undo doesn't write over a session that's there again" {
+  tab = open_tab("/")
+  tab.click("Past sessions")
+  tab.click("Delete Feb 22, 2027")
+
+  // Clearing the storage brings the sample's sessions back.
+  tab.store(:local, "story-hour", none)
+  tab.click("Correct Feb 22, 2027")
+  tab.click("Mia came")
+  tab.click("Save the session")
+  tab.click("Undo")
+  expect saved_library(tab).sessions[11].children.size == 8
+}
