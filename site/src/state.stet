@@ -123,8 +123,12 @@ pub live planned_session = Session {
 }
 
 pub fn finish_story_hour(session: Session) { change(it => it.finish_story_hour(session)) }
-pub fn put_session(session: Session) { change(it => it.put_session(session)) }
 pub fn delete_session(id: Int) { change(it => it.delete_session(id)) }
+pub fn restore_session(session: Session) { change(it => it.restore_session(session)) }
+
+pub fn correct_session(seen: Session, corrected: Session) {
+  change(it => it.correct_session(seen, corrected))
+}
 
 pub fn welcome_family(name: Str, child_names: [Text]) {
   change(it => {

@@ -266,8 +266,26 @@ pub fn Library.delete_session(edit self, id: Int) {
   @sessions.retain(session => session.id != id)
 }
 
-// Corrects a session, or brings back one that was deleted. A child who has left since stays off it.
-pub fn Library.put_session(edit self, session: Session) {
+// `seen` is the session as it was when she began to correct it.
+pub fn Library.correct_session(edit self, seen: Session, corrected: Session) {
+  // Nothing that she hasn't seen is written over, and nothing that was deleted comes back.
+  claim every other in old @sessions { other == seen or @sessions.has(other) }
+  claim every session in @sessions {
+    any earlier in old @sessions { earlier.id == session.id }
+  }
+
+  @put_session(Session { ..corrected, id: seen.id })
+}
+
+// Brings back a session that was deleted.
+pub fn Library.restore_session(edit self, session: Session) {
+  claim every other in old @sessions { @sessions.has(other) }
+
+  @put_session(session)
+}
+
+// A child who has left since the session was read stays off it.
+fn Library.put_session(edit self, session: Session) {
   spec kept = Session { ..session, children: old @still_here(session.children) }
   claim @sessions == (old @sessions).filter(other => other.id != session.id) + [kept]
   claim @families == old @families and @loans == old @loans and @plan == old @plan

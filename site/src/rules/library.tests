@@ -46,7 +46,7 @@ test "starting over gives the same sample, under ids that were never used" {
 
 test "a session that comes back to a library that was wiped takes no later session's id" {
   var library = Library()
-  library.put_session(Session { id: 1, day: today, books: [:cat], children: [ChildId(4)] })
+  library.restore_session(Session { id: 1, day: today, books: [:cat], children: [ChildId(4)] })
   library.add_session(today, [:dog], [])
   expect library.sessions.map(session => session.id) == [1, 2]
   expect library.sessions[0].children.is_empty()

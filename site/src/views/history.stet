@@ -34,7 +34,7 @@ action delete(session: Session) {
     "The session on {locale.date(session.day)} was deleted.",
     "Undo",
   ) {
-    state.put_session(session)
+    state.restore_session(session)
   }
 }
 
@@ -75,7 +75,7 @@ pub view History() {
       key={session.id}
       title="Correct this session"
       initial={session}
-      on.save={state.put_session(value)}
+      on.save={state.correct_session(session, value)}
       on.close={@editing = none}
     />
   }
