@@ -44,6 +44,7 @@ These are proved of the functions in site/src/rules, for every library and day. 
 **The history**
 
 - Recording, correcting or deleting a session leaves every other session as it was, even one on the same day. A session is stored with just the given children who haven't left.
+- A correction is saved if, and only if, the session is still as it was when the form opened. Undo never replaces a session that's there.
 - Removing a child takes them off their family, every session and the plan. Nobody else loses their place, their tick or a session.
 - No two children share an id, and nor do two families or two sessions. A new one gets an id above all that were used before, even after starting over, so a new child has heard nothing.
 

@@ -126,7 +126,7 @@ pub fn finish_story_hour(session: Session) { change(it => it.finish_story_hour(s
 pub fn delete_session(id: Int) { change(it => it.delete_session(id)) }
 pub fn restore_session(session: Session) { change(it => it.restore_session(session)) }
 
-pub fn correct_session(seen: Session, corrected: Session) {
+pub fn correct_session(seen: Session, corrected: Session) -> Bool {
   change(it => it.correct_session(seen, corrected))
 }
 

@@ -266,32 +266,41 @@ pub fn Library.delete_session(edit self, id: Int) {
   @sessions.retain(session => session.id != id)
 }
 
-// `seen` is the session as it was when she began to correct it.
-pub fn Library.correct_session(edit self, seen: Session, corrected: Session) {
+// `seen` is the session as it was when she began to correct it. Returns false if it has been
+// changed or deleted since.
+pub fn Library.correct_session(edit self, seen: Session, corrected: Session) -> Bool {
+  spec kept = Session { ..corrected, id: seen.id, children: old @still_here(corrected.children) }
+  claim result == (old @sessions).has(seen)
+  claim if result {
+    @sessions == (old @sessions).filter(other => other.id != seen.id) + [kept]
+  }
+
+  claim if not result { self == old self }
+  claim @families == old @families and @loans == old @loans and @plan == old @plan
+
   // Nothing that she hasn't seen is written over, and nothing that was deleted comes back.
   claim every other in old @sessions { other == seen or @sessions.has(other) }
   claim every session in @sessions {
     any earlier in old @sessions { earlier.id == session.id }
   }
 
-  @put_session(Session { ..corrected, id: seen.id })
+  if not @sessions.has(seen) { return false }
+  @delete_session(seen.id)
+  @restore_session(Session { ..corrected, id: seen.id })
+  true
 }
 
-// Brings back a session that was deleted.
+// Brings back a session that was deleted, unless it's back already. A child who has left since
+// stays off it.
 pub fn Library.restore_session(edit self, session: Session) {
+  spec kept = Session { ..session, children: old @still_here(session.children) }
+  spec is_back = any other in old @sessions { other.id == session.id }
+  claim if is_back { self == old self } else { @sessions == old @sessions + [kept] }
+  claim @families == old @families and @loans == old @loans and @plan == old @plan
   claim every other in old @sessions { @sessions.has(other) }
 
-  @put_session(session)
-}
-
-// A child who has left since the session was read stays off it.
-fn Library.put_session(edit self, session: Session) {
-  spec kept = Session { ..session, children: old @still_here(session.children) }
-  claim @sessions == (old @sessions).filter(other => other.id != session.id) + [kept]
-  claim @families == old @families and @loans == old @loans and @plan == old @plan
-
+  if @sessions.any(other => other.id == session.id) { return }
   came = @still_here(session.children)
-  @delete_session(session.id)
 
   // The id is beyond the count if the browser's storage was cleared while Undo was on offer.
   @last_id = max(@last_id, session.id)

@@ -71,14 +71,29 @@ pub view History() {
     <data_table.Footer table={@table}/>
   </div>
   if @editing is some(session) {
-    <SessionDialog
-      key={session.id}
-      title="Correct this session"
-      initial={session}
-      on.save={state.correct_session(session, value)}
-      on.close={@editing = none}
-    />
+    <Correction key={session.id} seen={session} on.close={@editing = none}/>
   }
+}
+
+view Correction(seen: Session, on.close) {
+  var refusal = ""
+
+  fn save(corrected: Session) {
+    if state.correct_session(seen, corrected) {
+      on.close()
+    } else {
+      @refusal = "This session was changed or deleted while the form was open. Cancel to see it."
+    }
+  }
+
+  <SessionDialog
+    key={seen.id}
+    title="Correct this session"
+    initial={seen}
+    refusal={@refusal}
+    on.save={save(value)}
+    on.close={on.close()}
+  />
 }
 
 view Titles(session: Session) {

@@ -41,7 +41,10 @@ pub view Planner() {
       key="new"
       title="Record this story hour"
       initial={state.planned_session}
-      on.save={record(value)}
+      on.save={
+        record(value)
+        @is_recording = false
+      }
       on.close={@is_recording = false}
     />
   }

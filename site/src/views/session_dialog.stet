@@ -15,11 +15,19 @@ table explain(flaw: Flaw) -> Str {
   :nobody_came   => "Tick at least one child."
 }
 
-pub view SessionDialog(title: Str, initial: Session, on.save: Session, on.close) {
+// The caller closes the form once the session is taken, or else says why it wasn't in `refusal`.
+pub view SessionDialog(
+  title: Str,
+  initial: Session,
+  refusal: Str = "",
+  on.save: Session,
+  on.close,
+) {
   var day: Date? = initial.day
   var books = initial.books
   var came = initial.children
   var problem = ""
+  live alert: Text = if @problem.is_empty() { refusal } else { @problem }
 
   fn save() {
     held_on = @day else return
@@ -28,8 +36,8 @@ pub view SessionDialog(title: Str, initial: Session, on.save: Session, on.close)
     if session.flaw(state.today) is some(flaw) {
       @problem = explain(flaw)
     } else {
+      @problem = ""
       on.save(session)
-      on.close()
     }
   }
 
@@ -40,7 +48,7 @@ pub view SessionDialog(title: Str, initial: Session, on.save: Session, on.close)
       <label>"Held on" <input type="date" required value={edit @day}/></label>
       <BooksField books={edit @books}/>
       <Attendance came={edit @came}/>
-      if not @problem.is_empty() { <p class="danger" role="alert">{@problem}</p> }
+      if not @alert.is_empty() { <p class="danger" role="alert">{@alert}</p> }
       <footer>
         <button type="button" on.click={on.close()}>"Cancel"</button>
         <button class="primary">"Save the session"</button>
