@@ -29,6 +29,13 @@ pub fn record(tab: BrowserTab, books: [Book]) {
   tab.click("Save the session")
 }
 
+pub fn add_family(tab: BrowserTab, name: Str, child: Str) {
+  tab.click("Add a family")
+  tab.type("Family name", name)
+  tab.paste("Children's names", "{child},")
+  tab.click("Add to the rug")
+}
+
 pub fn saved_library(tab: BrowserTab) -> Library {
   text = tab.stored(:local, "story-hour") else panic("nothing is saved")
   json.decode_saved<Library>(text)

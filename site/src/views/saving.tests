@@ -1,5 +1,5 @@
 import test_tabs { BrowserTab, css, open_blank_tab, open_tab, wait }
-import ./helpers { record, saved_library, text_of }
+import ./helpers { add_family, record, saved_library, text_of }
 
 with test_tabs
 
@@ -111,4 +111,23 @@ test "a replacement that finds the storage full says so, and can be tried again"
   tab.click("Replace them")
   record(tab, [:bird])
   expect tab.count(css(".saving")) == 0 and saved_library(tab).sessions.size == 13
+}
+
+// Leaves an Undo on offer, for a session at which only a new child heard the bird book.
+fn delete_a_newcomers_session(tab: BrowserTab) {
+  tab.click("No one")
+  add_family(tab, "Ng", "Bo")
+  record(tab, [:bird])
+  tab.click("Past sessions")
+  tab.click("Delete Mar 1, 2027")
+  tab.click("Find books")
+}
+
+test "an Undo after unreadable text is replaced gives nobody another child's history" {
+  tab = open_damaged()
+  delete_a_newcomers_session(tab)
+  tab.click("Replace it")
+  tab.click("Replace them")
+  tab.click("Undo")
+  expect text_of(tab, "#book-bird .tally") == unheard
 }
