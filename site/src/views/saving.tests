@@ -131,3 +131,30 @@ test "an Undo after unreadable text is replaced gives nobody another child's his
   tab.click("Undo")
   expect text_of(tab, "#book-bird .tally") == unheard
 }
+
+type Ending = started_over | cleared | cleared_and_started_over | damaged_and_replaced
+
+test "however a library ends, and in whichever tab, the next shares no new id with it" {
+  set_time_limit(5m)
+  tab = if each(true, false) { open_tab("/") } else { open_damaged() }
+  actor = if each(true, false) { tab } else { open_tab("/") }
+  ending = each(Ending.all)
+  delete_a_newcomers_session(tab)
+  match ending {
+    :started_over => {}
+    :cleared | :cleared_and_started_over => tab.store(:local, "story-hour", none)
+    :damaged_and_replaced => tab.store(:local, "story-hour", damaged)
+  }
+
+  if ending != :cleared {
+    actor.click("Start over")
+    actor.click("Replace them")
+  }
+
+  add_family(actor, "Oz", "Al")
+  record(actor, [:turtle])
+  tab.click("Undo")
+  expect text_of(tab, "#book-bird .tally") == "11 new · 0 returning"
+  expect text_of(tab, "#book-turtle .tally") == "0 new · 11 returning"
+  expect saved_library(tab).sessions.size == 14
+}
