@@ -46,7 +46,7 @@ These are proved of the functions in site/src/rules, for every library and day. 
 - Recording, correcting or deleting a session leaves every other session as it was, even one on the same day. A session is stored with just the given children who haven't left.
 - A correction is saved if, and only if, the session is still as it was when the form opened. Undo never replaces a session that's there.
 - Removing a child takes them off their family, every session and the plan. Nobody else loses their place, their tick or a session.
-- No two children share an id, and nor do two families or two sessions. A new one gets an id above all that were used before, even after starting over, so a new child has heard nothing.
+- No two children share an id, and nor do two families or two sessions. A new one gets an id above all that were used before, even after starting over, so a new child has heard nothing. That isn't proved across storage that was cleared or can't be read. There the count starts from a random place, which is tested.
 
 **The page as a whole.** These rest on Stet's experimental model of pages.
 

@@ -60,13 +60,24 @@ task guard_unsaved_changes {
   await router.ask_before_leaving("Leave, and lose the changes that aren't saved?")
 }
 
+// If no library can be read, nor can its count of ids, though an Undo or a form in any tab may
+// still hold some. So new ones are counted from a random place, far from those.
+fn id_to_skip_to() -> Int { if @store.found is none { Random.below(1 << 40) } else { 0 } }
+
 // Every change but starting over goes through here.
 fn change<R: Owned, E>(make_change: pure fn(edit Library) -> R fails E) -> R fails E {
   // A tab that was asleep may not have heard that another wrote what it can't read.
   @store.read_again()
-  if not @is_unreadable { return @store.change(make_change) }
+  id = id_to_skip_to()
+  if not @is_unreadable {
+    return @store.change(it => {
+      it.skip_ids_to(id)
+      make_change(edit it)
+    })
+  }
 
   var changed = copy @library
+  changed.skip_ids_to(id)
   answer = make_change(edit changed)
   @stand_in = changed
   answer
@@ -140,7 +151,11 @@ pub fn welcome_family(name: Str, child_names: [Text]) {
 pub fn remove_child(id: ChildId) { change(it => it.remove_child(id)) }
 
 pub fn start_over() {
-  day = @today
+  @store.read_again()
+  (day, id) = (@today, id_to_skip_to())
   @stand_in = none
-  @store.change(it => sample.start_over(edit it, day))
+  @store.change(it => {
+    it.skip_ids_to(id)
+    sample.start_over(edit it, day)
+  })
 }

@@ -309,6 +309,8 @@ pub fn Library.restore_session(edit self, session: Session) {
 
 pub fn Library.clear(edit self) { self = Library { last_id: @last_id } }
 
+pub fn Library.skip_ids_to(edit self, id: Int) { @last_id = max(@last_id, id) }
+
 fn Library.new_id(edit self) -> Int {
   @last_id += 1
   @last_id
