@@ -114,3 +114,18 @@ test "a pick that was set aside for a loan isn't recorded as read" {
   expect text_of(tab, "#book-bird .tally") == "0 new · 10 returning"
   expect text_of(tab, "#book-turtle .tally") == "10 new · 0 returning"
 }
+
+test "a title that's typed but not picked isn't dropped from the session" {
+  tab = open_tab("/")
+  add_books(tab, [:bird])
+  tab.click("We read these")
+  tab.type("Books read", "Come Out, Turtle")
+  tab.press_in("Save the session", "enter")
+  expect saved_library(tab).sessions.size == 12
+  expect text_of(tab, "form > [role=alert]")
+    == "Pick “Come Out, Turtle” from the list, or clear it."
+  tab.type("Books read", "turtle")
+  tab.click(role(:option, "Come Out, Turtle"))
+  tab.click("Save the session")
+  expect saved_library(tab).sessions[12].books == [:bird, :turtle]
+}
