@@ -129,3 +129,20 @@ test "a title that's typed but not picked isn't dropped from the session" {
   tab.click("Save the session")
   expect saved_library(tab).sessions[12].books == [:bird, :turtle]
 }
+
+test "either form is saved just when no title is left in its field, however it's sent" {
+  set_time_limit(5m)
+  tab = open_tab("/")
+  add_books(tab, [:bird])
+  if each(true, false) {
+    tab.click("We read these")
+  } else {
+    tab.click("Past sessions")
+    tab.click("Correct Feb 22, 2027")
+  }
+
+  typed = each(" ", "turt", "tutle")
+  tab.type("Books read", typed)
+  tab.press_in(each("Save the session", "Held on"), "enter")
+  expect tab.is_visible(css("dialog")) == not typed.is_blank()
+}
