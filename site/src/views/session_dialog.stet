@@ -25,6 +25,7 @@ pub view SessionDialog(
 ) {
   var day: Date? = initial.day
   var books = initial.books
+  var search = ""
   var came = initial.children
   var problem = ""
   live alert: Text = if @problem.is_empty() { refusal } else { @problem }
@@ -33,7 +34,9 @@ pub view SessionDialog(
     held_on = @day else return
     children = state.library.still_here(@came)
     session = Session { ..initial, day: held_on, books: @books, children }
-    if session.flaw(state.today) is some(flaw) {
+    if not @search.is_blank() {
+      @problem = "Pick “{@search}” from the list, or clear it."
+    } else if session.flaw(state.today) is some(flaw) {
       @problem = explain(flaw)
     } else {
       @problem = ""
@@ -46,7 +49,7 @@ pub view SessionDialog(
     <h2>{title}</h2>
     <form on.submit={save()}>
       <label>"Held on" <input type="date" required value={edit @day}/></label>
-      <BooksField books={edit @books}/>
+      <BooksField books={edit @books} search={edit @search}/>
       <Attendance came={edit @came}/>
       if not @alert.is_empty() { <p class="danger" role="alert">{@alert}</p> }
       <footer>
@@ -61,9 +64,7 @@ fn option_for(book: Book) -> combobox.Option {
   combobox.Option { value: book.name, label: book.title }
 }
 
-view BooksField(edit books: List<Book>) {
-  var search = ""
-
+view BooksField(edit books: List<Book>, edit search: Text) {
   <div class="labeled">
     <label for="books-read">"Books read"</label>
     <combobox.MultiSelect
