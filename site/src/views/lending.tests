@@ -77,3 +77,12 @@ test "an overdue book stays out of the stack until it's back" {
   later.click("Close")
   expect stacked(later) == "Little Bird, Big Wind | Cat Says No"
 }
+
+test "a double click cancels one loan, and not the next as well" {
+  tab = open_tab("/")
+  tab.click("About Hop, Hop, Flop")
+  tab.click("Add a loan")
+  tab.click("Save the loan")
+  tab.double_click("Cancel the loan")
+  expect text_of(tab, ".lending p") == "On loan from Mar 1 to Mar 15."
+}
