@@ -1,5 +1,6 @@
 import test_tabs { css, open_tab }
-import ./views/helpers { numbers_in }
+import ./rules/books { Book }
+import ./views/helpers { add_books, numbers_in }
 
 with test_tabs
 
@@ -44,4 +45,30 @@ test "after any clicking about, the counts add up and no loaned book is in the s
     on_loan = tab.texts(css(".on-loan .title"))
     expect not tab.texts(css(".spine strong")).any(title => on_loan.has(title))
   }
+}
+
+test "in any list, a double click takes away just one row" {
+  set_time_limit(2m)
+  tab = open_tab("/")
+  add_books(tab, [:rabbit, :bird, :cat, :dog])
+  for book in [Book.bird, :rabbit] {
+    tab.click("About {book.title}")
+    tab.click("Add a loan")
+    tab.click("Save the loan")
+    tab.click("Close")
+  }
+
+  (opener, buttons, first) = each(
+    ("Find books", ".spine button", "Take out Cat Says No"),
+    ("Find books", ".set-aside button", "Dismiss Hop, Hop, Flop"),
+    ("About Hop, Hop, Flop", ".lending .row button", "Cancel the loan"),
+    ("Past sessions", "[aria-label^=Delete]", "Delete Feb 22, 2027"),
+  )
+  tab.click(opener)
+  before = tab.count(css(buttons))
+
+  // Asking for the layout moves the test to Chromium, where rows slide under the pointer.
+  _ = tab.bounding_box(first)
+  tab.double_click(first)
+  expect tab.count(css(buttons)) == before - 1
 }
