@@ -4,6 +4,7 @@ import time { Date }
 import ../rules/books { Book }
 import ../rules/loans { Loan }
 import ../state
+import ./clicks { is_first_click }
 
 const usual_loan_days = 14
 
@@ -16,7 +17,7 @@ pub view Lending(book: Book) {
       dates = "{locale.date(loan.from, :month_and_day)} to {locale.date(loan.due, :month_and_day)}"
       <div class="row">
         <p>"On loan from {dates}."</p>
-        <button class="small" on.click={state.end_loan(loan)}>
+        <button class="small" on.click={if is_first_click(event) { state.end_loan(loan) }}>
           if loan.from <= state.today { "It's back" } else { "Cancel the loan" }
         </button>
       </div>

@@ -85,4 +85,6 @@ test "a double click cancels one loan, and not the next as well" {
   tab.click("Save the loan")
   tab.double_click("Cancel the loan")
   expect text_of(tab, ".lending p") == "On loan from Mar 1 to Mar 15."
+  tab.press_in("It's back", "enter")
+  expect tab.count(css(".lending p")) == 0
 }
