@@ -1,5 +1,5 @@
 import test_tabs { BrowserTab, css, open_tab }
-import ./helpers { text_of }
+import ./helpers { add_books, add_family, text_of }
 
 with test_tabs
 
@@ -60,4 +60,17 @@ test "a child's removal leaves every other row as it was, even a sibling's" {
   tab.click("Find books")
   expect text_of(tab, ".headcount") == "8 children expected"
   expect tab.is_checked("Bennett") and not tab.is_visible("López")
+}
+
+test "two children with one name can be told apart when attendance is ticked" {
+  tab = open_tab("/")
+  add_family(tab, "Ng", "Mia")
+  add_books(tab, [:bird])
+  tab.click("We read these")
+  expect tab.texts(css(".attendance label", showing: "Mia")) == ["Mia Chen", "Mia Ng"]
+  tab.click("Mia Chen came")
+  tab.click("Save the session")
+  tab.click("No one")
+  tab.click("Ng")
+  expect text_of(tab, "#book-bird .tally") == "0 new · 1 returning"
 }
