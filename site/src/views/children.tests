@@ -1,5 +1,5 @@
 import test_tabs { BrowserTab, css, open_tab }
-import ./helpers { add_books, add_family, text_of }
+import ./helpers { add_books, add_family, record, text_of }
 
 with test_tabs
 
@@ -73,4 +73,30 @@ test "two children with one name can be told apart when attendance is ticked" {
   tab.click("No one")
   tab.click("Ng")
   expect text_of(tab, "#book-bird .tally") == "0 new · 1 returning"
+}
+
+test "wherever a namesake is named without their family beside them, it's added" {
+  set_time_limit(2m)
+  tab = open_tab("/")
+  name = each("Mia", "mia")
+  tab.click("No one")
+  tab.click("Abara")
+  tab.click("Chen")
+  add_family(tab, "Ng", name)
+  record(tab, [:bird])
+  add_books(tab, [:bird])
+  expect text_of(tab, ".verdict li:first-child") == "Nothing new for Zuri, Mia Chen, and {name} Ng."
+  tab.set_printing(true)
+  expect text_of(tab, ".register li") == "Zuri | Mia Chen | {name} Ng"
+  tab.set_printing(false)
+  tab.click("About Little Bird, Big Wind")
+  expect text_of(tab, ".listeners span") == "Zuri | Mia Chen | {name} Ng"
+  tab.click("Close")
+  tab.click("Past sessions")
+  expect text_of(tab, "tbody tr:first-child > :nth-child(3)") == "Zuri, Mia Chen, {name} Ng"
+  tab.click("Children")
+  tab.click("Remove {name} Ng")
+  expect tab.is_visible("Remove {name} Ng?")
+  tab.click("Remove")
+  expect tab.is_visible("Remove Mia")
 }
