@@ -67,6 +67,7 @@ These are proved of the functions in site/src/rules, for every library and day. 
 - A plan is for today or later, and moves on to today once its day has passed. A session is recorded for today or earlier, and recording it clears the stack.
 - If a save fails, the change stays on the page, under a warning with a button to try again, and the browser asks before the page is left. If another tab saves meanwhile, its work is kept, and this tab can't save until it's reloaded.
 - Undo brings a session back without any child who has since been removed. Starting over makes all the children anew, so their faces change, and a session that's brought back afterward has nobody.
+- Children who share a name are shown with their family's name too.
 - The collection is fixed, and lives in site/src/rules/books.stet.
 
 ## The code

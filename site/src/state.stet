@@ -6,7 +6,7 @@ import storage
 import time { Date }
 import widgets/toasts
 import ./rules/books { Book }
-import ./rules/families { ChildId }
+import ./rules/families { Child, ChildId, display_names }
 import ./rules/library { Library }
 import ./rules/listeners { RestWeeks }
 import ./rules/loans { Loan }
@@ -40,6 +40,10 @@ pub live group = @library.group(@today)
 pub live stock = @library.stock(@today)
 pub live stack = @library.stack(@today)
 pub live set_aside = @plan.picks.set_aside(@stock)
+live names = display_names(@library.families)
+
+// A child who was removed a moment ago may still be on the screen.
+pub fn name_of(child: Child) -> Text { @names.get(child.id) else child.name }
 
 fn local_today() -> Date {
   now = Clock.now()

@@ -1,5 +1,6 @@
 // The families who come to story hour.
 import json { Json }
+import unicode
 
 pub type ChildId = distinct Int
 
@@ -11,6 +12,24 @@ pub Child is Json
 pub Family is Json
 
 pub fn Family.child_ids(self) -> List<ChildId> { @children.map(child => child.id) }
+
+// A child goes by their own name, and by their family's too if another child shares it.
+pub fn display_names(families: [Family]) -> Map<ChildId, Text> {
+  var namesakes = Map<Text, Int>()
+  for child in families.flat_map(family => family.children) {
+    namesakes.get_or_insert(unicode.name_key(child.name), 0) += 1
+  }
+
+  var names = Map<ChildId, Text>()
+  for family in families {
+    for child in family.children {
+      is_unique = namesakes.get(unicode.name_key(child.name)) == 1
+      names[child.id] = if is_unique { child.name } else { "{child.name} {family.name}" }
+    }
+  }
+
+  names
+}
 
 pub spec fn Family.without(self, id: ChildId) -> Family {
   Family { ..self, children: @children.filter(child => child.id != id) }

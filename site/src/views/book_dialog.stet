@@ -63,7 +63,7 @@ view Listeners(book: Book, kind: Listener) {
       for child in @children {
         <li>
           <Face child={child.id} mood={mood}/>
-          <span>{child.name}</span>
+          <span>{state.name_of(child)}</span>
           <LastHeard child={child} book={book}/>
         </li>
       }

@@ -43,7 +43,7 @@ action remove(child: Child) {
 
   detail = "Their attendance goes too, and this can't be undone."
   if await dialog.confirm(
-    "Remove {child.name}?",
+    "Remove {state.name_of(child)}?",
     detail: detail,
     accept: "Remove",
     is_destructive: true,
@@ -98,7 +98,11 @@ view Cell(row: ChildRow, field: Str, text: Str) {
       <span class="muted">"No repeats yet"</span>
     }
     "actions" => {
-      <button class="ghost icon" aria-label="Remove {row.child.name}" on.click={remove(row.child)}>
+      <button
+        class="ghost icon"
+        aria-label="Remove {state.name_of(row.child)}"
+        on.click={remove(row.child)}
+      >
         <Icon name={icons.trash_2}/>
       </button>
     }

@@ -21,7 +21,7 @@ fn row_for(session: Session) -> SessionRow {
   SessionRow {
     day: session.day,
     titles: session.books.map(book => book.title).join(", "),
-    names: came.map(child => child.name).join(", "),
+    names: came.map(child => state.name_of(child)).join(", "),
     headcount: came.size,
     session,
   }

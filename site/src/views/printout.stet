@@ -22,7 +22,7 @@ pub view Printout() {
     </ol>
     <h2>"Who came?"</h2>
     <ul class="bare register">
-      for child in state.group.children { <li>{child.name}</li> }
+      for child in state.group.children { <li>{state.name_of(child)}</li> }
     </ul>
     <p class="others">"Anyone else:"</p>
   </article>

@@ -88,14 +88,14 @@ view Attendance(edit came: List<ChildId>) {
         <label>
           <input
             type="checkbox"
-            aria-label="{child.name} came"
+            aria-label="{state.name_of(child)} came"
             checked={@came.has(child.id)}
             on.change={
               if checked { @came.push(child.id) } else { @came.retain(id => id != child.id) }
             }
           />
           <Face child={child.id}/>
-          <span>{child.name}</span>
+          <span>{state.name_of(child)}</span>
         </label>
       }
     </div>

@@ -5,7 +5,7 @@ import ../rules/picks { comfortable_minutes, total_minutes }
 import ../state
 
 pub view Verdict() {
-  live left_out = state.group.with_nothing_new(state.stack).map(child => child.name)
+  live left_out = state.group.with_nothing_new(state.stack).map(child => state.name_of(child))
   live too_recent = state.stack.filter(book => state.group.tally(book).shelf() == :too_recent)
 
   <ul class="bare verdict" aria-live="polite">
