@@ -1,5 +1,6 @@
+import json
 import test_tabs { BrowserTab, css, open_blank_tab, open_tab, wait }
-import ./helpers { add_family, record, saved_library, text_of }
+import ./helpers { add_books, add_family, record, saved_library, stacked, text_of }
 
 with test_tabs
 
@@ -157,4 +158,15 @@ test "however a library ends, and in whichever tab, the next shares no new id wi
   expect text_of(tab, "#book-bird .tally") == "11 new · 0 returning"
   expect text_of(tab, "#book-turtle .tally") == "0 new · 11 returning"
   expect saved_library(tab).sessions.size == 14
+}
+
+test "a tab that slept through a loan takes the book out of its stack as it's shown again" {
+  tab = open_tab("/")
+  add_books(tab, [:bird, :cat])
+  var library = saved_library(tab)
+  library.loans[0].book = :bird
+  tab.hide()
+  tab.store(:local, "story-hour", json.encode(library), is_heard: false)
+  tab.show()
+  expect stacked(tab) == "Cat Says No"
 }
