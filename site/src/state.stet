@@ -58,6 +58,15 @@ task follow_the_date {
   }
 }
 
+// A tab that's out of sight may be frozen, and miss both midnight and other tabs' saves.
+task catch_up {
+  loop {
+    await Window.wait_for(["visibilitychange"])
+    @today = local_today()
+    @store.read_again()
+  }
+}
+
 task guard_unsaved_changes {
   run while @has_unsaved_changes
 

@@ -34,7 +34,9 @@ test "once there's room, another try or the next change saves the session" {
   tab = open_tab("/")
   tab.set_storage_full(true)
   record(tab, [:bird])
+  tab.hide()
   tab.set_storage_full(false)
+  tab.show()
   tab.click(each("Try saving again", "Any theme"))
   expect tab.count(css(".saving")) == 0
   tab.reload()
