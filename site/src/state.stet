@@ -75,7 +75,9 @@ task guard_unsaved_changes {
 
 // If no library can be read, nor can its count of ids, though an Undo or a form in any tab may
 // still hold some. So new ones are counted from a random place, far from those.
-fn id_to_skip_to() -> Int { if @store.found is none { Random.below(1 << 40) } else { 0 } }
+fn id_to_skip_to() -> Int {
+  if @store.found is none { Random.below(1 << 40) } else { 0 }
+}
 
 // Every change but starting over goes through here.
 fn change<R: Owned, E>(make_change: pure fn(edit Library) -> R fails E) -> R fails E {

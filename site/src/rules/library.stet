@@ -105,16 +105,21 @@ pub fn Library.group(self, today: Date) -> Group {
 }
 
 pub fn Library.stock(self, today: Date) -> Stock {
+  // The loans are judged for the same day as the listeners.
+  claim result.loans == @loans and result.day == @group(today).day and result.today == today
+
   Stock { loans: @loans, day: @plan.day(today), today }
 }
 
 pub fn Library.stack(self, today: Date) -> List<Book> {
   claim every book in result { not @stock(today).is_out(book) }
 
-  // She's never sent for a book that has gone out and hasn't come back, unless it's still expected
-  // before the story hour.
+  // She's never sent for a book that goes out before the story hour, unless it's still expected
+  // back in time.
   claim every loan in @loans {
-    if result.has(loan.book) and loan.from <= today { today <= loan.due < @plan.day(today) }
+    if result.has(loan.book) and loan.from <= @plan.day(today) {
+      today <= loan.due < @plan.day(today)
+    }
   }
 
   // Every other pick is there, in the order that she chose.

@@ -79,6 +79,11 @@ pub fn Picks.remove(edit self, book: Book) {
 // Any pick that `order` leaves out goes last.
 pub fn Picks.arrange(edit self, order: [Book]) {
   claim is_permutation(@books, old @books)
+  claim every later in 0..@books.size {
+    every earlier in 0..later {
+      if order.find(@books[later]) is some(place) { order[..=place].has(@books[earlier]) }
+    }
+  }
 
   @books.sort_by(book => order.find(book) else order.size)
 }

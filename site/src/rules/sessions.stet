@@ -13,6 +13,8 @@ pub Session is Json
 pub type Flaw = in_the_future | no_books | nobody_came
 
 pub fn Session.flaw(self, today: Date) -> Flaw? {
+  claim (result is none) == (@day <= today and @books.size > 0 and @children.size > 0)
+
   if @day > today { return :in_the_future }
   if @books.is_empty() { return :no_books }
   if @children.is_empty() { :nobody_came } else { none }

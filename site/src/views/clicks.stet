@@ -1,2 +1,2 @@
-// When a click removes a row, the next slides under the pointer, and gets the rest of a double click.
+// When a click removes a row, the next slides under the pointer, and would get a second click.
 pub fn is_first_click(click: PointerEvent) -> Bool { click.click_count <= 1 }
