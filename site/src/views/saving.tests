@@ -172,3 +172,12 @@ test "a tab that slept through a loan takes the book out of its stack as it's sh
   tab.show()
   expect stacked(tab) == "Cat Says No"
 }
+
+test "the warning about unreadable text says that a replacement keeps nothing done meanwhile" {
+  tab = open_damaged()
+  record(tab, [:bird])
+  expect text_of(tab, ".saving").contains("Nothing that you do now will be kept.")
+  tab.click("Replace it")
+  tab.click("Replace them")
+  expect text_of(tab, "#book-bird .tally") == unheard
+}
