@@ -26,7 +26,7 @@ The brief doesn't settle these, so they were decided here.
 - **Where are the lines between the shelves?** A book is *new to most* if more than half of the group have never heard it. Otherwise it's *heard too recently* if a third or more heard it less than four weeks ago, and *ready to return* if not. The four weeks can be set from 1 to 12.
 - **What if a book is new to most, but a third have just heard it?** It stays on *new to most*, behind the fresher books, and its dots show the split.
 - **Is a book out on the day that it's due?** Yes, since it may come back after story hour. A plan for a later day expects it back. But once it's overdue, it's out on every day until she opens its cover and presses **It's back**.
-- **What if the saved library can't be read?** It's left as it is, and can be downloaded. The sample can be used meanwhile, but nothing is saved until she agrees to replace it.
+- **What if the saved library can't be read?** It's left as it is, and can be downloaded. The sample can be used meanwhile, but that work isn't kept. Saving resumes once she agrees to replace it, which starts over.
 
 ## The rules that it keeps
 

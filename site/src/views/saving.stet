@@ -6,7 +6,7 @@ pub view SavingWarning(on.replace) {
     <div class="alert warning saving" role="alert">
       <p>
         <strong>"What was saved here couldn't be read, so this is the sample library. "</strong>
-        "Your changes won't be saved until you replace what's there."
+        "Nothing that you do now will be kept. To save again, replace what's there and start over."
         if state.has_failed_to_save { " Replacing it failed, so the storage may be full." }
       </p>
       <button class="small" on.click={state.download_saved_text()}>
