@@ -24,8 +24,12 @@ It's written in Stet, whose pages are experimental. It has been tried only in Ch
 The brief doesn't settle these, so they were decided here.
 
 - **Where are the lines between the shelves?** A book is *new to most* if more than half of the group have never heard it. Otherwise it's *heard too recently* if a third or more heard it less than four weeks ago, and *ready to return* if not. The four weeks can be set from 1 to 12.
-- **What if a book is new to most, but a third have just heard it?** It stays on *new to most*, behind the fresher books, and its dots show the split.
+- **What if a book is new to most, but a third have just heard it?** It stays on *new to most*, behind the fresher books, and its dots show the split. So a book that four of nine heard last week can be suggested, with no warning. The alternative is to let *too recently* win.
 - **Is a book out on the day that it's due?** Yes, since it may come back after story hour. A plan for a later day expects it back. But once it's overdue, it's out on every day until she opens its cover and presses **It's back**.
+- **Which day is shown if one loan follows another?** The current loan's due day, though the book stays out of the stack through both. The alternative is the first day that it's free.
+- **What if a story hour is recorded on a later day?** The form offers today's date and today's stack, so she has to change the date, and add back a book that was read and then lent. The alternative is to offer the day and stack that were planned.
+- **Should recording always clear the stack?** It does, even if the form was used for an old session with other books, or another tab has added picks since. The alternative is to clear only the books that were read.
+- **Should a half-filled form be guarded?** Escape, Cancel or a reload drops it without asking.
 - **What if the saved library can't be read?** It's left as it is, and can be downloaded. The sample can be used meanwhile, but that work isn't kept. Saving resumes once she agrees to replace it, which starts over.
 
 ## The rules that it keeps
@@ -54,9 +58,9 @@ These are proved of the functions in site/src/rules, for every library and day. 
 - Apart from starting over, everything is saved through one function. That it leaves unreadable text alone is only tested.
 - A request to print calls the browser's `print` once. That the button makes the request is tested with a fake printer, and no test opens the browser's own dialog.
 
-**Checked at run time.** A saved library is checked as it's loaded. If it repeats an id, has one that would be given out again, or breaks the stack's limits, it's treated as unreadable.
+**Checked at run time.** A saved library is checked as it's loaded. If it repeats an id, has one that would be given out again, or breaks the stack's limits, it's treated as unreadable. A missing field isn't an error, so some other JSON object loads as an empty library.
 
-**Only tested.** That's everything else: all that the page draws and prints, that each control passes the right values to the right rule, today's date, the order of a shelf, the figures under *Children*, the forms, adding and ending loans, and saving, including with full storage, unreadable text or two tabs. Page tests read the shelves, the counts, the tables and the printout back, and compare them with answers worked out by hand.
+**Only tested.** That's everything else: all that the page draws and prints, that each control passes the right values to the right rule, today's date, the order of a shelf, the figures under *Children*, the names of namesakes, the forms, adding and ending loans, and saving, including with full storage, unreadable text or two tabs. Page tests read the shelves, the counts, the tables and the printout back, and compare them with answers worked out by hand.
 
 ## Other things that you may notice
 
@@ -65,7 +69,9 @@ These are proved of the functions in site/src/rules, for every library and day. 
 - A picked book that's on loan that day is set aside, with a note. It returns if the day or the loan changes, unless its place has been needed: a sixth pick replaces the last that's set aside.
 - Suggestions try first to give every child something new, and then to include one old favorite.
 - A plan is for today or later, and moves on to today once its day has passed. A session is recorded for today or earlier, and recording it clears the stack.
-- If a save fails, the change stays on the page, under a warning with a button to try again, and the browser asks before the page is left. If another tab saves meanwhile, its work is kept, and this tab can't save until it's reloaded.
+- If a save fails, the change stays on the page, under a warning with a button to try again, and the browser asks before the page is left. If another tab saves meanwhile, its work is kept, and this tab can neither save nor see that work, such as a new loan, until it's reloaded.
+- A browser that's killed can lose the last minute of saves.
+- A session's form isn't saved while a title is typed in it but not picked.
 - Undo brings a session back without any child who has since been removed. Starting over makes all the children anew, so their faces change, and a session that's brought back afterward has nobody.
 - Children who share a name are shown with their family's name too.
 - The collection is fixed, and lives in site/src/rules/books.stet.
