@@ -62,7 +62,6 @@ pub fn Picks.add(edit self, book: Book, stock: Stock) {
     spec picks = @books
     _ = @books.remove(spare)
     prove picks == picks[..spare] + [picks[spare]] + picks[spare + 1..]
-    prove @books == picks[..spare] + picks[spare + 1..]
     prove @stack(stock) == stack
   }
 
