@@ -7,7 +7,6 @@ import extra/data_table
 import widgets/toasts
 import ../rules/sessions { Session }
 import ../state
-import ./clicks { is_first_click }
 import ./cover { color_class }
 import ./session_dialog { SessionDialog }
 
@@ -112,11 +111,7 @@ view RowButtons(session: Session, on.correct) {
     <button class="ghost icon" aria-label="Correct {day}" on.click={on.correct()}>
       <Icon name={icons.pencil}/>
     </button>
-    <button
-      class="ghost icon"
-      aria-label="Delete {day}"
-      on.click={if is_first_click(event) { delete(session) }}
-    >
+    <button class="ghost icon" aria-label="Delete {day}" on.click={delete(session)}>
       <Icon name={icons.trash_2}/>
     </button>
   </div>

@@ -4,7 +4,6 @@ import time { Date }
 import ../rules/books { Book }
 import ../rules/loans { Loan }
 import ../state
-import ./clicks { is_first_click }
 
 const usual_loan_days = 14
 
@@ -13,11 +12,12 @@ pub view Lending(book: Book) {
   live loans = state.library.loans.filter(loan => loan.book == book)
 
   <section class="lending" aria-label="Loans" tabindex="-1">
-    for i, loan in @loans key i {
+    // Two loans may be alike. But by position alone, the next would inherit an ended one's button.
+    for i, loan in @loans key "{i} {loan.from} {loan.due}" {
       dates = "{locale.date(loan.from, :month_and_day)} to {locale.date(loan.due, :month_and_day)}"
       <div class="row">
         <p>"On loan from {dates}."</p>
-        <button class="small" on.click={if is_first_click(event) { state.end_loan(loan) }}>
+        <button class="small" on.click={state.end_loan(loan)}>
           if loan.from <= state.today { "It's back" } else { "Cancel the loan" }
         </button>
       </div>

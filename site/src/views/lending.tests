@@ -78,12 +78,18 @@ test "an overdue book stays out of the stack until it's back" {
   expect stacked(later) == "Little Bird, Big Wind | Cat Says No"
 }
 
-test "a double click cancels one loan, and not the next as well" {
+test "a double click or Enter cancels one loan, and not the next as well" {
   tab = open_tab("/")
   tab.click("About Hop, Hop, Flop")
   tab.click("Add a loan")
   tab.click("Save the loan")
-  tab.double_click("Cancel the loan")
+  if each(true, false) {
+    tab.double_click("Cancel the loan")
+  } else {
+    tab.press_in("Cancel the loan", "enter")
+    tab.press("enter")
+  }
+
   expect text_of(tab, ".lending p") == "On loan from Mar 1 to Mar 15."
   tab.press_in("It's back", "enter")
   expect tab.count(css(".lending p")) == 0

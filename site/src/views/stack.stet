@@ -7,7 +7,6 @@ import ../printer { Printer }
 import ../rules/books { Book }
 import ../rules/picks { comfortable_minutes, max_books, total_minutes }
 import ../state
-import ./clicks { is_first_click }
 import ./cover { color_class }
 import ./tally { tally_text }
 import ./verdict { Verdict }
@@ -65,7 +64,7 @@ view Spine(book: Book) {
     <button
       class="plain"
       aria-label="Take out {book.title}"
-      on.click={if is_first_click(event) { state.remove_from_stack(book) }}
+      on.click={state.remove_from_stack(book)}
     >
       <Icon name={icons.x}/>
     </button>
@@ -79,7 +78,7 @@ view SetAside() {
       <button
         class="link"
         aria-label="Dismiss {book.title}"
-        on.click={if is_first_click(event) { state.remove_from_stack(book) }}
+        on.click={state.remove_from_stack(book)}
       >
         "Dismiss"
       </button>
