@@ -19,6 +19,13 @@ pub fn add_books(tab: BrowserTab, books: [Book]) {
 
 pub fn stacked(tab: BrowserTab) -> Text { text_of(tab, ".spine strong") }
 
+pub fn lend(tab: BrowserTab, book: Book) {
+  tab.click("About {book.title}")
+  tab.click("Add a loan")
+  tab.click("Save the loan")
+  tab.click("Close")
+}
+
 pub fn numbers_in(text: Str) -> List<Int> {
   text.split(' ').list().filter_map(word => word.to_int())
 }

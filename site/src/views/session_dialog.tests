@@ -1,5 +1,5 @@
 import test_tabs { css, in_row, open_tab, role }
-import ./helpers { add_books, in_days, saved_library, stacked, text_of, titles_on }
+import ./helpers { add_books, in_days, lend, saved_library, stacked, text_of, titles_on }
 
 with test_tabs
 
@@ -145,4 +145,33 @@ test "either form is saved just when no title is left in its field, however it's
   tab.type("Books read", typed)
   tab.press_in(each("Save the session", "Held on"), "enter")
   expect tab.is_visible(css("dialog")) == not typed.is_blank()
+}
+
+test "a book that was read and then lent goes on the form with one press" {
+  tab = open_tab("/")
+  add_books(tab, [:bird, :rabbit, :turtle])
+  lend(tab, :bird)
+  tab.click("We read these")
+  expect tab.has_text(css("dialog"), "Little Bird, Big Wind")
+  expect tab.value("Held on") == "2027-03-01"
+  tab.click("Add to books read: Little Bird, Big Wind")
+  tab.click("Save the session")
+  expect saved_library(tab).sessions[12].books == [:rabbit, :turtle, :bird]
+  expect text_of(tab, "#book-bird .tally") == "0 new · 10 returning"
+  expect text_of(tab, "#book-bird .loan") == "On loan · due Mar 15"
+  expect stacked(tab) == "" and tab.count(css(".set-aside")) == 0
+}
+
+test "a story hour can be recorded when every pick is set aside, and canceling changes nothing" {
+  tab = open_tab("/")
+  add_books(tab, [:bird])
+  lend(tab, :bird)
+  expect tab.is_disabled("Print the stack")
+  tab.click("We read these")
+  tab.click("Save the session")
+  expect text_of(tab, "form > [role=alert]") == "Add at least one book."
+  tab.click("Add to books read: Little Bird, Big Wind")
+  tab.click("Cancel")
+  expect saved_library(tab).sessions.size == 12 and stacked(tab) == ""
+  expect tab.is_visible("Dismiss Little Bird, Big Wind")
 }
