@@ -1,4 +1,4 @@
-import test_tabs { css, in_row, open_tab, role }
+import test_tabs { BrowserTab, css, in_row, open_tab, role }
 import ./helpers { add_books, in_days, lend, saved_library, stacked, text_of, titles_on }
 
 with test_tabs
@@ -174,4 +174,43 @@ test "a story hour can be recorded when every pick is set aside, and canceling c
   tab.click("Cancel")
   expect saved_library(tab).sessions.size == 12 and stacked(tab) == ""
   expect tab.is_visible("Dismiss Little Bird, Big Wind")
+}
+
+fn books_named(tab: BrowserTab, selector: Str) -> List<Book> {
+  tab.texts(css(selector)).flat_map(text => Book.all.filter(book => text.contains(book.title)))
+}
+
+test "whichever picks are lent, the form names each once, and a press changes only the form" {
+  set_time_limit(2m)
+  tab = open_tab("/")
+  picks = [Book.turtle, :bird, :rabbit]
+  add_books(tab, picks)
+  var kept = List<Book>(), lent = List<Book>()
+  for book in picks {
+    if each(true, false) { lent.push(book) } else { kept.push(book) }
+  }
+
+  for book in lent { lend(tab, book) }
+  before = saved_library(tab)
+  tab.click("We read these")
+  for pressed in 0..=lent.size {
+    expect books_named(tab, "dialog .chip") == kept + lent[..pressed]
+    expect books_named(tab, ".offers button") == lent[pressed..]
+    expect saved_library(tab) == before
+    if lent.get(pressed) is some(book) { tab.click("Add to books read: {book.title}") }
+  }
+
+  tab.click("Save the session")
+  expect saved_library(tab).sessions[12].books == kept + lent
+  expect saved_library(tab).loans == before.loans
+}
+
+test "a pick that's lent while the form is open is offered whenever it's off the form" {
+  (tab, other) = (open_tab("/"), open_tab("/"))
+  add_books(tab, [:bird])
+  tab.click("We read these")
+  lend(other, :bird)
+  expect books_named(tab, "dialog .chip") == [:bird] and tab.count(css(".offers")) == 0
+  tab.click("Remove: Little Bird, Big Wind")
+  expect books_named(tab, ".offers button") == [:bird]
 }
