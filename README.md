@@ -27,7 +27,7 @@ The brief doesn't settle these, so they were decided here.
 - **What if a book is new to most, but a third have just heard it?** It stays on *new to most*, behind the fresher books, and its dots show the split. So a book that four of nine heard last week can be suggested, with no warning. The alternative is to let *too recently* win.
 - **Is a book out on the day that it's due?** Yes, since it may come back after story hour. A plan for a later day expects it back. But once it's overdue, it's out on every day until she opens its cover and presses **It's back**.
 - **Which day is shown if one loan follows another?** The current loan's due day, though the book stays out of the stack through both. The alternative is the first day that it's free.
-- **What if a story hour is recorded on a later day?** The form offers today's date and today's stack, so she has to change the date, and add back a book that was read and then lent. The alternative is to offer the day and stack that were planned.
+- **What if a story hour is recorded on a later day?** The form offers today's date and today's stack, so she has to change the date. The alternative is to offer the day and stack that were planned.
 - **Should recording always clear the stack?** It does, even if the form was used for an old session with other books, or another tab has added picks since. The alternative is to clear only the books that were read.
 - **Should a half-filled form be guarded?** Escape, Cancel or a reload drops it without asking.
 - **What if the saved library can't be read?** It's left as it is, and can be downloaded. The sample can be used meanwhile, but that work isn't kept. Saving resumes once she agrees to replace it, which starts over.
@@ -69,6 +69,7 @@ These are proved of the functions in site/src/rules, for every library and day. 
 - A picked book that's on loan that day is set aside, with a note. It returns if the day or the loan changes, unless its place has been needed: a sixth pick replaces the last that's set aside.
 - Suggestions try first to give every child something new, and then to include one old favorite.
 - A plan is for today or later, and moves on to today once its day has passed. A session is recorded for today or earlier, and recording it clears the stack.
+- The form that records a story hour starts with the stack. It also names each pick that's set aside for a loan, and one press adds that to the books read, which changes no loan and puts nothing in the stack. **We read these** is offered for today's plan even if every pick is set aside.
 - If a save fails, the change stays on the page, under a warning with a button to try again, and the browser asks before the page is left. If another tab saves meanwhile, its work is kept, and this tab can neither save nor see that work, such as a new loan, until it's reloaded.
 - A browser that's killed can lose the last minute of saves.
 - A session's form isn't saved while a title is typed in it but not picked.

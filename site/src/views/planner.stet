@@ -41,6 +41,7 @@ pub view Planner() {
       key="new"
       title="Record this story hour"
       initial={state.planned_session}
+      set_aside={state.set_aside}
       on.save={
         record(value)
         @is_recording = false

@@ -1,5 +1,7 @@
 .session { width: min(38rem, 100vw - 1.5rem); max-width: none }
 
+.offers { outline: none }
+
 .attendance {
   display: grid;
   grid-template-columns: repeat(auto-fill, minmax(7.5rem, 1fr));

@@ -1,4 +1,5 @@
 // The form that says what was read at a session, and who was there to hear it.
+import icons { Icon }
 import text_search
 import time { Date }
 import widgets/combobox
@@ -19,6 +20,7 @@ table explain(flaw: Flaw) -> Str {
 pub view SessionDialog(
   title: Str,
   initial: Session,
+  set_aside: [Book] = [],
   refusal: Str = "",
   on.save: Session,
   on.close,
@@ -50,6 +52,7 @@ pub view SessionDialog(
     <form on.submit={save()}>
       <label>"Held on" <input type="date" required value={edit @day}/></label>
       <BooksField books={edit @books} search={edit @search}/>
+      <Offers books={set_aside.filter(book => not @books.has(book))} on.add={@books.push(value)}/>
       <Attendance came={edit @came}/>
       if not @alert.is_empty() { <p class="danger" role="alert">{@alert}</p> }
       <footer>
@@ -77,6 +80,27 @@ view BooksField(edit books: List<Book>, edit search: Text) {
       on.change={@books = value.filter_map(option => Book.from_name(option.value))}
     />
   </div>
+}
+
+// The page can't know whether a pick was lent before the story hour or after it was read.
+view Offers(books: [Book], on.add: Book) {
+  if books.is_empty() { return }
+
+  <fieldset class="offers" tabindex="-1">
+    <legend>"Set aside for a loan. Did you read any of these?"</legend>
+    <div class="row">
+      for book in books {
+        <button
+          type="button"
+          class="small"
+          aria-label="Add to books read: {book.title}"
+          on.click={on.add(book)}
+        >
+          <Icon name={icons.plus}/>{book.title}
+        </button>
+      }
+    </div>
+  </fieldset>
 }
 
 view Attendance(edit came: List<ChildId>) {

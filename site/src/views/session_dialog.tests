@@ -102,7 +102,7 @@ test "two tabs that have the form open at once each record a session of their ow
   expect saved_library(tab).sessions[12..].map(session => session.children.size) == [10, 9]
 }
 
-test "a pick that was set aside for a loan isn't recorded as read" {
+test "a pick that was set aside for a loan isn't recorded as read unless she says so" {
   tab = open_tab("/")
   add_books(tab, [:turtle, :bird])
   tab.click("About Come Out, Turtle")
@@ -152,7 +152,8 @@ test "a book that was read and then lent goes on the form with one press" {
   add_books(tab, [:bird, :rabbit, :turtle])
   lend(tab, :bird)
   tab.click("We read these")
-  expect tab.has_text(css("dialog"), "Little Bird, Big Wind")
+  expect books_named(tab, "dialog .chip") == [:rabbit, :turtle]
+  expect books_named(tab, ".offers button") == [:bird]
   expect tab.value("Held on") == "2027-03-01"
   tab.click("Add to books read: Little Bird, Big Wind")
   tab.click("Save the session")
@@ -213,4 +214,33 @@ test "a pick that's lent while the form is open is offered whenever it's off the
   expect books_named(tab, "dialog .chip") == [:bird] and tab.count(css(".offers")) == 0
   tab.click("Remove: Little Bird, Big Wind")
   expect books_named(tab, ".offers button") == [:bird]
+}
+
+test "a pick that's set aside isn't offered for a later day's plan, or in a correction" {
+  tab = open_tab("/")
+  expect not tab.is_visible("We read these")
+  add_books(tab, [:bird])
+  lend(tab, :bird)
+  tab.type("Day", "{in_days(1)}")
+  expect not tab.is_visible("We read these")
+  tab.click("Past sessions")
+  tab.click("Correct Feb 22, 2027")
+  expect not tab.has_text(css("dialog"), "Little Bird, Big Wind")
+}
+
+test "a double click on an offer adds that book once, and touches nothing else" {
+  set_time_limit(2m)
+  tab = open_tab("/")
+  add_books(tab, [:bird, :turtle])
+  lend(tab, :bird)
+  lend(tab, :turtle)
+  tab.click("We read these")
+
+  // Asking for the layout moves the test to Chromium, where the form shifts under the pointer.
+  _ = tab.bounding_box(css(".offers"))
+  tab.double_click("Add to books read: Little Bird, Big Wind")
+  expect books_named(tab, "dialog .chip") == [:bird]
+  tab.double_click("Add to books read: Come Out, Turtle")
+  expect books_named(tab, "dialog .chip") == [:bird, :turtle]
+  expect tab.count(css(".attendance :checked")) == 10
 }

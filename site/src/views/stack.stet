@@ -96,6 +96,8 @@ fn suggest() {
 }
 
 view Actions(on.record) {
+  has_picks = not (state.stack.is_empty() and state.set_aside.is_empty())
+
   <div class="actions">
     <button
       disabled={state.group.children.is_empty() or state.stack.size == max_books}
@@ -107,7 +109,7 @@ view Actions(on.record) {
     <button class="primary" disabled={state.stack.is_empty()} on.click={Printer.print()}>
       <Icon name={icons.printer}/>"Print the stack"
     </button>
-    if not state.stack.is_empty() and state.group.day == state.today {
+    if has_picks and state.group.day == state.today {
       <button class="ghost" on.click={on.record()}>
         <Icon name={icons.book_check}/>"We read these"
       </button>
