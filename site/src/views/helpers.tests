@@ -26,6 +26,12 @@ pub fn lend(tab: BrowserTab, book: Book) {
   tab.click("Close")
 }
 
+pub fn take_back(tab: BrowserTab, book: Book) {
+  tab.click("About {book.title}")
+  tab.click("It's back")
+  tab.click("Close")
+}
+
 pub fn numbers_in(text: Str) -> List<Int> {
   text.split(' ').list().filter_map(word => word.to_int())
 }

@@ -1,5 +1,5 @@
 import test_tabs { BrowserTab, css, in_row, open_tab, role }
-import ./helpers { add_books, in_days, lend, saved_library, stacked, text_of, titles_on }
+import ./helpers { add_books, in_days, lend, saved_library, stacked, take_back, text_of, titles_on }
 
 with test_tabs
 
@@ -243,4 +243,30 @@ test "a double click on an offer adds that book once, and touches nothing else" 
   tab.double_click("Add to books read: Come Out, Turtle")
   expect books_named(tab, "dialog .chip") == [:bird, :turtle]
   expect tab.count(css(".attendance :checked")) == 10
+}
+
+test "the picks that weren't read stay, in order, even one that's set aside" {
+  tab = open_tab("/")
+  add_books(tab, [:bird, :rabbit, :turtle])
+  lend(tab, :bird)
+  tab.click("We read these")
+  tab.click("Remove: Come Out, Turtle")
+  tab.click("Save the session")
+  expect saved_library(tab).sessions[12].books == [:rabbit]
+  expect stacked(tab) == "Come Out, Turtle"
+  expect tab.is_visible("Dismiss Little Bird, Big Wind")
+  expect text_of(tab, "#book-bird .tally") == "10 new · 0 returning"
+  expect text_of(tab, "#book-turtle .tally") == "10 new · 0 returning"
+  take_back(tab, :bird)
+  expect stacked(tab) == "Little Bird, Big Wind | Come Out, Turtle"
+}
+
+test "recording keeps a pick that another tab added while the form was open" {
+  (tab, other) = (open_tab("/"), open_tab("/"))
+  add_books(tab, [:bird])
+  tab.click("We read these")
+  add_books(other, [:turtle])
+  tab.click("Save the session")
+  expect saved_library(tab).sessions[12].books == [:bird]
+  expect stacked(tab) == "Come Out, Turtle" and stacked(other) == "Come Out, Turtle"
 }
