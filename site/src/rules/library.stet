@@ -254,8 +254,12 @@ pub fn Library.finish_story_hour(edit self, session: Session) {
   claim @sessions
     == old @sessions
       + [Session { ..session, id: @last_id, children: old @still_here(session.children) }]
-  claim @plan == Plan { ..old @plan, picks: Picks() }
+  claim @plan == Plan { ..old @plan, picks: @plan.picks }
   claim @families == old @families and @loans == old @loans
+
+  // Just the picks that were read go. The rest stay in order, whether or not they're set aside.
+  claim @plan.picks.picked()
+    == (old @plan).picks.picked().filter(book => not session.books.has(book))
 
   // Nobody forgets a book because another story hour was held, even on the same day.
   claim every earlier in old @sessions { @sessions.has(earlier) }
