@@ -28,7 +28,6 @@ The brief doesn't settle these, so they were decided here.
 - **Is a book out on the day that it's due?** Yes, since it may come back after story hour. A plan for a later day expects it back. But once it's overdue, it's out on every day until she opens its cover and presses **It's back**.
 - **Which day is shown if one loan follows another?** The current loan's due day, though the book stays out of the stack through both. The alternative is the first day that it's free.
 - **What if a story hour is recorded on a later day?** The form offers today's date and today's stack, so she has to change the date. The alternative is to offer the day and stack that were planned.
-- **Should recording always clear the stack?** It does, even if the form was used for an old session with other books, or another tab has added picks since. The alternative is to clear only the books that were read.
 - **Should a half-filled form be guarded?** Escape, Cancel or a reload drops it without asking.
 - **What if the saved library can't be read?** It's left as it is, and can be downloaded. The sample can be used meanwhile, but that work isn't kept. Saving resumes once she agrees to replace it, which starts over.
 
@@ -48,6 +47,7 @@ These are proved of the functions in site/src/rules, for every library and day. 
 **The history**
 
 - Recording, correcting or deleting a session leaves every other session as it was, even one on the same day. A session is stored with just the given children who haven't left.
+- **Recording a story hour takes out of the picks just the books that were recorded, and changes no loan.** Every other pick stays, in order, even one that's set aside.
 - A correction is saved if, and only if, the session is still as it was when the form opened. Undo never replaces a session that's there.
 - Removing a child takes them off their family, every session and the plan. Nobody else loses their place, their tick or a session.
 - No two children share an id, and nor do two families or two sessions. A new one gets an id above all that were used before, even after starting over, so a new child has heard nothing. That isn't proved across storage that was cleared or can't be read. There the count starts from a random place, which is tested.
@@ -68,7 +68,7 @@ These are proved of the functions in site/src/rules, for every library and day. 
 - A book that's too recent can still be added by hand. The stack warns about it, about running over 18 minutes, and about pictures that a new room makes too small.
 - A picked book that's on loan that day is set aside, with a note. It returns if the day or the loan changes, unless its place has been needed: a sixth pick replaces the last that's set aside.
 - Suggestions try first to give every child something new, and then to include one old favorite.
-- A plan is for today or later, and moves on to today once its day has passed. A session is recorded for today or earlier, and recording it clears the stack.
+- A plan is for today or later, and moves on to today once its day has passed. A session is recorded for today or earlier.
 - The form that records a story hour starts with the stack. It also names each pick that's set aside for a loan, and one press adds that to the books read, which changes no loan and puts nothing in the stack. **We read these** is offered for today's plan even if every pick is set aside.
 - If a save fails, the change stays on the page, under a warning with a button to try again, and the browser asks before the page is left. If another tab saves meanwhile, its work is kept, and this tab can neither save nor see that work, such as a new loan, until it's reloaded.
 - A browser that's killed can lose the last minute of saves.

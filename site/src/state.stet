@@ -129,7 +129,7 @@ table explain(refusal: Refusal) -> Str {
   :full           => "The stack is full."
 }
 
-pub fn remove_from_stack(book: Book) { change(it => it.plan.picks.remove(book)) }
+pub fn remove_from_stack(book: Book) { change(it => it.plan.picks.remove([book])) }
 pub fn arrange_stack(order: [Book]) { change(it => it.plan.picks.arrange(order)) }
 
 pub fn add_suggestions(count: Size) -> Size {

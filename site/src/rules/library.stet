@@ -249,7 +249,7 @@ pub fn Library.add_session(edit self, day: Date, books: List<Book>, children: Li
   @sessions.push(Session { id, day, books, children: came })
 }
 
-// Records the session under a new id, and clears the stack for the next one.
+// Records the session under a new id, and takes its books out of the picks.
 pub fn Library.finish_story_hour(edit self, session: Session) {
   claim @sessions
     == old @sessions
@@ -265,7 +265,7 @@ pub fn Library.finish_story_hour(edit self, session: Session) {
   claim every earlier in old @sessions { @sessions.has(earlier) }
 
   @add_session(session.day, session.books, session.children)
-  @plan.picks = Picks()
+  @plan.picks.remove(session.books)
 }
 
 pub fn Library.delete_session(edit self, id: Int) {

@@ -69,10 +69,10 @@ pub fn Picks.add(edit self, book: Book, stock: Stock) {
   @books.push(book)
 }
 
-pub fn Picks.remove(edit self, book: Book) {
-  claim @books == (old @books).filter(other => other != book)
+pub fn Picks.remove(edit self, books: [Book]) {
+  claim @books == (old @books).filter(pick => not books.has(pick))
 
-  @books.retain(other => other != book)
+  @books.retain(pick => not books.has(pick))
 }
 
 // Any pick that `order` leaves out goes last.
