@@ -115,3 +115,17 @@ test "an Undo doesn't write over a session that's there again" {
   tab.click("Undo")
   expect saved_library(tab).sessions[11].children.size == 8
 }
+
+test "an Undo from before starting over, in either tab, adds no session and says why" {
+  tab = open_tab("/")
+  actor = if each(true, false) { tab } else { open_tab("/") }
+  tab.click("Past sessions")
+  tab.click("Delete Feb 22, 2027")
+  actor.click("Start over")
+  actor.click("Replace them")
+  tab.click("Undo")
+  expect tab.count(css("tbody tr")) == 12
+  on_that_day = saved_library(tab).sessions.filter(session => "{session.day}" == "2027-02-22")
+  expect on_that_day.map(session => session.children.size) == [9]
+  expect text_of(tab, ".toast").contains("the library has started over")
+}
