@@ -137,12 +137,7 @@ test "an Undo after unreadable text is replaced gives nobody another child's his
 
 type Ending = started_over | cleared | cleared_and_started_over | damaged_and_replaced
 
-test "however a library ends, and in whichever tab, the next shares no new id with it" {
-  set_time_limit(5m)
-  tab = if each(true, false) { open_tab("/") } else { open_damaged() }
-  actor = if each(true, false) { tab } else { open_tab("/") }
-  ending = each(Ending.all)
-  delete_a_newcomers_session(tab)
+fn end_library(tab: BrowserTab, actor: BrowserTab, ending: Ending) {
   match ending {
     :started_over => {}
     :cleared | :cleared_and_started_over => tab.store(:local, "story-hour", none)
@@ -153,7 +148,59 @@ test "however a library ends, and in whichever tab, the next shares no new id wi
     actor.click("Start over")
     actor.click("Replace them")
   }
+}
 
+fn expect_undo_to_be_refused(tab: BrowserTab) {
+  saved = tab.stored(:local, "story-hour")
+  tab.click("Undo")
+  expect tab.stored(:local, "story-hour") == saved
+  expect tab.count(css("tbody tr")) == 12
+  expect text_of(tab, ".toast").contains("the library has started over")
+}
+
+test "however a library ends, and in whichever tab, an Undo from before changes nothing" {
+  set_time_limit(5m)
+  tab = if each(true, false) { open_tab("/") } else { open_damaged() }
+  actor = if each(true, false) { tab } else { open_tab("/") }
+  ending = each(Ending.all)
+  record(tab, [:bird])
+  tab.click("Past sessions")
+  tab.click("Delete Mar 1, 2027")
+  end_library(tab, actor, ending)
+  expect_undo_to_be_refused(tab)
+}
+
+type Mishap = slept_through | not_saved | cleared_afterward
+
+test "an Undo from before starting over changes nothing, even if that was missed or lost" {
+  tab = open_tab("/")
+  mishap = each(Mishap.all)
+  record(tab, [:bird])
+  tab.click("Past sessions")
+  tab.click("Delete Mar 1, 2027")
+  before = tab.stored(:local, "story-hour")
+  tab.set_storage_full(mishap == :not_saved)
+  end_library(tab, tab, :started_over)
+  match mishap {
+    :slept_through => {
+      after = tab.stored(:local, "story-hour")
+      tab.store(:local, "story-hour", before)
+      tab.store(:local, "story-hour", after, is_heard: false)
+    }
+    :not_saved => {}
+    :cleared_afterward => tab.store(:local, "story-hour", none)
+  }
+
+  expect_undo_to_be_refused(tab)
+}
+
+test "however a library ends, and in whichever tab, the next shares no new id with it" {
+  set_time_limit(5m)
+  tab = if each(true, false) { open_tab("/") } else { open_damaged() }
+  actor = if each(true, false) { tab } else { open_tab("/") }
+  ending = each(Ending.all)
+  delete_a_newcomers_session(tab)
+  end_library(tab, actor, ending)
   add_family(actor, "Oz", "Al")
   record(actor, [:turtle])
   tab.click("Undo")
