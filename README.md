@@ -49,6 +49,7 @@ These are proved of the functions in site/src/rules, for every library and day. 
 - Recording, correcting or deleting a session leaves every other session as it was, even one on the same day. A session is stored with just the given children who haven't left.
 - **Recording a story hour takes out of the picks just the books that were recorded, and changes no loan.** Every other pick stays, in order, even one that's set aside.
 - A correction is saved if, and only if, the session is still as it was when the form opened. Undo never replaces a session that's there.
+- A session that has just been deleted can be brought back. Starting over forgets every session, deleted or not, and a forgotten one never comes back: its Undo is refused, and changes nothing. That's only tested across storage that was cleared or can't be read.
 - Removing a child takes them off their family, every session and the plan. Nobody else loses their place, their tick or a session.
 - No two children share an id, and nor do two families or two sessions. A new one gets an id above all that were used before, even after starting over, so a new child has heard nothing. That isn't proved across storage that was cleared or can't be read. There the count starts from a random place, which is tested.
 
@@ -73,7 +74,8 @@ These are proved of the functions in site/src/rules, for every library and day. 
 - If a save fails, the change stays on the page, under a warning with a button to try again, and the browser asks before the page is left. If another tab saves meanwhile, its work is kept, and this tab can neither save nor see that work, such as a new loan, until it's reloaded.
 - A browser that's killed can lose the last minute of saves.
 - A session's form isn't saved while a title is typed in it but not picked.
-- Undo brings a session back without any child who has since been removed. Starting over makes all the children anew, so their faces change, and a session that's brought back afterward has nobody.
+- Undo brings a session back without any child who has since been removed. An Undo from before starting over, in any tab, changes nothing and says why. So does one from before the storage was cleared or damaged, since that also starts again from the sample.
+- Starting over makes all the children anew, so their faces change.
 - Children who share a name are shown with their family's name too.
 - The collection is fixed, and lives in site/src/rules/books.stet.
 

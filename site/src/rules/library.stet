@@ -19,9 +19,14 @@ pub data Plan {
   picks: Picks = Picks(),
 }
 
+// Why a deleted session can't be brought back.
+pub type StartedOver {}
+
 pub type Library {
   pub readonly families: List<Family> = [],
   pub readonly sessions: List<Session> = [],
+  // The sessions that an Undo may bring back. Starting over forgets them.
+  deleted_session_ids: List<Int> = [],
   pub loans: List<Loan> = [],
   pub plan: Plan = Plan {},
   pub readonly last_id: Int = 0,
@@ -41,11 +46,29 @@ pub type Library {
   claim every session in @sessions {
     session.id <= @last_id and every child in session.children { Int(child) <= @last_id }
   }
+  claim every id in @deleted_session_ids { id <= @last_id }
   claim every method { @last_id >= old @last_id }
+  // A session that has been forgotten never comes back, whatever is done afterward.
+  claim every method {
+    every id: Int {
+      if is_among(id, @sessions, @deleted_session_ids) {
+        id > old @last_id or is_among(id, old @sessions, old @deleted_session_ids)
+      }
+    }
+  }
 
 pub Library is Json
 
 pub fn Library.new() -> Library { Library {} }
+
+// Whether the session is in the history, or could be brought back to it.
+pub spec fn Library.remembers(self, id: Int) -> Bool {
+  is_among(id, @sessions, @deleted_session_ids)
+}
+
+spec fn is_among(id: Int, sessions: [Session], deleted_ids: [Int]) -> Bool {
+  deleted_ids.has(id) or any session in sessions { session.id == id }
+}
 
 // A plan for a day that has gone by moves on to today.
 pub fn Plan.day(self, today: Date) -> Date {
@@ -270,8 +293,11 @@ pub fn Library.finish_story_hour(edit self, session: Session) {
 
 pub fn Library.delete_session(edit self, id: Int) {
   claim @sessions == (old @sessions).filter(session => session.id != id)
-  claim self == Library { ..old self, sessions: @sessions }
+  claim self
+    == Library { ..old self, sessions: @sessions, deleted_session_ids: @deleted_session_ids }
+  claim every other: Int { @remembers(other) == (old self).remembers(other) }
 
+  if @sessions.any(session => session.id == id) { @deleted_session_ids.push(id) }
   @sessions.retain(session => session.id != id)
 }
 
@@ -294,29 +320,32 @@ pub fn Library.correct_session(edit self, seen: Session, corrected: Session) -> 
   }
 
   if not @sessions.has(seen) { return false }
-  @delete_session(seen.id)
-  @restore_session(Session { ..corrected, id: seen.id })
+  came = @still_here(corrected.children)
+  @sessions.retain(other => other.id != seen.id)
+  @sessions.push(Session { ..corrected, id: seen.id, children: came })
   true
 }
 
 // Brings back a session that was deleted, unless it's back already. A child who has left since
-// stays off it.
+// stays off it. Fails if it wasn't deleted from this library, but from one that this has replaced.
 pub fn Library.restore_session(edit self, session: Session) {
   spec kept = Session { ..session, children: old @still_here(session.children) }
   spec is_back = any other in old @sessions { other.id == session.id }
-  claim if is_back { self == old self } else { @sessions == old @sessions + [kept] }
+  claim succeeds == (old self).remembers(session.id)
+  claim if fails or is_back { self == old self } else { @sessions == old @sessions + [kept] }
   claim @families == old @families and @loans == old @loans and @plan == old @plan
   claim every other in old @sessions { @sessions.has(other) }
 
   if @sessions.any(other => other.id == session.id) { return }
+  if not @deleted_session_ids.has(session.id) { fail StartedOver {} }
   came = @still_here(session.children)
-
-  // The id is beyond the count if the browser's storage was cleared while Undo was on offer.
-  @last_id = max(@last_id, session.id)
+  @deleted_session_ids.retain(id => id != session.id)
   @sessions.push(Session { ..session, children: came })
 }
 
-pub fn Library.clear(edit self) { self = Library { last_id: @last_id } }
+pub fn Library.clear(edit self) {
+  self = Library { deleted_session_ids: [], last_id: @last_id }
+}
 
 pub fn Library.skip_ids_to(edit self, id: Int) { @last_id = max(@last_id, id) }
 

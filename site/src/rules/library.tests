@@ -44,12 +44,21 @@ test "starting over gives the same sample, under ids that were never used" {
   expect library.group(today).tally(:cat) == Tally { new: 1, rested: 2, recent: 7 }
 }
 
-test "a session that comes back to a library that was wiped takes no later session's id" {
+test "a session can't come back to a library that was wiped" {
   var library = Library()
-  library.restore_session(Session { id: 1, day: today, books: [:cat], children: [ChildId(4)] })
-  library.add_session(today, [:dog], [])
-  expect library.sessions.map(session => session.id) == [1, 2]
-  expect library.sessions[0].children.is_empty()
+  deleted = Session { id: 1, day: today, books: [:cat], children: [ChildId(4)] }
+  expect library.restore_session(deleted) fails StartedOver {}
+  expect library == Library()
+}
+
+test "sessions that are deleted after starting over come back in any order, and only once" {
+  var library = sample_library(today)
+  start_over(edit library, today)
+  deleted = copy library.sessions[10..]
+  for session in deleted { library.delete_session(session.id) }
+  order = each(copy deleted, deleted.reversed())
+  for session in order + order { library.restore_session(session) }
+  expect library.sessions[10..] == order
 }
 
 // Child 5 has left. The first release's Undo could put such a child back on a register.

@@ -68,6 +68,11 @@ pub fn start_over(edit library: Library, today: Date) {
   claim library.last_id >= old library.last_id
   claim has_only_ids_after(library, old library.last_id)
 
+  // No Undo from before can bring a session back.
+  claim every id: Int {
+    if (old library).remembers(id) { not library.remembers(id) }
+  }
+
   library.clear()
   library.loans = sample_loans(today)
   library.plan.wishes.theme = :animals

@@ -34,7 +34,9 @@ action delete(session: Session) {
     "The session on {locale.date(session.day)} was deleted.",
     "Undo",
   ) {
-    state.restore_session(session)
+    state.restore_session(session) catch _ {
+      toasts.show("That can't be undone, since the library has started over.", kind: :warning)
+    }
   }
 }
 

@@ -129,3 +129,18 @@ test "an Undo from before starting over, in either tab, adds no session and says
   expect on_that_day.map(session => session.children.size) == [9]
   expect text_of(tab, ".toast").contains("the library has started over")
 }
+
+test "Undo still brings back a session whose only child has been removed" {
+  tab = open_tab("/")
+  tab.click("No one")
+  tab.click("Kim")
+  record(tab, [:bird])
+  tab.click("Past sessions")
+  tab.click("Delete Mar 1, 2027")
+  tab.click("Children")
+  tab.click("Remove Juno")
+  tab.click("Remove")
+  tab.click("Undo")
+  restored = saved_library(tab).sessions[12]
+  expect restored.books == [:bird] and restored.children.is_empty()
+}

@@ -203,10 +203,17 @@ test "however a library ends, and in whichever tab, the next shares no new id wi
   end_library(tab, actor, ending)
   add_family(actor, "Oz", "Al")
   record(actor, [:turtle])
-  tab.click("Undo")
+
+  // If the new session had the old one's id, deleting it would let the old one back in its place.
+  actor.click("Past sessions")
+  actor.click("Delete Mar 1, 2027")
+  actor.click("Find books")
+  older_undo = css("[data-kind=info]:not([data-kind=info] ~ *) button", text: "Undo")
+  tab.click(older_undo)
+  actor.click("Undo")
   expect text_of(tab, "#book-bird .tally") == "11 new · 0 returning"
   expect text_of(tab, "#book-turtle .tally") == "0 new · 11 returning"
-  expect saved_library(tab).sessions.size == 14
+  expect saved_library(tab).sessions.size == 13
 }
 
 test "a tab that slept through a loan takes the book out of its stack as it's shown again" {
