@@ -23,8 +23,6 @@ It's written in Stet, whose pages are experimental. It has been tried only in Ch
 
 The brief doesn't settle these, so they were decided here.
 
-- **Where are the lines between the shelves?** A book is *new to most* if more than half of the group have never heard it. Otherwise it's *heard too recently* if a third or more heard it less than four weeks ago, and *ready to return* if not. The four weeks can be set from 1 to 12.
-- **What if a book is new to most, but a third have just heard it?** It stays on *new to most*, behind the fresher books, and its dots show the split. So a book that four of nine heard last week can be suggested, with no warning. The alternative is to let *too recently* win.
 - **Is a book out on the day that it's due?** Yes, since it may come back after story hour. A plan for a later day expects it back. But once it's overdue, it's out on every day until she opens its cover and presses **It's back**.
 - **Which day is shown if one loan follows another?** The current loan's due day, though the book stays out of the stack through both. The alternative is the first day that it's free.
 - **What if a story hour is recorded on a later day?** The form offers today's date and today's stack, so she has to change the date. The alternative is to offer the day and stack that were planned.
@@ -41,7 +39,9 @@ These are proved of the functions in site/src/rules, for every library and day. 
 - **New and returning listeners add up to the expected group.** The group has every ticked child once, and nobody else.
 - **A book that's on loan that day is never in the stack,** even if it was picked before the loan was made or the day was changed. Nor is an overdue one. Every other pick is there, in order. If several loans cover that day, the book is due on the last of their due days.
 - A stack has at most five books, and no repeats. A book is refused only if it's on loan, it's already there, or the stack is full. Otherwise it goes last. Rearranging keeps the same picks, and puts them in the order given.
-- A book passes the filters if, and only if, it suits the theme, the room and the three limits. It's then on just one shelf, by the lines above.
+- A book passes the filters if, and only if, it suits the theme, the room and the three limits. It's then on just one shelf.
+- A book is *heard too recently* if a third or more of the group heard it within the weeks of rest. Otherwise it's *new to most* if more than half have never heard it, and *ready to return* if not. With nobody expected, no book is too recent.
+- **A book that a third or more of the group heard within the weeks of rest is never suggested.**
 - Suggestions go after her own picks. Each passes the filters, isn't on loan or on the *too recently* shelf, and keeps the stack within 18 minutes. They stop short only if the stack is full or no such book is left. Which book is chosen is only tested.
 
 **The history**
@@ -66,6 +66,7 @@ These are proved of the functions in site/src/rules, for every library and day. 
 ## Other things that you may notice
 
 - The story room needs medium or big pictures, and the hall needs big ones. A group that's too large for the room gets a warning.
+- A book rests for four weeks, which can be set from 1 to 12. One that was heard exactly that long ago has had its rest.
 - A book that's too recent can still be added by hand. The stack warns about it, about running over 18 minutes, and about pictures that a new room makes too small.
 - A picked book that's on loan that day is set aside, with a note. It returns if the day or the loan changes, unless its place has been needed: a sixth pick replaces the last that's set aside.
 - Suggestions try first to give every child something new, and then to include one old favorite.

@@ -172,6 +172,9 @@ pub fn Library.add_suggestions(edit self, count: Size, today: Date) -> Size {
     before.has(book) or is_suitable(book, listeners, @plan.wishes, @stock(today))
   }
 
+  // A book that a third or more of the group heard within the weeks of rest is never suggested.
+  claim every book in @stack(today) { before.has(book) or not listeners.a_third_heard_lately(book) }
+
   claim if result > 0 { @stack(today).sum(book => book.minutes) <= 18 } else { self == old self }
   claim differ_only_in_picks(self, old self)
 

@@ -36,6 +36,7 @@ pub fn Group.tally(self, book: Book) -> Tally {
   claim result.new + result.returning() == @children.size
   claim result.new == @children.count(child => not @has_heard(child.id, book))
   claim result.recent == @children.count(child => @has_heard_lately(child.id, book))
+  claim (result.shelf() == :too_recent) == @a_third_heard_lately(book)
 
   var tally = Tally {}
   for child in @children {
@@ -58,12 +59,12 @@ pub fn Group.with_nothing_new(self, books: [Book]) -> List<Child> {
 
 pub fn Tally.returning(self) -> Int { @rested + @recent }
 
-// "Most" is more than half. Any other book is too recent once a third of the group has heard it
-// lately, so that one or two regulars can't keep a favorite from everyone else.
+// A book is too recent once a third of the group has heard it lately, even if it's new to all the
+// others. "Most" is more than half.
 pub fn Tally.shelf(self) -> Shelf {
-  claim (result == :new_to_most) == (2 * @new > @new + @rested + @recent)
-  claim if result != :new_to_most and @recent > 0 {
-    (result == :too_recent) == (2 * @recent >= @new + @rested)
+  claim if @recent > 0 { (result == :too_recent) == (2 * @recent >= @new + @rested) }
+  claim if result != :too_recent {
+    (result == :new_to_most) == (2 * @new > @new + @rested + @recent)
   }
 
   // A book that half the room has just heard is never offered, and one that nobody has just heard
@@ -71,8 +72,8 @@ pub fn Tally.shelf(self) -> Shelf {
   claim if @recent > 0 and @recent >= @new + @rested { result == :too_recent }
   claim if @recent == 0 { result != :too_recent }
 
-  if @new > @returning() { return :new_to_most }
-  if @recent > 0 and 3 * @recent >= @new + @returning() { :too_recent } else { :ready }
+  if @recent > 0 and 3 * @recent >= @new + @returning() { return :too_recent }
+  if @new > @returning() { :new_to_most } else { :ready }
 }
 
 pub spec fn Group.has_heard(self, child: ChildId, book: Book) -> Bool {
@@ -84,4 +85,9 @@ pub spec fn Group.has_heard_lately(self, child: ChildId, book: Book) -> Bool {
     heard_at(session, child, book, @day)
       and session.day.day_number() + 7 * @rest_weeks > @day.day_number()
   }
+}
+
+pub spec fn Group.a_third_heard_lately(self, book: Book) -> Bool {
+  @children.size > 0
+    and 3 * @children.count(child => @has_heard_lately(child.id, book)) >= @children.size
 }

@@ -39,10 +39,13 @@ test "half isn't most" {
   expect Tally { new: 5, recent: 5 }.shelf() == :too_recent
 }
 
-test "a third of the group makes a familiar book too recent" {
+test "a third of the group makes a book too recent, even if it's new to the rest" {
   expect Tally { new: 1, rested: 6, recent: 3 }.shelf() == :ready
   expect Tally { new: 1, rested: 5, recent: 3 }.shelf() == :too_recent
-  expect Tally { new: 5, recent: 4 }.shelf() == :new_to_most
+  expect Tally { new: 5, recent: 4 }.shelf() == :too_recent
+  expect Tally { new: 6, recent: 3 }.shelf() == :too_recent
+  expect Tally { new: 7, recent: 3 }.shelf() == :new_to_most
 }
 
 expect group_of(0, []).tally(:cat) == Tally {}
+expect Tally {}.shelf() == :ready

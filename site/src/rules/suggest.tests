@@ -25,3 +25,10 @@ test "nothing is suggested when every book is too recent, or would run too long"
   expect next_book([:lamp, :turtle], group_of(1, []), vehicles, all_in) == :bus
   expect next_book([:van, :turtle], group_of(1, []), vehicles, all_in) is none
 }
+
+test "a book that a third have just heard isn't suggested, even if no other is left" {
+  others = [Book.boat, :rocket, :truck]
+  history = [session(7, [:bus, :tractor], [1, 2, 3])]
+  expect next_book(others, group_of(10, history), vehicles, all_in) == :bus
+  expect next_book(others, group_of(9, history), vehicles, all_in) is none
+}

@@ -8,7 +8,7 @@ import ./pick_button { PickButton }
 import ./tally { TallyDots, tally_text }
 
 table explanation(shelf: Shelf) -> Str {
-  :new_to_most => "More than half have never heard these."
+  :new_to_most => "More than half have never heard these, and under a third heard them recently."
   :ready       => "Old favorites that have had a rest."
   :too_recent  => "A third or more heard these recently."
 }

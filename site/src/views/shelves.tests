@@ -1,6 +1,6 @@
 // The answers here were worked out by hand from the register in rules/sample.stet.
 import test_tabs { css, open_tab }
-import ./helpers { text_of, titles_on }
+import ./helpers { add_books, stacked, text_of, titles_on }
 
 with test_tabs
 
@@ -44,4 +44,27 @@ test "with nobody expected, the page asks for a family" {
   tab.click("No one")
   expect tab.count(css(".shelf")) == 0
   expect text_of(tab, ".nothing").starts_with("Tick a family")
+}
+
+test "a book that three of nine have just heard is rested, though it's new to the other six" {
+  tab = open_tab("/")
+  title = Book.squirrel.title
+  expect text_of(tab, ".is-new_to_most #book-squirrel .tally") == "7 new · 3 returning"
+  tab.click("Kim")
+  expect text_of(tab, ".is-too_recent #book-squirrel .tally") == "6 new · 3 returning"
+  tab.click("Suggest a stack")
+  expect not stacked(tab).contains(title)
+  add_books(tab, [:squirrel])
+  expect tab.is_visible("“{title}” could use a longer rest.")
+  tab.type("Rest a book for", "3 weeks")
+  expect text_of(tab, ".is-new_to_most #book-squirrel .tally") == "6 new · 3 returning"
+  expect not tab.is_visible("“{title}” could use a longer rest.")
+}
+
+test "each shelf says which books are on it" {
+  expect open_tab("/").texts(css(".shelf header p")) == [
+    "More than half have never heard these, and under a third heard them recently.",
+    "Old favorites that have had a rest.",
+    "A third or more heard these recently.",
+  ]
 }
