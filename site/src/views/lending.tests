@@ -1,5 +1,5 @@
 import test_tabs { css, open_tab, wait }
-import ./helpers { add_books, in_days, stacked, text_of }
+import ./helpers { add_books, in_days, lend, stacked, take_back, text_of }
 
 with test_tabs
 
@@ -93,4 +93,30 @@ test "a double click or Enter cancels one loan, and not the next as well" {
   expect text_of(tab, ".lending p") == "On loan from Mar 1 to Mar 15."
   tab.press_in("It's back", "enter")
   expect tab.count(css(".lending p")) == 0
+}
+
+test "taking a book back leaves out another that was lent for the same days" {
+  tab = open_tab("/")
+  add_books(tab, [:bird, :turtle])
+  lend(tab, :bird)
+  lend(tab, :turtle)
+  take_back(tab, :bird)
+  expect stacked(tab) == "Little Bird, Big Wind"
+  expect tab.is_visible("Dismiss Come Out, Turtle")
+  expect text_of(tab, "#book-turtle .loan") == "On loan · due Mar 15"
+}
+
+test "a loan for later keeps those that are due before it begins" {
+  tab = open_tab("/")
+  tab.click("About Cat Says No")
+  tab.click("Add a loan")
+  tab.type("Out from", "2027-03-20")
+  tab.type("Due back", "2027-03-27")
+  tab.click("Save the loan")
+  expect text_of(tab, ".lending p") == "On loan from Mar 20 to Mar 27."
+  tab.click("Close")
+  expect text_of(tab, "#book-fish .loan") == "On loan · due Mar 10"
+  expect tab.count(css("#book-fish .pick")) == 0
+  tab.click("About Hop, Hop, Flop")
+  expect text_of(tab, ".lending p") == "On loan from Mar 6 to Mar 13."
 }
