@@ -38,6 +38,7 @@ These are proved of the functions in site/src/rules, for every library and day. 
 - **A child has heard a book if, and only if, they came to a session where it was read,** on or before the day that's being planned. Their latest hearing and the chosen weeks of rest decide whether it's recent.
 - **New and returning listeners add up to the expected group.** The group has every ticked child once, and nobody else.
 - **A book that's on loan that day is never in the stack,** even if it was picked before the loan was made or the day was changed. Nor is an overdue one. Every other pick is there, in order. If several loans cover that day, the book is due on the last of their due days.
+- **Lending a book, or taking one back, never changes whether another book is out.** Adding a loan keeps all the others. Ending one leaves every loan that differs in its book or its days.
 - A stack has at most five books, and no repeats. A book is refused only if it's on loan, it's already there, or the stack is full. Otherwise it goes last. Rearranging keeps the same picks, and puts them in the order given.
 - A book passes the filters if, and only if, it suits the theme, the room and the three limits. It's then on just one shelf.
 - A book is *heard too recently* if a third or more of the group heard it within the weeks of rest. Otherwise it's *new to most* if more than half have never heard it, and *ready to return* if not. With nobody expected, no book is too recent.
@@ -61,7 +62,7 @@ These are proved of the functions in site/src/rules, for every library and day. 
 
 **Checked at run time.** A saved library is checked as it's loaded. If it repeats an id, has one that would be given out again, or breaks the stack's limits, it's treated as unreadable. A missing field isn't an error, so some other JSON object loads as an empty library.
 
-**Only tested.** That's everything else: all that the page draws and prints, that each control passes the right values to the right rule, today's date, the order of a shelf, the figures under *Children*, the names of namesakes, the forms, adding and ending loans, and saving, including with full storage, unreadable text or two tabs. Page tests read the shelves, the counts, the tables and the printout back, and compare them with answers worked out by hand.
+**Only tested.** That's everything else: all that the page draws and prints, that each control passes the right values to the right rule, today's date, the order of a shelf, the figures under *Children*, the names of namesakes, the forms and the picks that they offer, and saving, including with full storage, unreadable text or two tabs. Page tests read the shelves, the counts, the tables and the printout back, and compare them with answers worked out by hand.
 
 ## Other things that you may notice
 

@@ -137,8 +137,8 @@ pub fn add_suggestions(count: Size) -> Size {
   change(it => it.add_suggestions(count, day))
 }
 
-pub fn add_loan(loan: Loan) { change(it => it.loans.push(loan)) }
-pub fn end_loan(loan: Loan) { change(it => it.loans.retain(other => other != loan)) }
+pub fn add_loan(loan: Loan) { change(it => it.add_loan(loan)) }
+pub fn end_loan(loan: Loan) { change(it => it.end_loan(loan)) }
 
 // Today's session as it was planned. It gets its id when it's recorded.
 pub live planned_session = Session {

@@ -27,7 +27,7 @@ pub type Library {
   pub readonly sessions: List<Session> = [],
   // The sessions that an Undo may bring back. Starting over forgets them.
   deleted_session_ids: List<Int> = [],
-  pub loans: List<Loan> = [],
+  pub readonly loans: List<Loan> = [],
   pub plan: Plan = Plan {},
   pub readonly last_id: Int = 0,
 }
@@ -199,6 +199,34 @@ spec fn differ_only_in_picks(a: Library, b: Library) -> Bool {
     and a.sessions == b.sessions
     and a.loans == b.loans
     and a.plan == Plan { ..b.plan, picks: a.plan.picks }
+}
+
+pub fn Library.add_loan(edit self, loan: Loan) {
+  claim @loans == old @loans + [loan]
+  claim self == Library { ..old self, loans: @loans }
+  claim agree_on_other_books(self, old self, loan.book)
+
+  @loans.push(loan)
+}
+
+// Loans of one book for the same days can't be told apart, so they end together.
+pub fn Library.end_loan(edit self, loan: Loan) {
+  claim @loans == (old @loans).filter(other => other != loan)
+  claim self == Library { ..old self, loans: @loans }
+  claim agree_on_other_books(self, old self, loan.book)
+
+  @loans.retain(other => other != loan)
+}
+
+// Lending a book, or taking it back, never changes whether another is out, on any day.
+spec fn agree_on_other_books(a: Library, b: Library, book: Book) -> Bool {
+  every other: Book {
+    every days: Stock {
+      other == book
+        or Stock { ..days, loans: a.loans }.is_out(other)
+          == Stock { ..days, loans: b.loans }.is_out(other)
+    }
+  }
 }
 
 pub fn Library.add_family(edit self, name: Str, child_names: [Text]) -> Family {

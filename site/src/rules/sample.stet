@@ -74,7 +74,7 @@ pub fn start_over(edit library: Library, today: Date) {
   }
 
   library.clear()
-  library.loans = sample_loans(today)
+  for loan in sample_loans(today) { library.add_loan(loan) }
   library.plan.wishes.theme = :animals
   for row in SampleFamily.all {
     family = library.add_family(row.surname, row.children)

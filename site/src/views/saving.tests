@@ -1,5 +1,6 @@
 import json
 import test_tabs { BrowserTab, css, open_blank_tab, open_tab, wait }
+import ../rules/loans { Loan }
 import ./helpers { add_books, add_family, record, saved_library, stacked, text_of }
 
 with test_tabs
@@ -220,7 +221,7 @@ test "a tab that slept through a loan takes the book out of its stack as it's sh
   tab = open_tab("/")
   add_books(tab, [:bird, :cat])
   var library = saved_library(tab)
-  library.loans[0].book = :bird
+  library.add_loan(Loan { ..library.loans[0], book: :bird })
   tab.hide()
   tab.store(:local, "story-hour", json.encode(library), is_heard: false)
   tab.show()
