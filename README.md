@@ -23,10 +23,8 @@ It's written in Stet, whose pages are experimental. It has been tried only in Ch
 
 The brief doesn't settle these, so they were decided here.
 
-- **Is a book out on the day that it's due?** Yes, since it may come back after story hour. A plan for a later day expects it back. But once it's overdue, it's out on every day until she opens its cover and presses **It's back**.
-- **Which day is shown if one loan follows another?** The current loan's due day, though the book stays out of the stack through both. The alternative is the first day that it's free.
+- **Is a book out on the day that it's due?** Yes, since it may come back after story hour. A plan for a later day expects it back.
 - **What if a story hour is recorded on a later day?** The form offers today's date and today's stack, so she has to change the date. The alternative is to offer the day and stack that were planned.
-- **Should a half-filled form be guarded?** Escape, Cancel or a reload drops it without asking.
 - **What if the saved library can't be read?** It's left as it is, and can be downloaded. The sample can be used meanwhile, but that work isn't kept. Saving resumes once she agrees to replace it, which starts over.
 
 ## The rules that it keeps
@@ -60,7 +58,7 @@ These are proved of the functions in site/src/rules, for every library and day. 
 - Apart from starting over, everything is saved through one function. That it leaves unreadable text alone is only tested.
 - A request to print calls the browser's `print` once. That the button makes the request is tested with a fake printer, and no test opens the browser's own dialog.
 
-**Checked at run time.** A saved library is checked as it's loaded. If it repeats an id, has one that would be given out again, or breaks the stack's limits, it's treated as unreadable. A missing field isn't an error, so some other JSON object loads as an empty library.
+**Checked at run time.** A saved library is checked as it's loaded. If it repeats an id, has one that would be given out again, or breaks the stack's limits, it's treated as unreadable: it's left alone, and isn't repaired. A missing field isn't an error, so some other JSON object loads as an empty library.
 
 **Only tested.** That's everything else: all that the page draws and prints, that each control passes the right values to the right rule, today's date, the order of a shelf, the figures under *Children*, the names of namesakes, the forms and the picks that they offer, and saving, including with full storage, unreadable text or two tabs. Page tests read the shelves, the counts, the tables and the printout back, and compare them with answers worked out by hand.
 
@@ -69,12 +67,15 @@ These are proved of the functions in site/src/rules, for every library and day. 
 - The story room needs medium or big pictures, and the hall needs big ones. A group that's too large for the room gets a warning.
 - A book rests for four weeks, which can be set from 1 to 12. One that was heard exactly that long ago has had its rest.
 - A book that's too recent can still be added by hand. The stack warns about it, about running over 18 minutes, and about pictures that a new room makes too small.
+- An overdue book is out on every day until she opens its cover and presses **It's back**.
+- When one loan follows another, the current loan's due day is shown, though the book stays out of the stack through both.
 - A picked book that's on loan that day is set aside, with a note. It returns if the day or the loan changes, unless its place has been needed: a sixth pick replaces the last that's set aside.
 - Suggestions try first to give every child something new, and then to include one old favorite.
 - A plan is for today or later, and moves on to today once its day has passed. A session is recorded for today or earlier.
 - The form that records a story hour starts with the stack. It also names each pick that's set aside for a loan, and one press adds that to the books read, which changes no loan and puts nothing in the stack. **We read these** is offered for today's plan even if every pick is set aside.
-- If a save fails, the change stays on the page, under a warning with a button to try again, and the browser asks before the page is left. If another tab saves meanwhile, its work is kept, and this tab can neither save nor see that work, such as a new loan, until it's reloaded.
+- If a save fails, the change stays on the page, under a warning with a button to try again, and the browser asks before the page is left. If another tab saves meanwhile, its work is kept, and this tab can neither save nor see that work, such as a new loan, until it's reloaded. The two tabs' work isn't merged.
 - A browser that's killed can lose the last minute of saves.
+- Escape, Cancel or a reload drops a half-filled form without asking.
 - A session's form isn't saved while a title is typed in it but not picked.
 - Undo brings a session back without any child who has since been removed. An Undo from before starting over, in any tab, changes nothing and says why. So does one from before the storage was cleared or damaged, since that also starts again from the sample.
 - Starting over makes all the children anew, so their faces change.
