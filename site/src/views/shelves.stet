@@ -9,8 +9,8 @@ import ./tally { TallyDots, tally_text }
 
 table explanation(shelf: Shelf) -> Str {
   :new_to_most => "More than half have never heard these, and under a third heard them recently."
-  :ready       => "Old favorites that have had a rest."
-  :too_recent  => "A third or more heard these recently."
+  :ready       => "Old favorites that half or more know, and under a third heard recently."
+  :too_recent  => "A third or more heard these recently, even if they're new to everyone else."
 }
 
 table when_empty(shelf: Shelf) -> Str {

@@ -64,7 +64,7 @@ test "a book that three of nine have just heard is rested, though it's new to th
 test "each shelf says which books are on it" {
   expect open_tab("/").texts(css(".shelf header p")) == [
     "More than half have never heard these, and under a third heard them recently.",
-    "Old favorites that have had a rest.",
-    "A third or more heard these recently.",
+    "Old favorites that half or more know, and under a third heard recently.",
+    "A third or more heard these recently, even if they're new to everyone else.",
   ]
 }
