@@ -26,6 +26,7 @@ The brief doesn't settle these, so they were decided here.
 - **Is a book out on the day that it's due?** Yes, since it may come back after story hour. A plan for a later day expects it back.
 - **What if a story hour is recorded on a later day?** The form offers today's date and today's stack, so she has to change the date. The alternative is to offer the day and stack that were planned.
 - **What if the saved library can't be read?** It's left as it is, and can be downloaded. The sample can be used meanwhile, but that work isn't kept. Saving resumes once she agrees to replace it, which starts over.
+- **Does cleared or damaged storage count as starting over, for Undo?** Yes, since the page then starts again from the sample. An Undo from before it changes nothing.
 
 ## The rules that it keeps
 
@@ -48,7 +49,7 @@ These are proved of the functions in site/src/rules, for every library and day. 
 - Recording, correcting or deleting a session leaves every other session as it was, even one on the same day. A session is stored with just the given children who haven't left.
 - **Recording a story hour takes out of the picks just the books that were recorded, and changes no loan.** Every other pick stays, in order, even one that's set aside.
 - A correction is saved if, and only if, the session is still as it was when the form opened. Undo never replaces a session that's there.
-- A session that has just been deleted can be brought back. Starting over forgets every session, deleted or not, and a forgotten one never comes back: its Undo is refused, and changes nothing. That's only tested across storage that was cleared or can't be read.
+- A session that has just been deleted can be brought back. Starting over forgets every session, deleted or not, and a forgotten one never comes back: its Undo is refused, and changes nothing. Across storage that was cleared or can't be read, that's tested and not proved.
 - Removing a child takes them off their family, every session and the plan. Nobody else loses their place, their tick or a session.
 - No two children share an id, and nor do two families or two sessions. A new one gets an id above all that were used before, even after starting over, so a new child has heard nothing. That isn't proved across storage that was cleared or can't be read. There the count starts from a random place, which is tested.
 
@@ -77,7 +78,7 @@ These are proved of the functions in site/src/rules, for every library and day. 
 - A browser that's killed can lose the last minute of saves.
 - Escape, Cancel or a reload drops a half-filled form without asking.
 - A session's form isn't saved while a title is typed in it but not picked.
-- Undo brings a session back without any child who has since been removed. An Undo from before starting over, in any tab, changes nothing and says why. So does one from before the storage was cleared or damaged, since that also starts again from the sample.
+- Undo brings a session back without any child who has since been removed. An Undo from before starting over, in any tab, changes nothing and says why.
 - Starting over makes all the children anew, so their faces change.
 - Children who share a name are shown with their family's name too.
 - The collection is fixed, and lives in site/src/rules/books.stet.
