@@ -19,14 +19,25 @@ It's written in Stet, whose pages are experimental. It has been tried only in Ch
     stet prove
     stet release        # writes the site to site/dist
 
-## Open questions
+## The collection
 
-The brief doesn't settle these, so they were decided here.
+- *Books* lists every book by title, with its author, its shelf mark, when it was last read, and whether it's withdrawn or out today, whichever day is being planned. It's searched by title or author.
+- A book has a title and an author of 1 to 100 characters each, once trimmed, 1 to 30 whole minutes, a picture size, and 0 to 99 chances to join in. Themes, a cue and a shelf mark are optional. A form that's refused names each bad value, and keeps what was typed.
+- No two books have the same title and author, ignoring capitals and extra spaces, even if one is withdrawn. Books that share just a title are always shown with their authors.
+- A book with no theme shows only under *Any theme*. One with no mark has "E" and the first three letters of its author's last word, in capitals. Its cover is chosen for it.
+- A new book is new to every child. Ties on a shelf or in a suggestion go to the book that was added first.
+- A corrected book is the same book, with its sessions, its loans and its place in the stack. A correction is refused if the book has changed since the form opened.
+- No book is deleted. A withdrawn one leaves the shelves, their counts and the picks, and is never suggested. It keeps its loans, stays in past sessions and the children's figures, and is offered on both session forms, marked as withdrawn. Reinstating doesn't pick it again.
+- Adding, correcting, withdrawing or reinstating a book never changes who has heard a book, or whether one is on loan.
+- A shelf shows its full count and its first twelve books, and a button shows twelve more. Suggestions draw on them all. With 1,000 books, 60 families and 300 sessions, ticking a family has to take under a second.
 
-- **Is a book out on the day that it's due?** Yes, since it may come back after story hour. A plan for a later day expects it back.
-- **What if a story hour is recorded on a later day?** The form offers today's date and today's stack, so she has to change the date. The alternative is to offer the day and stack that were planned.
-- **What if the saved library can't be read?** It's left as it is, and can be downloaded. The sample can be used meanwhile, but that work isn't kept. Saving resumes once she agrees to replace it, which starts over.
-- **Does cleared or damaged storage count as starting over, for Undo?** Yes, since the page then starts again from the sample. An Undo from before it changes nothing.
+## Starting and saving
+
+- **Start over** brings back just the sample. **Start empty** leaves no books, families, sessions, loans or picks, and the theme is *Any theme*. Both count as starting over, wherever this page says that. Both warn that her books will go, and no form that was left open can save a book that went.
+- A library that was saved before books could be added opens with the sample's 42, and loses nothing.
+- A saved library that can't be read is left as it is, and can be downloaded. The sample can be used meanwhile, but that work isn't kept. Saving resumes once she agrees to replace it, which starts over.
+- Cleared or damaged storage counts as starting over, for Undo. An Undo from before it changes nothing.
+- The footer doesn't call her own library made up.
 
 ## The rules that it keeps
 
@@ -68,11 +79,13 @@ These are proved of the functions in site/src/rules, for every library and day. 
 - The story room needs medium or big pictures, and the hall needs big ones. A group that's too large for the room gets a warning.
 - A book rests for four weeks, which can be set from 1 to 12. One that was heard exactly that long ago has had its rest.
 - A book that's too recent can still be added by hand. The stack warns about it, about running over 18 minutes, and about pictures that a new room makes too small.
+- A book is out on the day that it's due, since it may come back after story hour. A plan for a later day expects it back.
 - An overdue book is out on every day until she opens its cover and presses **It's back**.
 - When one loan follows another, the current loan's due day is shown, though the book stays out of the stack through both.
 - A picked book that's on loan that day is set aside, with a note. It returns if the day or the loan changes, unless its place has been needed: a sixth pick replaces the last that's set aside.
 - Suggestions try first to give every child something new, and then to include one old favorite.
 - A plan is for today or later, and moves on to today once its day has passed. A session is recorded for today or earlier.
+- A story hour that's recorded on a later day is offered with today's date and today's stack, so she has to change the date.
 - The form that records a story hour starts with the stack. It also names each pick that's set aside for a loan, and one press adds that to the books read, which changes no loan and puts nothing in the stack. **We read these** is offered for today's plan even if every pick is set aside.
 - If a save fails, the change stays on the page, under a warning with a button to try again, and the browser asks before the page is left. If another tab saves meanwhile, its work is kept, and this tab can neither save nor see that work, such as a new loan, until it's reloaded. The two tabs' work isn't merged.
 - A browser that's killed can lose the last minute of saves.
