@@ -32,6 +32,12 @@ pub view SessionDialog(
   var problem = ""
   live alert: Text = if @problem.is_empty() { refusal } else { @problem }
 
+  task stop_asking_for_a_book {
+    run while @problem == explain(:no_books) and not @books.is_empty()
+
+    @problem = ""
+  }
+
   fn save() {
     held_on = @day else return
     children = state.library.still_here(@came)

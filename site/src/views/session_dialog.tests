@@ -270,3 +270,25 @@ test "recording keeps a pick that another tab added while the form was open" {
   expect saved_library(tab).sessions[12].books == [:bird]
   expect stacked(tab) == "Come Out, Turtle" and stacked(other) == "Come Out, Turtle"
 }
+
+test "the form stops asking for a book once it has one, but goes on about anything else" {
+  tab = open_tab("/")
+  add_books(tab, [:bird])
+  lend(tab, :bird)
+  tab.click("We read these")
+  (days_ahead, before, after) = each(
+    (0, "Add at least one book.", ""),
+    (1, "That day hasn't come yet.", "That day hasn't come yet."),
+  )
+  tab.type("Held on", "{in_days(days_ahead)}")
+  tab.click("Save the session")
+  expect text_of(tab, "form > [role=alert]") == before
+  if each(true, false) {
+    tab.click("Add to books read: Little Bird, Big Wind")
+  } else {
+    tab.type("Books read", "turtle")
+    tab.click(role(:option, "Come Out, Turtle"))
+  }
+
+  expect text_of(tab, "form > [role=alert]") == after
+}
