@@ -1,5 +1,5 @@
 import test_tabs { css, open_tab }
-import ./rules/books { Book }
+import ./rules/sample_books { SampleBook }
 import ./views/helpers { add_books, numbers_in }
 
 with test_tabs
@@ -51,7 +51,7 @@ test "in any list, a double click takes away just one row" {
   set_time_limit(2m)
   tab = open_tab("/")
   add_books(tab, [:rabbit, :bird, :cat, :dog])
-  for book in [Book.bird, :rabbit] {
+  for book in [SampleBook.bird, :rabbit] {
     tab.click("About {book.title}")
     tab.click("Add a loan")
     tab.click("Save the loan")

@@ -5,9 +5,9 @@ import router
 import storage
 import time { Date }
 import widgets/toasts
-import ./rules/books { Book }
+import ./rules/books { BookId }
 import ./rules/families { Child, ChildId, display_names }
-import ./rules/library { Library }
+import ./rules/library { Library, StartedOver }
 import ./rules/listeners { RestWeeks }
 import ./rules/loans { Loan }
 import ./rules/picks { Refusal }
@@ -34,12 +34,13 @@ pub live library = if @is_unreadable and @stand_in is some(stand_in) {
 pub live is_unreadable = @store.is_unreadable
 pub live has_failed_to_save = @store.has_failed
 pub live has_unsaved_changes = @has_failed_to_save or (@is_unreadable and @stand_in is not none)
+pub live collection = @library.collection
 pub live plan = @library.plan
 pub live wishes = @plan.wishes
 pub live group = @library.group(@today)
 pub live stock = @library.stock(@today)
 pub live stack = @library.stack(@today)
-pub live set_aside = @plan.picks.set_aside(@stock)
+pub live set_aside = @collection.find_all(@plan.picks.set_aside(@stock))
 live names = display_names(@library.families)
 
 // A child who was removed a moment ago may still be on the screen.
@@ -116,12 +117,17 @@ pub fn set_wishes(chosen: Wishes) { change(it => it.plan.wishes = chosen) }
 pub fn set_rest_weeks(weeks: RestWeeks) { change(it => it.plan.rest_weeks = weeks) }
 
 // The page offers only books that can be added, but another tab may have just changed that.
-pub fn add_to_stack(book: Book) {
+pub fn add_to_stack(book: BookId) {
   day = @today
-  change(it => it.add_to_stack(book, day)) catch refusal {
-    toasts.show(explain(refusal), kind: :warning)
+  change(it => it.add_to_stack(book, day)) catch error {
+    match error {
+      Refusal(refusal) => toasts.show(explain(refusal), kind: :warning)
+      StartedOver(_) => toasts.show(book_has_gone, kind: :warning)
+    }
   }
 }
+
+pub const book_has_gone = "That book has gone, since the library has started over."
 
 table explain(refusal: Refusal) -> Str {
   :on_loan        => "That book is on loan that day."
@@ -129,22 +135,25 @@ table explain(refusal: Refusal) -> Str {
   :full           => "The stack is full."
 }
 
-pub fn remove_from_stack(book: Book) { change(it => it.plan.picks.remove([book])) }
-pub fn arrange_stack(order: [Book]) { change(it => it.plan.picks.arrange(order)) }
+pub fn remove_from_stack(book: BookId) { change(it => it.plan.picks.remove([book])) }
+pub fn arrange_stack(order: [BookId]) { change(it => it.plan.picks.arrange(order)) }
 
 pub fn add_suggestions(count: Size) -> Size {
   day = @today
   change(it => it.add_suggestions(count, day))
 }
 
-pub fn add_loan(loan: Loan) { change(it => it.add_loan(loan)) }
+pub fn add_loan(loan: Loan) {
+  change(it => it.add_loan(loan)) catch _ { toasts.show(book_has_gone, kind: :warning) }
+}
+
 pub fn end_loan(loan: Loan) { change(it => it.end_loan(loan)) }
 
 // Today's session as it was planned. It gets its id when it's recorded.
 pub live planned_session = Session {
   id: 0,
   day: @today,
-  books: @stack,
+  books: @stack.map(book => book.id),
   children: @group.children.map(child => child.id),
 }
 

@@ -1,9 +1,11 @@
-import ./helpers { all_in, group_of, session, stock_with, today }
+import ./helpers { all_in, group_of, id_for, session, stock_with, today }
 import ./loans { Loan }
+import ./sample_books { SampleBook, first_books }
 import ./wishes { Narrowing }
 
-fn allowed(wishes: Wishes) -> List<Book> {
-  books_on(:new_to_most, group_of(1, []), wishes, all_in).map(it => it.book)
+fn allowed(wishes: Wishes) -> List<SampleBook> {
+  books_on(:new_to_most, first_books, group_of(1, []), wishes, all_in)
+    .filter_map(it => it.book.sample)
 }
 
 test "a larger room needs larger pictures" {
@@ -26,13 +28,19 @@ test "each filter keeps a book that's right on its limit" {
 }
 
 test "a book that's left out is counted under one reason" {
-  expect Wishes { theme: :vehicles, joining_in: :lots }.narrowing()
+  expect Wishes { theme: :vehicles, joining_in: :lots }.narrowing(first_books)
     == Narrowing { shown: 3, too_small_for_room: 2, filtered_out: 5 }
 }
 
 test "the freshest books come first, and a loaned one comes last" {
   group = group_of(5, [session(7, [:bus], [1]), session(70, [:rocket], [1, 2])])
-  loans = [Loan { book: :boat, from: today, due: today }]
-  shelf = books_on(:new_to_most, group, Wishes { theme: :vehicles, room: :hall }, stock_with(loans))
-  expect shelf.map(it => it.book) == [:tractor, :truck, :rocket, :bus, :boat]
+  loans = [Loan { book: id_for(:boat), from: today, due: today }]
+  shelf = books_on(
+    :new_to_most,
+    first_books,
+    group,
+    Wishes { theme: :vehicles, room: :hall },
+    stock_with(loans),
+  )
+  expect shelf.filter_map(it => it.book.sample) == [:tractor, :truck, :rocket, :bus, :boat]
 }

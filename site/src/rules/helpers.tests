@@ -1,16 +1,27 @@
 import time { Date }
-import ./books { Book }
+import ./books { Book, BookId }
 import ./families { Child, ChildId }
 import ./listeners { Group }
 import ./loans { Loan, Stock }
+import ./sample_books { SampleBook }
 import ./sessions { Session }
 
 pub const today = Date { year: 2027, month: 1, day: 8 }
 
 pub fn in_days(count: Int) -> Date { today.plus_days(count) else panic("no such day") }
 
-pub fn session(days_ago: Int, books: List<Book>, children: [Int]) -> Session {
-  Session { id: 0, day: in_days(-days_ago), books, children: children.map(id => ChildId(id)) }
+// These give the sample's books as they are on a first visit.
+pub fn id_for(book: SampleBook) -> BookId { book.first_id() }
+pub fn ids_for(books: [SampleBook]) -> List<BookId> { books.map(id_for) }
+pub fn books_for(samples: [SampleBook]) -> List<Book> { samples.map(sample => sample.book()) }
+
+pub fn session(days_ago: Int, books: [SampleBook], children: [Int]) -> Session {
+  Session {
+    id: 0,
+    day: in_days(-days_ago),
+    books: ids_for(books),
+    children: children.map(id => ChildId(id)),
+  }
 }
 
 // The children's ids run from 1 to `size`, and books rest for four weeks.

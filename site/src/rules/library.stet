@@ -1,7 +1,8 @@
 // Everything that the page keeps between visits.
 import json { Json }
 import time { Date }
-import ./books { Book }
+import ./books { Book, BookId }
+import ./collection { Collection, first_collection }
 import ./families { Child, ChildId, Family, are_distinct, children_are_distinct, have_distinct_ids }
 import ./listeners { Group, RestWeeks }
 import ./loans { Loan, Stock }
@@ -19,10 +20,12 @@ pub data Plan {
   picks: Picks = Picks(),
 }
 
-// Why a deleted session can't be brought back.
+// Why a session or a book that's still on the screen isn't known.
 pub type StartedOver {}
 
 pub type Library {
+  // A library that was saved before it had books of its own has the sample's.
+  pub readonly collection: Collection = first_collection,
   pub readonly families: List<Family> = [],
   pub readonly sessions: List<Session> = [],
   // The sessions that an Undo may bring back. Starting over forgets them.
@@ -47,6 +50,7 @@ pub type Library {
     session.id <= @last_id and every child in session.children { Int(child) <= @last_id }
   }
   claim every id in @deleted_session_ids { id <= @last_id }
+  claim every book in @collection.books { Int(book.id) <= @last_id }
   claim every method { @last_id >= old @last_id }
   // A session that has been forgotten never comes back, whatever is done afterward.
   claim every method {
@@ -57,7 +61,7 @@ pub type Library {
     }
   }
 
-pub Library is Json
+pub Library is Json { is_saved = true }
 
 pub fn Library.new() -> Library { Library {} }
 
@@ -135,31 +139,39 @@ pub fn Library.stock(self, today: Date) -> Stock {
 }
 
 pub fn Library.stack(self, today: Date) -> List<Book> {
-  claim every book in result { not @stock(today).is_out(book) }
+  claim every book in result { not @stock(today).is_out(book.id) }
 
   // She's never sent for a book that goes out before the story hour, unless it's still expected
   // back in time.
   claim every loan in @loans {
-    if result.has(loan.book) and loan.from <= @plan.day(today) {
+    if result.any(book => book.id == loan.book) and loan.from <= @plan.day(today) {
       today <= loan.due < @plan.day(today)
     }
   }
 
   // Every other pick is there, in the order that she chose.
-  claim result == @plan.picks.picked().filter(book => not @stock(today).is_out(book))
+  claim result.map(book => book.id)
+    == @plan.picks.picked().filter(book => not @stock(today).is_out(book))
   claim result.size <= 5 and has_no_repeats(result)
 
-  @plan.picks.stack(@stock(today))
+  @collection.find_all(@plan.picks.stack(@stock(today)))
 }
 
-pub fn Library.add_to_stack(edit self, book: Book, today: Date) {
+pub fn Library.add_to_stack(edit self, id: BookId, today: Date) {
   spec before = old @stack(today)
-  claim fails == (@stock(today).is_out(book) or before.has(book) or before.size == 5)
-  claim if fails { self == old self } else { @stack(today) == before + [book] }
+  claim if @collection.find(id) is some(book) {
+    fails == (@stock(today).is_out(id) or before.has(book) or before.size == 5)
+      and (fails or @stack(today) == before + [book])
+  } else {
+    fails
+  }
+
+  claim if fails { self == old self }
   claim differ_only_in_picks(self, old self)
 
+  if not @collection.has(id) { fail StartedOver {} }
   stock = @stock(today)
-  @plan.picks.add(book, stock)
+  @plan.picks.add(id, stock)
 }
 
 // Adds up to `count` books after those that are there, and returns how many it found.
@@ -173,39 +185,45 @@ pub fn Library.add_suggestions(edit self, count: Size, today: Date) -> Size {
   }
 
   // A book that a third or more of the group heard within the weeks of rest is never suggested.
-  claim every book in @stack(today) { before.has(book) or not listeners.a_third_heard_lately(book) }
+  claim every book in @stack(today) {
+    before.has(book) or not listeners.a_third_heard_lately(book.id)
+  }
 
   claim if result > 0 { @stack(today).sum(book => book.minutes) <= 18 } else { self == old self }
   claim differ_only_in_picks(self, old self)
 
   // It stops short only if the stack is full, or no suitable book is left that fits.
   claim if result < count and @stack(today).size < 5 {
-    every book in Book.all {
+    every book in @collection.books {
       not (is_suitable(book, listeners, @plan.wishes, @stock(today)) and fits(book, @stack(today)))
     }
   }
 
   group = @group(today)
   for added in 0..count {
-    book = next_book(@stack(today), group, @plan.wishes, @stock(today)) else return added
-    @add_to_stack(book, today) catch _ { return added }
+    book = next_book(@collection.books, @stack(today), group, @plan.wishes, @stock(today))
+      else return added
+    @add_to_stack(book.id, today) catch _ { return added }
   }
 
   count
 }
 
 spec fn differ_only_in_picks(a: Library, b: Library) -> Bool {
-  a.families == b.families
+  a.collection == b.collection
+    and a.families == b.families
     and a.sessions == b.sessions
     and a.loans == b.loans
     and a.plan == Plan { ..b.plan, picks: a.plan.picks }
 }
 
 pub fn Library.add_loan(edit self, loan: Loan) {
-  claim @loans == old @loans + [loan]
+  claim succeeds == @collection.has(loan.book)
+  claim @loans == if succeeds { old @loans + [loan] } else { old @loans }
   claim self == Library { ..old self, loans: @loans }
   claim agree_on_other_books(self, old self, loan.book)
 
+  if not @collection.has(loan.book) { fail StartedOver {} }
   @loans.push(loan)
 }
 
@@ -219,14 +237,23 @@ pub fn Library.end_loan(edit self, loan: Loan) {
 }
 
 // Lending a book, or taking it back, never changes whether another is out, on any day.
-spec fn agree_on_other_books(a: Library, b: Library, book: Book) -> Bool {
-  every other: Book {
+spec fn agree_on_other_books(a: Library, b: Library, book: BookId) -> Bool {
+  every other: BookId {
     every days: Stock {
       other == book
         or Stock { ..days, loans: a.loans }.is_out(other)
           == Stock { ..days, loans: b.loans }.is_out(other)
     }
   }
+}
+
+// Adds the book under a new id.
+pub fn Library.add_book(edit self, book: Book) {
+  claim @collection.books == (old @collection).books + [Book { ..book, id: BookId(@last_id) }]
+  claim self == Library { ..old self, collection: @collection, last_id: @last_id }
+
+  id = BookId(@new_id())
+  @collection.add(Book { ..book, id })
 }
 
 pub fn Library.add_family(edit self, name: Str, child_names: [Text]) -> Family {
@@ -292,7 +319,7 @@ pub fn Library.remove_child(edit self, id: ChildId) {
   @plan.set_expected([id], false)
 }
 
-pub fn Library.add_session(edit self, day: Date, books: List<Book>, children: List<ChildId>) {
+pub fn Library.add_session(edit self, day: Date, books: List<BookId>, children: List<ChildId>) {
   claim @sessions
     == old @sessions + [Session { id: @last_id, day, books, children: old @still_here(children) }]
   claim @last_id > old @last_id
@@ -303,21 +330,29 @@ pub fn Library.add_session(edit self, day: Date, books: List<Book>, children: Li
   @sessions.push(Session { id, day, books, children: came })
 }
 
-// Records the session under a new id, and takes its books out of the picks.
+// Records the session under a new id, and takes its books out of the picks. Fails if one of them
+// went when the library started over.
 pub fn Library.finish_story_hour(edit self, session: Session) {
-  claim @sessions
-    == old @sessions
-      + [Session { ..session, id: @last_id, children: old @still_here(session.children) }]
+  spec kept = Session { ..session, children: old @still_here(session.children) }
+  claim succeeds == every book in session.books { @collection.has(book) }
+  claim if fails {
+    self == old self
+  } else {
+    @sessions == old @sessions + [Session { ..kept, id: @last_id }]
+  }
+
   claim @plan == Plan { ..old @plan, picks: @plan.picks }
   claim @families == old @families and @loans == old @loans
 
   // Just the picks that were read go. The rest stay in order, whether or not they're set aside.
-  claim @plan.picks.picked()
-    == (old @plan).picks.picked().filter(book => not session.books.has(book))
+  claim if succeeds {
+    @plan.picks.picked() == (old @plan).picks.picked().filter(book => not session.books.has(book))
+  }
 
   // Nobody forgets a book because another story hour was held, even on the same day.
   claim every earlier in old @sessions { @sessions.has(earlier) }
 
+  if not session.books.all(book => @collection.has(book)) { fail StartedOver {} }
   @add_session(session.day, session.books, session.children)
   @plan.picks.remove(session.books)
 }
@@ -375,7 +410,7 @@ pub fn Library.restore_session(edit self, session: Session) {
 }
 
 pub fn Library.clear(edit self) {
-  self = Library { deleted_session_ids: [], last_id: @last_id }
+  self = Library { collection: Collection(), deleted_session_ids: [], last_id: @last_id }
 }
 
 pub fn Library.skip_ids_to(edit self, id: Int) { @last_id = max(@last_id, id) }

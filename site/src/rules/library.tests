@@ -1,4 +1,4 @@
-import ./helpers { in_days, today }
+import ./helpers { books_for, id_for, ids_for, in_days, today }
 import ./listeners { Tally }
 import ./sample { sample_library, start_over }
 
@@ -9,9 +9,9 @@ test "the sample's group is the children of the ticked families" {
 
 test "the sample has a book for each shelf" {
   group = sample_library(today).group(today)
-  expect group.tally(:cake) == Tally { new: 7, rested: 3 }
-  expect group.tally(:rabbit) == Tally { new: 1, rested: 9 }
-  expect group.tally(:cat) == Tally { new: 1, rested: 2, recent: 7 }
+  expect group.tally(id_for(:cake)) == Tally { new: 7, rested: 3 }
+  expect group.tally(id_for(:rabbit)) == Tally { new: 1, rested: 9 }
+  expect group.tally(id_for(:cat)) == Tally { new: 1, rested: 2, recent: 7 }
 }
 
 test "a child who is ticked twice is one listener, and one untick removes them" {
@@ -19,7 +19,7 @@ test "a child who is ticked twice is one listener, and one untick removes them" 
   children = library.add_family("Ng", ["Bo"]).child_ids()
   library.plan.set_expected(children, true)
   library.plan.set_expected(children, true)
-  expect library.group(today).tally(:cat) == Tally { new: 1 }
+  expect library.group(today).tally(id_for(:cat)) == Tally { new: 1 }
   library.plan.set_expected(children, false)
   expect library.group(today).children.is_empty()
 }
@@ -41,12 +41,15 @@ test "starting over gives the same sample, under ids that were never used" {
   expect library.children().size == 15 and library.sessions.size == 12 and library.loans.size == 5
   expect library.children().all(child => Int(child.id) > used)
   expect library.sessions.all(session => session.id > used)
-  expect library.group(today).tally(:cat) == Tally { new: 1, rested: 2, recent: 7 }
+  expect library.collection.books.all(book => Int(book.id) > used)
+  cat = library.collection.books[10]
+  expect cat.title == "Cat Says No"
+  expect library.group(today).tally(cat.id) == Tally { new: 1, rested: 2, recent: 7 }
 }
 
 test "a session can't come back to a library that was wiped" {
   var library = Library()
-  deleted = Session { id: 1, day: today, books: [:cat], children: [ChildId(4)] }
+  deleted = Session { id: 1, day: today, books: ids_for([:cat]), children: [ChildId(4)] }
   expect library.restore_session(deleted) fails StartedOver {}
   expect library == Library()
 }
@@ -89,18 +92,18 @@ test "a saved library isn't loaded if an id is repeated, or would be given out a
 
 test "suggestions follow her own picks, and are for the day that's planned" {
   var library = sample_library(today)
-  library.add_to_stack(:bird, today)
+  library.add_to_stack(id_for(:bird), today)
 
   // The rabbit would be today's old favorite, but is on loan in five days.
   library.plan.chosen_day = in_days(5)
-  expect library.add_to_stack(:rabbit, today) fails :on_loan
+  expect library.add_to_stack(id_for(:rabbit), today) fails :on_loan
   expect library.add_suggestions(1, today) == 1
-  expect library.stack(today) == [:bird, :egg]
+  expect library.stack(today) == books_for([:bird, :egg])
 }
 
 test "suggestions stop at a full stack, even with minutes to spare" {
   var library = sample_library(today)
-  for book in [Book.apple, :egg, :rabbit, :sun] { library.add_to_stack(book, today) }
+  for book in ids_for([:apple, :egg, :rabbit, :sun]) { library.add_to_stack(book, today) }
   expect library.add_suggestions(3, today) == 1
   expect library.stack(today).size == 5
 }

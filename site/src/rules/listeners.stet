@@ -1,6 +1,6 @@
 // How well a group knows a book, and so which of the three shelves it belongs on.
 import time { Date }
-import ./books { Book }
+import ./books { Book, BookId }
 import ./families { Child, ChildId }
 import ./sessions { Session, heard_at, last_heard }
 
@@ -23,7 +23,7 @@ pub table Shelf | label: Str {
   too_recent    | "Heard too recently"
 }
 
-pub fn Group.listener(self, child: ChildId, book: Book) -> Listener {
+pub fn Group.listener(self, child: ChildId, book: BookId) -> Listener {
   claim (result == :new) == not @has_heard(child, book)
   claim (result == :recent) == @has_heard_lately(child, book)
 
@@ -31,7 +31,7 @@ pub fn Group.listener(self, child: ChildId, book: Book) -> Listener {
   if @day.day_number() - last.day_number() < @rest_weeks * 7 { :recent } else { :rested }
 }
 
-pub fn Group.tally(self, book: Book) -> Tally {
+pub fn Group.tally(self, book: BookId) -> Tally {
   // The new and the returning listeners add up to the group.
   claim result.new + result.returning() == @children.size
   claim result.new == @children.count(child => not @has_heard(child.id, book))
@@ -52,9 +52,9 @@ pub fn Group.tally(self, book: Book) -> Tally {
 
 // The children who have already heard every one of these books.
 pub fn Group.with_nothing_new(self, books: [Book]) -> List<Child> {
-  claim result == @children.filter(child => books.all(book => @has_heard(child.id, book)))
+  claim result == @children.filter(child => books.all(book => @has_heard(child.id, book.id)))
 
-  @children.filter(child => books.all(book => @listener(child.id, book) != :new))
+  @children.filter(child => books.all(book => @listener(child.id, book.id) != :new))
 }
 
 pub fn Tally.returning(self) -> Int { @rested + @recent }
@@ -76,18 +76,18 @@ pub fn Tally.shelf(self) -> Shelf {
   if @new > @returning() { :new_to_most } else { :ready }
 }
 
-pub spec fn Group.has_heard(self, child: ChildId, book: Book) -> Bool {
+pub spec fn Group.has_heard(self, child: ChildId, book: BookId) -> Bool {
   any session in @sessions { heard_at(session, child, book, @day) }
 }
 
-pub spec fn Group.has_heard_lately(self, child: ChildId, book: Book) -> Bool {
+pub spec fn Group.has_heard_lately(self, child: ChildId, book: BookId) -> Bool {
   any session in @sessions {
     heard_at(session, child, book, @day)
       and session.day.day_number() + 7 * @rest_weeks > @day.day_number()
   }
 }
 
-pub spec fn Group.a_third_heard_lately(self, book: Book) -> Bool {
+pub spec fn Group.a_third_heard_lately(self, book: BookId) -> Bool {
   @children.size > 0
     and 3 * @children.count(child => @has_heard_lately(child.id, book)) >= @children.size
 }

@@ -1,7 +1,7 @@
-import ./helpers { group_of, session }
+import ./helpers { group_of, id_for, session }
 
 fn first_child(sessions: List<Session>) -> Listener {
-  group_of(1, sessions).listener(ChildId(1), :cat)
+  group_of(1, sessions).listener(ChildId(1), id_for(:cat))
 }
 
 test "a child who was away when a book was read hasn't heard it" {
@@ -30,7 +30,7 @@ test "the latest hearing counts, wherever it is in the history" {
 
 test "a child is counted once, and only if they're expected" {
   group = group_of(4, [session(7, [:cat], [1, 9]), session(70, [:cat], [1, 2, 8, 9])])
-  expect group.tally(:cat) == Tally { new: 2, rested: 1, recent: 1 }
+  expect group.tally(id_for(:cat)) == Tally { new: 2, rested: 1, recent: 1 }
 }
 
 test "half isn't most" {
@@ -47,5 +47,5 @@ test "a third of the group makes a book too recent, even if it's new to the rest
   expect Tally { new: 7, recent: 3 }.shelf() == :new_to_most
 }
 
-expect group_of(0, []).tally(:cat) == Tally {}
+expect group_of(0, []).tally(id_for(:cat)) == Tally {}
 expect Tally {}.shelf() == :ready

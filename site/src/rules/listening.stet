@@ -7,9 +7,9 @@ import ./sessions { Session }
 // `most_heard` has the book and its number of hearings, and is none until some book is heard twice.
 pub data Listening { visits: Size, books_heard: Size, last_came: Date?, most_heard: (Book, Size)? }
 
-pub fn listening(sessions: [Session], child: ChildId) -> Listening {
+pub fn listening(books: [Book], sessions: [Session], child: ChildId) -> Listening {
   attended = sessions.filter(session => session.children.has(child))
-  hearings = Book.all.map(book => (book, attended.count(session => session.books.has(book))))
+  hearings = books.map(book => (book, attended.count(session => session.books.has(book.id))))
   Listening {
     visits: attended.size,
     books_heard: hearings.count(((_, times)) => times > 0),

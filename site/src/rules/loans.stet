@@ -1,12 +1,23 @@
 // When books are out of the library.
 import json { Json }
 import time { Date }
-import ./books { Book }
+import ./books { BookId }
+import ./sample_books { SampleBook }
 
 // A loan is kept until the book is back.
-pub data Loan { book: Book, from: Date, due: Date } where from <= due
+pub data Loan { book: BookId, from: Date, due: Date } where from <= due
 
-pub Loan is Json
+pub Loan is Json {
+  version = 2
+  fn upgrade(take old: LoanV1) -> Loan {
+    Loan { book: old.book.first_id(), from: old.from, due: old.due }
+  }
+}
+
+// As it was saved when the sample's books were the only ones.
+data LoanV1 { book: SampleBook, from: Date, due: Date } where from <= due
+
+pub LoanV1 is Json
 
 // Which books will be in the library on `day`, as far as is known today.
 pub data Stock { loans: List<Loan>, day: Date, today: Date }
@@ -18,7 +29,7 @@ fn Stock.is_kept_out_by(self, loan: Loan) -> Bool {
 }
 
 // Returns when the book is or was due, or none if it's in the library on that day.
-pub fn Stock.due_back(self, book: Book) -> Date? {
+pub fn Stock.due_back(self, book: BookId) -> Date? {
   claim (result is not none) == @is_out(book)
 
   // Where loans overlap, it's the last of their due days.
@@ -31,10 +42,10 @@ pub fn Stock.due_back(self, book: Book) -> Date? {
   @loans.filter(loan => loan.book == book and @is_kept_out_by(loan)).map(loan => loan.due).max()
 }
 
-pub spec fn Stock.is_out(self, book: Book) -> Bool {
+pub spec fn Stock.is_out(self, book: BookId) -> Bool {
   any loan in @loans { @is_out_on(loan, book) }
 }
 
-spec fn Stock.is_out_on(self, loan: Loan, book: Book) -> Bool {
+spec fn Stock.is_out_on(self, loan: Loan, book: BookId) -> Bool {
   loan.book == book and not (@day < loan.from or @today <= loan.due < @day)
 }

@@ -1,7 +1,8 @@
 // The books that the librarian has picked, and the stack that they make on a given day.
 import json { Json }
-import ./books { Book }
+import ./books { Book, BookId }
 import ./loans { Stock }
+import ./sample_books { SampleBook }
 
 pub const max_books = 5
 
@@ -12,17 +13,26 @@ pub type Refusal = on_loan | already_picked | full
 
 // `books` is private, so the only way to get a stack is to ask for one day's, which leaves out what
 // is on loan. A change of date or a new loan therefore can't leave a stale book in it.
-pub type Picks { books: List<Book> } where books.size <= max_books
+pub type Picks { books: List<BookId> } where books.size <= max_books
   claim has_no_repeats(@books)
 
-pub Picks is Json
+pub Picks is Json {
+  version = 2
+  fn upgrade(take old: PicksV1) -> Picks { Picks { books: old.books.map(book => book.first_id()) } }
+}
+
+// As they were saved when the sample's books were the only ones.
+type PicksV1 { books: List<SampleBook> } where books.size <= max_books
+  claim has_no_repeats(@books)
+
+pub PicksV1 is Json
 
 pub fn Picks.new() -> Picks { Picks { books: [] } }
 
 // For claims in other modules. Code can't call this.
-pub spec fn Picks.picked(self) -> [Book] { @books }
+pub spec fn Picks.picked(self) -> [BookId] { @books }
 
-pub fn Picks.stack(self, stock: Stock) -> List<Book> {
+pub fn Picks.stack(self, stock: Stock) -> List<BookId> {
   claim every book in result { not stock.is_out(book) }
   claim result == @books.filter(book => not stock.is_out(book))
   claim result.size <= 5 and has_no_repeats(result)
@@ -31,7 +41,7 @@ pub fn Picks.stack(self, stock: Stock) -> List<Book> {
 }
 
 // The picks that are out on that day. They return to the stack if the day or the loan changes.
-pub fn Picks.set_aside(self, stock: Stock) -> List<Book> {
+pub fn Picks.set_aside(self, stock: Stock) -> List<BookId> {
   claim result == @books.filter(book => stock.is_out(book))
 
   @books.filter(book => stock.due_back(book) is not none)
@@ -39,7 +49,7 @@ pub fn Picks.set_aside(self, stock: Stock) -> List<Book> {
 
 // Puts the book last in that day's stack. If there are five picks already, it takes the place of
 // the last that was set aside.
-pub fn Picks.add(edit self, book: Book, stock: Stock) {
+pub fn Picks.add(edit self, book: BookId, stock: Stock) {
   spec before = old @stack(stock)
   claim fails == (stock.is_out(book) or before.has(book) or before.size == 5)
   claim if fails { identical(self, old self) } else { @stack(stock) == before + [book] }
@@ -69,14 +79,14 @@ pub fn Picks.add(edit self, book: Book, stock: Stock) {
   @books.push(book)
 }
 
-pub fn Picks.remove(edit self, books: [Book]) {
+pub fn Picks.remove(edit self, books: [BookId]) {
   claim @books == (old @books).filter(pick => not books.has(pick))
 
   @books.retain(pick => not books.has(pick))
 }
 
 // Any pick that `order` leaves out goes last.
-pub fn Picks.arrange(edit self, order: [Book]) {
+pub fn Picks.arrange(edit self, order: [BookId]) {
   claim is_permutation(@books, old @books)
   claim every later in 0..@books.size {
     every earlier in 0..later {
@@ -89,6 +99,6 @@ pub fn Picks.arrange(edit self, order: [Book]) {
 
 pub fn total_minutes(books: [Book]) -> Int { books.sum(book => book.minutes) }
 
-pub fn has_no_repeats(books: [Book]) -> Bool {
+pub fn has_no_repeats<T: Equal>(books: [T]) -> Bool {
   books.all(book => books.count(other => other == book) == 1)
 }

@@ -1,8 +1,10 @@
 // The made-up library of a first visit. Its dates are counted from today, so it never looks stale.
 import time { Date }
-import ./books { Book }
+import ./books { BookId }
+import ./collection { Collection }
 import ./library { Library }
 import ./loans { Loan }
+import ./sample_books { SampleBook, first_books }
 
 table SampleFamily | surname: Str | children: List<Text> | is_expected: Bool {
   abara            | "Abara"      | ["Zuri"]             | true
@@ -21,7 +23,7 @@ table SampleFamily | surname: Str | children: List<Text> | is_expected: Bool {
 
 const weeks = 12
 
-table books_read(weeks_ago: Int) -> List<Book> {
+table books_read(weeks_ago: Int) -> List<SampleBook> {
   12   => [:rabbit, :soup, :moon, :tractor]
   11   => [:panda, :umbrella, :train, :cat]
   10   => [:egg, :carrot, :drum, :star]
@@ -58,7 +60,7 @@ table register(child: Str) -> Str {
 
 pub fn sample_library(today: Date) -> Library {
   var library = Library()
-  start_over(edit library, today)
+  add_history(edit library, today)
   library
 }
 
@@ -67,6 +69,7 @@ pub fn sample_library(today: Date) -> Library {
 pub fn start_over(edit library: Library, today: Date) {
   claim library.last_id >= old library.last_id
   claim has_only_ids_after(library, old library.last_id)
+  claim every book in library.collection.books { Int(book.id) > old library.last_id }
 
   // No Undo from before can bring a session back.
   claim every id: Int {
@@ -74,7 +77,16 @@ pub fn start_over(edit library: Library, today: Date) {
   }
 
   library.clear()
-  for loan in sample_loans(today) { library.add_loan(loan) }
+  for book in first_books { library.add_book(book) }
+  add_history(edit library, today)
+}
+
+// Adds the sample's loans, families and sessions to a library that has its books.
+fn add_history(edit library: Library, today: Date) {
+  for loan in sample_loans(library.collection, today) {
+    library.add_loan(loan) catch _ { panic("the sample lends only its own books") }
+  }
+
   library.plan.wishes.theme = :animals
   for row in SampleFamily.all {
     family = library.add_family(row.surname, row.children)
@@ -84,7 +96,8 @@ pub fn start_over(edit library: Library, today: Date) {
   for week in 0..weeks {
     weeks_ago = weeks - week
     came = library.children().filter(child => register(child.name)[week] == 'x')
-    library.add_session(shift(today, -7 * weeks_ago), books_read(weeks_ago), came.map(it => it.id))
+    books = books_read(weeks_ago).map(book => id_of(book, library.collection))
+    library.add_session(shift(today, -7 * weeks_ago), books, came.map(it => it.id))
   }
 }
 
@@ -94,13 +107,18 @@ spec fn has_only_ids_after(library: Library, used: Int) -> Bool {
   }
 }
 
-fn sample_loans(today: Date) -> List<Loan> {
+fn id_of(sample: SampleBook, collection: Collection) -> BookId {
+  collection.books.first_where(book => book.sample == sample)?.id
+    else panic("the sample's books are added first")
+}
+
+fn sample_loans(collection: Collection, today: Date) -> List<Loan> {
   [
-    Loan { book: :fish, from: shift(today, -5), due: shift(today, 9) },
-    Loan { book: :moon, from: shift(today, -3), due: shift(today, 11) },
-    Loan { book: :plane, from: shift(today, -14), due: today },
-    Loan { book: :cookie, from: shift(today, -10), due: shift(today, 4) },
-    Loan { book: :rabbit, from: shift(today, 5), due: shift(today, 12) },
+    Loan { book: id_of(:fish, collection), from: shift(today, -5), due: shift(today, 9) },
+    Loan { book: id_of(:moon, collection), from: shift(today, -3), due: shift(today, 11) },
+    Loan { book: id_of(:plane, collection), from: shift(today, -14), due: today },
+    Loan { book: id_of(:cookie, collection), from: shift(today, -10), due: shift(today, 4) },
+    Loan { book: id_of(:rabbit, collection), from: shift(today, 5), due: shift(today, 12) },
   ]
 }
 

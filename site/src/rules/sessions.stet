@@ -1,13 +1,25 @@
 // The story hours that have been held, which are the only record of who has heard what.
 import json { Json }
 import time { Date }
-import ./books { Book }
+import ./books { BookId }
 import ./families { ChildId }
+import ./sample_books { SampleBook }
 
 // `children` are those who came, who may not be the ones that were expected.
-pub data Session { key id: Int, day: Date, books: List<Book>, children: List<ChildId> }
+pub data Session { key id: Int, day: Date, books: List<BookId>, children: List<ChildId> }
 
-pub Session is Json
+pub Session is Json {
+  version = 2
+  fn upgrade(take old: SessionV1) -> Session {
+    books = old.books.map(book => book.first_id())
+    Session { id: old.id, day: old.day, books, children: old.children }
+  }
+}
+
+// As it was saved when the sample's books were the only ones.
+data SessionV1 { id: Int, day: Date, books: List<SampleBook>, children: List<ChildId> }
+
+pub SessionV1 is Json
 
 // Why a session can't go in the history.
 pub type Flaw = in_the_future | no_books | nobody_came
@@ -21,7 +33,7 @@ pub fn Session.flaw(self, today: Date) -> Flaw? {
 }
 
 // Returns the day of each session, up to and including `until`, at which the child heard the book.
-pub fn days_heard(sessions: [Session], child: ChildId, book: Book, until: Date) -> List<Date> {
+pub fn days_heard(sessions: [Session], child: ChildId, book: BookId, until: Date) -> List<Date> {
   claim result.size == sessions.count(it => heard_at(it, child, book, until))
 
   sessions
@@ -29,7 +41,7 @@ pub fn days_heard(sessions: [Session], child: ChildId, book: Book, until: Date) 
     .map(it => it.day)
 }
 
-pub fn last_heard(sessions: [Session], child: ChildId, book: Book, until: Date) -> Date? {
+pub fn last_heard(sessions: [Session], child: ChildId, book: BookId, until: Date) -> Date? {
   // A child has heard a book if, and only if, they came to a session where it was read.
   claim (result is not none) == any it in sessions { heard_at(it, child, book, until) }
 
@@ -44,7 +56,7 @@ pub fn last_heard(sessions: [Session], child: ChildId, book: Book, until: Date) 
   days_heard(sessions, child, book, until).max()
 }
 
-pub spec fn heard_at(session: Session, child: ChildId, book: Book, until: Date) -> Bool {
+pub spec fn heard_at(session: Session, child: ChildId, book: BookId, until: Date) -> Bool {
   session.children.has(child) and session.books.has(book) and session.day <= until
 }
 

@@ -8,25 +8,31 @@ import ./wishes { Wishes }
 
 // The first aim is that every child hears something new, and the second that there's one old
 // favorite. Ties go to the book that fewest have just heard, and then to the liveliest.
-pub fn next_book(stack: [Book], group: Group, wishes: Wishes, stock: Stock) -> Book? {
+pub fn next_book(
+  books: [Book],
+  stack: [Book],
+  group: Group,
+  wishes: Wishes,
+  stock: Stock,
+) -> Book? {
   claim if result is some(book) {
     is_suitable(book, group, wishes, stock) and fits(book, stack)
   }
 
   claim if result is none {
-    every book in Book.all {
+    every book in books {
       not (is_suitable(book, group, wishes, stock) and fits(book, stack))
     }
   }
 
   waiting = Group { ..group, children: group.with_nothing_new(stack) }
-  has_favorite = stack.any(book => group.tally(book).shelf() != :new_to_most)
+  has_favorite = stack.any(book => group.tally(book.id).shelf() != :new_to_most)
   wanted: Shelf = if has_favorite { :new_to_most } else { :ready }
 
-  listings = Book.all.map(book => listing(book, group, stock))
+  listings = books.map(book => listing(book, group, stock))
   candidates = listings.filter(it => wishes.allow(it.book) and could_join(stack, it))
   best = try candidates.min_by(it => {
-    (-waiting.tally(it.book).new, it.tally.shelf() != wanted, it.tally.recent, -it.book.chances)
+    (-waiting.tally(it.book.id).new, it.tally.shelf() != wanted, it.tally.recent, -it.book.chances)
   })
 
   best.book
@@ -40,7 +46,7 @@ fn could_join(stack: [Book], candidate: Listing) -> Bool {
 }
 
 pub spec fn is_suitable(book: Book, group: Group, wishes: Wishes, stock: Stock) -> Bool {
-  wishes.allow(book) and not stock.is_out(book) and group.tally(book).shelf() != :too_recent
+  wishes.allow(book) and not stock.is_out(book.id) and group.tally(book.id).shelf() != :too_recent
 }
 
 pub spec fn fits(book: Book, stack: [Book]) -> Bool {

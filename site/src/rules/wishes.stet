@@ -66,8 +66,8 @@ pub fn Wishes.without_filters(self) -> Wishes { Wishes { theme: @theme, room: @r
 // What became of the theme's books.
 pub data Narrowing { shown: Size = 0, too_small_for_room: Size = 0, filtered_out: Size = 0 }
 
-pub fn Wishes.narrowing(self) -> Narrowing {
-  on_theme = Book.all.filter(book => @is_on_theme(book))
+pub fn Wishes.narrowing(self, books: [Book]) -> Narrowing {
+  on_theme = books.filter(book => @is_on_theme(book))
   Narrowing {
     shown: on_theme.count(book => @allow(book)),
     too_small_for_room: on_theme.count(book => not @room.can_see(book)),

@@ -2,7 +2,7 @@
 import icons { Icon }
 import locale
 import widgets/dialog
-import ../rules/books { Book, cue }
+import ../rules/books { Book, BookId }
 import ../rules/families { Child }
 import ../rules/finder
 import ../rules/listeners { Listener }
@@ -20,7 +20,18 @@ table reaction(listener: Listener) -> (Str, Mood) {
   :recent => ("Heard it recently", :sleepy)
 }
 
-pub view BookDialog(book: Book, on.close) {
+pub view BookDialog(id: BookId, on.close) {
+  if state.collection.find(id) is some(book) {
+    <AboutBook book={book} on.close={on.close()}/>
+  } else {
+    <dialog.Dialog aria-label="A book that has gone" on.close={on.close()}>
+      <p>{state.book_has_gone}</p>
+      <footer><button on.click={on.close()}>"Close"</button></footer>
+    </dialog.Dialog>
+  }
+}
+
+view AboutBook(book: Book, on.close) {
   live listing = finder.listing(book, state.group, state.stock)
 
   <dialog.Dialog class="book" aria-label={book.title} on.close={on.close()}>
@@ -37,20 +48,20 @@ pub view BookDialog(book: Book, on.close) {
         <p>
           "{book.minutes} min · {book.pictures.label} · {book.chances.with_noun("chance", "chances")} to join in"
         </p>
-        <p class="cue">{cue(book)}</p>
+        <p class="cue">{book.cue}</p>
         <div class="row">
           <PickButton listing={@listing}/><strong>{tally_text(@listing.tally)}</strong>
         </div>
       </div>
     </div>
     <div class="audience">
-      for listener in Listener.all { <Listeners book={book} kind={listener}/> }
+      for listener in Listener.all { <Listeners book={book.id} kind={listener}/> }
     </div>
-    <Lending book={book}/>
+    <Lending book={book.id}/>
   </dialog.Dialog>
 }
 
-view Listeners(book: Book, kind: Listener) {
+view Listeners(book: BookId, kind: Listener) {
   live children = state.group.children.filter(child => state.group.listener(child.id, book) == kind)
 
   if @children.is_empty() { return }
@@ -71,7 +82,7 @@ view Listeners(book: Book, kind: Listener) {
   </section>
 }
 
-view LastHeard(child: Child, book: Book) {
+view LastHeard(child: Child, book: BookId) {
   days = days_heard(state.library.sessions, child.id, book, state.group.day)
   last = days.max() else return
 

@@ -26,7 +26,7 @@ data ChildRow {
 pub ChildRow is fields.Fields
 
 fn row_for(child: Child, family: Family) -> ChildRow {
-  record = listening(state.library.sessions, child.id)
+  record = listening(state.collection.books, state.library.sessions, child.id)
   ChildRow {
     child,
     family: family.name,

@@ -138,7 +138,7 @@ view RestField() {
 
 view Summary() {
   live room = state.wishes.room
-  live narrowing = state.wishes.narrowing()
+  live narrowing = state.wishes.narrowing(state.collection.books)
 
   if state.group.children.size > @room.seats {
     <p class="alert warning crowded">

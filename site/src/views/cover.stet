@@ -1,11 +1,12 @@
 // A book's cover, drawn as cut paper.
 import icons { Icon }
 import ../rules/books { Book }
+import ../rules/sample_books { SampleBook }
 
 type Color = tomato | marigold | meadow | sky | rose | night | plum
 type Scene = hills | waves | stars | road | cloth
 
-table art(book: Book) -> (icons.Drawing, Color, Scene) {
+table sample_art(book: SampleBook) -> (icons.Drawing, Color, Scene) {
   :apple     => (icons.apple, :meadow, :hills)
   :banana    => (icons.banana, :marigold, :cloth)
   :bath      => (icons.bath, :sky, :waves)
@@ -48,6 +49,22 @@ table art(book: Book) -> (icons.Drawing, Color, Scene) {
   :turtle    => (icons.turtle, :meadow, :waves)
   :umbrella  => (icons.umbrella, :tomato, :waves)
   :van       => (icons.caravan, :sky, :road)
+}
+
+const cheerful_drawings: List<icons.Drawing> = [
+  icons.sparkles, icons.flower, icons.music, icons.party_popper, icons.smile, icons.crown,
+  icons.ferris_wheel, icons.gift, icons.shapes,
+]
+
+// Her own books take their looks from their ids, so a correction doesn't change them.
+fn art(book: Book) -> (icons.Drawing, Color, Scene) {
+  if book.sample is some(sample) { return sample_art(sample) }
+  id = Int(book.id)
+  (
+    cheerful_drawings[id.floor_mod(cheerful_drawings.size)],
+    Color.all[id.floor_mod(Color.all.size)],
+    Scene.all[id.floor_mod(Scene.all.size)],
+  )
 }
 
 // The class gives an element the book's colors, as the variables in style.css.

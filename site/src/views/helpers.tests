@@ -1,9 +1,9 @@
 import json
 import test_tabs { BrowserTab, css }
 import time { Date }
-import ../rules/books { Book }
 import ../rules/library { Library }
 import ../rules/listeners { Shelf }
+import ../rules/sample_books { SampleBook }
 
 pub fn text_of(tab: BrowserTab, selector: Str) -> Text { tab.texts(css(selector)).join(" | ") }
 
@@ -13,20 +13,20 @@ pub fn in_days(count: Int) -> Date {
   time.date(Clock.now()).plus_days(count) else panic("no such day")
 }
 
-pub fn add_books(tab: BrowserTab, books: [Book]) {
+pub fn add_books(tab: BrowserTab, books: [SampleBook]) {
   for book in books { tab.click("Add to stack: {book.title}") }
 }
 
 pub fn stacked(tab: BrowserTab) -> Text { text_of(tab, ".spine strong") }
 
-pub fn lend(tab: BrowserTab, book: Book) {
+pub fn lend(tab: BrowserTab, book: SampleBook) {
   tab.click("About {book.title}")
   tab.click("Add a loan")
   tab.click("Save the loan")
   tab.click("Close")
 }
 
-pub fn take_back(tab: BrowserTab, book: Book) {
+pub fn take_back(tab: BrowserTab, book: SampleBook) {
   tab.click("About {book.title}")
   tab.click("It's back")
   tab.click("Close")
@@ -36,7 +36,7 @@ pub fn numbers_in(text: Str) -> List<Int> {
   text.split(' ').list().filter_map(word => word.to_int())
 }
 
-pub fn record(tab: BrowserTab, books: [Book]) {
+pub fn record(tab: BrowserTab, books: [SampleBook]) {
   add_books(tab, books)
   tab.click("We read these")
   tab.click("Save the session")

@@ -1,4 +1,5 @@
 import test_tabs { css, open_tab }
+import ../rules/helpers as rules { ids_for }
 import ./helpers { record, saved_library, text_of }
 
 with test_tabs
@@ -142,5 +143,5 @@ test "Undo still brings back a session whose only child has been removed" {
   tab.click("Remove")
   tab.click("Undo")
   restored = saved_library(tab).sessions[12]
-  expect restored.books == [:bird] and restored.children.is_empty()
+  expect restored.books == ids_for([:bird]) and restored.children.is_empty()
 }

@@ -1,13 +1,13 @@
 // A book's loans, and the form that adds one.
 import locale
 import time { Date }
-import ../rules/books { Book }
+import ../rules/books { BookId }
 import ../rules/loans { Loan }
 import ../state
 
 const usual_loan_days = 14
 
-pub view Lending(book: Book) {
+pub view Lending(book: BookId) {
   var is_adding = false
   live loans = state.library.loans.filter(loan => loan.book == book)
 
@@ -30,7 +30,7 @@ pub view Lending(book: Book) {
   </section>
 }
 
-view LoanForm(book: Book, on.close) {
+view LoanForm(book: BookId, on.close) {
   var from: Date? = state.today
   var due = state.today.plus_days(usual_loan_days)
   var problem = ""

@@ -26,7 +26,9 @@ pub view PickButton(listing: Listing) {
       class.picked={is_picked}
       aria-label="{label}: {book.title}"
       disabled={is_full}
-      on.click={if is_picked { state.remove_from_stack(book) } else { state.add_to_stack(book) }}
+      on.click={
+        if is_picked { state.remove_from_stack(book.id) } else { state.add_to_stack(book.id) }
+      }
     >
       if not is_full {
         <Icon name={if is_picked { icons.check } else { icons.plus }}/>

@@ -1,6 +1,6 @@
 // The main screen, on which a story hour is planned.
 import widgets/toasts
-import ../rules/books { Book }
+import ../rules/books { BookId }
 import ../rules/sessions { Session }
 import ../state
 import ./book_dialog { BookDialog }
@@ -21,8 +21,13 @@ fn record(session: Session) {
 }
 
 pub view Planner() {
-  var open_book: Book? = none
+  var open_book: BookId? = none
   var is_recording = false
+
+  fn save(session: Session) {
+    record(session) catch _ { return toasts.show(state.book_has_gone, kind: :warning) }
+    @is_recording = false
+  }
 
   <div class="planner">
     <div class="across"><Rug/></div>
@@ -35,17 +40,14 @@ pub view Planner() {
     </div>
     <div class="beside"><StackPanel on.record={@is_recording = true}/></div>
   </div>
-  if @open_book is some(book) { <BookDialog book={book} on.close={@open_book = none}/> }
+  if @open_book is some(book) { <BookDialog id={book} on.close={@open_book = none}/> }
   if @is_recording {
     <SessionDialog
       key="new"
       title="Record this story hour"
       initial={state.planned_session}
       set_aside={state.set_aside}
-      on.save={
-        record(value)
-        @is_recording = false
-      }
+      on.save={save(value)}
       on.close={@is_recording = false}
     />
   }

@@ -1,6 +1,6 @@
 // The sheet that the librarian takes to the shelves and then to the rug. It shows only on paper.
 import locale
-import ../rules/books { Book, cue }
+import ../rules/books { Book }
 import ../state
 import ./cover { Cover }
 import ./stack { stack_size_text }
@@ -16,7 +16,7 @@ pub view Printout() {
     </header>
     if state.stack.is_empty() { <p>"There are no books in the stack yet."</p> }
     <ol class="bare">
-      for position, book in state.stack key book {
+      for position, book in state.stack key book.id {
         <PrintedBook number={position + 1} book={book}/>
       }
     </ol>
@@ -33,8 +33,8 @@ view PrintedBook(number: Int, book: Book) {
     <Cover book={book}/>
     <div>
       <h2>"{number}. {book.title}"</h2>
-      <p>"{book.author} · {book.minutes} min · {tally_text(state.group.tally(book))}"</p>
-      <p class="cue">{cue(book)}</p>
+      <p>"{book.author} · {book.minutes} min · {tally_text(state.group.tally(book.id))}"</p>
+      <p class="cue">{book.cue}</p>
     </div>
     <strong class="mark">{book.shelf_mark()}</strong>
   </li>

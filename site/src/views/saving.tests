@@ -1,7 +1,9 @@
 import json
 import test_tabs { BrowserTab, css, open_blank_tab, open_tab, wait }
 import ../rules/loans { Loan }
-import ./helpers { add_books, add_family, record, saved_library, stacked, text_of }
+import ../rules/sample { sample_library }
+import ../rules/sample_books { SampleBook }
+import ./helpers { add_books, add_family, in_days, record, saved_library, stacked, text_of }
 
 with test_tabs
 
@@ -221,7 +223,7 @@ test "a tab that slept through a loan takes the book out of its stack as it's sh
   tab = open_tab("/")
   add_books(tab, [:bird, :cat])
   var library = saved_library(tab)
-  library.add_loan(Loan { ..library.loans[0], book: :bird })
+  library.add_loan(Loan { ..library.loans[0], book: SampleBook.bird.first_id() })
   tab.hide()
   tab.store(:local, "story-hour", json.encode(library), is_heard: false)
   tab.show()
@@ -235,4 +237,28 @@ test "the warning about unreadable text says that a replacement keeps nothing do
   tab.click("Replace it")
   tab.click("Replace them")
   expect text_of(tab, "#book-bird .tally") == unheard
+}
+
+// The last page whose books were fixed saved this, after it recorded the rabbit book for the ten
+// children, stacked the bird book and lent the turtle book.
+const before_own_books: [u8] = embed "golden/before_own_books.json"
+
+test "a library that was saved before books could be added loses nothing, then or when it's saved" {
+  tab = open_blank_tab()
+  tab.store(:local, "story-hour", before_own_books.utf8_lossy())
+  tab.visit("/")
+  for _ in 0..2 {
+    expect tab.count(css(".saving")) == 0
+    library = saved_library(tab)
+    expect library.collection.books.size == 42 and library.sessions.size == 13
+    expect library.sessions[..12] == sample_library(in_days(0)).sessions
+    expect library.loans[..5] == sample_library(in_days(0)).loans
+    expect stacked(tab) == "Little Bird, Big Wind"
+    expect text_of(tab, "#book-turtle .loan") == "On loan · due Mar 15"
+    expect text_of(tab, "#book-rabbit .tally") == heard
+    tab.type("Room", "Cozy corner (8)")
+    tab.reload()
+  }
+
+  expect tab.stored(:local, "story-hour") != before_own_books.utf8_lossy()
 }

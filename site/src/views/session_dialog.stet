@@ -4,7 +4,7 @@ import text_search
 import time { Date }
 import widgets/combobox
 import widgets/dialog
-import ../rules/books { Book }
+import ../rules/books { Book, BookId }
 import ../rules/families { ChildId }
 import ../rules/sessions { Flaw, Session }
 import ../state
@@ -32,8 +32,11 @@ pub view SessionDialog(
   var problem = ""
   live alert: Text = if @problem.is_empty() { refusal } else { @problem }
 
+  // Another tab may start over while the form is open.
+  live books_here = @books.filter(book => state.collection.has(book))
+
   task stop_asking_for_a_book {
-    run while @problem == explain(:no_books) and not @books.is_empty()
+    run while @problem == explain(:no_books) and not @books_here.is_empty()
 
     @problem = ""
   }
@@ -41,7 +44,7 @@ pub view SessionDialog(
   fn save() {
     held_on = @day else return
     children = state.library.still_here(@came)
-    session = Session { ..initial, day: held_on, books: @books, children }
+    session = Session { ..initial, day: held_on, books: @books_here, children }
     if not @search.is_blank() {
       @problem = "Pick “{@search}” from the list, or clear it."
     } else if session.flaw(state.today) is some(flaw) {
@@ -58,7 +61,10 @@ pub view SessionDialog(
     <form on.submit={save()}>
       <label>"Held on" <input type="date" required value={edit @day}/></label>
       <BooksField books={edit @books} search={edit @search}/>
-      <Offers books={set_aside.filter(book => not @books.has(book))} on.add={@books.push(value)}/>
+      <Offers
+        books={set_aside.filter(book => not @books.has(book.id))}
+        on.add={@books.push(value)}
+      />
       <Attendance came={edit @came}/>
       if not @alert.is_empty() { <p class="danger" role="alert">{@alert}</p> }
       <footer>
@@ -70,26 +76,28 @@ pub view SessionDialog(
 }
 
 fn option_for(book: Book) -> combobox.Option {
-  combobox.Option { value: book.name, label: book.title }
+  combobox.Option { value: "{Int(book.id)}", label: book.title }
 }
 
-view BooksField(edit books: List<Book>, edit search: Text) {
+view BooksField(edit books: List<BookId>, edit search: Text) {
+  live found = state.collection.books.filter(book => text_search.contains(book.title, @search))
+
   <div class="labeled">
     <label for="books-read">"Books read"</label>
     <combobox.MultiSelect
       id="books-read"
       placeholder="Add a title"
-      chosen={@books.map(option_for)}
-      options={Book.all.filter(book => text_search.contains(book.title, @search)).map(option_for)}
+      chosen={state.collection.find_all(@books).map(option_for)}
+      options={@found.map(option_for)}
       no_options="No book has that title."
       on.search={@search = value}
-      on.change={@books = value.filter_map(option => Book.from_name(option.value))}
+      on.change={@books = value.filter_map(option => option.value.to_int()).map(id => BookId(id))}
     />
   </div>
 }
 
 // The page can't know whether a pick was lent before the story hour or after it was read.
-view Offers(books: [Book], on.add: Book) {
+view Offers(books: [Book], on.add: BookId) {
   if books.is_empty() { return }
 
   <fieldset class="offers" tabindex="-1">
@@ -100,7 +108,7 @@ view Offers(books: [Book], on.add: Book) {
           type="button"
           class="small"
           aria-label="Add to books read: {book.title}"
-          on.click={on.add(book)}
+          on.click={on.add(book.id)}
         >
           <Icon name={icons.plus}/>{book.title}
         </button>

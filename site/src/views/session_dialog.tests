@@ -1,4 +1,6 @@
 import test_tabs { BrowserTab, css, in_row, open_tab, role }
+import ../rules/helpers as rules { ids_for }
+import ../rules/sample_books { SampleBook }
 import ./helpers { add_books, in_days, lend, saved_library, stacked, take_back, text_of, titles_on }
 
 with test_tabs
@@ -63,7 +65,7 @@ test "a story hour that's recorded late counts from the day that it was held" {
 
 test "an afternoon story hour leaves the morning's in the history" {
   tab = open_tab("/")
-  for book in [Book.bird, :turtle] {
+  for book in [SampleBook.bird, :turtle] {
     add_books(tab, [book])
     tab.click("We read these")
     if book == :turtle { tab.click("Juno came") }
@@ -80,12 +82,16 @@ test "an afternoon story hour leaves the morning's in the history" {
   expect text_of(tab, "tbody tr:first-child .book-tag") == "Little Bird, Big Wind"
 }
 
-test "a form whose children have all gone, by another tab's doing, records nothing" {
+test "a form whose books and children have all gone, by another tab's doing, records nothing" {
   (tab, other) = (open_tab("/"), open_tab("/"))
   add_books(tab, [:bird])
   tab.click("We read these")
   other.click("Start over")
   other.click("Replace them")
+  tab.click("Save the session")
+  expect text_of(tab, "form > [role=alert]") == "Add at least one book."
+  tab.type("Books read", "turtle")
+  tab.click(role(:option, "Come Out, Turtle"))
   tab.click("Save the session")
   expect text_of(tab, "form > [role=alert]") == "Tick at least one child."
   expect saved_library(tab).sessions.size == 12
@@ -127,7 +133,7 @@ test "a title that's typed but not picked isn't dropped from the session" {
   tab.type("Books read", "turtle")
   tab.click(role(:option, "Come Out, Turtle"))
   tab.click("Save the session")
-  expect saved_library(tab).sessions[12].books == [:bird, :turtle]
+  expect saved_library(tab).sessions[12].books == ids_for([:bird, :turtle])
 }
 
 test "either form is saved just when no title is left in its field, however it's sent" {
@@ -157,7 +163,7 @@ test "a book that was read and then lent goes on the form with one press" {
   expect tab.value("Held on") == "2027-03-01"
   tab.click("Add to books read: Little Bird, Big Wind")
   tab.click("Save the session")
-  expect saved_library(tab).sessions[12].books == [:rabbit, :turtle, :bird]
+  expect saved_library(tab).sessions[12].books == ids_for([:rabbit, :turtle, :bird])
   expect text_of(tab, "#book-bird .tally") == "0 new · 10 returning"
   expect text_of(tab, "#book-bird .loan") == "On loan · due Mar 15"
   expect stacked(tab) == "" and tab.count(css(".set-aside")) == 0
@@ -177,16 +183,17 @@ test "a story hour can be recorded when every pick is set aside, and canceling c
   expect tab.is_visible("Dismiss Little Bird, Big Wind")
 }
 
-fn books_named(tab: BrowserTab, selector: Str) -> List<Book> {
-  tab.texts(css(selector)).flat_map(text => Book.all.filter(book => text.contains(book.title)))
+fn books_named(tab: BrowserTab, selector: Str) -> List<SampleBook> {
+  tab.texts(css(selector))
+    .flat_map(text => SampleBook.all.filter(book => text.contains(book.title)))
 }
 
 test "whichever picks are lent, the form names each once, and a press changes only the form" {
   set_time_limit(2m)
   tab = open_tab("/")
-  picks = [Book.turtle, :bird, :rabbit]
+  picks = [SampleBook.turtle, :bird, :rabbit]
   add_books(tab, picks)
-  var kept = List<Book>(), lent = List<Book>()
+  var kept = List<SampleBook>(), lent = List<SampleBook>()
   for book in picks {
     if each(true, false) { lent.push(book) } else { kept.push(book) }
   }
@@ -202,7 +209,7 @@ test "whichever picks are lent, the form names each once, and a press changes on
   }
 
   tab.click("Save the session")
-  expect saved_library(tab).sessions[12].books == kept + lent
+  expect saved_library(tab).sessions[12].books == ids_for(kept + lent)
   expect saved_library(tab).loans == before.loans
 }
 
@@ -252,7 +259,7 @@ test "the picks that weren't read stay, in order, even one that's set aside" {
   tab.click("We read these")
   tab.click("Remove: Come Out, Turtle")
   tab.click("Save the session")
-  expect saved_library(tab).sessions[12].books == [:rabbit]
+  expect saved_library(tab).sessions[12].books == ids_for([:rabbit])
   expect stacked(tab) == "Come Out, Turtle"
   expect tab.is_visible("Dismiss Little Bird, Big Wind")
   expect text_of(tab, "#book-bird .tally") == "10 new · 0 returning"
@@ -267,7 +274,7 @@ test "recording keeps a pick that another tab added while the form was open" {
   tab.click("We read these")
   add_books(other, [:turtle])
   tab.click("Save the session")
-  expect saved_library(tab).sessions[12].books == [:bird]
+  expect saved_library(tab).sessions[12].books == ids_for([:bird])
   expect stacked(tab) == "Come Out, Turtle" and stacked(other) == "Come Out, Turtle"
 }
 

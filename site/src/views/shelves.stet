@@ -1,5 +1,5 @@
 // The three shelves of books.
-import ../rules/books { Book }
+import ../rules/books { BookId }
 import ../rules/finder { Listing, books_on }
 import ../rules/listeners { Shelf }
 import ../state
@@ -19,7 +19,7 @@ table when_empty(shelf: Shelf) -> Str {
   :too_recent  => "None of these books needs a rest."
 }
 
-pub view Shelves(on.open: Book) {
+pub view Shelves(on.open: BookId) {
   if state.group.children.is_empty() {
     <p class="nothing">"Tick a family on the rug, and the books will sort themselves for them."</p>
   } else {
@@ -29,8 +29,8 @@ pub view Shelves(on.open: Book) {
   }
 }
 
-view Bookcase(shelf: Shelf, on.open: Book) {
-  live listings = books_on(shelf, state.group, state.wishes, state.stock)
+view Bookcase(shelf: Shelf, on.open: BookId) {
+  live listings = books_on(shelf, state.collection.books, state.group, state.wishes, state.stock)
 
   <section class="shelf is-{shelf.name}" aria-label={shelf.label}>
     <header>
@@ -40,8 +40,8 @@ view Bookcase(shelf: Shelf, on.open: Book) {
     </header>
     if @listings.is_empty() { <p class="nothing">{when_empty(shelf)}</p> }
     <ul class="bare">
-      for listing in @listings {
-        <BookCard listing={listing} on.open={on.open(listing.book)}/>
+      for listing in @listings key listing.book.id {
+        <BookCard listing={listing} on.open={on.open(listing.book.id)}/>
       }
     </ul>
   </section>
@@ -49,8 +49,9 @@ view Bookcase(shelf: Shelf, on.open: Book) {
 
 view BookCard(listing: Listing, on.open) {
   book = listing.book
+  name = if book.sample is some(sample) { "{sample.name}" } else { "{Int(book.id)}" }
 
-  <li id="book-{book.name}" class.on-loan={listing.due is not none}>
+  <li id="book-{name}" class.on-loan={listing.due is not none}>
     <div class="ledge">
       <button class="plain" aria-label="About {book.title}" on.click={on.open()}>
         <Cover book={book}/>

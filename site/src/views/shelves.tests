@@ -1,5 +1,6 @@
 // The answers here were worked out by hand from the register in rules/sample.stet.
 import test_tabs { css, open_tab }
+import ../rules/sample_books { SampleBook }
 import ./helpers { add_books, stacked, text_of, titles_on }
 
 with test_tabs
@@ -48,7 +49,7 @@ test "with nobody expected, the page asks for a family" {
 
 test "a book that three of nine have just heard is rested, though it's new to the other six" {
   tab = open_tab("/")
-  title = Book.squirrel.title
+  title = SampleBook.squirrel.title
   expect text_of(tab, ".is-new_to_most #book-squirrel .tally") == "7 new · 3 returning"
   tab.click("Kim")
   expect text_of(tab, ".is-too_recent #book-squirrel .tally") == "6 new · 3 returning"

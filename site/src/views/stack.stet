@@ -4,7 +4,7 @@ import locale
 import extra/sortable { Sortable }
 import widgets/toasts
 import ../printer { Printer }
-import ../rules/books { Book }
+import ../rules/books { Book, BookId }
 import ../rules/picks { comfortable_minutes, max_books, total_minutes }
 import ../state
 import ./cover { color_class }
@@ -32,9 +32,9 @@ pub fn stack_size_text(stack: [Book]) -> Text {
 }
 
 view Pile() {
-  fn move_book(move: sortable.Move<Book>) {
-    var order = copy state.stack
-    move.apply(edit order, book => book)
+  fn move_book(move: sortable.Move<BookId>) {
+    var order = state.stack.map(book => book.id)
+    move.apply(edit order, id => id)
     state.arrange_stack(order)
   }
 
@@ -44,7 +44,7 @@ view Pile() {
     } else {
       <Sortable
         items={state.stack}
-        id={book => book}
+        id={book => book.id}
         name={book => book.title}
         label="Reading order"
         on.move={move_book(value)}
@@ -59,12 +59,12 @@ view Spine(book: Book) {
   <div class="spine {color_class(book)}">
     <div>
       <strong>{book.title}</strong>
-      <small>"{book.minutes} min · {tally_text(state.group.tally(book))}"</small>
+      <small>"{book.minutes} min · {tally_text(state.group.tally(book.id))}"</small>
     </div>
     <button
       class="plain"
       aria-label="Take out {book.title}"
-      on.click={state.remove_from_stack(book)}
+      on.click={state.remove_from_stack(book.id)}
     >
       <Icon name={icons.x}/>
     </button>
@@ -78,7 +78,7 @@ view SetAside() {
       <button
         class="link"
         aria-label="Dismiss {book.title}"
-        on.click={state.remove_from_stack(book)}
+        on.click={state.remove_from_stack(book.id)}
       >
         "Dismiss"
       </button>

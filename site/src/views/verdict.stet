@@ -6,7 +6,7 @@ import ../state
 
 pub view Verdict() {
   live left_out = state.group.with_nothing_new(state.stack).map(child => state.name_of(child))
-  live too_recent = state.stack.filter(book => state.group.tally(book).shelf() == :too_recent)
+  live too_recent = state.stack.filter(book => state.group.tally(book.id).shelf() == :too_recent)
 
   <ul class="bare verdict" aria-live="polite">
     if not @left_out.is_empty() {

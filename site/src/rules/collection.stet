@@ -1,0 +1,35 @@
+// The books that a library owns, in the order that they were added.
+import json { Json }
+import ./books { Book, BookId }
+import ./sample_books { first_books }
+
+pub type Collection { pub readonly books: List<Book> }
+  // allow(slow-guard): a thousand books are checked in a moment, as the library is loaded
+  claim every i in 0..@books.size {
+    every j in 0..i { @books[i].id != @books[j].id }
+  }
+
+pub Collection is Json
+
+pub fn Collection.new() -> Collection { Collection { books: [] } }
+
+pub const first_collection = Collection { books: first_books }
+
+pub fn Collection.find(self, id: BookId) -> Book? {
+  claim (result is not none) == @has(id)
+  claim if result is some(book) { book.id == id and @books.has(book) }
+
+  @books.first_where(book => book.id == id)
+}
+
+pub fn Collection.has(self, id: BookId) -> Bool { @books.any(book => book.id == id) }
+
+// A form that was left open may name a book that has gone, which is left out.
+pub fn Collection.find_all(self, ids: [BookId]) -> List<Book> { ids.filter_map(id => @find(id)) }
+
+pub fn Collection.add(edit self, book: Book) {
+  require not @has(book.id)
+  claim @books == old @books + [book]
+
+  @books.push(book)
+}
