@@ -3,6 +3,7 @@ import widgets/tabs
 import widgets/toasts
 import ./printer { BrowserPrinter, Printer }
 import ./state
+import ./views/catalog { Catalog }
 import ./views/children { Children }
 import ./views/history { History }
 import ./views/planner { Planner }
@@ -21,6 +22,7 @@ table Screen | label: Str {
   planner    | "Find books"
   history    | "Past sessions"
   children   | "Children"
+  catalog    | "Books"
 }
 
 view Page() {
@@ -50,6 +52,7 @@ view Page() {
           :planner => <Planner/>
           :history => <History/>
           :children => <Children/>
+          :catalog => <Catalog/>
         }
       </tabs.Panel>
     </main>

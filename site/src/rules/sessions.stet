@@ -56,6 +56,16 @@ pub fn last_heard(sessions: [Session], child: ChildId, book: BookId, until: Date
   days_heard(sessions, child, book, until).max()
 }
 
+pub fn last_read(sessions: [Session], book: BookId) -> Date? {
+  claim (result is not none) == any it in sessions { it.books.has(book) }
+  claim if result is some(day) {
+    any it in sessions { it.books.has(book) and it.day == day }
+      and every it in sessions { if it.books.has(book) { it.day <= day } }
+  }
+
+  sessions.filter(it => it.books.has(book)).map(it => it.day).max()
+}
+
 pub spec fn heard_at(session: Session, child: ChildId, book: BookId, until: Date) -> Bool {
   session.children.has(child) and session.books.has(book) and session.day <= until
 }

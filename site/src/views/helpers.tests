@@ -53,3 +53,10 @@ pub fn saved_library(tab: BrowserTab) -> Library {
   text = tab.stored(:local, "story-hour") else panic("nothing is saved")
   json.decode_saved<Library>(text)
 }
+
+// Goes to the list of books, and returns the rows that a search finds.
+pub fn look_up(tab: BrowserTab, search: Str) -> Text {
+  tab.click("Books")
+  tab.type("Title or author", search)
+  text_of(tab, "tbody tr")
+}

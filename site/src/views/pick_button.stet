@@ -1,9 +1,15 @@
 // The button that puts a book in the stack or takes it out, or else the reason that it can't go in.
 import icons { Icon }
 import locale
+import time { Date }
 import ../rules/finder { Listing }
 import ../rules/picks { max_books }
 import ../state
+
+pub fn loan_text(due: Date) -> Text {
+  status = if due < state.today { "Overdue" } else { "On loan" }
+  "{status} · due {locale.date(due, :month_and_day)}"
+}
 
 pub view PickButton(listing: Listing) {
   book = listing.book
@@ -18,8 +24,7 @@ pub view PickButton(listing: Listing) {
   }
 
   if listing.due is some(due) {
-    status = if due < state.today { "Overdue" } else { "On loan" }
-    <p class="loan">"{status} · due {locale.date(due, :month_and_day)}"</p>
+    <p class="loan">{loan_text(due)}</p>
   } else {
     <button
       class="small pick"
