@@ -5,7 +5,7 @@ import router
 import storage
 import time { Date }
 import widgets/toasts
-import ./rules/books { BookId }
+import ./rules/books { Book, BookId }
 import ./rules/families { Child, ChildId, display_names }
 import ./rules/library { Library, StartedOver }
 import ./rules/listeners { RestWeeks }
@@ -148,6 +148,8 @@ pub fn add_loan(loan: Loan) {
 }
 
 pub fn end_loan(loan: Loan) { change(it => it.end_loan(loan)) }
+
+pub fn add_book(book: Book) { change(it => it.add_book(book)) }
 
 // Today's session as it was planned. It gets its id when it's recorded.
 pub live planned_session = Session {

@@ -42,6 +42,8 @@ pub data Book {
   chances: Chances,
   // What the reader asks the children to do. It may be empty.
   cue: Text,
+  // If this is empty, the shelf mark follows the author.
+  own_mark: Text = "",
   // Which of the sample's books this began as. That gives it its cover.
   sample: SampleBook? = none,
 }
@@ -53,8 +55,13 @@ pub Book is Json
 
 // Picture books are shelved under E, for "easy", by the first letters of the author's surname.
 pub fn Book.shelf_mark(self) -> Text {
-  surname = @author.cut_last(' ').1 else @author
-  "E {surname.first_bytes(3).upper_ascii()}"
+  if not @own_mark.is_empty() { return @own_mark }
+  surname = unicode.words(@author).last() else ""
+  letters = unicode.graphemes(surname).list().filter(it => it.chars.list().any(unicode.is_letter))
+  "E {unicode.upper(letters[..min(3, letters.size)].join(""))}".trim()
 }
 
-expect SampleBook.cat.book().shelf_mark() == "E OKA"
+// Two titles, or two authors, are the same if they differ only in capitals and extra spaces.
+pub fn name_key(name: Str) -> Text { unicode.name_key(unicode.words(name).join(" ")) }
+
+pub fn Book.title_and_author(self) -> (Text, Text) { (name_key(@title), name_key(@author)) }

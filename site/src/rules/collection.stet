@@ -3,13 +3,25 @@ import json { Json }
 import ./books { Book, BookId }
 import ./sample_books { first_books }
 
+// Another book has that title and author.
+pub data AlreadyOwned { book: Book }
+
 pub type Collection { pub readonly books: List<Book> }
   // allow(slow-guard): a thousand books are checked in a moment, as the library is loaded
   claim every i in 0..@books.size {
     every j in 0..i { @books[i].id != @books[j].id }
   }
+  // allow(slow-guard): so are their titles and authors
+  claim have_distinct_names(@books)
 
 pub Collection is Json
+
+spec fn have_distinct_names(books: [Book]) -> Bool {
+  names = books.map(book => book.title_and_author())
+  every i in 0..names.size {
+    every j in 0..i { names[i] != names[j] }
+  }
+}
 
 pub fn Collection.new() -> Collection { Collection { books: [] } }
 
@@ -29,7 +41,24 @@ pub fn Collection.find_all(self, ids: [BookId]) -> List<Book> { ids.filter_map(i
 
 pub fn Collection.add(edit self, book: Book) {
   require not @has(book.id)
-  claim @books == old @books + [book]
+  claim fails == (old self).has_another_like(book)
+  claim @books == if fails { old @books } else { old @books + [book] }
 
+  @refuse_another_like(book)
   @books.push(book)
+}
+
+pub spec fn Collection.has_another_like(self, book: Book) -> Bool {
+  any other in @books {
+    other.id != book.id and other.title_and_author() == book.title_and_author()
+  }
+}
+
+fn Collection.refuse_another_like(self, book: Book) {
+  name = book.title_and_author()
+  for other in @books {
+    if other.id != book.id and other.title_and_author() == name {
+      fail AlreadyOwned { book: other }
+    }
+  }
 }

@@ -247,13 +247,38 @@ spec fn agree_on_other_books(a: Library, b: Library, book: BookId) -> Bool {
   }
 }
 
-// Adds the book under a new id.
+// Adds the book under a new id, unless another has its title and author.
 pub fn Library.add_book(edit self, book: Book) {
-  claim @collection.books == (old @collection).books + [Book { ..book, id: BookId(@last_id) }]
-  claim self == Library { ..old self, collection: @collection, last_id: @last_id }
+  spec added = Book { ..book, id: BookId(old @last_id + 1) }
+  claim fails
+    == any other in (old @collection).books { other.title_and_author() == book.title_and_author() }
+  claim if fails {
+    self == old self
+  } else {
+    @collection.books == (old @collection).books + [added]
+  }
 
-  id = BookId(@new_id())
-  @collection.add(Book { ..book, id })
+  claim self == Library { ..old self, collection: @collection, last_id: @last_id }
+  claim agree_on_hearings_and_loans(self, old self)
+
+  @collection.add(Book { ..book, id: BookId(@last_id + 1) })
+  @last_id += 1
+}
+
+// The same children have heard each book, and the same books are out, on every day.
+spec fn agree_on_hearings_and_loans(a: Library, b: Library) -> Bool {
+  every book: BookId {
+    every child: ChildId {
+      every group: Group {
+        Group { ..group, sessions: a.sessions }.has_heard(child, book)
+          == Group { ..group, sessions: b.sessions }.has_heard(child, book)
+      }
+    }
+      and every days: Stock {
+        Stock { ..days, loans: a.loans }.is_out(book)
+          == Stock { ..days, loans: b.loans }.is_out(book)
+      }
+  }
 }
 
 pub fn Library.add_family(edit self, name: Str, child_names: [Text]) -> Family {

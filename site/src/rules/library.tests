@@ -107,3 +107,13 @@ test "suggestions stop at a full stack, even with minutes to spare" {
   expect library.add_suggestions(3, today) == 1
   expect library.stack(today).size == 5
 }
+
+test "a saved library isn't loaded if two books share an id, or a title and an author" {
+  text = json.encode(sample_library(today))
+  damaged = each(
+    text.replace(`"id":-2,`, `"id":-1,`),
+    text.replace(`"id":-4,`, `"id":40,`),
+    text.replace("One Leaf Left", "cat  says NO").replace("Yuki Mori", "tom okada"),
+  )
+  expect json.try_decode<Library>(damaged) is none
+}

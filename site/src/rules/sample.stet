@@ -77,7 +77,10 @@ pub fn start_over(edit library: Library, today: Date) {
   }
 
   library.clear()
-  for book in first_books { library.add_book(book) }
+  for book in first_books {
+    library.add_book(book) catch _ { panic("no two of the sample's books share a title") }
+  }
+
   add_history(edit library, today)
 }
 

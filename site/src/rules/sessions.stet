@@ -59,8 +59,9 @@ pub fn last_heard(sessions: [Session], child: ChildId, book: BookId, until: Date
 pub fn last_read(sessions: [Session], book: BookId) -> Date? {
   claim (result is not none) == any it in sessions { it.books.has(book) }
   claim if result is some(day) {
-    any it in sessions { it.books.has(book) and it.day == day }
-      and every it in sessions { if it.books.has(book) { it.day <= day } }
+    any it in sessions { it.books.has(book) and it.day == day } and every it in sessions {
+      if it.books.has(book) { it.day <= day }
+    }
   }
 
   sessions.filter(it => it.books.has(book)).map(it => it.day).max()

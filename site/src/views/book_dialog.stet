@@ -43,12 +43,13 @@ view AboutBook(book: Book, on.close) {
       <div class="facts">
         <h2>{book.title}</h2>
         <p class="muted">
-          "{book.author} · {book.shelf_mark()} · {book.themes.map(theme => theme.label).join(", ")}"
+          "{book.author} · {book.shelf_mark()}"
+          if not book.themes.is_empty() { " · {book.themes.map(theme => theme.label).join(", ")}" }
         </p>
         <p>
           "{book.minutes} min · {book.pictures.label} · {book.chances.with_noun("chance", "chances")} to join in"
         </p>
-        <p class="cue">{book.cue}</p>
+        if not book.cue.is_empty() { <p class="cue">{book.cue}</p> }
         <div class="row">
           <PickButton listing={@listing}/><strong>{tally_text(@listing.tally)}</strong>
         </div>

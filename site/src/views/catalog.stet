@@ -1,13 +1,17 @@
 // Every book that the library owns.
 import fields
+import icons { Icon }
 import locale
 import time { Date }
 import extra/data_table
+import widgets/toasts
+import ../rules/book_entry { BookEntry }
 import ../rules/books { Book, BookId }
 import ../rules/loans { Stock }
 import ../rules/sessions { last_read }
 import ../state
 import ./book_dialog { BookDialog }
+import ./book_form { BookForm, already_owned_text }
 import ./cover { color_class }
 import ./pick_button { loan_text }
 
@@ -26,6 +30,7 @@ fn row_for(book: Book, stock: Stock) -> BookRow {
 
 pub view Catalog() {
   var open_book: BookId? = none
+  var is_adding = false
   live columns = [
     data_table.column("book.title", "Title", cell_class: "wrap"),
     data_table.column("book.author", "Author", cell_class: "wrap"),
@@ -47,6 +52,9 @@ pub view Catalog() {
         <p>"Open a book to lend it or take it back."</p>
       </hgroup>
       <data_table.Search table={@table} label="Title or author"/>
+      <button class="primary" on.click={@is_adding = true}>
+        <Icon name={icons.plus}/>"Add a book"
+      </button>
     </header>
     <data_table.Table table={@table} label="Our books" empty="Add a book to begin.">
       view cell(row, field) {
@@ -61,6 +69,34 @@ pub view Catalog() {
     <data_table.Footer table={@table}/>
   </div>
   if @open_book is some(id) { <BookDialog id={id} on.close={@open_book = none}/> }
+  if @is_adding { <NewBook on.close={@is_adding = false}/> }
+}
+
+view NewBook(on.close) {
+  var refusal = ""
+
+  fn save(book: Book) {
+    state.add_book(book) catch owned {
+      @refusal = already_owned_text(owned.book)
+      return
+    }
+
+    // The book may be on another page of the list.
+    if not state.has_unsaved_changes {
+      toasts.show("Added “{book.title}” by {book.author}.", kind: :success)
+    }
+
+    on.close()
+  }
+
+  <BookForm
+    key="new"
+    title="A new book"
+    initial={BookEntry {}}
+    refusal={@refusal}
+    on.save={save(value)}
+    on.close={on.close()}
+  />
 }
 
 view Title(book: Book, on.open) {

@@ -1,6 +1,7 @@
 import json
 import test_tabs { BrowserTab, css }
 import time { Date }
+import ../rules/book_entry { BookEntry }
 import ../rules/library { Library }
 import ../rules/listeners { Shelf }
 import ../rules/sample_books { SampleBook }
@@ -59,4 +60,33 @@ pub fn look_up(tab: BrowserTab, search: Str) -> Text {
   tab.click("Books")
   tab.type("Title or author", search)
   text_of(tab, "tbody tr")
+}
+
+pub const owl = BookEntry {
+  title: "Owl Counts to Three",
+  author: "Ana Núñez",
+  themes: [:animals, :bedtime],
+  minutes: "3",
+  pictures: :big,
+  chances: "15",
+  cue: "Hoot three times.",
+}
+
+// Goes to the list of books, and sends the form for a new one.
+pub fn enter_book(tab: BrowserTab, entry: BookEntry) {
+  fill_in_book(tab, entry)
+  tab.click("Save the book")
+}
+
+pub fn fill_in_book(tab: BrowserTab, entry: BookEntry) {
+  tab.click("Books")
+  tab.click("Add a book")
+  tab.type("Title", entry.title)
+  tab.type("Author", entry.author)
+  tab.type("Minutes", entry.minutes)
+  tab.type("Picture size", entry.pictures.label)
+  tab.type("Chances to join in", entry.chances)
+  for theme in entry.themes { tab.click(theme.label) }
+  tab.type("Cue (optional)", entry.cue)
+  tab.type("Shelf mark (optional)", entry.own_mark)
 }

@@ -34,7 +34,7 @@ view PrintedBook(number: Int, book: Book) {
     <div>
       <h2>"{number}. {book.title}"</h2>
       <p>"{book.author} · {book.minutes} min · {tally_text(state.group.tally(book.id))}"</p>
-      <p class="cue">{book.cue}</p>
+      if not book.cue.is_empty() { <p class="cue">{book.cue}</p> }
     </div>
     <strong class="mark">{book.shelf_mark()}</strong>
   </li>

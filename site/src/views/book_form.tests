@@ -1,0 +1,106 @@
+import test_tabs { css, open_tab }
+import ./helpers {
+  enter_book, fill_in_book, look_up, owl, saved_library, stacked, text_of, titles_on,
+}
+
+with test_tabs
+
+const alert = "form > [role=alert]"
+
+test "a new book outlasts a reload, and is shelved, suggested and printed like the rest" {
+  tab = open_tab("/")
+  enter_book(tab, owl)
+  tab.reload()
+  tab.click("Books")
+  expect text_of(tab, ".ledger h2") == "Our books (43)"
+  tab.click("Find books")
+  expect text_of(tab, ".narrowing") == "12 books · 2 more too small for the room"
+  expect tab.texts(css(".is-new_to_most .title"))[..3]
+    == ["Little Bird, Big Wind", "Come Out, Turtle", "Owl Counts to Three"]
+  expect tab.texts(css(".is-new_to_most .tally"))[2] == "10 new · 0 returning"
+  tab.click("Suggest a stack")
+  expect stacked(tab) == "Owl Counts to Three | Hop, Hop, Flop | Who Sat on the Cake?"
+  expect text_of(tab, ".total") == "3 books · 9 minutes"
+  tab.set_printing(true)
+  expect text_of(tab, ".printout li:first-child :is(.cue, .mark)") == "Hoot three times. | E NÚÑ"
+}
+
+test "a new book is recorded and lent like the rest" {
+  tab = open_tab("/")
+  enter_book(tab, BookEntry { ..owl, own_mark: "Top shelf" })
+  tab.click("Find books")
+  tab.click("Add to stack: Owl Counts to Three")
+  tab.click("We read these")
+  tab.click("Save the session")
+  tab.click("About Owl Counts to Three")
+  expect text_of(tab, "dialog h3") == "Heard it recently (10)"
+  tab.click("Add a loan")
+  tab.click("Save the loan")
+  tab.click("Close")
+  expect look_up(tab, "nunez")
+    == "Owl Counts to Three Ana Núñez Top shelf Mar 1, 2027 On loan · due Mar 15"
+}
+
+test "a bad value or a repeated book is refused by name, and what was typed stays" {
+  set_time_limit(2m)
+  tab = open_tab("/")
+  (entry, reason) = each(
+    (BookEntry { ..owl, title: "" }, "The title needs 1 to 100 characters."),
+    (BookEntry { ..owl, author: " " }, "The author needs 1 to 100 characters."),
+    (BookEntry { ..owl, minutes: "0" }, "The minutes must be a whole number from 1 to 30."),
+    (BookEntry { ..owl, minutes: "31" }, "The minutes must be a whole number from 1 to 30."),
+    (
+      BookEntry { ..owl, chances: "100" },
+      "The chances to join in must be a whole number from 0 to 99.",
+    ),
+    (
+      BookEntry { ..owl, title: " cat  says NO ", author: "tom okada" },
+      "You already have “Cat Says No” by Tom Okada.",
+    ),
+  )
+  enter_book(tab, entry)
+  expect text_of(tab, alert) == reason
+  expect ["Title", "Author", "Minutes", "Chances to join in", "Cue (optional)"].map(
+    field => tab.value(field)
+  ) == [entry.title, entry.author, entry.minutes, entry.chances, entry.cue]
+  expect tab.is_checked("Bedtime")
+  tab.click("Cancel")
+  expect text_of(tab, ".ledger h2") == "Our books (42)"
+}
+
+test "each bad value is named until it's mended" {
+  tab = open_tab("/")
+  enter_book(tab, BookEntry { ..owl, title: "", minutes: "2.5" })
+  expect text_of(tab, alert) == "{explain(:title)} {explain(:minutes)}"
+  tab.type("Title", "Owl")
+  expect text_of(tab, alert) == explain(:minutes)
+}
+
+test "a book with no theme shows only under Any theme" {
+  tab = open_tab("/")
+  enter_book(tab, BookEntry { ..owl, themes: [], cue: "" })
+  tab.click("Find books")
+  tab.type("Chances to join in", "8 or more")
+  for theme in Theme.all {
+    tab.click(theme.label)
+    expect not titles_on(tab, :new_to_most).contains("Owl")
+  }
+
+  tab.click("Any theme")
+  tab.click("About Owl Counts to Three")
+  expect text_of(tab, ".facts > p")
+    == "Ana Núñez · E NÚÑ | 3 min · Big pictures · 15 chances to join in"
+}
+
+test "of two tabs that add the same book, the second is refused" {
+  (tab, other) = (open_tab("/"), open_tab("/"))
+  fill_in_book(tab, owl)
+  enter_book(other, owl)
+  tab.click("Save the book")
+  expect text_of(tab, alert) == "You already have “Owl Counts to Three” by Ana Núñez."
+  tab.type("Title", "Owl Counts to Four")
+  expect text_of(tab, alert) == ""
+  tab.click("Save the book")
+  expect saved_library(tab).collection.books[42..].map(book => book.title)
+    == ["Owl Counts to Three", "Owl Counts to Four"]
+}
