@@ -42,9 +42,17 @@ pub live stock = @library.stock(@today)
 pub live stack = @library.stack(@today)
 pub live set_aside = @collection.find_all(@plan.picks.set_aside(@stock))
 live names = display_names(@library.families)
+live namesake_books = @collection.namesakes()
 
 // A child who was removed a moment ago may still be on the screen.
 pub fn name_of(child: Child) -> Text { @names.get(child.id) else child.name }
+
+pub fn shares_title(book: Book) -> Bool { @namesake_books.has(book.id) }
+
+// What to call a book wherever its author isn't beside it.
+pub fn title_of(book: Book) -> Text {
+  if shares_title(book) { "{book.title} by {book.author}" } else { book.title }
+}
 
 fn local_today() -> Date {
   now = Clock.now()

@@ -1,6 +1,6 @@
 // The books that a library owns, in the order that they were added.
 import json { Json }
-import ./books { Book, BookId }
+import ./books { Book, BookId, name_key }
 import ./sample_books { first_books }
 
 // Another book has that title and author.
@@ -38,6 +38,13 @@ pub fn Collection.has(self, id: BookId) -> Bool { @books.any(book => book.id == 
 
 // A form that was left open may name a book that has gone, which is left out.
 pub fn Collection.find_all(self, ids: [BookId]) -> List<Book> { ids.filter_map(id => @find(id)) }
+
+// The books that share a title with another, and so need their authors to be told apart.
+pub fn Collection.namesakes(self) -> Set<BookId> {
+  var by_title = Map<Text, List<BookId>>()
+  for book in @books { by_title.get_or_insert(name_key(book.title), []).push(book.id) }
+  Set.of(by_title.values().filter(ids => ids.size > 1).flat_map(ids => ids))
+}
 
 pub fn Collection.add(edit self, book: Book) {
   require not @has(book.id)

@@ -34,7 +34,7 @@ pub view BookDialog(id: BookId, on.close) {
 view AboutBook(book: Book, on.close) {
   live listing = finder.listing(book, state.group, state.stock)
 
-  <dialog.Dialog class="book" aria-label={book.title} on.close={on.close()}>
+  <dialog.Dialog class="book" aria-label={state.title_of(book)} on.close={on.close()}>
     <button class="ghost icon close" aria-label="Close" on.click={on.close()}>
       <Icon name={icons.x}/>
     </button>

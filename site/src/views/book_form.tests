@@ -1,4 +1,4 @@
-import test_tabs { css, open_tab }
+import test_tabs { css, open_tab, role }
 import ./helpers {
   enter_book, fill_in_book, look_up, owl, saved_library, stacked, text_of, titles_on,
 }
@@ -103,4 +103,36 @@ test "of two tabs that add the same book, the second is refused" {
   tab.click("Save the book")
   expect saved_library(tab).collection.books[42..].map(book => book.title)
     == ["Owl Counts to Three", "Owl Counts to Four"]
+}
+
+test "books that share just a title are different books, and are always shown with their authors" {
+  set_time_limit(2m)
+  tab = open_tab("/")
+  title = each("Cat Says No", "CAT says no")
+  (okada, wong) = ("Cat Says No by Tom Okada", "{title} by Lee Wong")
+  enter_book(tab, BookEntry { ..owl, title, author: "Lee Wong" })
+  tab.click("Find books")
+  expect text_of(tab, ".byline") == "by Lee Wong | by Tom Okada"
+  tab.click("Add to stack: {wong}")
+  tab.click("Add to stack: {okada}")
+  expect stacked(tab) == "{wong} | {okada}"
+  expect text_of(tab, ".spine small")
+    == "3 min · 10 new · 0 returning | 3 min · 1 new · 9 returning"
+  expect tab.is_visible("“{okada}” could use a longer rest.")
+  tab.click("About {okada}")
+  tab.click("Add a loan")
+  tab.click("Save the loan")
+  tab.click("Close")
+  expect text_of(tab, ".set-aside").starts_with("“{okada}” is on loan")
+  tab.click("We read these")
+  expect text_of(tab, ".offers button") == okada
+  tab.click("Remove: {wong}")
+  tab.type("Books read", "cat says")
+  expect tab.texts(css("[role=option]")) == [okada, wong]
+  tab.click(role(:option, wong))
+  tab.click("Save the session")
+  tab.click("Past sessions")
+  expect tab.texts(css(".book-tag"))[..3] == [wong, okada, "Muddy, Muddy Dog"]
+  tab.click("Children")
+  expect text_of(tab, "tbody tr").contains("Mia Chen {okada} 4 times")
 }

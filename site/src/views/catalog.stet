@@ -100,7 +100,7 @@ view NewBook(on.close) {
 }
 
 view Title(book: Book, on.open) {
-  <button class="plain" aria-label="About {book.title}" on.click={on.open()}>
+  <button class="plain" aria-label="About {state.title_of(book)}" on.click={on.open()}>
     <span class="book-tag {color_class(book)}">{book.title}</span>
   </button>
 }

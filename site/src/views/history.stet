@@ -19,7 +19,7 @@ fn row_for(session: Session) -> SessionRow {
   came = state.library.children().filter(child => session.children.has(child.id))
   SessionRow {
     day: session.day,
-    titles: state.collection.find_all(session.books).map(book => book.title).join(", "),
+    titles: state.collection.find_all(session.books).map(book => state.title_of(book)).join(", "),
     names: came.map(child => state.name_of(child)).join(", "),
     headcount: came.size,
     session,
@@ -101,7 +101,7 @@ view Correction(seen: Session, on.close) {
 view Titles(session: Session) {
   <div class="titles">
     for book in state.collection.find_all(session.books) {
-      <span class="book-tag {color_class(book)}">{book.title}</span>
+      <span class="book-tag {color_class(book)}">{state.title_of(book)}</span>
     }
   </div>
 }

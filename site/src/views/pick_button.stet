@@ -29,7 +29,7 @@ pub view PickButton(listing: Listing) {
     <button
       class="small pick"
       class.picked={is_picked}
-      aria-label="{label}: {book.title}"
+      aria-label="{label}: {state.title_of(book)}"
       disabled={is_full}
       on.click={
         if is_picked { state.remove_from_stack(book.id) } else { state.add_to_stack(book.id) }

@@ -76,11 +76,11 @@ pub view SessionDialog(
 }
 
 fn option_for(book: Book) -> combobox.Option {
-  combobox.Option { value: "{Int(book.id)}", label: book.title }
+  combobox.Option { value: "{Int(book.id)}", label: state.title_of(book) }
 }
 
 view BooksField(edit books: List<BookId>, edit search: Text) {
-  live found = state.collection.books.filter(book => text_search.contains(book.title, @search))
+  live found = state.collection.books.filter(book => text_search.contains(state.title_of(book), @search))
 
   <div class="labeled">
     <label for="books-read">"Books read"</label>
@@ -107,10 +107,10 @@ view Offers(books: [Book], on.add: BookId) {
         <button
           type="button"
           class="small"
-          aria-label="Add to books read: {book.title}"
+          aria-label="Add to books read: {state.title_of(book)}"
           on.click={on.add(book.id)}
         >
-          <Icon name={icons.plus}/>{book.title}
+          <Icon name={icons.plus}/>{state.title_of(book)}
         </button>
       }
     </div>

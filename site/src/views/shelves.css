@@ -45,6 +45,7 @@ li { display: flex; flex-direction: column }
 .on-loan .ledge :global(.cover) { opacity: 0.5; filter: grayscale(0.9) }
 
 .about { flex: 1; padding: 0.6rem 0.45rem 0; line-height: 1.35 }
+.byline { margin-bottom: 0.3rem; font-size: 0.8rem; overflow-wrap: anywhere }
 .tally { margin-top: 0.3rem; font-size: 0.8rem; font-weight: 600 }
 .fact { font-size: 0.72rem; color: var(--muted-foreground) }
 .action { display: grid; padding: 0.45rem 0.45rem 0 }

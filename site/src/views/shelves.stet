@@ -53,11 +53,13 @@ view BookCard(listing: Listing, on.open) {
 
   <li id="book-{name}" class.on-loan={listing.due is not none}>
     <div class="ledge">
-      <button class="plain" aria-label="About {book.title}" on.click={on.open()}>
+      <button class="plain" aria-label="About {state.title_of(book)}" on.click={on.open()}>
         <Cover book={book}/>
       </button>
     </div>
     <div class="about">
+      // The cover has the author too, but may have to cut a long name short.
+      if state.shares_title(book) { <p class="byline">"by {book.author}"</p> }
       <TallyDots tally={listing.tally}/>
       <p class="tally">{tally_text(listing.tally)}</p>
       <p class="fact">"{book.minutes} min · {book.pictures.label}"</p>

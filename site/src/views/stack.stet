@@ -45,7 +45,7 @@ view Pile() {
       <Sortable
         items={state.stack}
         id={book => book.id}
-        name={book => book.title}
+        name={book => state.title_of(book)}
         label="Reading order"
         on.move={move_book(value)}
       >
@@ -58,12 +58,12 @@ view Pile() {
 view Spine(book: Book) {
   <div class="spine {color_class(book)}">
     <div>
-      <strong>{book.title}</strong>
+      <strong>{state.title_of(book)}</strong>
       <small>"{book.minutes} min · {tally_text(state.group.tally(book.id))}"</small>
     </div>
     <button
       class="plain"
-      aria-label="Take out {book.title}"
+      aria-label="Take out {state.title_of(book)}"
       on.click={state.remove_from_stack(book.id)}
     >
       <Icon name={icons.x}/>
@@ -74,10 +74,10 @@ view Spine(book: Book) {
 view SetAside() {
   for book in state.set_aside {
     <p class="set-aside" role="status">
-      "“{book.title}” is on loan that day, so it's out of the stack. "
+      "“{state.title_of(book)}” is on loan that day, so it's out of the stack. "
       <button
         class="link"
-        aria-label="Dismiss {book.title}"
+        aria-label="Dismiss {state.title_of(book)}"
         on.click={state.remove_from_stack(book.id)}
       >
         "Dismiss"

@@ -18,12 +18,12 @@ pub view Verdict() {
     }
     for book in @too_recent {
       <li class="is-recent">
-        <Icon name={icons.hourglass}/>"“{book.title}” could use a longer rest."
+        <Icon name={icons.hourglass}/>"“{state.title_of(book)}” could use a longer rest."
       </li>
     }
     for book in state.stack if not state.wishes.room.can_see(book) {
       <li class="is-rested">
-        <Icon name={icons.glasses}/>"“{book.title}” will be hard to see in this room."
+        <Icon name={icons.glasses}/>"“{state.title_of(book)}” will be hard to see in this room."
       </li>
     }
     if total_minutes(state.stack) > comfortable_minutes {
