@@ -158,6 +158,7 @@ pub fn add_loan(loan: Loan) {
 pub fn end_loan(loan: Loan) { change(it => it.end_loan(loan)) }
 
 pub fn add_book(book: Book) { change(it => it.add_book(book)) }
+pub fn correct_book(seen: Book, corrected: Book) { change(it => it.correct_book(seen, corrected)) }
 
 // Today's session as it was planned. It gets its id when it's recorded.
 pub live planned_session = Session {

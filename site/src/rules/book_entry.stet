@@ -13,6 +13,19 @@ pub data BookEntry {
   own_mark: Text = "",
 }
 
+pub fn entry_for(book: Book) -> BookEntry {
+  BookEntry {
+    title: book.title,
+    author: book.author,
+    themes: book.themes,
+    minutes: "{book.minutes}",
+    pictures: book.pictures,
+    chances: "{book.chances}",
+    cue: book.cue,
+    own_mark: book.own_mark,
+  }
+}
+
 // The fields that can hold a bad value.
 pub type Field = title | author | minutes | chances
 

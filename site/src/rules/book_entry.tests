@@ -1,3 +1,5 @@
+import ./sample_books { first_books }
+
 const owl = BookEntry { title: "Owl", author: "Ana Núñez", minutes: "3", chances: "15" }
 
 test "a title or an author has 1 to 100 characters, once it's trimmed" {
@@ -49,4 +51,10 @@ test mark_for {
   "Pat O'Brien", ""             => "E OBR"
   "Class 3", ""                 => "E"
   "Tom Okada", " Big books 7 "  => "Big books 7"
+}
+
+test "a correction that changes no field leaves the book as it was" {
+  for book in first_books + [Book { ..first_books[0], own_mark: "Top shelf" }] {
+    expect entry_for(book).book().map(it => book.corrected_to(it)) == book
+  }
 }

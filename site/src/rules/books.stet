@@ -65,3 +65,8 @@ pub fn Book.shelf_mark(self) -> Text {
 pub fn name_key(name: Str) -> Text { unicode.name_key(unicode.words(name).join(" ")) }
 
 pub fn Book.title_and_author(self) -> (Text, Text) { (name_key(@title), name_key(@author)) }
+
+// The same book, with the details that the form sets taken from `corrected`.
+pub fn Book.corrected_to(self, corrected: Book) -> Book {
+  Book { ..corrected, id: @id, sample: @sample }
+}

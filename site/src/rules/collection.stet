@@ -6,6 +6,9 @@ import ./sample_books { first_books }
 // Another book has that title and author.
 pub data AlreadyOwned { book: Book }
 
+// The book has changed, or gone, since she began to correct it.
+pub type BookChanged {}
+
 pub type Collection { pub readonly books: List<Book> }
   // allow(slow-guard): a thousand books are checked in a moment, as the library is loaded
   claim every i in 0..@books.size {
@@ -53,6 +56,18 @@ pub fn Collection.add(edit self, book: Book) {
 
   @refuse_another_like(book)
   @books.push(book)
+}
+
+// `seen` is the book as it was when she began to correct it.
+pub fn Collection.correct(edit self, seen: Book, corrected: Book) {
+  spec kept = seen.corrected_to(corrected)
+  claim succeeds == ((old @books).has(seen) and not (old self).has_another_like(kept))
+  claim if fails { self == old self } else { @books == (old @books).map(book => if book == seen { kept } else { book }) }
+
+  at = @books.find(seen) else fail BookChanged {}
+  book = seen.corrected_to(corrected)
+  @refuse_another_like(book)
+  @books[at] = book
 }
 
 pub spec fn Collection.has_another_like(self, book: Book) -> Bool {

@@ -265,6 +265,24 @@ pub fn Library.add_book(edit self, book: Book) {
   @last_id += 1
 }
 
+// `seen` is the book as it was when she began to correct it. Fails if it has changed or gone since,
+// or if another book has the corrected title and author.
+pub fn Library.correct_book(edit self, seen: Book, corrected: Book) {
+  spec before = (old @collection).books
+  spec kept = Book { ..corrected, id: seen.id, sample: seen.sample }
+  claim succeeds == (before.has(seen) and not (old @collection).has_another_like(kept))
+  claim if fails { self == old self } else { @collection.books == before.map(book => if book == seen { kept } else { book }) }
+
+  // It keeps its sessions, its loans and its place among the picks.
+  claim self == Library { ..old self, collection: @collection }
+  claim agree_on_hearings_and_loans(self, old self)
+
+  // Nothing that she hasn't seen is written over.
+  claim every book in before { book == seen or @collection.books.has(book) }
+
+  @collection.correct(seen, corrected)
+}
+
 // The same children have heard each book, and the same books are out, on every day.
 spec fn agree_on_hearings_and_loans(a: Library, b: Library) -> Bool {
   every book: BookId {

@@ -8,6 +8,7 @@ import ../rules/finder
 import ../rules/listeners { Listener }
 import ../rules/sessions { days_heard }
 import ../state
+import ./book_form { BookCorrection }
 import ./cover { Cover }
 import ./face { Face, Mood }
 import ./lending { Lending }
@@ -21,8 +22,12 @@ table reaction(listener: Listener) -> (Str, Mood) {
 }
 
 pub view BookDialog(id: BookId, on.close) {
-  if state.collection.find(id) is some(book) {
-    <AboutBook book={book} on.close={on.close()}/>
+  var correcting: Book? = none
+
+  if @correcting is some(seen) {
+    <BookCorrection key={seen.id} seen={seen} on.close={@correcting = none}/>
+  } else if state.collection.find(id) is some(book) {
+    <AboutBook book={book} on.correct={@correcting = book} on.close={on.close()}/>
   } else {
     <dialog.Dialog aria-label="A book that has gone" on.close={on.close()}>
       <p>{state.book_has_gone}</p>
@@ -31,7 +36,7 @@ pub view BookDialog(id: BookId, on.close) {
   }
 }
 
-view AboutBook(book: Book, on.close) {
+view AboutBook(book: Book, on.correct, on.close) {
   live listing = finder.listing(book, state.group, state.stock)
 
   <dialog.Dialog class="book" aria-label={state.title_of(book)} on.close={on.close()}>
@@ -52,6 +57,9 @@ view AboutBook(book: Book, on.close) {
         if not book.cue.is_empty() { <p class="cue">{book.cue}</p> }
         <div class="row">
           <PickButton listing={@listing}/><strong>{tally_text(@listing.tally)}</strong>
+        </div>
+        <div class="row">
+          <button class="small" on.click={on.correct()}><Icon name={icons.pencil}/>"Correct"</button>
         </div>
       </div>
     </div>

@@ -1,7 +1,10 @@
 // The form for a book's details.
 import widgets/dialog
-import ../rules/book_entry { BookEntry, Field }
+import widgets/toasts
+import ../rules/book_entry { BookEntry, Field, entry_for }
 import ../rules/books { Book, PictureSize, Theme }
+import ../rules/collection { AlreadyOwned, BookChanged }
+import ../state
 
 table explain(bad: Field) -> Str {
   :title   => "The title needs 1 to 100 characters."
@@ -10,12 +13,64 @@ table explain(bad: Field) -> Str {
   :chances => "The chances to join in must be a whole number from 0 to 99."
 }
 
-pub fn already_owned_text(book: Book) -> Text {
-  "You already have “{book.title}” by {book.author}."
+fn already_owned_text(book: Book) -> Text { "You already have “{book.title}” by {book.author}." }
+
+pub view NewBook(on.close) {
+  var refusal = ""
+
+  fn save(book: Book) {
+    state.add_book(book) catch owned {
+      @refusal = already_owned_text(owned.book)
+      return
+    }
+
+    // The book may be on another page of the list.
+    if not state.has_unsaved_changes {
+      toasts.show("Added “{book.title}” by {book.author}.", kind: :success)
+    }
+
+    on.close()
+  }
+
+  <BookForm
+    key="new"
+    title="A new book"
+    initial={BookEntry {}}
+    refusal={@refusal}
+    on.save={save(value)}
+    on.close={on.close()}
+  />
+}
+
+pub view BookCorrection(seen: Book, on.close) {
+  var refusal = ""
+
+  fn save(corrected: Book) {
+    state.correct_book(seen, corrected) catch error {
+      @refusal = match error {
+        AlreadyOwned(owned) => already_owned_text(owned.book)
+        BookChanged(_) =>
+          "This book was changed, or went, while the form was open. Cancel to see it."
+      }
+
+      return
+    }
+
+    on.close()
+  }
+
+  <BookForm
+    key={seen.id}
+    title="Correct this book"
+    initial={entry_for(seen)}
+    refusal={@refusal}
+    on.save={save(value)}
+    on.close={on.close()}
+  />
 }
 
 // The caller closes the form once the book is taken, or else says why it wasn't in `refusal`.
-pub view BookForm(title: Str, initial: BookEntry, refusal: Str, on.save: Book, on.close) {
+view BookForm(title: Str, initial: BookEntry, refusal: Str, on.save: Book, on.close) {
   var entry = initial
   var refused_fields: List<Field> = []
 

@@ -1,6 +1,6 @@
-import test_tabs { css, open_tab, role }
+import test_tabs { BrowserTab, css, open_tab, role }
 import ./helpers {
-  enter_book, fill_in_book, look_up, owl, saved_library, stacked, text_of, titles_on,
+  add_books, enter_book, fill_in_book, look_up, owl, saved_library, stacked, text_of, titles_on,
 }
 
 with test_tabs
@@ -135,4 +135,65 @@ test "books that share just a title are different books, and are always shown wi
   expect tab.texts(css(".book-tag"))[..3] == [wong, okada, "Muddy, Muddy Dog"]
   tab.click("Children")
   expect text_of(tab, "tbody tr").contains("Mia Chen {okada} 4 times")
+}
+
+fn begin_correction(tab: BrowserTab, title: Str) {
+  tab.click("About {title}")
+  tab.click("Correct")
+}
+
+test "a corrected book keeps its place and its sessions, and the correction shows everywhere" {
+  tab = open_tab("/")
+  add_books(tab, [:cat])
+  tab.click("Books")
+  begin_correction(tab, "Cat Says No")
+  tab.type("Title", "Cat Says Maybe")
+  tab.type("Minutes", "19")
+  tab.type("Picture size", "Small pictures")
+  tab.click("Save the book")
+  expect text_of(tab, "dialog h2") == "Cat Says Maybe"
+  tab.reload()
+  expect stacked(tab) == "Cat Says Maybe"
+  expect text_of(tab, ".spine small") == "19 min · 1 new · 9 returning"
+  expect tab.is_visible("“Cat Says Maybe” will be hard to see in this room.")
+  expect tab.is_visible("That's over 18 minutes. Plan a wiggle break.")
+  expect text_of(tab, ".narrowing") == "10 books · 3 more too small for the room"
+  tab.click("Past sessions")
+  expect tab.texts(css(".book-tag", showing: "Cat Says")) == List.filled(4, "Cat Says Maybe")
+}
+
+test "of two tabs that correct the same book, the second is refused" {
+  (tab, other) = (open_tab("/"), open_tab("/"))
+  begin_correction(tab, "Do Fish Wear Pajamas?")
+  begin_correction(other, "Do Fish Wear Pajamas?")
+  tab.type("Minutes", "6")
+  tab.click("Save the book")
+  other.type("Minutes", "9")
+  other.click("Save the book")
+  expect text_of(other, alert).starts_with("This book was changed")
+    and other.value("Minutes") == "9"
+  other.click("Cancel")
+  expect text_of(other, ".facts > p").contains("6 min")
+}
+
+test "a correction may respell a book's own title and author, but can't take another's" {
+  tab = open_tab("/")
+  begin_correction(tab, "Cat Says No")
+  tab.type("Title", "hop, hop,  flop")
+  tab.type("Author", "JUNE ABBOT")
+  tab.click("Save the book")
+  expect text_of(tab, alert) == "You already have “Hop, Hop, Flop” by June Abbot."
+  tab.type("Title", "Cat Says NO")
+  tab.type("Author", "Tom Okada")
+  tab.click("Save the book")
+  expect text_of(tab, "dialog h2") == "Cat Says NO"
+}
+
+test "a shelf mark that she didn't give follows a corrected author" {
+  tab = open_tab("/")
+  begin_correction(tab, "Cat Says No")
+  tab.type("Author", "Lee Wong")
+  tab.click(css("dialog label", text: "Feelings"))
+  tab.click("Save the book")
+  expect text_of(tab, ".facts .muted") == "Lee Wong · E WON · Animals"
 }

@@ -4,14 +4,12 @@ import icons { Icon }
 import locale
 import time { Date }
 import extra/data_table
-import widgets/toasts
-import ../rules/book_entry { BookEntry }
 import ../rules/books { Book, BookId }
 import ../rules/loans { Stock }
 import ../rules/sessions { last_read }
 import ../state
 import ./book_dialog { BookDialog }
-import ./book_form { BookForm, already_owned_text }
+import ./book_form { NewBook }
 import ./cover { color_class }
 import ./pick_button { loan_text }
 
@@ -49,7 +47,7 @@ pub view Catalog() {
     <header>
       <hgroup>
         <h2>"Our books ({@rows.size.with_commas()})"</h2>
-        <p>"Open a book to lend it or take it back."</p>
+        <p>"Open a book to lend it, take it back or correct it."</p>
       </hgroup>
       <data_table.Search table={@table} label="Title or author"/>
       <button class="primary" on.click={@is_adding = true}>
@@ -70,33 +68,6 @@ pub view Catalog() {
   </div>
   if @open_book is some(id) { <BookDialog id={id} on.close={@open_book = none}/> }
   if @is_adding { <NewBook on.close={@is_adding = false}/> }
-}
-
-view NewBook(on.close) {
-  var refusal = ""
-
-  fn save(book: Book) {
-    state.add_book(book) catch owned {
-      @refusal = already_owned_text(owned.book)
-      return
-    }
-
-    // The book may be on another page of the list.
-    if not state.has_unsaved_changes {
-      toasts.show("Added “{book.title}” by {book.author}.", kind: :success)
-    }
-
-    on.close()
-  }
-
-  <BookForm
-    key="new"
-    title="A new book"
-    initial={BookEntry {}}
-    refusal={@refusal}
-    on.save={save(value)}
-    on.close={on.close()}
-  />
 }
 
 view Title(book: Book, on.open) {
