@@ -117,12 +117,12 @@ pub fn download_saved_text() {
 }
 
 pub fn set_expected(children: [ChildId], is_expected: Bool) {
-  change(it => it.plan.set_expected(children, is_expected))
+  change(it => it.set_expected(children, is_expected))
 }
 
-pub fn set_day(day: Date) { change(it => it.plan.chosen_day = day) }
-pub fn set_wishes(chosen: Wishes) { change(it => it.plan.wishes = chosen) }
-pub fn set_rest_weeks(weeks: RestWeeks) { change(it => it.plan.rest_weeks = weeks) }
+pub fn set_day(day: Date) { change(it => it.set_day(day)) }
+pub fn set_wishes(chosen: Wishes) { change(it => it.set_wishes(chosen)) }
+pub fn set_rest_weeks(weeks: RestWeeks) { change(it => it.set_rest_weeks(weeks)) }
 
 // The page offers only books that can be added, but another tab may have just changed that.
 pub fn add_to_stack(book: BookId) {
@@ -141,10 +141,11 @@ table explain(refusal: Refusal) -> Str {
   :on_loan        => "That book is on loan that day."
   :already_picked => "That book is already in the stack."
   :full           => "The stack is full."
+  :withdrawn => "That book has been withdrawn."
 }
 
-pub fn remove_from_stack(book: BookId) { change(it => it.plan.picks.remove([book])) }
-pub fn arrange_stack(order: [BookId]) { change(it => it.plan.picks.arrange(order)) }
+pub fn remove_from_stack(book: BookId) { change(it => it.remove_from_stack(book)) }
+pub fn arrange_stack(order: [BookId]) { change(it => it.arrange_stack(order)) }
 
 pub fn add_suggestions(count: Size) -> Size {
   day = @today
@@ -159,6 +160,12 @@ pub fn end_loan(loan: Loan) { change(it => it.end_loan(loan)) }
 
 pub fn add_book(book: Book) { change(it => it.add_book(book)) }
 pub fn correct_book(seen: Book, corrected: Book) { change(it => it.correct_book(seen, corrected)) }
+
+pub fn set_withdrawn(book: BookId, is_withdrawn: Bool) {
+  change(it => it.set_withdrawn(book, is_withdrawn)) catch _ {
+    toasts.show(book_has_gone, kind: :warning)
+  }
+}
 
 // Today's session as it was planned. It gets its id when it's recorded.
 pub live planned_session = Session {
@@ -179,7 +186,7 @@ pub fn correct_session(seen: Session, corrected: Session) -> Bool {
 pub fn welcome_family(name: Str, child_names: [Text]) {
   change(it => {
     family = it.add_family(name, child_names)
-    it.plan.set_expected(family.child_ids(), true)
+    it.set_expected(family.child_ids(), true)
   })
 }
 

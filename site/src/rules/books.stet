@@ -44,6 +44,7 @@ pub data Book {
   cue: Text,
   // If this is empty, the shelf mark follows the author.
   own_mark: Text = "",
+  is_withdrawn: Bool = false,
   // Which of the sample's books this began as. That gives it its cover.
   sample: SampleBook? = none,
 }
@@ -68,5 +69,5 @@ pub fn Book.title_and_author(self) -> (Text, Text) { (name_key(@title), name_key
 
 // The same book, with the details that the form sets taken from `corrected`.
 pub fn Book.corrected_to(self, corrected: Book) -> Book {
-  Book { ..corrected, id: @id, sample: @sample }
+  Book { ..corrected, id: @id, is_withdrawn: @is_withdrawn, sample: @sample }
 }

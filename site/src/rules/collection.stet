@@ -70,6 +70,13 @@ pub fn Collection.correct(edit self, seen: Book, corrected: Book) {
   @books[at] = book
 }
 
+pub fn Collection.set_withdrawn(edit self, id: BookId, is_withdrawn: Bool) {
+  claim @books == (old @books).map(book => if book.id == id { Book { ..book, is_withdrawn } } else { book })
+
+  at = @books.find_where(book => book.id == id) else return
+  @books[at].is_withdrawn = is_withdrawn
+}
+
 pub spec fn Collection.has_another_like(self, book: Book) -> Bool {
   any other in @books {
     other.id != book.id and other.title_and_author() == book.title_and_author()

@@ -20,20 +20,22 @@ pub fn books_on(
   wishes: Wishes,
   stock: Stock,
 ) -> List<Listing> {
-  // A book that suits the wishes is on its own shelf and on no other.
+  // A book that suits the wishes is on its own shelf and on no other, unless it's withdrawn.
   claim every book in books {
     result.any(it => it.book == book)
-      == (wishes.allow(book) and group.tally(book.id).shelf() == shelf)
+      == (not book.is_withdrawn and wishes.allow(book) and group.tally(book.id).shelf() == shelf)
   }
 
   claim every it in result {
     it.tally == group.tally(it.book.id) and (it.due is not none) == stock.is_out(it.book.id)
   }
 
+  claim every it in result { books.has(it.book) and not it.book.is_withdrawn }
   claim every it in result { it.due == stock.due_back(it.book.id) }
 
-  var found = books.map(book => listing(book, group, stock))
-  found.retain(it => wishes.allow(it.book) and it.tally.shelf() == shelf)
+  suited = books.filter(book => not book.is_withdrawn and wishes.allow(book))
+  var found = suited.map(book => listing(book, group, stock))
+  found.retain(it => it.tally.shelf() == shelf)
   found.sort_by(it => (it.due is not none, it.tally.recent, it.tally.rested))
   prove every it in found { it == listing(it.book, group, stock) }
   found

@@ -6,7 +6,7 @@ import ./collection { Collection, first_collection }
 import ./families { Child, ChildId, Family, are_distinct, children_are_distinct, have_distinct_ids }
 import ./listeners { Group, RestWeeks }
 import ./loans { Loan, Stock }
-import ./picks { Picks, has_no_repeats }
+import ./picks { Picks, Refusal, has_no_repeats }
 import ./sessions { Session }
 import ./suggest { fits, is_suitable, next_book }
 import ./wishes { Wishes }
@@ -31,7 +31,7 @@ pub type Library {
   // The sessions that an Undo may bring back. Starting over forgets them.
   deleted_session_ids: List<Int> = [],
   pub readonly loans: List<Loan> = [],
-  pub plan: Plan = Plan {},
+  pub readonly plan: Plan = Plan {},
   pub readonly last_id: Int = 0,
 }
   // No two children share an id, and nor do two families or two sessions.
@@ -51,6 +51,10 @@ pub type Library {
   }
   claim every id in @deleted_session_ids { id <= @last_id }
   claim every book in @collection.books { Int(book.id) <= @last_id }
+  // Every pick is one of the library's books, and isn't withdrawn.
+  claim every pick in @plan.picks.picked() {
+    any book in @collection.books { book.id == pick and not book.is_withdrawn }
+  }
   claim every method { @last_id >= old @last_id }
   // A session that has been forgotten never comes back, whatever is done afterward.
   claim every method {
@@ -92,6 +96,14 @@ pub fn Plan.set_expected(edit self, children: [ChildId], is_expected: Bool) {
   @expected.retain(id => not children.has(id))
   if is_expected { @expected.extend(children) }
 }
+
+pub fn Library.set_expected(edit self, children: [ChildId], is_expected: Bool) {
+  @plan.set_expected(children, is_expected)
+}
+
+pub fn Library.set_day(edit self, day: Date) { @plan.chosen_day = day }
+pub fn Library.set_wishes(edit self, wishes: Wishes) { @plan.wishes = wishes }
+pub fn Library.set_rest_weeks(edit self, weeks: RestWeeks) { @plan.rest_weeks = weeks }
 
 pub fn Library.children(self) -> List<Child> { @families.flat_map(family => family.children) }
 
@@ -140,6 +152,7 @@ pub fn Library.stock(self, today: Date) -> Stock {
 
 pub fn Library.stack(self, today: Date) -> List<Book> {
   claim every book in result { not @stock(today).is_out(book.id) }
+  claim every book in result { @collection.books.has(book) and not book.is_withdrawn }
 
   // She's never sent for a book that goes out before the story hour, unless it's still expected
   // back in time.
@@ -160,7 +173,7 @@ pub fn Library.stack(self, today: Date) -> List<Book> {
 pub fn Library.add_to_stack(edit self, id: BookId, today: Date) {
   spec before = old @stack(today)
   claim if @collection.find(id) is some(book) {
-    fails == (@stock(today).is_out(id) or before.has(book) or before.size == 5)
+    fails == (book.is_withdrawn or @stock(today).is_out(id) or before.has(book) or before.size == 5)
       and (fails or @stack(today) == before + [book])
   } else {
     fails
@@ -169,10 +182,14 @@ pub fn Library.add_to_stack(edit self, id: BookId, today: Date) {
   claim if fails { self == old self }
   claim differ_only_in_picks(self, old self)
 
-  if not @collection.has(id) { fail StartedOver {} }
+  wanted = @collection.find(id) else fail StartedOver {}
+  if wanted.is_withdrawn { fail Refusal.withdrawn }
   stock = @stock(today)
   @plan.picks.add(id, stock)
 }
+
+pub fn Library.remove_from_stack(edit self, book: BookId) { @plan.picks.remove([book]) }
+pub fn Library.arrange_stack(edit self, order: [BookId]) { @plan.picks.arrange(order) }
 
 // Adds up to `count` books after those that are there, and returns how many it found.
 pub fn Library.add_suggestions(edit self, count: Size, today: Date) -> Size {
@@ -269,9 +286,19 @@ pub fn Library.add_book(edit self, book: Book) {
 // or if another book has the corrected title and author.
 pub fn Library.correct_book(edit self, seen: Book, corrected: Book) {
   spec before = (old @collection).books
-  spec kept = Book { ..corrected, id: seen.id, sample: seen.sample }
+  spec kept = Book {
+    ..corrected,
+    id: seen.id,
+    is_withdrawn: seen.is_withdrawn,
+    sample: seen.sample,
+  }
+
   claim succeeds == (before.has(seen) and not (old @collection).has_another_like(kept))
-  claim if fails { self == old self } else { @collection.books == before.map(book => if book == seen { kept } else { book }) }
+  claim if fails {
+    self == old self
+  } else {
+    @collection.books == before.map(book => if book == seen { kept } else { book })
+  }
 
   // It keeps its sessions, its loans and its place among the picks.
   claim self == Library { ..old self, collection: @collection }
@@ -281,6 +308,31 @@ pub fn Library.correct_book(edit self, seen: Book, corrected: Book) {
   claim every book in before { book == seen or @collection.books.has(book) }
 
   @collection.correct(seen, corrected)
+}
+
+// Withdraws the book, or reinstates it.
+pub fn Library.set_withdrawn(edit self, id: BookId, is_withdrawn: Bool) {
+  claim succeeds == (old @collection).has(id)
+  claim @collection.books == (old @collection).books.map(book => if book.id == id {
+    Book { ..book, is_withdrawn }
+  } else {
+    book
+  })
+
+  // A withdrawn book leaves the picks, even if it's set aside, and reinstating doesn't pick it.
+  claim @plan.picks.picked()
+    == (old @plan).picks.picked().filter(pick => not (is_withdrawn and pick == id))
+  claim self == Library {
+    ..old self,
+    collection: @collection,
+    plan: Plan { ..old @plan, picks: @plan.picks },
+  }
+
+  claim agree_on_hearings_and_loans(self, old self)
+
+  if not @collection.has(id) { fail StartedOver {} }
+  if is_withdrawn { @plan.picks.remove([id]) }
+  @collection.set_withdrawn(id, is_withdrawn)
 }
 
 // The same children have heard each book, and the same books are out, on every day.

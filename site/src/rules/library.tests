@@ -17,10 +17,10 @@ test "the sample has a book for each shelf" {
 test "a child who is ticked twice is one listener, and one untick removes them" {
   var library = Library {}
   children = library.add_family("Ng", ["Bo"]).child_ids()
-  library.plan.set_expected(children, true)
-  library.plan.set_expected(children, true)
+  library.set_expected(children, true)
+  library.set_expected(children, true)
   expect library.group(today).tally(id_for(:cat)) == Tally { new: 1 }
-  library.plan.set_expected(children, false)
+  library.set_expected(children, false)
   expect library.group(today).children.is_empty()
 }
 
@@ -95,7 +95,7 @@ test "suggestions follow her own picks, and are for the day that's planned" {
   library.add_to_stack(id_for(:bird), today)
 
   // The rabbit would be today's old favorite, but is on loan in five days.
-  library.plan.chosen_day = in_days(5)
+  library.set_day(in_days(5))
   expect library.add_to_stack(id_for(:rabbit), today) fails :on_loan
   expect library.add_suggestions(1, today) == 1
   expect library.stack(today) == books_for([:bird, :egg])
@@ -116,4 +116,10 @@ test "a saved library isn't loaded if two books share an id, or a title and an a
     text.replace("One Leaf Left", "cat  says NO").replace("Yuki Mori", "tom okada"),
   )
   expect json.try_decode<Library>(damaged) is none
+}
+
+test "a tab that missed a withdrawal can't stack the book" {
+  var library = sample_library(today)
+  library.set_withdrawn(id_for(:cat), true)
+  expect library.add_to_stack(id_for(:cat), today) fails Refusal.withdrawn
 }

@@ -9,7 +9,7 @@ pub const max_books = 5
 // About as much reading as toddlers will sit through.
 pub const comfortable_minutes = 18
 
-pub type Refusal = on_loan | already_picked | full
+pub type Refusal = on_loan | already_picked | full | withdrawn
 
 // `books` is private, so the only way to get a stack is to ask for one day's, which leaves out what
 // is on loan. A change of date or a new loan therefore can't leave a stale book in it.

@@ -5,6 +5,7 @@ import ./collection { Collection }
 import ./library { Library }
 import ./loans { Loan }
 import ./sample_books { SampleBook, first_books }
+import ./wishes { Wishes }
 
 table SampleFamily | surname: Str | children: List<Text> | is_expected: Bool {
   abara            | "Abara"      | ["Zuri"]             | true
@@ -90,10 +91,10 @@ fn add_history(edit library: Library, today: Date) {
     library.add_loan(loan) catch _ { panic("the sample lends only its own books") }
   }
 
-  library.plan.wishes.theme = :animals
+  library.set_wishes(Wishes { theme: :animals })
   for row in SampleFamily.all {
     family = library.add_family(row.surname, row.children)
-    library.plan.set_expected(family.child_ids(), row.is_expected)
+    library.set_expected(family.child_ids(), row.is_expected)
   }
 
   for week in 0..weeks {

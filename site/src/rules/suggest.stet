@@ -39,14 +39,15 @@ pub fn next_book(
 }
 
 fn could_join(stack: [Book], candidate: Listing) -> Bool {
-  candidate.due is none
+  not candidate.book.is_withdrawn
+    and candidate.due is none
     and candidate.tally.shelf() != :too_recent
     and not stack.has(candidate.book)
     and total_minutes(stack) + candidate.book.minutes <= comfortable_minutes
 }
 
 pub spec fn is_suitable(book: Book, group: Group, wishes: Wishes, stock: Stock) -> Bool {
-  wishes.allow(book) and not stock.is_out(book.id) and group.tally(book.id).shelf() != :too_recent
+  not book.is_withdrawn and wishes.allow(book) and not stock.is_out(book.id) and group.tally(book.id).shelf() != :too_recent
 }
 
 pub spec fn fits(book: Book, stack: [Book]) -> Bool {

@@ -59,7 +59,20 @@ view AboutBook(book: Book, on.correct, on.close) {
           <PickButton listing={@listing}/><strong>{tally_text(@listing.tally)}</strong>
         </div>
         <div class="row">
-          <button class="small" on.click={on.correct()}><Icon name={icons.pencil}/>"Correct"</button>
+          <button class="small" on.click={on.correct()}>
+            <Icon name={icons.pencil}/>"Correct"
+          </button>
+          // These are two buttons, so that a double click doesn't undo itself.
+          if book.is_withdrawn {
+            <button class="small" on.click={state.set_withdrawn(book.id, false)}>
+              <Icon name={icons.archive_restore}/>"Reinstate"
+            </button>
+            <span class="badge danger">"Withdrawn"</span>
+          } else {
+            <button class="small" on.click={state.set_withdrawn(book.id, true)}>
+              <Icon name={icons.archive}/>"Withdraw"
+            </button>
+          }
         </div>
       </div>
     </div>

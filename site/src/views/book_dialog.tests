@@ -1,5 +1,8 @@
-import test_tabs { css, open_tab }
-import ./helpers { stacked, text_of }
+import test_tabs { BrowserTab, css, open_tab, role }
+import ../rules/book_entry { BookEntry }
+import ./helpers {
+  add_books, enter_book, lend, look_up, saved_library, stacked, take_back, text_of,
+}
 
 with test_tabs
 
@@ -21,4 +24,119 @@ test "a book can be added from its dialog, which Escape closes" {
   tab.press("escape")
   expect tab.count(css("dialog")) == 0
   expect stacked(tab) == "Come Out, Turtle"
+}
+
+// Presses a button in the book's dialog, by way of the list, and goes back to the shelves.
+fn press_for(tab: BrowserTab, title: Str, button: Str) {
+  _ = look_up(tab, title)
+  tab.click("About {title}")
+  tab.click(button)
+  tab.click("Close")
+  tab.click("Find books")
+}
+
+test "a withdrawn book leaves the shelves and the stack but not the history, and can come back" {
+  set_time_limit(2m)
+  tab = open_tab("/")
+  add_books(tab, [:bird, :cat, :turtle])
+  press_for(tab, "Cat Says No", "Withdraw")
+  expect stacked(tab) == "Little Bird, Big Wind | Come Out, Turtle"
+  expect text_of(tab, ".narrowing") == "10 books · 2 more too small for the room"
+  expect text_of(tab, ".shelf .count") == "5 books | 3 books | 2 books"
+  expect tab.count(css("#book-cat")) == 0
+  tab.click("Past sessions")
+  expect tab.count(css(".book-tag", text: "Cat Says No")) == 4
+  tab.click("Children")
+  expect tab.texts(css("tbody tr")).has("Mia Chen Cat Says No 4 times Feb 22, 2027 12 28")
+  expect look_up(tab, "cat says") == "Cat Says No Tom Okada E OKA Feb 22, 2027 Withdrawn"
+  press_for(tab, "Cat Says No", "Reinstate")
+  expect text_of(tab, ".is-too_recent #book-cat .tally") == "1 new · 9 returning"
+  expect stacked(tab) == "Little Bird, Big Wind | Come Out, Turtle"
+}
+
+test "a pick that's set aside goes too, and a withdrawn book isn't counted as too small" {
+  set_time_limit(2m)
+  tab = open_tab("/")
+  add_books(tab, [:bird])
+  lend(tab, :bird)
+  press_for(tab, "Little Bird, Big Wind", "Withdraw")
+  expect tab.count(css(".set-aside")) == 0
+  press_for(tab, "Little Bird, Big Wind", "Reinstate")
+  take_back(tab, :bird)
+  expect stacked(tab) == ""
+  press_for(tab, "Crumbs for Mouse", "Withdraw")
+  expect text_of(tab, ".narrowing") == "11 books · 1 more too small for the room"
+}
+
+test "a withdrawn book can't be stacked, suggested or added again" {
+  tab = open_tab("/")
+  tab.click("About Hop, Hop, Flop")
+  tab.double_click("Withdraw")
+  expect tab.is_visible("Withdrawn") and tab.count(css("dialog .pick")) == 0
+  tab.click("Close")
+  tab.click("Suggest a stack")
+  expect stacked(tab) == "Little Bird, Big Wind | Tap, Tap, Who's In? | Who Sat on the Cake?"
+  enter_book(tab, BookEntry {
+    title: "Hop, hop, flop",
+    author: "June Abbot",
+    minutes: "2",
+    chances: "0",
+  })
+
+  expect text_of(tab, "form > [role=alert]")
+    == "You already have “Hop, Hop, Flop” by June Abbot. It's withdrawn, and you can reinstate it."
+}
+
+test "a book stays on loan as it's corrected, withdrawn and reinstated" {
+  set_time_limit(2m)
+  tab = open_tab("/")
+  tab.click("About Do Fish Wear Pajamas?")
+  tab.click("Correct")
+  tab.type("Title", "Fish in Pajamas")
+  tab.click("Save the book")
+  tab.click("Withdraw")
+  tab.click("Close")
+  expect look_up(tab, "fish").ends_with("Withdrawn On loan · due Mar 10")
+  press_for(tab, "Fish in Pajamas", "Reinstate")
+  expect text_of(tab, "#book-fish :is(.title, .loan)") == "Fish in Pajamas | On loan · due Mar 10"
+  expect tab.count(css("#book-fish .pick")) == 0
+}
+
+test "a book that's withdrawn while the form is open is recorded, and stays withdrawn" {
+  set_time_limit(2m)
+  (tab, other) = (open_tab("/"), open_tab("/"))
+  add_books(tab, [:bird])
+  tab.click("We read these")
+  press_for(other, "Little Bird, Big Wind", "Withdraw")
+  expect tab.is_visible("Remove: Little Bird, Big Wind (withdrawn)")
+  tab.click("Save the session")
+  expect look_up(tab, "bird") == "Little Bird, Big Wind Ada Finch E FIN Mar 1, 2027 Withdrawn"
+  press_for(tab, "Little Bird, Big Wind", "Reinstate")
+  expect text_of(tab, "#book-bird .tally") == "0 new · 10 returning"
+}
+
+test "both session forms offer a withdrawn book, and mark it" {
+  set_time_limit(2m)
+  tab = open_tab("/")
+  press_for(tab, "Come Out, Turtle", "Withdraw")
+  steps =
+    each(["Add to stack: Cat Says No", "We read these"], ["Past sessions", "Correct Feb 22, 2027"])
+  for step in steps { tab.click(step) }
+  tab.type("Books read", "turtle")
+  tab.click(role(:option, "Come Out, Turtle (withdrawn)"))
+  tab.click("Save the session")
+  tab.click("Past sessions")
+  expect text_of(tab, "tbody tr:first-child .book-tag:last-child") == "Come Out, Turtle"
+}
+
+test "a correction that was begun before a withdrawal is refused" {
+  (tab, other) = (open_tab("/"), open_tab("/"))
+  tab.click("About Cat Says No")
+  tab.click("Correct")
+  press_for(other, "Cat Says No", "Withdraw")
+  before = saved_library(other)
+  tab.type("Minutes", "9")
+  tab.click("Save the book")
+  expect text_of(tab, "form > [role=alert]").starts_with("This book was changed")
+  expect saved_library(tab) == before
 }

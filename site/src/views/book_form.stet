@@ -13,7 +13,10 @@ table explain(bad: Field) -> Str {
   :chances => "The chances to join in must be a whole number from 0 to 99."
 }
 
-fn already_owned_text(book: Book) -> Text { "You already have “{book.title}” by {book.author}." }
+fn already_owned_text(book: Book) -> Text {
+  advice = if book.is_withdrawn { " It's withdrawn, and you can reinstate it." } else { "" }
+  "You already have “{book.title}” by {book.author}.{advice}"
+}
 
 pub view NewBook(on.close) {
   var refusal = ""

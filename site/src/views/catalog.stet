@@ -47,7 +47,7 @@ pub view Catalog() {
     <header>
       <hgroup>
         <h2>"Our books ({@rows.size.with_commas()})"</h2>
-        <p>"Open a book to lend it, take it back or correct it."</p>
+        <p>"Open a book to lend it, take it back, correct it or withdraw it."</p>
       </hgroup>
       <data_table.Search table={@table} label="Title or author"/>
       <button class="primary" on.click={@is_adding = true}>
@@ -77,9 +77,10 @@ view Title(book: Book, on.open) {
 }
 
 view Status(row: BookRow) {
+  if row.book.is_withdrawn { <span class="badge danger">"Withdrawn"</span>" " }
   if row.due is some(due) {
     <span class="badge warning">{loan_text(due)}</span>
-  } else {
+  } else if not row.book.is_withdrawn {
     <span class="muted">"In"</span>
   }
 }

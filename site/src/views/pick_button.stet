@@ -25,7 +25,7 @@ pub view PickButton(listing: Listing) {
 
   if listing.due is some(due) {
     <p class="loan">{loan_text(due)}</p>
-  } else {
+  } else if not book.is_withdrawn {
     <button
       class="small pick"
       class.picked={is_picked}

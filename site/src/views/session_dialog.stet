@@ -76,7 +76,8 @@ pub view SessionDialog(
 }
 
 fn option_for(book: Book) -> combobox.Option {
-  combobox.Option { value: "{Int(book.id)}", label: state.title_of(book) }
+  note = if book.is_withdrawn { " (withdrawn)" } else { "" }
+  combobox.Option { value: "{Int(book.id)}", label: "{state.title_of(book)}{note}" }
 }
 
 view BooksField(edit books: List<BookId>, edit search: Text) {
