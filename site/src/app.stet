@@ -2,7 +2,8 @@ import widgets/dialog
 import widgets/tabs
 import widgets/toasts
 import ./printer { BrowserPrinter, Printer }
-import ./state
+import ./rules/sample { is_made_up }
+import ./state { Start }
 import ./views/catalog { Catalog }
 import ./views/children { Children }
 import ./views/history { History }
@@ -10,7 +11,7 @@ import ./views/planner { Planner }
 import ./views/saving { SavingWarning }
 
 // These can't be undone, so they never happen without a yes.
-claim before state.start_over() { dialog.confirm returned true }
+claim before state.start_over(_) { dialog.confirm returned true }
 claim before state.remove_child(_) { dialog.confirm returned true }
 
 // No handler goes around the check for saved text that can't be read.
@@ -45,7 +46,7 @@ view Page() {
         view label(item) { {item.label} }
       </tabs.Tabs>
     </header>
-    <SavingWarning on.replace={start_over()}/>
+    <SavingWarning on.replace={start_over(:sample)}/>
     <main>
       <tabs.Panel id="screens" class="screen">
         match @screen {
@@ -62,23 +63,27 @@ view Page() {
   </div>
 }
 
-action start_over() {
+// The question, its warning, and the button that says yes.
+table wording(start: Start) -> (Str, Str, Str) {
+  :sample => ("Start over?", "Your own books, sessions, families and loans will be replaced by the made-up ones.", "Replace them")
+  :empty  => ("Start empty?", "All your books, sessions, families and loans will be removed.", "Remove them")
+}
+
+action start_over(start: Start) {
   skip if running
 
-  detail = "Your own sessions, families and loans will be replaced by the made-up ones."
-  if await dialog.confirm(
-    "Start over?",
-    detail: detail,
-    accept: "Replace them",
-    is_destructive: true,
-  ) {
-    state.start_over()
+  (question, detail, accept) = wording(start)
+  if await dialog.confirm(question, detail: detail, accept: accept, is_destructive: true) {
+    state.start_over(start)
   }
 }
 
 view Footer() {
   <footer>
-    "The books, families and histories are made up. Your changes stay in this browser. "
-    <button class="link" on.click={start_over()}>"Start over"</button>
+    if is_made_up(state.library) { "The books, families and histories are made up. " }
+    "Your changes stay in this browser. "
+    <button class="link" on.click={start_over(:sample)}>"Start over"</button>
+    " · "
+    <button class="link" on.click={start_over(:empty)}>"Start empty"</button>
   </footer>
 }

@@ -1,6 +1,10 @@
-import test_tabs { css, open_tab }
-import ./rules/sample_books { SampleBook }
-import ./views/helpers { add_books, numbers_in }
+import json
+import test_tabs { BrowserTab, css, open_tab }
+import ./rules/books { Book }
+import ./rules/sample_books { SampleBook, first_books }
+import ./views/helpers {
+  add_books, add_family, enter_book, in_days, numbers_in, owl, saved_library, text_of,
+}
 
 with test_tabs
 
@@ -71,4 +75,90 @@ test "in any list, a double click takes away just one row" {
   _ = tab.bounding_box(first)
   tab.double_click(first)
   expect tab.count(css(buttons)) == before - 1
+}
+
+fn begin_again(tab: BrowserTab, start: Start) {
+  tab.click(if start == :sample { "Start over" } else { "Start empty" })
+  tab.click(if start == :sample { "Replace them" } else { "Remove them" })
+}
+
+test "either start warns that her books will go, and a no changes nothing" {
+  tab = open_tab("/")
+  tab.click("Everyone")
+  before = saved_library(tab)
+  tab.click(each("Start over", "Start empty"))
+  expect tab.has_text(css("dialog"), "books, sessions, families and loans will be")
+  tab.click("Cancel")
+  expect saved_library(tab) == before
+}
+
+test "starting empty leaves nothing, even to undo, and starting over brings back just the sample" {
+  set_time_limit(2m)
+  tab = open_tab("/")
+  add_books(tab, [:bird])
+  tab.click("Past sessions")
+  tab.click("Delete Feb 22, 2027")
+  begin_again(tab, :empty)
+  tab.click("Undo")
+  expect text_of(tab, ".toast").contains("the library has started over")
+  tab.reload()
+  empty = saved_library(tab)
+  expect empty.collection.books.is_empty() and empty.families.is_empty()
+  expect empty.sessions.is_empty() and empty.loans.is_empty()
+  expect text_of(tab, ".themes [aria-pressed=true]") == "Any theme"
+  enter_book(tab, owl)
+  tab.click("Find books")
+  add_family(tab, "Ng", "Bo")
+  expect text_of(tab, ".shelf :is(.title, .tally)") == "Owl Counts to Three | 1 new · 0 returning"
+  begin_again(tab, :sample)
+  sample = saved_library(tab)
+  expect sample.collection.books.size == 42 and sample.sessions.size == 12
+  for i, book in sample.collection.books { expect book == Book { ..first_books[i], id: book.id } }
+}
+
+test "in an empty library, each screen says what to do first" {
+  set_time_limit(2m)
+  tab = open_tab("/")
+  begin_again(tab, :empty)
+  expect says(tab, :planner, "Add your first book") and says(tab, :history, "Add your first book")
+  expect says(tab, :children, "Add a family to begin.")
+    and says(tab, :catalog, "Add a book to begin.")
+  enter_book(tab, owl)
+  expect says(tab, :history, "Add a family under")
+    and says(tab, :planner, "Add a family to the rug")
+  add_family(tab, "Ng", "Bo")
+  expect says(tab, :history, "Build a stack")
+}
+
+fn says(tab: BrowserTab, screen: Screen, advice: Str) -> Bool {
+  tab.click(screen.label)
+  tab.has_text(css("main"), advice)
+}
+
+test "the footer calls the library made up only while none of it is her own" {
+  set_time_limit(2m)
+  tab = open_tab("/")
+  tab.click("Everyone")
+  expect text_of(tab, ".app > footer").contains("made up")
+  each(enter_book(tab, owl), add_family(tab, "Chen", "Bo"), begin_again(tab, :empty))
+  expect text_of(tab, ".app > footer")
+    == "Your changes stay in this browser. Start over · Start empty"
+}
+
+test "no form that was left open saves a book that went, even in a tab that slept through it" {
+  set_time_limit(5m)
+  (opening, saving, reason) = each(
+    (["Add to stack: Cat Says No", "We read these"], "Save the session", "That book has gone"),
+    (["About Cat Says No", "Correct"], "Save the book", "This book was changed, or went"),
+    (["About Cat Says No", "Add a loan"], "Save the loan", "That book has gone"),
+    (["About Cat Says No", "Withdraw"], "Reinstate", "That book has gone"),
+  )
+  tab = open_tab("/")
+  tab.click("Kim")
+  for step in opening { tab.click(step) }
+  var library = saved_library(tab)
+  each(library.clear(), sample.start_over(edit library, in_days(0)))
+  tab.store(:local, "story-hour", json.encode(library), is_heard: false)
+  tab.click(saving)
+  expect saved_library(tab) == library and tab.has_text(css("body"), reason)
 }

@@ -192,12 +192,18 @@ pub fn welcome_family(name: Str, child_names: [Text]) {
 
 pub fn remove_child(id: ChildId) { change(it => it.remove_child(id)) }
 
-pub fn start_over() {
+// What a library starts over with.
+pub type Start = sample | empty
+
+pub fn start_over(start: Start) {
   @store.read_again()
   (day, id) = (@today, id_to_skip_to())
   @stand_in = none
   @store.change(it => {
     it.skip_ids_to(id)
-    sample.start_over(edit it, day)
+    match start {
+      :sample => sample.start_over(edit it, day)
+      :empty => it.clear()
+    }
   })
 }

@@ -505,6 +505,12 @@ pub fn Library.restore_session(edit self, session: Session) {
 }
 
 pub fn Library.clear(edit self) {
+  claim @collection.books.is_empty() and @families.is_empty() and @sessions.is_empty()
+  claim @loans.is_empty() and @plan.picks.picked().is_empty() and @plan.wishes.theme is none
+
+  // No Undo from before can bring a session back.
+  claim every id: Int { not @remembers(id) }
+
   self = Library { collection: Collection(), deleted_session_ids: [], last_id: @last_id }
 }
 

@@ -105,6 +105,16 @@ fn add_history(edit library: Library, today: Date) {
   }
 }
 
+// Whether the library has books, and no book or child that's her own.
+pub fn is_made_up(library: Library) -> Bool {
+  books = library.collection.books
+  not books.is_empty()
+    and books.all(book => book.sample is some(sample) and book.title == sample.title and book.author == sample.author)
+    and library.families.all(family => SampleFamily.all.any(row => {
+      row.surname == family.name and family.children.all(child => row.children.has(child.name))
+    }))
+}
+
 spec fn has_only_ids_after(library: Library, used: Int) -> Bool {
   every session in library.sessions { session.id > used } and every family in library.families {
     family.id > used and every child in family.children { Int(child.id) > used }

@@ -40,6 +40,12 @@ action delete(session: Session) {
   }
 }
 
+fn first_step() -> Text {
+  if state.collection.books.is_empty() { return "Add your first book under “Books”." }
+  if state.library.families.is_empty() { return "Add a family under “Children”." }
+  "Build a stack under “Find books”, and then press “We read these”."
+}
+
 pub view History() {
   var editing: Session? = none
   live columns = [
@@ -60,7 +66,7 @@ pub view History() {
       </hgroup>
       <data_table.Search table={@table}/>
     </header>
-    <data_table.Table table={@table} label="Sessions" empty="No story hours are recorded yet.">
+    <data_table.Table table={@table} label="Sessions" empty="No story hours are recorded yet. {first_step()}">
       view cell(row, field) {
         match field {
           "day" => "{locale.date(row.day)}"

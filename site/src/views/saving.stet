@@ -5,7 +5,9 @@ pub view SavingWarning(on.replace) {
   if state.is_unreadable {
     <div class="alert warning saving" role="alert">
       <p>
-        <strong>"What was saved here couldn't be read, so this is the sample library. "</strong>
+        // A replacement that couldn't be saved stays on the page, and may be an empty library.
+        shown = if state.has_failed_to_save { "" } else { ", so this is the sample library" }
+        <strong>"What was saved here couldn't be read{shown}. "</strong>
         "Nothing that you do now will be kept. To save again, replace what's there and start over."
         if state.has_failed_to_save { " Replacing it failed, so the storage may be full." }
       </p>

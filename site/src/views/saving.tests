@@ -262,3 +262,18 @@ test "a library that was saved before books could be added loses nothing, then o
 
   expect tab.stored(:local, "story-hour") != before_own_books.utf8_lossy()
 }
+
+test "starting empty replaces text that can't be read, and says so if the storage is full" {
+  tab = open_damaged()
+  tab.set_storage_full(true)
+  tab.click("Start empty")
+  tab.click("Remove them")
+  expect text_of(tab, ".saving").contains("Replacing it failed")
+  expect tab.stored(:local, "story-hour") == damaged
+  expect text_of(tab, ".headcount") == "0 children expected"
+  expect not text_of(tab, ".saving").contains("sample")
+  tab.set_storage_full(false)
+  tab.click("Start empty")
+  tab.click("Remove them")
+  expect tab.count(css(".saving")) == 0 and saved_library(tab).collection.books.is_empty()
+}

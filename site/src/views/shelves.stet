@@ -20,7 +20,11 @@ table when_empty(shelf: Shelf) -> Str {
 }
 
 pub view Shelves(on.open: BookId) {
-  if state.group.children.is_empty() {
+  if state.collection.books.is_empty() {
+    <p class="nothing">"Add your first book under “Books”, and it will be shelved here."</p>
+  } else if state.library.families.is_empty() {
+    <p class="nothing">"Add a family to the rug, and the books will sort themselves for them."</p>
+  } else if state.group.children.is_empty() {
     <p class="nothing">"Tick a family on the rug, and the books will sort themselves for them."</p>
   } else {
     <div class="shelves">
