@@ -39,6 +39,8 @@ pub fn Collection.find(self, id: BookId) -> Book? {
 
 pub fn Collection.has(self, id: BookId) -> Bool { @books.any(book => book.id == id) }
 
+pub fn Collection.has_all(self, ids: [BookId]) -> Bool { ids.all(id => @has(id)) }
+
 // A form that was left open may name a book that has gone, which is left out.
 pub fn Collection.find_all(self, ids: [BookId]) -> List<Book> { ids.filter_map(id => @find(id)) }
 

@@ -51,11 +51,18 @@ pub type Library {
   }
   claim every id in @deleted_session_ids { id <= @last_id }
   claim every book in @collection.books { Int(book.id) <= @last_id }
+  // No session or loan names a book that the library doesn't have.
+  claim every session in @sessions { @collection.has_all(session.books) }
+  claim every loan in @loans { @collection.has(loan.book) }
   // Every pick is one of the library's books, and isn't withdrawn.
   claim every pick in @plan.picks.picked() {
     any book in @collection.books { book.id == pick and not book.is_withdrawn }
   }
   claim every method { @last_id >= old @last_id }
+  // No book is deleted, except by starting over.
+  claim every method except [clear] {
+    every book in (old @collection).books { @collection.has(book.id) }
+  }
   // A session that has been forgotten never comes back, whatever is done afterward.
   claim every method {
     every id: Int {
@@ -278,6 +285,10 @@ pub fn Library.add_book(edit self, book: Book) {
   claim self == Library { ..old self, collection: @collection, last_id: @last_id }
   claim agree_on_hearings_and_loans(self, old self)
 
+  // A new book is new to every child, and isn't on loan.
+  claim every session in @sessions { not session.books.has(added.id) }
+  claim every loan in @loans { loan.book != added.id }
+
   @collection.add(Book { ..book, id: BookId(@last_id + 1) })
   @last_id += 1
 }
@@ -415,6 +426,7 @@ pub fn Library.remove_child(edit self, id: ChildId) {
 }
 
 pub fn Library.add_session(edit self, day: Date, books: List<BookId>, children: List<ChildId>) {
+  require @collection.has_all(books)
   claim @sessions
     == old @sessions + [Session { id: @last_id, day, books, children: old @still_here(children) }]
   claim @last_id > old @last_id
@@ -429,7 +441,7 @@ pub fn Library.add_session(edit self, day: Date, books: List<BookId>, children: 
 // went when the library started over.
 pub fn Library.finish_story_hour(edit self, session: Session) {
   spec kept = Session { ..session, children: old @still_here(session.children) }
-  claim succeeds == every book in session.books { @collection.has(book) }
+  claim succeeds == @collection.has_all(session.books)
   claim if fails {
     self == old self
   } else {
@@ -447,7 +459,7 @@ pub fn Library.finish_story_hour(edit self, session: Session) {
   // Nobody forgets a book because another story hour was held, even on the same day.
   claim every earlier in old @sessions { @sessions.has(earlier) }
 
-  if not session.books.all(book => @collection.has(book)) { fail StartedOver {} }
+  if not @collection.has_all(session.books) { fail StartedOver {} }
   @add_session(session.day, session.books, session.children)
   @plan.picks.remove(session.books)
 }
@@ -463,10 +475,10 @@ pub fn Library.delete_session(edit self, id: Int) {
 }
 
 // `seen` is the session as it was when she began to correct it. Returns false if it has been
-// changed or deleted since.
+// changed or deleted since, or if one of the corrected books has gone.
 pub fn Library.correct_session(edit self, seen: Session, corrected: Session) -> Bool {
   spec kept = Session { ..corrected, id: seen.id, children: old @still_here(corrected.children) }
-  claim result == (old @sessions).has(seen)
+  claim result == ((old @sessions).has(seen) and @collection.has_all(corrected.books))
   claim if result {
     @sessions == (old @sessions).filter(other => other.id != seen.id) + [kept]
   }
@@ -480,7 +492,7 @@ pub fn Library.correct_session(edit self, seen: Session, corrected: Session) -> 
     any earlier in old @sessions { earlier.id == session.id }
   }
 
-  if not @sessions.has(seen) { return false }
+  if not (@sessions.has(seen) and @collection.has_all(corrected.books)) { return false }
   came = @still_here(corrected.children)
   @sessions.retain(other => other.id != seen.id)
   @sessions.push(Session { ..corrected, id: seen.id, children: came })
@@ -492,11 +504,12 @@ pub fn Library.correct_session(edit self, seen: Session, corrected: Session) -> 
 pub fn Library.restore_session(edit self, session: Session) {
   spec kept = Session { ..session, children: old @still_here(session.children) }
   spec is_back = any other in old @sessions { other.id == session.id }
-  claim succeeds == (old self).remembers(session.id)
+  claim succeeds == ((old self).remembers(session.id) and @collection.has_all(session.books))
   claim if fails or is_back { self == old self } else { @sessions == old @sessions + [kept] }
   claim @families == old @families and @loans == old @loans and @plan == old @plan
   claim every other in old @sessions { @sessions.has(other) }
 
+  if not @collection.has_all(session.books) { fail StartedOver {} }
   if @sessions.any(other => other.id == session.id) { return }
   if not @deleted_session_ids.has(session.id) { fail StartedOver {} }
   came = @still_here(session.children)

@@ -108,6 +108,26 @@ test "suggestions stop at a full stack, even with minutes to spare" {
   expect library.stack(today).size == 5
 }
 
+// Cleared storage brings back the sample's sessions under their first ids, but not her books.
+test "a book that went with the storage can't return by a correction or an Undo" {
+  var library = sample_library(today)
+  seen = copy library.sessions[11]
+  with_lost_book = Session { ..seen, books: seen.books + [BookId(40)] }
+  expect not library.correct_session(seen, with_lost_book)
+  library.delete_session(seen.id)
+  expect library.restore_session(with_lost_book) fails StartedOver {}
+}
+
+test "a saved library isn't loaded if it names a book that it lacks, or picks a withdrawn one" {
+  var library = sample_library(today)
+  library.add_to_stack(id_for(:bird), today)
+  (good, bad) = each(
+    ("\"id\":{Int(id_for(each(:cat, :fish, :bird)))},", `"id":-99,`),
+    (`"is_withdrawn":false`, `"is_withdrawn":true`),
+  )
+  expect json.try_decode<Library>(json.encode(library).replace(good, bad)) is none
+}
+
 test "a saved library isn't loaded if two books share an id, or a title and an author" {
   text = json.encode(sample_library(today))
   damaged = each(

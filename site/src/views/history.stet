@@ -66,7 +66,11 @@ pub view History() {
       </hgroup>
       <data_table.Search table={@table}/>
     </header>
-    <data_table.Table table={@table} label="Sessions" empty="No story hours are recorded yet. {first_step()}">
+    <data_table.Table
+      table={@table}
+      label="Sessions"
+      empty="No story hours are recorded yet. {first_step()}"
+    >
       view cell(row, field) {
         match field {
           "day" => "{locale.date(row.day)}"
