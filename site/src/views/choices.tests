@@ -1,4 +1,5 @@
 import test_tabs { css, open_blank_tab, open_tab, wait }
+import ../rules/listeners { Shelf }
 import ./helpers { in_days, numbers_in, text_of, titles_on }
 
 with test_tabs
@@ -67,6 +68,11 @@ test "every card's listeners add up to the headcount" {
   tab.type("Room", "Cozy corner (8)")
   for (step, size) in [("Pip", 9), ("López", 11), ("Everyone", 15)] {
     tab.click(step)
+    for shelf in Shelf.all {
+      more = css(".is-{shelf.name} .more")
+      while tab.count(more) > 0 { tab.click(more) }
+    }
+
     totals = tab.texts(css(".shelf .tally")).map(text => numbers_in(text).sum())
     expect totals == List.filled(42, size)
   }

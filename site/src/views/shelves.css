@@ -5,7 +5,7 @@
   gap: 0.75rem;
 }
 
-.shelf { padding: 0.8rem 0.5rem 1rem; border-radius: 1rem; background: var(--wash) }
+.shelf { padding: 0.8rem 0.5rem 1rem; border-radius: 1rem; background: var(--wash); outline: none }
 
 header {
   display: flex;
@@ -49,6 +49,7 @@ li { display: flex; flex-direction: column }
 .tally { margin-top: 0.3rem; font-size: 0.8rem; font-weight: 600 }
 .fact { font-size: 0.72rem; color: var(--muted-foreground) }
 .action { display: grid; padding: 0.45rem 0.45rem 0 }
+.more { display: flex; margin: 1rem auto 0; border-radius: 2rem; background: var(--card) }
 
 .nothing { padding: 2.5rem 1rem; text-align: center; color: var(--muted-foreground) }
 

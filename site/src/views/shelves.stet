@@ -7,6 +7,8 @@ import ./cover { Cover }
 import ./pick_button { PickButton }
 import ./tally { TallyDots, tally_text }
 
+const books_at_a_time = 12
+
 table explanation(shelf: Shelf) -> Str {
   :new_to_most => "More than half have never heard these, and under a third heard them recently."
   :ready       => "Old favorites that half or more know, and under a third heard recently."
@@ -34,9 +36,12 @@ pub view Shelves(on.open: BookId) {
 }
 
 view Bookcase(shelf: Shelf, on.open: BookId) {
+  var room_for = books_at_a_time
   live listings = books_on(shelf, state.collection.books, state.group, state.wishes, state.stock)
+  live shown = min(@room_for, @listings.size)
+  live more = min(books_at_a_time, @listings.size - @shown)
 
-  <section class="shelf is-{shelf.name}" aria-label={shelf.label}>
+  <section class="shelf is-{shelf.name}" aria-label={shelf.label} tabindex="-1">
     <header>
       <h2>{shelf.label}</h2>
       <span class="count">{@listings.size.with_noun("book", "books")}</span>
@@ -44,10 +49,19 @@ view Bookcase(shelf: Shelf, on.open: BookId) {
     </header>
     if @listings.is_empty() { <p class="nothing">{when_empty(shelf)}</p> }
     <ul class="bare">
-      for listing in @listings key listing.book.id {
+      for listing in @listings[..@shown] key listing.book.id {
         <BookCard listing={listing} on.open={on.open(listing.book.id)}/>
       }
     </ul>
+    if @more > 0 {
+      <button
+        class="more"
+        aria-label="Show {@more} more: {shelf.label}"
+        on.click={@room_for += books_at_a_time}
+      >
+        "Show {@more} more"
+      </button>
+    }
   </section>
 }
 

@@ -69,3 +69,22 @@ test "each shelf says which books are on it" {
     "A third or more heard these recently, even if they're new to everyone else.",
   ]
 }
+
+test "a shelf counts all its books and shows twelve at a time, but any of them may be suggested" {
+  tab = open_tab("/")
+  for step in ["No one", "Kim", "Any theme"] { tab.click(step) }
+  tab.type("Room", "Cozy corner (8)")
+  expect text_of(tab, ".shelf .count") == "42 books | 0 books | 0 books"
+  tab.click("Suggest a stack")
+  expect stacked(tab).starts_with("My Loud, Loud Day") and tab.count(css("#book-drum")) == 0
+
+  // Every book is new to Juno, so they keep the sample's order, with those on loan last.
+  lent = [SampleBook.cookie, :fish, :moon, :plane]
+  titles = SampleBook.all.sorted_by(book => lent.has(book)).map(book => "{book.title}")
+  for (shown, more) in [(12, 12), (24, 12), (36, 6)] {
+    expect tab.texts(css(".shelf .title")) == titles[..shown]
+    tab.click("Show {more} more: New to most")
+  }
+
+  expect tab.texts(css(".shelf .title")) == titles and tab.count(css(".more")) == 0
+}
