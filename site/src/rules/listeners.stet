@@ -38,9 +38,11 @@ pub fn Group.tally(self, book: BookId) -> Tally {
   claim result.recent == @children.count(child => @has_heard_lately(child.id, book))
   claim (result.shelf() == :too_recent) == @a_third_heard_lately(book)
 
+  // Few sessions have any one book, so they're found once, and not once for each child.
+  readings = Group { ..self, sessions: @sessions.filter(session => session.books.has(book)) }
   var tally = Tally {}
   for child in @children {
-    match @listener(child.id, book) {
+    match readings.listener(child.id, book) {
       :new => tally.new += 1
       :rested => tally.rested += 1
       :recent => tally.recent += 1

@@ -1,7 +1,10 @@
 // The answers here were worked out by hand from the register in rules/sample.stet.
-import test_tabs { css, open_tab }
+import json
+import test_tabs { css, open_blank_tab, open_tab }
+import ../rules/books { Book }
+import ../rules/families { Child, ChildId, Family }
 import ../rules/sample_books { SampleBook }
-import ./helpers { add_books, stacked, text_of, titles_on }
+import ./helpers { add_books, in_days, stacked, text_of, titles_on }
 
 with test_tabs
 
@@ -87,4 +90,47 @@ test "a shelf counts all its books and shows twelve at a time, but any of them m
   }
 
   expect tab.texts(css(".shelf .title")) == titles and tab.count(css(".more")) == 0
+}
+
+// It has 1,000 books, 60 families of two, and 300 weekly sessions. Everyone came to each, and heard
+// the next three books, of which the first three were read last week. The last book is the
+// liveliest.
+fn large_library() -> Text {
+  plain = Book { ..SampleBook.cat.book(), sample: none }
+  books =
+    List.filled_by(1000, i => Book { ..plain, id: BookId(i), title: "Book {i}", chances: i / 999 })
+  families = List.filled_by(60, i => {
+    siblings = List.filled_by(2, at => Child { id: ChildId(1000 + 2 * i + at), name: "Bo" })
+    Family { id: 2000 + i, name: "Family {i}", children: siblings }
+  })
+
+  everyone = families.flat_map(family => family.child_ids())
+  sessions = List.filled_by(300, i => {
+    (day, heard) = (in_days(-7 * (i + 1)), List.filled_by(3, at => 3 * i + at))
+    json.fill(
+      `{"stet_version":2,"id":?,"day":?,"books":?,"children":?}`,
+      3000 + i,
+      day,
+      heard,
+      everyone,
+    )
+  })
+
+  """
+    \{"collection":\{"books":{json.encode(books)}\},"families":{json.encode(families)},
+    "sessions":[{sessions.join(",")}],"plan":\{"expected":{json.encode(everyone)}\},"last_id":4000\}
+    """
+}
+
+test "a library of a thousand books is shelved and suggested from" {
+  set_time_limit(2m)
+  tab = open_blank_tab()
+  tab.store(:local, "story-hour", large_library())
+  tab.visit("/")
+  tab.click(css(".rug li:first-child input"))
+  expect text_of(tab, ".shelf .count") == "100 books | 891 books | 9 books"
+  expect tab.count(css(".shelf li")) == 12 + 12 + 9
+  expect text_of(tab, "#book-9 .tally") == "0 new · 118 returning"
+  tab.click(css(".actions button", text: "Suggest a stack"))
+  expect stacked(tab) == "Book 999 | Book 9 | Book 900"
 }
