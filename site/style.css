@@ -57,6 +57,7 @@ dialog > h2 { margin-bottom: 0.8rem }
 
 .ledger > header { display: flex; flex-wrap: wrap; align-items: center; gap: 0.5rem }
 .ledger hgroup { flex: 1 1 16rem }
+.ledger .wrap { overflow-wrap: anywhere }
 
 .book-tag {
   display: inline-block;
@@ -67,6 +68,7 @@ dialog > h2 { margin-bottom: 0.8rem }
   color: var(--cover-text);
   background: var(--cover);
   print-color-adjust: exact;
+  overflow-wrap: anywhere;
 }
 
 /* A field whose label has to stand outside it. */

@@ -9,8 +9,8 @@
   margin: 0;
 }
 
-.facts { display: grid; gap: 0.4rem }
-h2 { font-size: 1.7rem; line-height: 1.1 }
+.facts { display: grid; gap: 0.4rem; overflow-wrap: anywhere }
+h2 { margin-right: 1.5rem; font-size: 1.7rem; line-height: 1.1 }
 .cue { font: italic 1.1rem var(--font-heading) }
 
 .audience { display: flex; flex-wrap: wrap; gap: 0.5rem; margin-top: 1rem }

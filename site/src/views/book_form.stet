@@ -118,10 +118,7 @@ view BookForm(title: Str, initial: BookEntry, refusal: Str, on.save: Book, on.cl
       <label>"Cue (optional)" <input value={edit @entry.cue}/></label>
       <label>
         "Shelf mark (optional)"
-        <input
-          placeholder="E and three letters of the author's last name"
-          value={edit @entry.own_mark}
-        />
+        <input placeholder="Made from the author, if left blank" value={edit @entry.own_mark}/>
       </label>
       if not @bad.is_empty() {
         <p class="danger" role="alert">{@bad.map(field => explain(field)).join(" ")}</p>

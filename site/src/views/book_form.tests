@@ -197,3 +197,24 @@ test "a shelf mark that she didn't give follows a corrected author" {
   tab.click("Save the book")
   expect text_of(tab, ".facts .muted") == "Lee Wong · E WON · Animals"
 }
+
+test "the longest title and author spoil neither the list, the shelves nor the printout" {
+  set_time_limit(2m)
+  tab = open_tab("/")
+  tab.resize(each(360, 1280), 900)
+  long = "W".repeat(100)
+  enter_book(tab, BookEntry { ..owl, title: long, author: long, cue: long, own_mark: long })
+  _ = look_up(tab, long)
+  expect tab.bounding_box(css("table")).width <= tab.bounding_box(css(".ledger")).width
+  tab.click("Find books")
+  tab.click("Suggest a stack")
+  expect stacked(tab).starts_with(long)
+  expect not tab.overflows_horizontally(css("html"))
+    and not tab.overflows_horizontally(css("#stack"))
+  title = tab.bounding_box(css(".is-new_to_most li:nth-child(3) .title span"))
+  cover = tab.bounding_box(css(".is-new_to_most li:nth-child(3) .cover"))
+  expect title.width < cover.width and title.height < cover.height / 3.0
+  tab.set_printing(true)
+  expect text_of(tab, ".printout li:first-child h2") == "1. {long}"
+  expect not tab.overflows_horizontally(css(".printout"))
+}

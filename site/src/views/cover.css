@@ -24,6 +24,19 @@
   inset: 5% 5% 67% 9%;
   font: 700 12cqw / 1.02 var(--font-heading);
   text-wrap: balance;
+  overflow-wrap: anywhere;
+}
+
+.long { font-size: 8.5cqw }
+.very-long { --lines: 4; font-size: 6.5cqw }
+
+/* A title that still doesn't fit is cut short. */
+.title span {
+  display: -webkit-box;
+  -webkit-box-orient: vertical;
+  -webkit-line-clamp: var(--lines, 3);
+  overflow: hidden;
+  padding-bottom: 0.1em;
 }
 
 .picture {
@@ -49,4 +62,7 @@
   line-height: 1;
   letter-spacing: 0.08em;
   text-transform: uppercase;
+  overflow-x: clip;
+  text-overflow: ellipsis;
+  white-space: nowrap;
 }

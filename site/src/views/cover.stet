@@ -72,10 +72,11 @@ pub fn color_class(book: Book) -> HtmlName { "ink-{art(book).1.name}" }
 
 pub view Cover(book: Book) {
   (drawing, _, scene) = art(book)
+  length = book.title.char_count()
 
   <span class="cover {color_class(book)}">
     <svg class="scene" viewBox="0 0 100 100" aria-hidden="true"><Scenery scene={scene}/></svg>
-    <span class="title">{book.title}</span>
+    <span class="title" class.long={length > 24} class.very-long={length > 54}><span>{book.title}</span></span>
     <span class="picture"><Icon name={drawing}/></span>
     <span class="author">{book.author}</span>
   </span>

@@ -11,12 +11,13 @@ ol.bare { margin-bottom: 14pt }
 
 ol li {
   display: grid;
-  grid-template-columns: 66pt 1fr auto;
+  grid-template-columns: 66pt minmax(0, 1fr) fit-content(25%);
   align-items: center;
   gap: 14pt;
   padding-block: 8pt;
   border-bottom: 0.5pt solid #999;
   break-inside: avoid;
+  overflow-wrap: anywhere;
 }
 
 .cue { margin-top: 3pt; font: italic 12pt var(--font-heading) }

@@ -1,6 +1,7 @@
 .session { width: min(38rem, 100vw - 1.5rem); max-width: none }
 
 .offers { outline: none }
+.offers button { height: auto; white-space: normal; overflow-wrap: anywhere }
 
 .attendance {
   display: grid;

@@ -7,6 +7,7 @@ aside {
   border-radius: 1rem;
   background: var(--card);
   outline: none;
+  overflow-wrap: anywhere;
 }
 
 hgroup p { margin: 0; font-size: 0.8rem; color: var(--muted-foreground) }
