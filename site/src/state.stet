@@ -141,7 +141,7 @@ table explain(refusal: Refusal) -> Str {
   :on_loan        => "That book is on loan that day."
   :already_picked => "That book is already in the stack."
   :full           => "The stack is full."
-  :withdrawn => "That book has been withdrawn."
+  :withdrawn      => "That book has been withdrawn."
 }
 
 pub fn remove_from_stack(book: BookId) { change(it => it.remove_from_stack(book)) }

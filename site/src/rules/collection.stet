@@ -1,7 +1,7 @@
 // The books that a library owns, in the order that they were added.
 import json { Json }
 import ./books { Book, BookId, name_key }
-import ./sample_books { first_books }
+import ./sample_books { SampleBook }
 
 // Another book has that title and author.
 pub data AlreadyOwned { book: Book }
@@ -28,7 +28,16 @@ spec fn have_distinct_names(books: [Book]) -> Bool {
 
 pub fn Collection.new() -> Collection { Collection { books: [] } }
 
-pub const first_collection = Collection { books: first_books }
+pub fn first_collection() -> Collection {
+  claim every book in result.books { Int(book.id) < 0 }
+
+  var collection = Collection()
+  for sample in SampleBook.all {
+    collection.add(sample.book()) catch _ { panic("no two of the sample's books share a title") }
+  }
+
+  collection
+}
 
 pub fn Collection.find(self, id: BookId) -> Book? {
   claim (result is not none) == @has(id)
@@ -47,7 +56,10 @@ pub fn Collection.find_all(self, ids: [BookId]) -> List<Book> { ids.filter_map(i
 // The books that share a title with another, and so need their authors to be told apart.
 pub fn Collection.namesakes(self) -> Set<BookId> {
   var by_title = Map<Text, List<BookId>>()
-  for book in @books { by_title.get_or_insert(name_key(book.title), []).push(book.id) }
+  for book in @books {
+    by_title.get_or_insert(name_key(book.title), []).push(book.id)
+  }
+
   Set.of(by_title.values().filter(ids => ids.size > 1).flat_map(ids => ids))
 }
 
@@ -64,7 +76,11 @@ pub fn Collection.add(edit self, book: Book) {
 pub fn Collection.correct(edit self, seen: Book, corrected: Book) {
   spec kept = seen.corrected_to(corrected)
   claim succeeds == ((old @books).has(seen) and not (old self).has_another_like(kept))
-  claim if fails { self == old self } else { @books == (old @books).map(book => if book == seen { kept } else { book }) }
+  claim if fails {
+    self == old self
+  } else {
+    @books == (old @books).map(book => if book == seen { kept } else { book })
+  }
 
   at = @books.find(seen) else fail BookChanged {}
   book = seen.corrected_to(corrected)
@@ -73,7 +89,8 @@ pub fn Collection.correct(edit self, seen: Book, corrected: Book) {
 }
 
 pub fn Collection.set_withdrawn(edit self, id: BookId, is_withdrawn: Bool) {
-  claim @books == (old @books).map(book => if book.id == id { Book { ..book, is_withdrawn } } else { book })
+  claim @books
+    == (old @books).map(book => if book.id == id { Book { ..book, is_withdrawn } } else { book })
 
   at = @books.find_where(book => book.id == id) else return
   @books[at].is_withdrawn = is_withdrawn

@@ -25,7 +25,7 @@ pub type StartedOver {}
 
 pub type Library {
   // A library that was saved before it had books of its own has the sample's.
-  pub readonly collection: Collection = first_collection,
+  pub readonly collection: Collection = first_collection(),
   pub readonly families: List<Family> = [],
   pub readonly sessions: List<Session> = [],
   // The sessions that an Undo may bring back. Starting over forgets them.
@@ -174,7 +174,14 @@ pub fn Library.stack(self, today: Date) -> List<Book> {
     == @plan.picks.picked().filter(book => not @stock(today).is_out(book))
   claim result.size <= 5 and has_no_repeats(result)
 
-  @collection.find_all(@plan.picks.stack(@stock(today)))
+  ids = @plan.picks.stack(@stock(today))
+  books = @collection.find_all(ids)
+  prove books.map(book => book.id) == ids
+  prove every i in 0..books.size {
+    every j in 0..i { books[i].id != books[j].id }
+  }
+
+  books
 }
 
 pub fn Library.add_to_stack(edit self, id: BookId, today: Date) {
@@ -225,8 +232,20 @@ pub fn Library.add_suggestions(edit self, count: Size, today: Date) -> Size {
 
   group = @group(today)
   for added in 0..count {
+    invariant if added > 0 {
+      @stack(today).sum(book => book.minutes) <= 18
+    } else {
+      self == old self
+    }
+
+    invariant differ_only_in_picks(self, old self)
+    invariant every book in @stack(today) {
+      before.has(book) or is_suitable(book, group, @plan.wishes, @stock(today))
+    }
+
     book = next_book(@collection.books, @stack(today), group, @plan.wishes, @stock(today))
       else return added
+    prove @collection.find(book.id) == book
     @add_to_stack(book.id, today) catch _ { return added }
   }
 

@@ -109,7 +109,11 @@ fn add_history(edit library: Library, today: Date) {
 pub fn is_made_up(library: Library) -> Bool {
   books = library.collection.books
   not books.is_empty()
-    and books.all(book => book.sample is some(sample) and book.title == sample.title and book.author == sample.author)
+    and books.all(
+      book => book.sample is some(sample)
+        and book.title == sample.title
+        and book.author == sample.author
+    )
     and library.families.all(family => SampleFamily.all.any(row => {
       row.surname == family.name and family.children.all(child => row.children.has(child.name))
     }))

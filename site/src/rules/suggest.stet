@@ -16,7 +16,7 @@ pub fn next_book(
   stock: Stock,
 ) -> Book? {
   claim if result is some(book) {
-    is_suitable(book, group, wishes, stock) and fits(book, stack)
+    books.has(book) and is_suitable(book, group, wishes, stock) and fits(book, stack)
   }
 
   claim if result is none {
@@ -47,7 +47,10 @@ fn could_join(stack: [Book], candidate: Listing) -> Bool {
 }
 
 pub spec fn is_suitable(book: Book, group: Group, wishes: Wishes, stock: Stock) -> Bool {
-  not book.is_withdrawn and wishes.allow(book) and not stock.is_out(book.id) and group.tally(book.id).shelf() != :too_recent
+  not book.is_withdrawn
+    and wishes.allow(book)
+    and not stock.is_out(book.id)
+    and group.tally(book.id).shelf() != :too_recent
 }
 
 pub spec fn fits(book: Book, stack: [Book]) -> Bool {

@@ -93,7 +93,9 @@ view Cell(row: ChildRow, field: Str, text: Str) {
     "child.name" => <span class="who"><Face child={row.child.id}/>{row.child.name}</span>
     "last_came" => if row.last_came is some(day) { {locale.date(day)} } else { "Not yet" }
     "most_heard" => if row.most_heard is some(book) and row.times is some(times) {
-      <span><span class="book-tag {color_class(book)}">{state.title_of(book)}</span>" {times} times"</span>
+      <span>
+        <span class="book-tag {color_class(book)}">{state.title_of(book)}</span>" {times} times"
+      </span>
     } else {
       <span class="muted">"No repeats yet"</span>
     }

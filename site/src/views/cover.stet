@@ -76,7 +76,9 @@ pub view Cover(book: Book) {
 
   <span class="cover {color_class(book)}">
     <svg class="scene" viewBox="0 0 100 100" aria-hidden="true"><Scenery scene={scene}/></svg>
-    <span class="title" class.long={length > 24} class.very-long={length > 54}><span>{book.title}</span></span>
+    <span class="title" class.long={length > 24} class.very-long={length > 54}>
+      <span>{book.title}</span>
+    </span>
     <span class="picture"><Icon name={drawing}/></span>
     <span class="author">{book.author}</span>
   </span>

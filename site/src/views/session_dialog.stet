@@ -81,7 +81,8 @@ fn option_for(book: Book) -> combobox.Option {
 }
 
 view BooksField(edit books: List<BookId>, edit search: Text) {
-  live found = state.collection.books.filter(book => text_search.contains(state.title_of(book), @search))
+  live found =
+    state.collection.books.filter(book => text_search.contains(state.title_of(book), @search))
 
   <div class="labeled">
     <label for="books-read">"Books read"</label>
