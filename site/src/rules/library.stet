@@ -203,7 +203,19 @@ pub fn Library.add_to_stack(edit self, id: BookId, today: Date) {
 }
 
 pub fn Library.remove_from_stack(edit self, book: BookId) { @plan.picks.remove([book]) }
-pub fn Library.arrange_stack(edit self, order: [BookId]) { @plan.picks.arrange(order) }
+
+pub fn Library.arrange_stack(edit self, order: [BookId]) {
+  claim is_permutation(@plan.picks.picked(), (old @plan).picks.picked())
+  claim every later in 0..@plan.picks.picked().size {
+    every earlier in 0..later {
+      if order.find(@plan.picks.picked()[later]) is some(place) {
+        order[..=place].has(@plan.picks.picked()[earlier])
+      }
+    }
+  }
+
+  @plan.picks.arrange(order)
+}
 
 // Adds up to `count` books after those that are there, and returns how many it found.
 pub fn Library.add_suggestions(edit self, count: Size, today: Date) -> Size {

@@ -1,6 +1,6 @@
 // The made-up library of a first visit. Its dates are counted from today, so it never looks stale.
 import time { Date }
-import ./books { BookId }
+import ./books { Book, BookId }
 import ./collection { Collection }
 import ./library { Library }
 import ./loans { Loan }
@@ -71,6 +71,12 @@ pub fn start_over(edit library: Library, today: Date) {
   claim library.last_id >= old library.last_id
   claim has_only_ids_after(library, old library.last_id)
   claim every book in library.collection.books { Int(book.id) > old library.last_id }
+
+  // It has just the sample's books, as they were and in their order.
+  claim library.collection.books.size == first_books.size
+  claim every i in 0..first_books.size {
+    library.collection.books[i] == Book { ..first_books[i], id: library.collection.books[i].id }
+  }
 
   // No Undo from before can bring a session back.
   claim every id: Int {

@@ -67,6 +67,8 @@ pub fn Wishes.without_filters(self) -> Wishes { Wishes { theme: @theme, room: @r
 pub data Narrowing { shown: Size = 0, too_small_for_room: Size = 0, filtered_out: Size = 0 }
 
 pub fn Wishes.narrowing(self, books: [Book]) -> Narrowing {
+  claim result.shown == books.count(book => not book.is_withdrawn and @allow(book))
+
   on_theme = books.filter(book => not book.is_withdrawn and @is_on_theme(book))
   Narrowing {
     shown: on_theme.count(book => @allow(book)),
