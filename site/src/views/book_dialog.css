@@ -9,7 +9,7 @@
   margin: 0;
 }
 
-.facts { display: grid; gap: 0.4rem; overflow-wrap: anywhere }
+.facts { display: grid; gap: 0.4rem; outline: none; overflow-wrap: anywhere }
 h2 { margin-right: 1.5rem; font-size: 1.7rem; line-height: 1.1 }
 .cue { font: italic 1.1rem var(--font-heading) }
 

@@ -45,7 +45,7 @@ view AboutBook(book: Book, on.correct, on.close) {
     </button>
     <div class="front">
       <Cover book={book}/>
-      <div class="facts">
+      <div class="facts" tabindex="-1">
         <h2>{book.title}</h2>
         <p class="muted">
           "{book.author} · {book.shelf_mark()}"

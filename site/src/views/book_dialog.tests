@@ -140,3 +140,10 @@ test "a correction that was begun before a withdrawal is refused" {
   expect text_of(tab, "form > [role=alert]").starts_with("This book was changed")
   expect saved_library(tab) == before
 }
+
+test "the focus stays in the dialog when Withdraw gives way to Reinstate" {
+  tab = open_tab("/")
+  tab.click("About Cat Says No")
+  tab.press_in("Withdraw", "enter")
+  expect tab.is_focused(css(".facts"))
+}
