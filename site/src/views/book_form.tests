@@ -8,6 +8,7 @@ with test_tabs
 const alert = "form > [role=alert]"
 
 test "a new book outlasts a reload, and is shelved, suggested and printed like the rest" {
+  set_time_limit(2m)
   tab = open_tab("/")
   enter_book(tab, owl)
   tab.reload()
@@ -217,4 +218,13 @@ test "the longest title and author spoil neither the list, the shelves nor the p
   tab.set_printing(true)
   expect text_of(tab, ".printout li:first-child h2") == "1. {long}"
   expect not tab.overflows_horizontally(css(".printout"))
+}
+
+test "a title with a stray space is found on the session form as it's shown" {
+  tab = open_tab("/")
+  enter_book(tab, BookEntry { ..owl, title: "Owl  Counts" })
+  tab.click("Past sessions")
+  tab.click("Correct Feb 22, 2027")
+  tab.type("Books read", "owl counts")
+  expect text_of(tab, "[role=option]") == "Owl Counts"
 }

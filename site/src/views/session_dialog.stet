@@ -4,7 +4,7 @@ import text_search
 import time { Date }
 import widgets/combobox
 import widgets/dialog
-import ../rules/books { Book, BookId }
+import ../rules/books { Book, BookId, name_key }
 import ../rules/families { ChildId }
 import ../rules/sessions { Flaw, Session }
 import ../state
@@ -81,8 +81,10 @@ fn option_for(book: Book) -> combobox.Option {
 }
 
 view BooksField(edit books: List<BookId>, edit search: Text) {
-  live found =
-    state.collection.books.filter(book => text_search.contains(state.title_of(book), @search))
+  live sought = name_key(@search)
+  live found = state.collection.books.filter(
+    book => text_search.contains(name_key(state.title_of(book)), @sought)
+  )
 
   <div class="labeled">
     <label for="books-read">"Books read"</label>
