@@ -63,16 +63,22 @@ view Page() {
   </div>
 }
 
-// The question, its warning, and the button that says yes.
-table wording(start: Start) -> (Str, Str, Str) {
-  :sample => ("Start over?", "Your own books, sessions, families and loans will be replaced by the made-up ones.", "Replace them")
-  :empty  => ("Start empty?", "All your books, sessions, families and loans will be removed.", "Remove them")
-}
-
 action start_over(start: Start) {
   skip if running
 
-  (question, detail, accept) = wording(start)
+  (question, detail, accept) = match start {
+    :sample => (
+      "Start over?",
+      "Your own books, sessions, families and loans will be replaced by the made-up ones.",
+      "Replace them",
+    )
+    :empty => (
+      "Start empty?",
+      "All your books, sessions, families and loans will be removed.",
+      "Remove them",
+    )
+  }
+
   if await dialog.confirm(question, detail: detail, accept: accept, is_destructive: true) {
     state.start_over(start)
   }
