@@ -1,6 +1,6 @@
 # Books for Story Hour
 
-A picture book finder for a children's librarian. It knows which toddlers have heard what, and separates fresh stories from welcome old favorites for today's group. The 42 books, the 12 families and their twelve weeks of history are made up. There's no server, and changes are saved in the browser.
+A picture book finder for a children's librarian. It knows which toddlers have heard what, and separates fresh stories from welcome old favorites for today's group. It opens with a made-up sample of 42 books, 12 families and twelve weeks of history, which she can add to or replace with her own. There's no server, and changes are saved in the browser.
 
 It's written in Stet, whose pages are experimental. It has been tried only in Chromium.
 
@@ -12,36 +12,54 @@ It's written in Stet, whose pages are experimental. It has been tried only in Ch
 4. **Print it.** The sheet has shelf marks, cues for joining in, and a register.
 5. Afterward, press **We read these** and tick who really came, so that next week's shelves know.
 
-*Past sessions* is where the history is searched and corrected. *Children* shows how much each child has heard, and lets families join and leave.
+*Past sessions* is where the history is searched and corrected. *Children* shows how much each child has heard, and lets families join and leave. *Books* is where a book is added, and opened to be lent, corrected or withdrawn. **Start empty**, at the foot of the page, clears the sample away.
 
     stet run --watch    # serves the page; needs Node 22.15 or later
     stet test           # some of the tests need Chromium
     stet prove
     stet release        # writes the site to site/dist
 
+## Open questions
+
+These were decided here.
+
+- **What if the only pick is withdrawn before its story hour is recorded?** It leaves the picks, so **We read these** goes too. She has to record first, or pick any book and swap it on the form.
+- **Has a book changed, if it was changed and then changed back?** No, so a correction that was open meanwhile is saved, as a session's is. A withdrawal is a change, and a loan isn't.
+
 ## The collection
 
 - *Books* lists every book by title, with its author, its shelf mark, when it was last read, and whether it's withdrawn or out today, whichever day is being planned. It's searched by title or author.
 - A book has a title and an author of 1 to 100 characters each, once trimmed, 1 to 30 whole minutes, a picture size, and 0 to 99 chances to join in. Themes, a cue and a shelf mark are optional. A form that's refused names each bad value, and keeps what was typed.
 - No two books have the same title and author, ignoring capitals and extra spaces, even if one is withdrawn. Books that share just a title are always shown with their authors.
-- A book with no theme shows only under *Any theme*. One with no mark has "E" and the first three letters of its author's last word, in capitals. Its cover is chosen for it.
+- A book with no theme shows only under *Any theme*. One with no mark has "E" and the first three letters of its author's last word, in capitals. That mark follows a corrected author, and skips what isn't a letter, so O'Brien gives "E OBR".
+- A book's cover is chosen for it, and a correction doesn't change its picture. A long title is set smaller there, and cut short if need be. Everywhere else it's given in full.
 - A new book is new to every child. Ties on a shelf or in a suggestion go to the book that was added first.
 - A corrected book is the same book, with its sessions, its loans and its place in the stack. A correction is refused if the book has changed since the form opened.
 - No book is deleted. A withdrawn one leaves the shelves, their counts and the picks, and is never suggested. It keeps its loans, stays in past sessions and the children's figures, and is offered on both session forms, marked as withdrawn. Reinstating doesn't pick it again.
 - Adding, correcting, withdrawing or reinstating a book never changes who has heard a book, or whether one is on loan.
-- A shelf shows its full count and its first twelve books, and a button shows twelve more. Suggestions draw on them all. With 1,000 books, 60 families and 300 sessions, ticking a family has to take under a second.
+- A shelf shows its full count and its first twelve books, and a button shows twelve more. Suggestions draw on them all. With 1,000 books, 60 families and 300 sessions, ticking a family has to take under a second. It took 0.3 s when it was measured by hand, and no test times it.
 
 ## Starting and saving
 
-- **Start over** brings back just the sample. **Start empty** leaves no books, families, sessions, loans or picks, and the theme is *Any theme*. Both count as starting over, wherever this page says that. Both warn that her books will go, and no form that was left open can save a book that went.
-- A library that was saved before books could be added opens with the sample's 42, and loses nothing.
+- **Start over** brings back just the sample. **Start empty** leaves no books, families, sessions, loans or picks, and the theme is *Any theme*. Both count as starting over, wherever this README says that. Both warn that her books will go, and no form that was left open can save a book that went.
+- A library that was saved before books could be added opens with the sample's 42, and loses nothing. Once it's saved again, the earlier page can't read it, and leaves it alone.
 - A saved library that can't be read is left as it is, and can be downloaded. The sample can be used meanwhile, but that work isn't kept. Saving resumes once she agrees to replace it, which starts over.
 - Cleared or damaged storage counts as starting over, for Undo. An Undo from before it changes nothing.
-- The footer doesn't call her own library made up.
+- The footer calls the library made up only while it has books, and every title, author, family and child in it is the sample's.
+- In an empty library, each screen says what to do first.
 
 ## The rules that it keeps
 
 These are proved of the functions in site/src/rules, for every library and day. The proofs reach the `Library` methods that the page calls, and stop there.
+
+**The books**
+
+- **Adding, correcting, withdrawing or reinstating a book never changes who has heard a book, or whether one is on loan,** on any day.
+- **A withdrawn book is never on a shelf, suggested, or in the stack.** Withdrawing takes just that book out of the picks, and reinstating changes no pick.
+- **No two books have the same title and author.** A new book is refused if, and only if, another has both. That capitals and extra spaces are ignored, and nothing more, is only tested.
+- A new book goes last, and is in no session or loan. No book is deleted, except by starting over, and no session, loan or pick names a book that the library doesn't have.
+- A correction is saved if, and only if, the book is still as it was when the form opened, and no other has the corrected title and author. It changes nothing but that book's details.
+- Starting over leaves just the sample's books, in their order, under new ids. Starting empty leaves no books, families, sessions, loans, picks or theme.
 
 **Planning**
 
@@ -49,30 +67,30 @@ These are proved of the functions in site/src/rules, for every library and day. 
 - **New and returning listeners add up to the expected group.** The group has every ticked child once, and nobody else.
 - **A book that's on loan that day is never in the stack,** even if it was picked before the loan was made or the day was changed. Nor is an overdue one. Every other pick is there, in order. If several loans cover that day, the book is due on the last of their due days.
 - **Lending a book, or taking one back, never changes whether another book is out.** Adding a loan keeps all the others. Ending one leaves every loan that differs in its book or its days.
-- A stack has at most five books, and no repeats. A book is refused only if it's on loan, it's already there, or the stack is full. Otherwise it goes last. Rearranging keeps the same picks, and puts them in the order given.
-- A book passes the filters if, and only if, it suits the theme, the room and the three limits. It's then on just one shelf.
+- A stack has at most five books, and no repeats. A book is refused only if it's withdrawn, it has gone, it's on loan, it's already there, or the stack is full. Otherwise it goes last. Rearranging keeps the same picks, and puts them in the order given.
+- A book passes the filters if, and only if, it suits the theme, the room and the three limits. Unless it's withdrawn, it's then on just one shelf, and in the count above them.
 - A book is *heard too recently* if a third or more of the group heard it within the weeks of rest. Otherwise it's *new to most* if more than half have never heard it, and *ready to return* if not. With nobody expected, no book is too recent.
 - **A book that a third or more of the group heard within the weeks of rest is never suggested.**
-- Suggestions go after her own picks. Each passes the filters, isn't on loan or on the *too recently* shelf, and keeps the stack within 18 minutes. They stop short only if the stack is full or no such book is left. Which book is chosen is only tested.
+- Suggestions go after her own picks. Each passes the filters, isn't withdrawn, on loan or on the *too recently* shelf, and keeps the stack within 18 minutes. They stop short only if the stack is full or no such book is left. Which book is chosen is only tested.
 
 **The history**
 
 - Recording, correcting or deleting a session leaves every other session as it was, even one on the same day. A session is stored with just the given children who haven't left.
 - **Recording a story hour takes out of the picks just the books that were recorded, and changes no loan.** Every other pick stays, in order, even one that's set aside.
-- A correction is saved if, and only if, the session is still as it was when the form opened. Undo never replaces a session that's there.
+- A correction is saved if, and only if, the session is still as it was when the form opened, and none of the corrected books has gone. Undo never replaces a session that's there.
 - A session that has just been deleted can be brought back. Starting over forgets every session, deleted or not, and a forgotten one never comes back: its Undo is refused, and changes nothing. Across storage that was cleared or can't be read, that's tested and not proved.
 - Removing a child takes them off their family, every session and the plan. Nobody else loses their place, their tick or a session.
 - No two children share an id, and nor do two families or two sessions. A new one gets an id above all that were used before, even after starting over, so a new child has heard nothing. That isn't proved across storage that was cleared or can't be read. There the count starts from a random place, which is tested.
 
 **The page as a whole.** These rest on Stet's experimental model of pages.
 
-- Starting over and removing a child happen only after a yes in a dialog.
+- Starting over, starting empty and removing a child happen only after a yes in a dialog.
 - Apart from starting over, everything is saved through one function. That it leaves unreadable text alone is only tested.
 - A request to print calls the browser's `print` once. That the button makes the request is tested with a fake printer, and no test opens the browser's own dialog.
 
-**Checked at run time.** A saved library is checked as it's loaded. If it repeats an id, has one that would be given out again, or breaks the stack's limits, it's treated as unreadable: it's left alone, and isn't repaired. A missing field isn't an error, so some other JSON object loads as an empty library.
+**Checked at run time.** A saved library is checked as it's loaded. If it repeats an id, has one that would be given out again, repeats a title and author, names a book that it lacks, picks a withdrawn one, or breaks a book's or the stack's limits, it's treated as unreadable: it's left alone, and isn't repaired. A missing field isn't an error, so some other JSON object loads as a library with just the sample's books.
 
-**Only tested.** That's everything else: all that the page draws and prints, that each control passes the right values to the right rule, today's date, the order of a shelf, the figures under *Children*, the names of namesakes, the forms and the picks that they offer, and saving, including with full storage, unreadable text or two tabs. Page tests read the shelves, the counts, the tables and the printout back, and compare them with answers worked out by hand.
+**Only tested.** That's everything else: all that the page draws and prints, that each control passes the right values to the right rule, today's date, the order of a shelf and how much of it shows, the counts of books that were left out, shelf marks, the figures under *Children*, the names of children and books that are namesakes, the forms with the values that they refuse and the books that they offer, and saving, including with an earlier page's library, full storage, unreadable text or two tabs. Page tests read the shelves, the counts, the tables and the printout back, and compare them with answers worked out by hand.
 
 ## Other things that you may notice
 
@@ -94,7 +112,8 @@ These are proved of the functions in site/src/rules, for every library and day. 
 - Undo brings a session back without any child who has since been removed. An Undo from before starting over, in any tab, changes nothing and says why.
 - Starting over makes all the children anew, so their faces change.
 - Children who share a name are shown with their family's name too.
-- The collection is fixed, and lives in site/src/rules/books.stet.
+- A book's dialog is about the day that's being planned, even when it's opened from *Books*. It lists all the book's loans.
+- A shelf that has been asked for more stays that long until she leaves *Find books*.
 
 ## The code
 
