@@ -63,7 +63,10 @@ fn local_today() -> Date {
 task follow_the_date {
   loop {
     await sleep(1m)
-    @today = local_today()
+
+    // Even setting the same day would build the sample again.
+    day = local_today()
+    if day != @today { @today = day }
   }
 }
 
