@@ -23,8 +23,8 @@ It's written in Stet, whose pages are experimental. It has been tried only in Ch
 
 These were decided here.
 
-- **What if the only pick is withdrawn before its story hour is recorded?** It leaves the picks, so **We read these** goes too. She has to record first, or pick any book and swap it on the form.
-- **Has a book changed, if it was changed and then changed back?** No, so a correction that was open meanwhile is saved, as a session's is. A withdrawal is a change, and a loan isn't.
+- **What does "Read these again" do with a book that can't be in the stack?** The stack's rules win. A withdrawn book is left out, and one that's on loan on the planned day is set aside. Of more than five, the first five that can be read are stacked. The message says which books aren't there, and why.
+- **What if none of the session's books can be in the stack?** Nothing is asked and nothing changes, so she doesn't lose her picks for an empty stack. She stays on *Past sessions*, and is told why.
 
 ## The collection
 
@@ -34,10 +34,20 @@ These were decided here.
 - A book with no theme shows only under *Any theme*. One with no mark has "E" and the first three letters of its author's last word, in capitals. That mark follows a corrected author, and skips what isn't a letter, so O'Brien gives "E OBR".
 - A book's cover is chosen for it, and a correction doesn't change its picture. A long title is set smaller there, and cut short if need be. Everywhere else it's given in full.
 - A new book is new to every child. Ties on a shelf or in a suggestion go to the book that was added first.
-- A corrected book is the same book, with its sessions, its loans and its place in the stack. A correction is refused if the book has changed since the form opened.
+- A corrected book is the same book, with its sessions, its loans and its place in the stack. A correction is refused if the book has changed since the form opened. A withdrawal is a change, and a loan isn't. A book or a session that was changed and then changed back counts as unchanged.
 - No book is deleted. A withdrawn one leaves the shelves, their counts and the picks, and is never suggested. It keeps its loans, stays in past sessions and the children's figures, and is offered on both session forms, marked as withdrawn. Reinstating doesn't pick it again.
+- If the only pick is withdrawn before its story hour is recorded, **We read these** goes with it. She has to record first, or pick any book and swap it on the form.
 - Adding, correcting, withdrawing or reinstating a book never changes who has heard a book, or whether one is on loan.
 - A shelf shows its full count and its first twelve books, and a button shows twelve more. Suggestions draw on them all. With 1,000 books, 60 families and 300 sessions, ticking a family has to take under a second. It took 0.3 s when it was measured by hand, and no test times it.
+
+## Reading a session again
+
+- **Read these again**, on each row of *Past sessions*, makes that session's books the stack, in the order that they were read. It opens *Find books* at the stack, and says how many books are in it and which day they came from.
+- It replaces all her picks. If there are any, even ones that are set aside, it asks first. Cancel changes nothing.
+- If the session is corrected or deleted while the question is open, nothing changes, and the page says why. Otherwise a yes goes by the books, the loans and the plan as they are by then.
+- The theme, the filters, the room, the weeks of rest and the 18 minutes keep no book out. The stack gives its usual warnings, and is a stack like any other.
+- A book that's on loan on the planned day keeps its place among the picks, set aside, unless a later book needs that place. A book that a session lists twice is stacked once.
+- It never changes a session or who has heard a book, and changes nothing in the plan but the picks.
 
 ## Starting and saving
 
