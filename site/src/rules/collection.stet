@@ -50,6 +50,10 @@ pub fn Collection.has(self, id: BookId) -> Bool { @books.any(book => book.id == 
 
 pub fn Collection.has_all(self, ids: [BookId]) -> Bool { ids.all(id => @has(id)) }
 
+pub fn Collection.is_in_use(self, id: BookId) -> Bool {
+  @books.any(book => book.id == id and not book.is_withdrawn)
+}
+
 // A form that was left open may name a book that has gone, which is left out.
 pub fn Collection.find_all(self, ids: [BookId]) -> List<Book> { ids.filter_map(id => @find(id)) }
 

@@ -6,7 +6,7 @@ import ./collection { Collection, first_collection }
 import ./families { Child, ChildId, Family, are_distinct, children_are_distinct, have_distinct_ids }
 import ./listeners { Group, RestWeeks }
 import ./loans { Loan, Stock }
-import ./picks { Picks, Refusal, has_no_repeats }
+import ./picks { Picks, Refusal, first_five, has_no_repeats }
 import ./sessions { Session }
 import ./suggest { fits, is_suitable, next_book }
 import ./wishes { Wishes }
@@ -22,6 +22,9 @@ pub data Plan {
 
 // Why a session or a book that's still on the screen isn't known.
 pub type StartedOver {}
+
+// Why a session's books weren't made the stack.
+pub type NotStacked = session_changed | nothing_to_stack | has_picks
 
 pub type Library {
   // A library that was saved before it had books of its own has the sample's.
@@ -262,6 +265,48 @@ pub fn Library.add_suggestions(edit self, count: Size, today: Date) -> Size {
   }
 
   count
+}
+
+// Makes a past session's books the picks. `seen` is that session as it was when she chose it.
+pub fn Library.read_again(edit self, seen: Session, may_replace: Bool, today: Date) {
+  spec in_use = seen.books.filter(id => any book in (old @collection).books {
+    book.id == id and not book.is_withdrawn
+  })
+
+  spec available = in_use.filter(id => not (old @stock(today)).is_out(id))
+  claim succeeds
+    == ((old @sessions).has(seen)
+      and not available.is_empty()
+      and (may_replace or (old @plan).picks.picked().is_empty()))
+  claim if fails {
+    self == old self
+  } else {
+    @stack(today).map(book => book.id) == first_five(available)
+  }
+
+  // No earlier pick lingers, and where all the books fit, one that's on loan keeps its place.
+  claim if succeeds {
+    every pick in @plan.picks.picked() { seen.books.has(pick) }
+  }
+
+  claim if succeeds and in_use.size <= 5 and has_no_repeats(in_use) {
+    @plan.picks.picked() == in_use
+  }
+
+  claim self == Library { ..old self, plan: Plan { ..old @plan, picks: @plan.picks } }
+  claim agree_on_hearings_and_loans(self, old self)
+
+  // She never loses a pick without agreeing to it, or for the sake of an empty stack.
+  claim every pick in (old @plan).picks.picked() {
+    @plan.picks.picked().has(pick) or (may_replace and not @stack(today).is_empty())
+  }
+
+  if not @sessions.has(seen) { fail NotStacked.session_changed }
+  stock = @stock(today)
+  picks = Picks.of(seen.books.filter(id => @collection.is_in_use(id)), stock)
+  if picks.stack(stock).is_empty() { fail NotStacked.nothing_to_stack }
+  if not (may_replace or @plan.picks.is_empty()) { fail NotStacked.has_picks }
+  @plan.picks = picks
 }
 
 spec fn differ_only_in_picks(a: Library, b: Library) -> Bool {

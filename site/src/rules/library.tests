@@ -143,3 +143,38 @@ test "a tab that missed a withdrawal can't stack the book" {
   library.set_withdrawn(id_for(:cat), true)
   expect library.add_to_stack(id_for(:cat), today) fails Refusal.withdrawn
 }
+
+test "a session that's read again loses a withdrawn book, and sets aside one that's on loan" {
+  var library = sample_library(today)
+  seen = copy library.sessions[0]
+  expect seen.books == ids_for([:rabbit, :soup, :moon, :tractor])
+  library.set_withdrawn(id_for(:soup), true)
+  library.read_again(seen, false, today)
+  expect library.stack(today) == books_for([:rabbit, :tractor])
+
+  // Both the rabbit and the moon are back in thirteen days.
+  library.set_day(in_days(13))
+  library.set_withdrawn(id_for(:soup), false)
+  expect library.stack(today) == books_for([:rabbit, :moon, :tractor])
+}
+
+test "reading again keeps her picks unless she agrees, and the session is as she saw it" {
+  var library = sample_library(today)
+  library.add_to_stack(id_for(:bird), today)
+  (before, seen) = (copy library, copy library.sessions[11])
+  expect library.read_again(seen, false, today) fails :has_picks
+  expect library.read_again(Session { ..seen, children: [] }, true, today) fails :session_changed
+  expect library == before
+  library.read_again(seen, true, today)
+  expect library.stack(today) == books_for([:cat, :dog, :bus, :apple])
+}
+
+test "a session with no book that can be read that day replaces nothing" {
+  var library = sample_library(today)
+  library.add_to_stack(id_for(:bird), today)
+  library.set_withdrawn(id_for(:cat), true)
+  library.add_session(today, ids_for(each([], [:cat], [:moon], [:cat, :moon])), [])
+  seen = copy library.sessions[12]
+  expect library.read_again(seen, each(true, false), today) fails :nothing_to_stack
+  expect library.stack(today) == books_for([:bird])
+}

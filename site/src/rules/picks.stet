@@ -29,6 +29,35 @@ pub PicksV1 is Json
 
 pub fn Picks.new() -> Picks { Picks { books: [] } }
 
+// Picks the books in turn, for as long as they fit. One that's on loan is set aside, and keeps its
+// place unless a later book needs it.
+pub fn Picks.of(books: [BookId], stock: Stock) -> Picks {
+  claim result.stack(stock) == first_five(books.filter(book => not stock.is_out(book)))
+  claim every pick in result.books { books.has(pick) }
+  claim if books.size <= 5 and has_no_repeats(books) { result.books == books }
+
+  var picks = Picks()
+  for book in books {
+    if picks.books.has(book) or picks.stack(stock).size == max_books { continue }
+    if stock.due_back(book) is none {
+      picks.add(book, stock) catch _ { panic("a stack with a place takes a book that's in") }
+    } else if picks.books.size < max_books {
+      picks.books.push(book)
+    }
+  }
+
+  picks
+}
+
+// The first five different books, in order, or all of them if there are fewer.
+pub spec fn first_five(books: [BookId]) -> [BookId] {
+  last = books.last() else return []
+  earlier = first_five(books[..books.size - 1])
+  if earlier.has(last) or earlier.size == 5 { earlier } else { earlier + [last] }
+}
+
+pub fn Picks.is_empty(self) -> Bool { @books.is_empty() }
+
 // For claims in other modules. Code can't call this.
 pub spec fn Picks.picked(self) -> [BookId] { @books }
 

@@ -46,3 +46,25 @@ test "saved picks that repeat a book aren't loaded" {
   expect json.try_decode<PicksV1>(`{"books":["cat","dog"]}`) is not none
   expect json.try_decode<PicksV1>(`{"books":["cat","cat"]}`) is none
 }
+
+test "a list of books is picked as a plain count of the places says" (
+  numbers: List<u8>,
+  lent: List<u8>,
+) {
+  books = numbers.map(number => BookId(Int(number) % 9))
+  out = lent.first_items(5).map(number => BookId(Int(number) % 9))
+  stock = stock_with(out.map(book => Loan { book, from: today, due: today }))
+
+  // The books that are in get the five places first, and those on loan get what's left.
+  different = Set.of(books).keys()
+  placed = (different.filter(book => not out.has(book)) + different.filter(book => out.has(book)))
+  expect Picks.of(books, stock).stack(all_in)
+    == different.filter(book => placed.first_items(5).has(book))
+}
+
+test "of too many books, the first five that are in are picked, each once" {
+  books = ids_for([:cat, :dog, :cat, :egg, :bus, :sun, :moon, :star])
+  stock = stock_with([Loan { book: id_for(:dog), from: today, due: today }])
+  expect Picks.of(books, all_in).stack(all_in) == ids_for([:cat, :dog, :egg, :bus, :sun])
+  expect Picks.of(books, stock).stack(all_in) == ids_for([:cat, :egg, :bus, :sun, :moon])
+}
