@@ -13,6 +13,7 @@ import ./views/saving { SavingWarning }
 // These can't be undone, so they never happen without a yes.
 claim before state.start_over(_) { dialog.confirm returned true }
 claim before state.remove_child(_) { dialog.confirm returned true }
+claim before state.read_again(_, may_replace) { not may_replace or dialog.confirm returned true }
 
 // No handler goes around the check for saved text that can't be read.
 claim never uses Storage.set except [state.change, state.start_over]
@@ -51,7 +52,7 @@ view Page() {
       <tabs.Panel id="screens" class="screen">
         match @screen {
           :planner => <Planner/>
-          :history => <History/>
+          :history => <History on.stacked={@screen = :planner}/>
           :children => <Children/>
           :catalog => <Catalog/>
         }

@@ -155,6 +155,11 @@ pub fn add_suggestions(count: Size) -> Size {
   change(it => it.add_suggestions(count, day))
 }
 
+pub fn read_again(seen: Session, may_replace: Bool) {
+  day = @today
+  change(it => it.read_again(seen, may_replace, day))
+}
+
 pub fn add_loan(loan: Loan) {
   change(it => it.add_loan(loan)) catch _ { toasts.show(book_has_gone, kind: :warning) }
 }

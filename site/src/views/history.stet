@@ -1,4 +1,4 @@
-// The sessions that have been held, which can be corrected or deleted.
+// The sessions that have been held, which can be read again, corrected or deleted.
 import fields
 import icons { Icon }
 import locale
@@ -8,6 +8,7 @@ import widgets/toasts
 import ../rules/sessions { Session }
 import ../state
 import ./cover { color_class }
+import ./read_again { offer_to_read_again }
 import ./session_dialog { SessionDialog }
 
 // The titles and the names are spelled out so that the table can search them.
@@ -46,17 +47,25 @@ fn first_step() -> Text {
   "Build a stack under “Find books”, and then press “We read these”."
 }
 
-pub view History() {
+pub view History(on.stacked) {
   var editing: Session? = none
   live columns = [
     data_table.column("day", "Day"),
     data_table.column("titles", "Books read", sortable: false, cell_class: "wrap"),
     data_table.column("names", "Who came", sortable: false, cell_class: "wrap"),
     data_table.column("headcount", "Headcount", cell_class: "wide-only", searchable: false),
+    data_table.column("again", "Next time", sortable: false, cell_class: "again", has_data: false),
     data_table.actions_column("Changes", width: 104),
   ]
   live rows = state.library.sessions.map(session => row_for(session))
   live table = data_table.table(@rows, row => "{row.session.id}", @columns, default_sort: "-day")
+
+  // This isn't the row's own, since the row may be deleted while the question is open.
+  action read_again(session: Session) {
+    skip if running
+
+    if await offer_to_read_again(session) { await on.stacked() }
+  }
 
   <div class="ledger">
     <header>
@@ -75,6 +84,7 @@ pub view History() {
         match field {
           "day" => "{locale.date(row.day)}"
           "titles" => <Titles session={row.session}/>
+          "again" => <ReadAgainButton day={row.day} on.press={read_again(row.session)}/>
           "actions" => <RowButtons session={row.session} on.correct={@editing = row.session}/>
           else => "{@table.cell_text(row, field)}"
         }
@@ -114,6 +124,12 @@ view Titles(session: Session) {
       <span class="book-tag {color_class(book)}">{state.title_of(book)}</span>
     }
   </div>
+}
+
+view ReadAgainButton(day: Date, on.press) {
+  <button aria-label="Read these again: {locale.date(day)}" on.click={on.press()}>
+    <Icon name={icons.repeat}/>"Read these again"
+  </button>
 }
 
 view RowButtons(session: Session, on.correct) {

@@ -1,0 +1,154 @@
+import json
+import test_tabs { BrowserTab, css, open_tab }
+import ../rules/helpers as rules { id_for }
+import ../rules/library { Plan }
+import ./helpers { add_books, in_days, lend, saved_library, stacked, text_of }
+
+with test_tabs
+
+const feb_22 = "Cat Says No | Muddy, Muddy Dog | Room on the Red Bus? | One Red Apple, Two"
+const agree = "Replace my stack"
+
+fn read_again(tab: BrowserTab, day: Str) {
+  tab.click("Past sessions")
+  tab.click("Read these again: {day}")
+}
+
+fn open_screen(tab: BrowserTab) -> Text { text_of(tab, "[role=tab][aria-selected=true]") }
+
+// A toast's text ends with the button that dismisses it.
+fn message(tab: BrowserTab) -> Text { text_of(tab, ".toast").replace(" ×", "") }
+
+fn tallies(tab: BrowserTab) -> List<Text> {
+  tab.texts(css(".spine small")).filter_map(text => text.cut_text(" min · ").1)
+}
+
+test "with nothing picked, a session's books become the stack at once, and are saved" {
+  tab = open_tab("/")
+  read_again(tab, "Feb 22, 2027")
+  expect tab.count(css("dialog")) == 0 and open_screen(tab) == "Find books"
+  expect message(tab) == "Stacked 4 books from Feb 22, 2027."
+  expect stacked(tab) == feb_22 and text_of(tab, ".total") == "4 books · 13 minutes"
+  expect tallies(tab) == List.filled(4, "1 new · 9 returning")
+  expect tab.texts(css(".verdict li")).count(it => it.ends_with("could use a longer rest.")) == 4
+  expect text_of(tab, ".themes [aria-pressed=true]") == "Animals"
+  expect saved_library(tab).sessions.size == 12
+  tab.reload()
+  expect stacked(tab) == feb_22
+}
+
+test "her picks are replaced only once she agrees" {
+  tab = open_tab("/")
+  add_books(tab, [:bird, :turtle])
+  before = saved_library(tab)
+  read_again(tab, "Jan 4, 2027")
+  each(tab.click("Cancel"), tab.press("escape"))
+  expect open_screen(tab) == "Past sessions" and tab.count(css(".toast")) == 0
+  expect saved_library(tab) == before
+  tab.click("Find books")
+  expect stacked(tab) == "Little Bird, Big Wind | Come Out, Turtle"
+  read_again(tab, "Jan 4, 2027")
+  tab.click(agree)
+  expect stacked(tab)
+    == "Snail Is Nearly There | Wake Up, Sun! | Rocket to Bed | A Pocketful of Hugs"
+  expect text_of(tab, ".total") == "4 books · 14 minutes"
+  expect tallies(tab) == List.filled(4, "4 new · 6 returning")
+  expect tab.texts(css(".verdict li")).filter(it => it.contains("hard to see"))
+    == ["“A Pocketful of Hugs” will be hard to see in this room."]
+}
+
+test "the rest of her plan stays, and the printout is for its day and its children" {
+  tab = open_tab("/")
+  for label in ["No one", "Eriksen", "Ivanov", "Kim", "Bedtime"] { tab.click(label) }
+  tab.type("Day", "2027-03-04")
+  tab.type("Reading time", "Up to 3 min")
+  before = saved_library(tab).plan
+  read_again(tab, "Feb 15, 2027")
+  expect Plan { ..saved_library(tab).plan, picks: before.picks } == before
+  expect tab.value("Day") == "2027-03-04"
+    and text_of(tab, ".themes [aria-pressed=true]") == "Bedtime"
+  tab.set_printing(true)
+  expect text_of(tab, ".printout h1") == "Story hour, Thursday, March 4, 2027"
+  expect text_of(tab, ".register li") == "Freya | Nina | Juno"
+  expect tab.texts(css(".printout ol :is(h2, p:not(.cue))")) == [
+    "1. Muddy, Muddy Dog",
+    "Kit Harlow · 4 min · 1 new · 2 returning",
+    "2. My Loud, Loud Day",
+    "Femi Cole · 3 min · 1 new · 2 returning",
+    "3. The Pancake Truck",
+    "Dot Mabry · 4 min · 3 new · 0 returning",
+    "4. Panda's Big Yawn",
+    "Mei Zhou · 3 min · 1 new · 2 returning",
+  ]
+}
+
+test "the stack is rearranged and recorded like any other, and the old session stays as it was" {
+  tab = open_tab("/")
+  read_again(tab, "Dec 21, 2026")
+  expect stacked(tab).starts_with("Tap, Tap, Who's In? |")
+  expect tallies(tab)[0] == "1 new · 9 returning"
+  tab.press_in(css(".pile li:first-child > button"), "space")
+  for key in ["down", "down", "down", "space"] { tab.press(key) }
+  tab.click("We read these")
+  tab.click("Save the session")
+  expect stacked(tab) == "" and text_of(tab, "#book-egg .tally") == "0 new · 10 returning"
+  sessions = saved_library(tab).sessions
+  expect sessions.size == 13 and sessions[12].books[3] == id_for(:egg)
+  expect "{sessions[2].day}" == "2026-12-21"
+  expect sessions[2].books[0] == id_for(:egg) and sessions[2].children.size == 8
+}
+
+test "a corrected session gives its books as they are now, however long they take" {
+  tab = open_tab("/")
+  tab.click("About Cat Says No")
+  tab.click("Correct")
+  tab.type("Title", "Cat Says Maybe")
+  tab.type("Minutes", "19")
+  tab.click("Save the book")
+  tab.click("Close")
+  tab.click("Past sessions")
+  tab.click("Correct Jan 25, 2027")
+  for title in ["Tap, Tap, Who's In?", "Stir the Soup", "Bath Before Bed"] {
+    tab.click("Remove: {title}")
+  }
+
+  tab.click("Save the session")
+  read_again(tab, "Jan 25, 2027")
+  expect message(tab) == "Stacked 1 book from Jan 25, 2027."
+  expect stacked(tab) == "Cat Says Maybe" and text_of(tab, ".total") == "1 book · 19 minutes"
+  expect tab.is_visible("That's over 18 minutes. Plan a wiggle break.")
+}
+
+test "a session that's deleted or corrected while the question is open isn't stacked" {
+  (tab, other) = (open_tab("/"), open_tab("/"))
+  add_books(tab, [:bird])
+  read_again(tab, "Feb 22, 2027")
+  other.click("Past sessions")
+  (steps, sessions_left) = each(
+    (["Delete Feb 22, 2027"], 11),
+    (["Correct Feb 22, 2027", "Mia came", "Save the session"], 12),
+  )
+  for step in steps { other.click(step) }
+  tab.click(agree)
+  expect message(tab) == "That session was changed or deleted, so your stack is as it was."
+  expect open_screen(tab) == "Past sessions" and tab.count(css("tbody tr")) == sessions_left
+  tab.click("Find books")
+  expect stacked(tab) == "Little Bird, Big Wind"
+}
+
+test "she's asked about a pick that's set aside, or that this tab slept through" {
+  tab = open_tab("/")
+  if each(true, false) {
+    add_books(tab, [:bird])
+    lend(tab, :bird)
+  } else {
+    tab.click("Kim")
+    var library = saved_library(tab)
+    library.add_to_stack(id_for(:bird), in_days(0))
+    tab.store(:local, "story-hour", json.encode(library), is_heard: false)
+  }
+
+  read_again(tab, "Feb 22, 2027")
+  tab.click(agree)
+  expect stacked(tab) == feb_22 and tab.count(css(".set-aside")) == 0
+}
