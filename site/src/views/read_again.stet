@@ -2,7 +2,9 @@
 import locale
 import widgets/dialog
 import widgets/toasts
+import ../rules/books { Book }
 import ../rules/library { NotStacked }
+import ../rules/picks { max_books }
 import ../rules/sessions { Session }
 import ../state
 
@@ -13,13 +15,22 @@ pub fn offer_to_read_again(session: Session) -> Bool {
     match refusal {
       :has_picks => {}  // She chose to keep them.
       :session_changed => warn("That session was changed or deleted, so your stack is as it was.")
-      :nothing_to_stack => warn("No book from {day} can be stacked, so your stack is as it was.")
+      :nothing_to_stack => warn(
+        "No book from {day} can be stacked, so your stack is as it was. {why_left_out(books_of(session))}"
+      )
     }
 
     return false
   }
 
-  toasts.show("Stacked {state.stack.size.with_noun("book", "books")} from {day}.", kind: :success)
+  news = "Stacked {state.stack.size.with_noun("book", "books")} from {day}."
+  left_out = books_of(session).filter(book => not state.stack.has(book))
+  if left_out.is_empty() {
+    toasts.show(news, kind: :success)
+  } else {
+    warn("{news} {why_left_out(left_out)}")
+  }
+
   true
 }
 
@@ -36,6 +47,28 @@ fn stack_with_consent(session: Session) {
 
     state.read_again(session, true)
   }
+}
+
+fn books_of(session: Session) -> List<Book> {
+  state.collection.find_all(Set.of(session.books).keys())
+}
+
+fn why_left_out(books: [Book]) -> Text {
+  by_reason = books.group_by(book => reason_for(book))
+  by_reason.map((reason, alike) => "{subject(alike)} {reason}.").join(" ")
+}
+
+fn reason_for(book: Book) -> Text {
+  if book.is_withdrawn { return "withdrawn" }
+  if state.stock.due_back(book.id) is none { return "over the limit of {max_books} books" }
+  "on loan on {locale.date(state.stock.day, :month_and_day)}"
+}
+
+// A session can have any number of books, and a long list wouldn't fit in a toast.
+fn subject(books: [Book]) -> Text {
+  if books.size > max_books { return "{books.size} books are" }
+  titles = locale.list(books.map(book => "“{state.title_of(book)}”"))
+  if books.size == 1 { "{titles} is" } else { "{titles} are" }
 }
 
 fn warn(text: Str) { toasts.show(text, kind: :warning, duration: 15s) }

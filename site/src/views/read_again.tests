@@ -1,7 +1,9 @@
 import json
 import test_tabs { BrowserTab, css, open_tab }
-import ../rules/helpers as rules { id_for }
+import ../rules/helpers as rules { id_for, ids_for }
 import ../rules/library { Plan }
+import ../rules/loans { Loan }
+import ../rules/sample_books { SampleBook }
 import ./helpers { add_books, in_days, lend, saved_library, stacked, text_of }
 
 with test_tabs
@@ -151,4 +153,79 @@ test "she's asked about a pick that's set aside, or that this tab slept through"
   read_again(tab, "Feb 22, 2027")
   tab.click(agree)
   expect stacked(tab) == feb_22 and tab.count(css(".set-aside")) == 0
+}
+
+fn withdraw(tab: BrowserTab, book: SampleBook) {
+  tab.click("About {book.title}")
+  tab.click("Withdraw")
+  tab.click("Close")
+}
+
+// Puts a session of those books in the history, on February 28.
+fn add_session(tab: BrowserTab, books: [SampleBook]) {
+  var library = saved_library(tab)
+  library.add_session(in_days(-1), ids_for(books), [library.children()[0].id])
+  tab.store(:local, "story-hour", json.encode(library))
+}
+
+test "a book that's on loan on the planned day is named and set aside, and returns in its place" {
+  tab = open_tab("/")
+  tab.type("Day", "2027-03-08")
+  read_again(tab, "Dec 7, 2026")
+  expect message(tab)
+    == "Stacked 2 books from Dec 7, 2026. “Hop, Hop, Flop” and “Moon Can't Sleep” are on loan on Mar 8."
+  expect stacked(tab) == "Stir the Soup | Tractor's Stuck!" and tab.count(css(".set-aside")) == 2
+  tab.type("Day", "2027-03-15")
+  expect stacked(tab) == "Hop, Hop, Flop | Stir the Soup | Moon Can't Sleep | Tractor's Stuck!"
+}
+
+test "books that another tab withdraws or lends while the question is open are left out" {
+  (tab, other) = (open_tab("/"), open_tab("/"))
+  add_books(tab, [:bird])
+  read_again(tab, "Feb 22, 2027")
+  withdraw(other, :cat)
+  lend(other, :dog)
+  tab.click(agree)
+  expect message(tab)
+    == "Stacked 2 books from Feb 22, 2027. “Cat Says No” is withdrawn. “Muddy, Muddy Dog” is on loan on Mar 1."
+  expect stacked(tab) == "Room on the Red Bus? | One Red Apple, Two"
+}
+
+test "a long session gives its first five books that can be read, and says what's left over" {
+  tab = open_tab("/")
+  tab.click("Kim")
+  (more, left_over): (List<SampleBook>, Str) = each(
+    ([:star, :star], "“Ten Tired Stars” is"),
+    ([:star, :soup, :snow, :van, :boat, :leaf], "6 books are"),
+  )
+  add_session(tab, [SampleBook.cat, :moon, :dog, :egg, :bus, :sun] + more)
+  read_again(tab, "Feb 28, 2027")
+  expect message(tab)
+    == "Stacked 5 books from Feb 28, 2027. “Moon Can't Sleep” is on loan on Mar 1. {left_over} over the limit of 5 books."
+  expect stacked(tab)
+    == "Cat Says No | Muddy, Muddy Dog | Tap, Tap, Who's In? | Room on the Red Bus? | Wake Up, Sun!"
+}
+
+test "if none of a session's books can be read, nothing is asked or changed, and she's told why" {
+  tab = open_tab("/")
+  add_books(tab, [:bird])
+  withdraw(tab, :cat)
+  add_session(tab, [:cat, :moon])
+  before = saved_library(tab)
+  read_again(tab, "Feb 28, 2027")
+  expect tab.count(css("dialog")) == 0 and open_screen(tab) == "Past sessions"
+  expect message(tab)
+    == "No book from Feb 28, 2027 can be stacked, so your stack is as it was. “Cat Says No” is withdrawn. “Moon Can't Sleep” is on loan on Mar 1."
+  expect saved_library(tab) == before
+}
+
+test "the message goes by a loan that this tab slept through" {
+  tab = open_tab("/")
+  tab.click("Kim")
+  add_session(tab, [:cat])
+  var library = saved_library(tab)
+  library.add_loan(Loan { book: id_for(:cat), from: in_days(0), due: in_days(1) })
+  tab.store(:local, "story-hour", json.encode(library), is_heard: false)
+  read_again(tab, "Feb 28, 2027")
+  expect message(tab).ends_with("as it was. “Cat Says No” is on loan on Mar 1.")
 }
