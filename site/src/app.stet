@@ -30,6 +30,12 @@ table Screen | label: Str {
 view Page() {
   var screen = Screen.planner
 
+  // On a phone the stack is far below the shelves, and the focus scrolls to it.
+  fn show_stack() {
+    @screen = :planner
+    Window.focus("stack")
+  }
+
   <div class="app">
     <header>
       <img src="/icon.svg" alt=""/>
@@ -52,7 +58,7 @@ view Page() {
       <tabs.Panel id="screens" class="screen">
         match @screen {
           :planner => <Planner/>
-          :history => <History on.stacked={@screen = :planner}/>
+          :history => <History on.stacked={show_stack()}/>
           :children => <Children/>
           :catalog => <Catalog/>
         }

@@ -54,7 +54,7 @@ pub view History(on.stacked) {
     data_table.column("titles", "Books read", sortable: false, cell_class: "wrap"),
     data_table.column("names", "Who came", sortable: false, cell_class: "wrap"),
     data_table.column("headcount", "Headcount", cell_class: "wide-only", searchable: false),
-    data_table.column("again", "Next time", sortable: false, cell_class: "again", has_data: false),
+    data_table.column("again", "Repeat", sortable: false, cell_class: "again", has_data: false),
     data_table.actions_column("Changes", width: 104),
   ]
   live rows = state.library.sessions.map(session => row_for(session))
@@ -127,7 +127,7 @@ view Titles(session: Session) {
 }
 
 view ReadAgainButton(day: Date, on.press) {
-  <button aria-label="Read these again: {locale.date(day)}" on.click={on.press()}>
+  <button class="read-again" aria-label="Read these again: {locale.date(day)}" on.click={on.press()}>
     <Icon name={icons.repeat}/>"Read these again"
   </button>
 }

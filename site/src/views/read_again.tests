@@ -1,5 +1,5 @@
 import json
-import test_tabs { BrowserTab, css, open_tab }
+import test_tabs { BrowserTab, css, open_tab, wait }
 import ../rules/helpers as rules { id_for, ids_for }
 import ../rules/library { Plan }
 import ../rules/loans { Loan }
@@ -228,4 +228,47 @@ test "the message goes by a loan that this tab slept through" {
   tab.store(:local, "story-hour", json.encode(library), is_heard: false)
   read_again(tab, "Feb 28, 2027")
   expect message(tab).ends_with("as it was. “Cat Says No” is on loan on Mar 1.")
+}
+
+fn is_in_view(tab: BrowserTab, label: Str, width: Int, height: Int) -> Bool {
+  box = tab.bounding_box(label)
+  box.x >= 0
+    and box.x + box.width <= F64(width)
+    and box.y >= 0
+    and box.y + box.height <= F64(height)
+}
+
+test "on a phone or a tablet, the button is in reach, and leads to a stack that's ready to print" {
+  set_time_limit(2m)
+  tab = open_tab("/")
+  width = each(360, 770)
+  tab.resize(width, 740)
+  tab.click("Past sessions")
+  expect tab.bounding_box("Read these again: Feb 22, 2027").height >= 44
+  expect is_in_view(tab, "Read these again: Feb 22, 2027", width, 740)
+  expect is_in_view(tab, "Delete Feb 22, 2027", width, 740)
+  tab.click("Read these again: Feb 22, 2027")
+  expect tab.is_focused(css("#stack")) and is_in_view(tab, "Print the stack", width, 740)
+}
+
+test "the message doesn't cover the button that prints" {
+  set_time_limit(2m)
+  tab = open_tab("/")
+  tab.resize(each(360, 1280), 740)
+  read_again(tab, "Feb 22, 2027")
+  wait(1s)
+  button = tab.bounding_box("Print the stack")
+  expect 0 < button.y and button.y + button.height <= tab.bounding_box(css(".toast")).y
+}
+
+test "a double click presses nothing on the screen that takes the button's place" {
+  set_time_limit(2m)
+  tab = open_tab("/")
+  tab.resize(360, 740)
+  tab.click("Past sessions")
+
+  // Asking for the layout moves the test to Chromium, where the stack comes under the pointer.
+  _ = tab.bounding_box("Read these again: Feb 22, 2027")
+  tab.double_click("Read these again: Feb 22, 2027")
+  expect stacked(tab) == feb_22 and message(tab) == "Stacked 4 books from Feb 22, 2027."
 }

@@ -7,6 +7,7 @@ aside {
   border-radius: 1rem;
   background: var(--card);
   outline: none;
+  scroll-margin-bottom: 5rem;  /* A toast would otherwise cover the buttons. */
   overflow-wrap: anywhere;
 }
 
