@@ -37,7 +37,11 @@ pub fn Picks.of(books: [BookId], stock: Stock) -> Picks {
   claim if books.size <= 5 and has_no_repeats(books) { result.books == books }
 
   var picks = Picks()
-  for book in books {
+  for at, book in books {
+    invariant picks.stack(stock) == first_five(books[..at].filter(it => not stock.is_out(it)))
+    invariant every pick in picks.books { books[..at].has(pick) }
+    invariant if books.size <= 5 and has_no_repeats(books) { picks.books == books[..at] }
+
     if picks.books.has(book) or picks.stack(stock).size == max_books { continue }
     if stock.due_back(book) is none {
       picks.add(book, stock) catch _ { panic("a stack with a place takes a book that's in") }

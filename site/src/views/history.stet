@@ -127,7 +127,11 @@ view Titles(session: Session) {
 }
 
 view ReadAgainButton(day: Date, on.press) {
-  <button class="read-again" aria-label="Read these again: {locale.date(day)}" on.click={on.press()}>
+  <button
+    class="read-again"
+    aria-label="Read these again: {locale.date(day)}"
+    on.click={on.press()}
+  >
     <Icon name={icons.repeat}/>"Read these again"
   </button>
 }
