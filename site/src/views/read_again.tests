@@ -272,3 +272,15 @@ test "a double click presses nothing on the screen that takes the button's place
   tab.double_click("Read these again: Feb 22, 2027")
   expect stacked(tab) == feb_22 and message(tab) == "Stacked 4 books from Feb 22, 2027."
 }
+
+test "with the storage full, the books are stacked under the warning, and can be saved later" {
+  tab = open_tab("/")
+  tab.set_storage_full(true)
+  read_again(tab, "Feb 22, 2027")
+  expect stacked(tab) == feb_22
+  expect text_of(tab, ".saving").starts_with("Your latest changes aren't saved.")
+  tab.set_storage_full(false)
+  tab.click("Try saving again")
+  tab.reload()
+  expect stacked(tab) == feb_22
+}

@@ -134,3 +134,16 @@ test "a library of a thousand books is shelved and suggested from" {
   tab.click(css(".actions button", text: "Suggest a stack"))
   expect stacked(tab) == "Book 999 | Book 9 | Book 900"
 }
+
+test "in that library, even a session of every book can be read again" {
+  set_time_limit(2m)
+  tab = open_blank_tab()
+  every_book = json.encode(List.filled_by(1000, i => i))
+  tab.store(:local, "story-hour", large_library().replace("[0,1,2]", every_book))
+  tab.visit("/")
+  tab.click("Past sessions")
+  tab.click(css("tbody tr:first-child .read-again"))
+  expect stacked(tab) == "Book 0 | Book 1 | Book 2 | Book 3 | Book 4"
+  expect text_of(tab, ".toast")
+    .starts_with("Stacked 5 books from Feb 22, 2027. 995 books are over the limit of 5 books.")
+}
