@@ -12,7 +12,7 @@ It's written in Stet, whose pages are experimental. It has been tried only in Ch
 4. **Print it.** The sheet has shelf marks, cues for joining in, and a register.
 5. Afterward, press **We read these** and tick who really came, so that next week's shelves know.
 
-*Past sessions* is where the history is searched and corrected. *Children* shows how much each child has heard, and lets families join and leave. *Books* is where a book is added, and opened to be lent, corrected or withdrawn. **Start empty**, at the foot of the page, clears the sample away.
+*Past sessions* is where the history is searched and corrected, and where **Read these again** stacks a session's books for another group. *Children* shows how much each child has heard, and lets families join and leave. *Books* is where a book is added, and opened to be lent, corrected or withdrawn. **Start empty**, at the foot of the page, clears the sample away.
 
     stet run --watch    # serves the page; needs Node 22.15 or later
     stet test           # some of the tests need Chromium
@@ -23,7 +23,7 @@ It's written in Stet, whose pages are experimental. It has been tried only in Ch
 
 These were decided here.
 
-- **What does "Read these again" do with a book that can't be in the stack?** The stack's rules win. A withdrawn book is left out, and one that's on loan on the planned day is set aside. Of more than five, the first five that can be read are stacked. The message says which books aren't there, and why.
+- **What does "Read these again" do with a book that can't be in the stack?** The stack's rules win. A withdrawn book is left out, and one that's on loan on the planned day is set aside. Of more than five, the first five that can be read are stacked. The message names the books that aren't there and says why, or counts them if more than five share a reason.
 - **What if none of the session's books can be in the stack?** Nothing is asked and nothing changes, so she doesn't lose her picks for an empty stack. She stays on *Past sessions*, and is told why.
 
 ## The collection
@@ -47,7 +47,6 @@ These were decided here.
 - If the session is corrected or deleted while the question is open, nothing changes, and the page says why. Otherwise a yes goes by the books, the loans and the plan as they are by then.
 - The theme, the filters, the room, the weeks of rest and the 18 minutes keep no book out. The stack gives its usual warnings, and is a stack like any other.
 - A book that's on loan on the planned day keeps its place among the picks, set aside, unless a later book needs that place. A book that a session lists twice is stacked once.
-- It never changes a session or who has heard a book, and changes nothing in the plan but the picks.
 
 ## Starting and saving
 
@@ -83,6 +82,13 @@ These are proved of the functions in site/src/rules, for every library and day. 
 - **A book that a third or more of the group heard within the weeks of rest is never suggested.**
 - Suggestions go after her own picks. Each passes the filters, isn't withdrawn, on loan or on the *too recently* shelf, and keeps the stack within 18 minutes. They stop short only if the stack is full or no such book is left. Which book is chosen is only tested.
 
+**Reading a session again**
+
+- **It never changes a session or who has heard a book, and changes nothing in the plan but the picks.** Nor does it change a book, a family or a loan.
+- The stack becomes the session's first five different books that aren't withdrawn or on loan that day, in their order. No pick is left that isn't one of the session's books.
+- If the books that aren't withdrawn are five or fewer, with no repeats, they're all picked in their order, even those on loan. In a longer session, which books on loan keep a place is only tested.
+- It goes ahead if, and only if, the session is still as she saw it, one of its books can be stacked, and she has no picks or has agreed to replace them. Otherwise nothing changes. Which reason she's given is only tested.
+
 **The history**
 
 - Recording, correcting or deleting a session leaves every other session as it was, even one on the same day. A session is stored with just the given children who haven't left.
@@ -94,13 +100,13 @@ These are proved of the functions in site/src/rules, for every library and day. 
 
 **The page as a whole.** These rest on Stet's experimental model of pages.
 
-- Starting over, starting empty and removing a child happen only after a yes in a dialog.
+- Starting over, starting empty and removing a child happen only after a yes in a dialog. So does replacing her picks with a session's books.
 - Apart from starting over, everything is saved through one function. That it leaves unreadable text alone is only tested.
 - A request to print calls the browser's `print` once. That the button makes the request is tested with a fake printer, and no test opens the browser's own dialog.
 
 **Checked at run time.** A saved library is checked as it's loaded. If it repeats an id, has one that would be given out again, repeats a title and author, names a book that it lacks, picks a withdrawn one, or breaks a book's or the stack's limits, it's treated as unreadable: it's left alone, and isn't repaired. A missing field isn't an error, so some other JSON object loads as a library with just the sample's books.
 
-**Only tested.** That's everything else: all that the page draws and prints, that each control passes the right values to the right rule, today's date, the order of a shelf and how much of it shows, the counts of books that were left out, shelf marks, the figures under *Children*, the names of children and books that are namesakes, the forms with the values that they refuse and the books that they offer, and saving, including with an earlier page's library, full storage, unreadable text or two tabs. Page tests read the shelves, the counts, the tables and the printout back, and compare them with answers worked out by hand.
+**Only tested.** That's everything else: all that the page draws and prints, that each control passes the right values to the right rule, today's date, the messages after **Read these again**, the order of a shelf and how much of it shows, the counts of books that were left out, shelf marks, the figures under *Children*, the names of children and books that are namesakes, the forms with the values that they refuse and the books that they offer, and saving, including with an earlier page's library, full storage, unreadable text or two tabs. Page tests read the shelves, the counts, the tables and the printout back, and compare them with answers worked out by hand.
 
 ## Other things that you may notice
 
