@@ -59,7 +59,13 @@ These were decided here.
 
 ## The rules that it keeps
 
-These are proved of the functions in site/src/rules, for every library and day. The proofs reach the `Library` methods that the page calls, and stop there.
+These are proved of the functions in site/src/rules, for every library and day. Her *picks* are the books that she has chosen. The *stack* is those that aren't on loan on the planned day, and the others are *set aside*.
+
+The proofs leave three gaps:
+
+- **The controls are only tested.** That each passes the right values to the right rule isn't proved. Nor is what happens when she ticks a child, takes a book out of the stack, or sets the day, the theme, the room, a filter or the weeks of rest.
+- **"Still as it was" includes the order of the ticks.** A child or a theme that's unticked and ticked again can count as a change. That's bug 1 in REVIEWS.md.
+- **Nothing is proved across storage that was cleared or can't be read.** There it's tested that her own sessions can't be brought back, and that nothing she adds is mistaken for something from before. But an old Undo can bring back one of the sample's sessions, which is bug 2.
 
 **The books**
 
@@ -76,37 +82,37 @@ These are proved of the functions in site/src/rules, for every library and day. 
 - **New and returning listeners add up to the expected group.** The group has every ticked child once, and nobody else.
 - **A book that's on loan that day is never in the stack,** even if it was picked before the loan was made or the day was changed. Nor is an overdue one. Every other pick is there, in order. If several loans cover that day, the book is due on the last of their due days.
 - **Lending a book, or taking one back, never changes whether another book is out.** Adding a loan keeps all the others. Ending one leaves every loan that differs in its book or its days.
-- A stack has at most five books, and no repeats. A book is refused only if it's withdrawn, it has gone, it's on loan, it's already there, or the stack is full. Otherwise it goes last. Rearranging keeps the same picks, and puts them in the order given.
-- A book passes the filters if, and only if, it suits the theme, the room and the three limits. Unless it's withdrawn, it's then on just one shelf, and in the count above them.
+- A stack has at most five books, and no repeats. A book is refused only if it's withdrawn, it went when the library started over, it's on loan, it's already there, or the stack is full. Otherwise it goes last. Rearranging keeps the same picks, in the order given, with any that are set aside last.
+- A book passes the filters if, and only if, it suits the theme, the room, and the chosen reading time, picture size and chances to join in. Unless it's withdrawn, it's then on just one shelf, and in the count above them.
 - A book is *heard too recently* if a third or more of the group heard it within the weeks of rest. Otherwise it's *new to most* if more than half have never heard it, and *ready to return* if not. With nobody expected, no book is too recent.
 - **A book that a third or more of the group heard within the weeks of rest is never suggested.**
-- Suggestions go after her own picks. Each passes the filters, isn't withdrawn, on loan or on the *too recently* shelf, and keeps the stack within 18 minutes. They stop short only if the stack is full or no such book is left. Which book is chosen is only tested.
+- Suggestions go after the books that are in the stack, though one may replace a pick that's set aside. Each passes the filters, isn't withdrawn, on loan or on the *too recently* shelf, and keeps the stack within 18 minutes. They stop short only if the stack is full or no such book is left. Which book is chosen is only tested.
 
 **Reading a session again**
 
 - **It never changes a session or who has heard a book, and changes nothing in the plan but the picks.** Nor does it change a book, a family or a loan.
 - The stack becomes the session's first five different books that aren't withdrawn or on loan that day, in their order. No pick is left that isn't one of the session's books.
-- If the books that aren't withdrawn are five or fewer, with no repeats, they're all picked in their order, even those on loan. In a longer session, which books on loan keep a place is only tested.
+- In a session of up to five books, with none listed twice, a book that's on loan keeps its place among the picks, set aside. In a longer one, which of those keep a place is only tested.
 - It goes ahead if, and only if, the session is still as she saw it, one of its books can be stacked, and she has no picks or has agreed to replace them. Otherwise nothing changes. Which reason she's given is only tested.
 
 **The history**
 
 - Recording, correcting or deleting a session leaves every other session as it was, even one on the same day. A session is stored with just the given children who haven't left.
 - **Recording a story hour takes out of the picks just the books that were recorded, and changes no loan.** Every other pick stays, in order, even one that's set aside.
-- A correction is saved if, and only if, the session is still as it was when the form opened, and none of the corrected books has gone. Undo never replaces a session that's there.
-- A session that has just been deleted can be brought back. Starting over forgets every session, deleted or not, and a forgotten one never comes back: its Undo is refused, and changes nothing. Across storage that was cleared or can't be read, that's tested and not proved.
+- A correction is saved if, and only if, the session is still as it was when the form opened, and the library has all the books on the form. Undo never replaces a session that's there.
+- A session that has just been deleted can be brought back. After starting over, no earlier session can: its Undo is refused, and changes nothing.
 - Removing a child takes them off their family, every session and the plan. Nobody else loses their place, their tick or a session.
-- No two children share an id, and nor do two families or two sessions. A new one gets an id above all that were used before, even after starting over, so a new child has heard nothing. That isn't proved across storage that was cleared or can't be read. There the count starts from a random place, which is tested.
+- No two children share an id, and nor do two families or two sessions. A new one gets an id above all that were used before, even after starting over, so a new child has heard nothing.
 
 **The page as a whole.** These rest on Stet's experimental model of pages.
 
-- Starting over, starting empty and removing a child happen only after a yes in a dialog. So does replacing her picks with a session's books.
-- Apart from starting over, everything is saved through one function. That it leaves unreadable text alone is only tested.
+- The page gets a yes in a dialog before it gives the go-ahead to start over, start empty, remove a child or replace her picks with a session's books. That none of these happens without the go-ahead is only tested.
+- Apart from starting over, every change is saved in the same way. That this never writes over an unreadable library is only tested.
 - A request to print calls the browser's `print` once. That the button makes the request is tested with a fake printer, and no test opens the browser's own dialog.
 
-**Checked at run time.** A saved library is checked as it's loaded. If it repeats an id, has one that would be given out again, repeats a title and author, names a book that it lacks, picks a withdrawn one, or breaks a book's or the stack's limits, it's treated as unreadable: it's left alone, and isn't repaired. A missing field isn't an error, so some other JSON object loads as a library with just the sample's books.
+**Checked at run time.** A saved library is checked as it's loaded. If it repeats an id, has one that would be given out again, repeats a title and author, names a book that it lacks, picks a withdrawn one, or breaks a book's or the stack's limits, it's treated as unreadable: it's left alone, and isn't repaired. A part that's missing isn't noticed: a save without its sessions loads with no history, and one without its books gets the sample's.
 
-**Only tested.** That's everything else: all that the page draws and prints, that each control passes the right values to the right rule, today's date, the messages after **Read these again**, the order of a shelf and how much of it shows, the counts of books that were left out, shelf marks, the figures under *Children*, the names of children and books that are namesakes, the forms with the values that they refuse and the books that they offer, and saving, including with an earlier page's library, full storage, unreadable text or two tabs. Page tests read the shelves, the counts, the tables and the printout back, and compare them with answers worked out by hand.
+**Only tested.** That's everything else: all that the page draws and prints, today's date, the messages after **Read these again**, the order of a shelf and how much of it shows, the counts of books that were left out, shelf marks, the figures under *Children*, the names of children and books that are namesakes, the forms with the values that they refuse and the books that they offer, and saving, including with an earlier page's library, full storage, unreadable text or two tabs. Page tests read the shelves, the counts, the tables and the printout back, and compare them with answers worked out by hand.
 
 ## Other things that you may notice
 
