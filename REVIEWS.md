@@ -32,3 +32,31 @@ Two small bugs, and neither loses saved work. Each case below starts from the sa
 - **Should a long message cover Print on a phone?** At 360 px, one that names three withdrawn books with long titles covers it until the message goes or is dismissed.
 
 Three gaps that README.md gives as settled are as it says. A tab that couldn't save keeps a book in its stack after another tab lends it, under the warning. A story hour that's recorded a day late is offered with the later date. Withdrawing the only pick takes away **We read these**.
+
+## 2027-01-08, a second look, of d2d1f9a
+
+Two more small bugs, both in what the page says. Neither loses work or gives a wrong count. The code is as it was for the review above, so its bugs and questions stand, and the numbers here go on from its own. Each case starts from the sample on March 1, 2027, and was seen in the built page in Chromium.
+
+**Tried, and found right.** On 60 random libraries, a separate model agreed with which books are suggested, the order of each shelf, the figures under *Children*, and "Last read". Also tried: dragging the stack by mouse and by finger, and while another tab changes it; the keyboard's focus after each main action; six Undos at once; siblings' names that are typed or pasted; dates that are typed key by key; odd numbers and broken text in a book's form; deleting a table's last page; storage that's blocked; an unsaved session across midnight; a clock that's set back; six browser languages; and six window sizes from 320 px. With 5,000 books, 200 families and 3,650 sessions, nothing that was timed took over 4.3 s.
+
+### Bugs
+
+**3. A session's form says that no book has a title, when that book is already on the form.**
+
+- Input: under *Past sessions*, correct Feb 22. Type "Cat Says No" in *Books read*, and then press **Save the session**.
+- Right: it says that the book is already there, or at least nothing false. The library has that book.
+- Seen: "No book has that title." Saving is then refused with "Pick “Cat Says No” from the list, or clear it", though the list is empty. Clearing it is the only way on. The recording form gives the same "No book has that title" for a book that came from the stack.
+
+**4. A stack of one minute reads "1 minutes", on the page and on the printout.**
+
+- Input: correct "Cat Says No" to 1 minute, which README.md allows, and stack it alone.
+- Right: "1 book · 1 minute".
+- Seen: "1 book · 1 minutes".
+
+### For the owner to decide
+
+- **Should a child's name be correctable, and a sibling be able to join a family?** A misspelled name can be mended only by removing the child, which erases their attendance for good. Adding a new baby under "Bennett" makes a second Bennett family, with its own tick.
+- **Should a shelf mark skip "Jr." and the like?** A book by Bill Martin Jr. is printed with "E JR", and one by "Martin, Bill" gets "E BIL". That's README.md's rule, but she'd look under MAR. She can type her own mark.
+- **Should the untouched sample's dates move overnight?** Until the first change is saved, they follow today. Open a correction of Feb 22 as the first thing, and save it after midnight. It's refused as "changed or deleted", and the session is now on Feb 23. After any saved change, the same steps work.
+- **Should an impossible day leave the plan where it was?** Type 04/31/2027 in *Day*. The plan moves to April 3, which she passed through while typing, and the note reads "Pick today or later. This is still for Apr 3." The note goes when she leaves the field, and April 3 stays.
+- **Should sessions on one day keep their order?** Record three on March 1, and then save the first one's correction form unchanged. It moves below the other two. Only their books and children tell the rows apart.
