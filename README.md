@@ -19,19 +19,12 @@ It's written in Stet, whose pages are experimental. It has been tried only in Ch
     stet prove
     stet release        # writes the site to site/dist
 
-## Open questions
-
-These were decided here.
-
-- **What does "Read these again" do with a book that can't be in the stack?** The stack's rules win. A withdrawn book is left out, and one that's on loan on the planned day is set aside. Of more than five, the first five that can be read are stacked. The message names the books that aren't there and says why, or counts them if more than five share a reason.
-- **What if none of the session's books can be in the stack?** Nothing is asked and nothing changes, so she doesn't lose her picks for an empty stack. She stays on *Past sessions*, and is told why.
-
 ## The collection
 
 - *Books* lists every book by title, with its author, its shelf mark, when it was last read, and whether it's withdrawn or out today, whichever day is being planned. It's searched by title or author.
 - A book has a title and an author of 1 to 100 characters each, once trimmed, 1 to 30 whole minutes, a picture size, and 0 to 99 chances to join in. Themes, a cue and a shelf mark are optional. A form that's refused names each bad value, and keeps what was typed.
-- No two books have the same title and author, ignoring capitals and extra spaces, even if one is withdrawn. Books that share just a title are always shown with their authors.
-- A book with no theme shows only under *Any theme*. One with no mark has "E" and the first three letters of its author's last word, in capitals. That mark follows a corrected author, and skips what isn't a letter, so O'Brien gives "E OBR".
+- No two books have the same title and author, ignoring capitals and extra spaces, even if one is withdrawn. A curly apostrophe differs from a straight one. Books that share just a title are always shown with their authors.
+- A book with no theme shows only under *Any theme*. One with no mark has "E" and the first three letters of its author's last word, in capitals. That mark follows a corrected author, and skips what isn't a letter, so O'Brien gives "E OBR", and Bill Martin Jr. "E JR".
 - A book's cover is chosen for it, and a correction doesn't change its picture. A long title is set smaller there, and cut short if need be. Everywhere else it's given in full.
 - A new book is new to every child. Ties on a shelf or in a suggestion go to the book that was added first.
 - A corrected book is the same book, with its sessions, its loans and its place in the stack. A correction is refused if the book has changed since the form opened. A withdrawal is a change, and a loan isn't. A book or a session that was changed and then changed back counts as unchanged.
@@ -45,6 +38,8 @@ These were decided here.
 - **Read these again**, on each row of *Past sessions*, makes that session's books the stack, in the order that they were read. It opens *Find books* at the stack, and says how many books are in it and which day they came from.
 - It replaces all her picks. If there are any, even ones that are set aside, it asks first. Cancel changes nothing.
 - If the session is corrected or deleted while the question is open, nothing changes, and the page says why. Otherwise a yes goes by the books, the loans and the plan as they are by then.
+- The stack's rules hold. A withdrawn book is left out, and one that's on loan on the planned day is set aside. Of more than five, the first five that can be read are stacked. The message names the books that aren't there and says why, or counts them if more than five share a reason.
+- If none of the session's books can be in the stack, nothing is asked and nothing changes. She stays on *Past sessions*, and is told why.
 - The theme, the filters, the room, the weeks of rest and the 18 minutes keep no book out. The stack gives its usual warnings, and is a stack like any other.
 - A book that's on loan on the planned day keeps its place among the picks, set aside, unless a later book needs that place. A book that a session lists twice is stacked once.
 
@@ -52,8 +47,9 @@ These were decided here.
 
 - **Start over** brings back just the sample. **Start empty** leaves no books, families, sessions, loans or picks, and the theme is *Any theme*. Both count as starting over, wherever this README says that. Both warn that her books will go, and no form that was left open can save a book that went.
 - A library that was saved before books could be added opens with the sample's 42, and loses nothing. Once it's saved again, the earlier page can't read it, and leaves it alone.
+- Until the first change is saved, the sample's dates follow today, so its sessions change at midnight.
 - A saved library that can't be read is left as it is, and can be downloaded. The sample can be used meanwhile, but that work isn't kept. Saving resumes once she agrees to replace it, which starts over.
-- Cleared or damaged storage counts as starting over, for Undo. An Undo from before it changes nothing.
+- Cleared or damaged storage counts as starting over, for Undo. An Undo from before it changes nothing, with one limit: after the storage is cleared, an old Undo can bring back one of the sample's sessions, as it was in the old library, if the new sample's has been deleted too.
 - The footer calls the library made up only while it has books, and every title, author, family and child in it is the sample's.
 - In an empty library, each screen says what to do first.
 
@@ -65,7 +61,7 @@ The proofs leave three gaps:
 
 - **The controls are only tested.** That each passes the right values to the right rule isn't proved. Nor is what happens when she ticks a child, takes a book out of the stack, or sets the day, the theme, the room, a filter or the weeks of rest.
 - **"Still as it was" includes the order of the ticks.** A child or a theme that's unticked and ticked again can count as a change. That's bug 1 in REVIEWS.md.
-- **Nothing is proved across storage that was cleared or can't be read.** There it's tested that her own sessions can't be brought back, and that nothing she adds is mistaken for something from before. But an old Undo can bring back one of the sample's sessions, which is bug 2.
+- **Nothing is proved across storage that was cleared or can't be read.** There it's tested that her own sessions can't be brought back, and that nothing she adds is mistaken for something from before. One of the sample's sessions can be, as *Starting and saving* says.
 
 **The books**
 
@@ -122,9 +118,9 @@ The proofs leave three gaps:
 - A book is out on the day that it's due, since it may come back after story hour. A plan for a later day expects it back.
 - An overdue book is out on every day until she opens its cover and presses **It's back**.
 - When one loan follows another, the current loan's due day is shown, though the book stays out of the stack through both.
-- A picked book that's on loan that day is set aside, with a note. It returns if the day or the loan changes, unless its place has been needed: a sixth pick replaces the last that's set aside.
+- A picked book that's on loan that day is set aside, with a note. It returns if the day or the loan changes, unless its place has been needed: a sixth pick replaces the last that's set aside. Rearranging the stack puts it last. Neither is announced.
 - Suggestions try first to give every child something new, and then to include one old favorite.
-- A plan is for today or later, and moves on to today once its day has passed. A session is recorded for today or earlier.
+- A plan is for today or later, and moves on to today once its day has passed. A session is recorded for today or earlier. The plan follows *Day* as it's typed, so an impossible day leaves it at the last possible one on the way.
 - A story hour that's recorded on a later day is offered with today's date and today's stack, so she has to change the date.
 - The form that records a story hour starts with the stack. It also names each pick that's set aside for a loan, and one press adds that to the books read, which changes no loan and puts nothing in the stack. **We read these** is offered for today's plan even if every pick is set aside.
 - If a save fails, the change stays on the page, under a warning with a button to try again, and the browser asks before the page is left. If another tab saves meanwhile, its work is kept, and this tab can neither save nor see that work, such as a new loan, until it's reloaded. The two tabs' work isn't merged.
@@ -133,8 +129,11 @@ The proofs leave three gaps:
 - A session's form isn't saved while a title is typed in it but not picked.
 - Undo brings a session back without any child who has since been removed. An Undo from before starting over, in any tab, changes nothing and says why.
 - Starting over makes all the children anew, so their faces change.
-- Children who share a name are shown with their family's name too.
+- Children who share a name are shown with their family's name too, and aren't told apart if they share that as well.
+- A child's name can't be corrected, and a sibling can't join a family that's already there.
+- A book that's added to a session's form goes last in its reading order. A session that's corrected goes after the others of its day.
 - A book's dialog is about the day that's being planned, even when it's opened from *Books*. It lists all the book's loans.
+- On a phone, a long message can cover **Print the stack** until it goes or is dismissed.
 - A shelf that has been asked for more stays that long until she leaves *Find books*.
 
 ## The code
