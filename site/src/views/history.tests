@@ -1,4 +1,4 @@
-import test_tabs { css, open_tab }
+import test_tabs { BoundingBox, css, open_tab }
 import ../rules/helpers as rules { ids_for }
 import ./helpers { record, saved_library, text_of }
 
@@ -144,4 +144,26 @@ test "Undo still brings back a session whose only child has been removed" {
   tab.click("Undo")
   restored = saved_library(tab).sessions[12]
   expect restored.books == ids_for([:bird]) and restored.children.is_empty()
+}
+
+fn bottom(box: BoundingBox) -> F64 { box.y + box.height }
+fn right(box: BoundingBox) -> F64 { box.x + box.width }
+
+test "on a phone, Read these again has a line to itself, and the titles have room" {
+  set_time_limit(2m)
+  tab = open_tab("/")
+  tab.click("Past sessions")
+  card = "tbody tr:first-child"
+  for width in [320, 360, 375, 390, 412, 430, 480] {
+    tab.resize(width, 740)
+    button = tab.bounding_box("Read these again: Feb 22, 2027")
+    contents = tab.bounding_boxes(css("{card} > :not(.again, .wide-only)"))
+    expect contents.all(cell => bottom(cell) <= button.y)
+    expect contents.all(cell => button.x <= cell.x and right(cell) <= right(button))
+    expect button.height >= 44 and not tab.overflows_horizontally(css("html"))
+
+    // A title is 23 px tall on one line, 40 on two and 57 on three.
+    titles = tab.bounding_boxes(css("{card} .book-tag"))
+    expect titles.size == 4 and (width < 360 or titles.all(title => title.height < 50))
+  }
 }
