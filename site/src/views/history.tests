@@ -146,8 +146,14 @@ test "Undo still brings back a session whose only child has been removed" {
   expect restored.books == ids_for([:bird]) and restored.children.is_empty()
 }
 
-fn bottom(box: BoundingBox) -> F64 { box.y + box.height }
-fn right(box: BoundingBox) -> F64 { box.x + box.width }
+// Whether the button is tall enough for a thumb, below all the cells, and as wide as they are.
+fn has_last_line(button: BoundingBox, cells: [BoundingBox]) -> Bool {
+  button.height >= 44 and cells.all(cell => {
+    cell.y + cell.height <= button.y
+      and button.x <= cell.x
+      and cell.x + cell.width <= button.x + button.width
+  })
+}
 
 test "on a phone, Read these again has a line to itself, and the titles have room" {
   set_time_limit(2m)
@@ -158,12 +164,33 @@ test "on a phone, Read these again has a line to itself, and the titles have roo
     tab.resize(width, 740)
     button = tab.bounding_box("Read these again: Feb 22, 2027")
     contents = tab.bounding_boxes(css("{card} > :not(.again, .wide-only)"))
-    expect contents.all(cell => bottom(cell) <= button.y)
-    expect contents.all(cell => button.x <= cell.x and right(cell) <= right(button))
-    expect button.height >= 44 and not tab.overflows_horizontally(css("html"))
+    expect has_last_line(button, contents) and not tab.overflows_horizontally(css("html"))
 
     // A title is 23 px tall on one line, 40 on two and 57 on three.
     titles = tab.bounding_boxes(css("{card} .book-tag"))
     expect titles.size == 4 and (width < 360 or titles.all(title => title.height < 50))
+  }
+}
+
+test "from 320 to 480 px, each card ends with that button alone, however little it holds" {
+  set_time_limit(2m)
+  tab = open_tab("/")
+  tab.click("No one")
+  tab.click("Kim")
+  record(tab, [:cat])
+  tab.click("Past sessions")
+  for width in 320..=480 by 5 {
+    tab.resize(width, 740)
+    (buttons, days, books, children, changes) = (
+      tab.bounding_boxes(css(".read-again")),
+      tab.bounding_boxes(css("tbody tr > :nth-child(1)")),
+      tab.bounding_boxes(css("tbody tr > :nth-child(2)")),
+      tab.bounding_boxes(css("tbody tr > :nth-child(3)")),
+      tab.bounding_boxes(css("tbody tr > :last-child")),
+    )
+    expect buttons.size == 13 and not tab.overflows_horizontally(css("html"))
+    for i, button in buttons {
+      expect has_last_line(button, [days[i], books[i], children[i], changes[i]])
+    }
   }
 }
