@@ -36,6 +36,7 @@ It's written in Stet, whose pages are experimental. It has been tried only in Ch
 ## Reading a session again
 
 - **Read these again**, on each row of *Past sessions*, makes that session's books the stack, in the order that they were read. It opens *Find books* at the stack, and says how many books are in it and which day they came from.
+- On a phone, from 320 to 480 px wide, the button has a line to itself at the foot of the session's card, away from Delete.
 - It replaces all her picks. If there are any, even ones that are set aside, it asks first. Cancel changes nothing.
 - If the session is corrected or deleted while the question is open, nothing changes, and the page says why. Otherwise a yes goes by the books, the loans and the plan as they are by then.
 - The stack's rules hold. A withdrawn book is left out, and one that's on loan on the planned day is set aside. Of more than five, the first five that can be read are stacked. The message names the books that aren't there and says why, or counts them if more than five share a reason.

@@ -11,7 +11,7 @@
 
 /* On a phone's card, the button has a line to itself, well away from Delete, and needs no label. */
 @media (max-width: 30rem) {
-  .ledger :global(td.again) { grid-column: 1 / -1 }
+  .ledger :global(td.again) { flex-basis: 100% }
   .ledger :global(td.again)::before { content: none }
   .read-again { width: 100%; min-height: 2.75rem; margin-inline: 0 }
 }
