@@ -299,3 +299,41 @@ test "the form stops asking for a book once it has one, but goes on about anythi
 
   expect text_of(tab, "form > [role=alert]") == after
 }
+
+const no_such_book = "No book has that title."
+const already_there = "That book is already there."
+
+test "a title that's already on either form is called that, and doesn't stop the save" {
+  tab = open_tab("/")
+  tab.click("Past sessions")
+  tab.click("Correct Feb 22, 2027")
+  tab.click("Mia came")
+  tab.type("Books read", "cat says no")
+  expect tab.is_visible(already_there) and not tab.is_visible(no_such_book)
+  tab.click("Save the session")
+  corrected = saved_library(tab).sessions[11]
+  expect corrected.books == ids_for([:cat, :dog, :bus, :apple]) and corrected.children.size == 8
+  tab.click("Find books")
+  add_books(tab, [:bird])
+  tab.click("We read these")
+  tab.type("Books read", "little bird")
+  expect tab.is_visible(already_there)
+  tab.click("Save the session")
+  expect saved_library(tab).sessions[12..].map(session => session.books) == [ids_for([:bird])]
+}
+
+test "text that matches no book, or one that isn't on the form, stops the save" {
+  tab = open_tab("/")
+  tab.click("Kim")
+  before = saved_library(tab)
+  tab.click("Past sessions")
+  tab.click("Correct Feb 22, 2027")
+  tab.click("Mia came")
+  (typed, offered) = each(("Cat Says Nope", ""), ("red", "Not Scared at All | Ten Tired Stars"))
+  tab.type("Books read", typed)
+  expect text_of(tab, "[role=option]") == offered
+  expect tab.is_visible(no_such_book) == offered.is_empty() and not tab.is_visible(already_there)
+  tab.click("Save the session")
+  expect text_of(tab, "form > [role=alert]") == "Pick “{typed}” from the list, or clear it."
+  expect saved_library(tab) == before
+}
