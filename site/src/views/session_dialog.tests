@@ -1,7 +1,11 @@
+import json
 import test_tabs { BrowserTab, css, in_row, open_tab, role }
+import ../rules/book_entry { BookEntry }
 import ../rules/helpers as rules { ids_for }
 import ../rules/sample_books { SampleBook }
-import ./helpers { add_books, in_days, lend, saved_library, stacked, take_back, text_of, titles_on }
+import ./helpers {
+  add_books, enter_book, in_days, lend, owl, saved_library, stacked, take_back, text_of, titles_on,
+}
 
 with test_tabs
 
@@ -336,4 +340,52 @@ test "text that matches no book, or one that isn't on the form, stops the save" 
   tab.click("Save the session")
   expect text_of(tab, "form > [role=alert]") == "Pick “{typed}” from the list, or clear it."
   expect saved_library(tab) == before
+}
+
+test "whatever is typed, either form says what's true of it, and stops just if a book may be missing" {
+  set_time_limit(5m)
+  tab = open_tab("/")
+  tab.click("Kim")
+  on_form = [SampleBook.bird, :boat, :cat, :bus, :apple]
+  var library = saved_library(tab)
+  library.add_session(in_days(0), ids_for(on_form), [])
+  for book in ids_for(on_form) { library.add_to_stack(book, in_days(0)) }
+  tab.store(:local, "story-hour", json.encode(library))
+  for step in each(["We read these"], ["Past sessions", "Correct Mar 1, 2027"]) { tab.click(step) }
+
+  // A save that gets past the typed text stops at this day, so the form stays open for the next.
+  tab.type("Held on", "{in_days(1)}")
+  titles = [SampleBook.cat, :boat, :turtle].map(book => book.title)
+  words = on_form.flat_map(book => book.title.split(' ').list().map(word => "{word}"))
+  for typed in titles + words + ["CAT SAYS", "ittle b", "Cat Says Nope", "Tom Okada"] {
+    matches = SampleBook.all.filter(book => book.title.lower_ascii().contains(typed.lower_ascii()))
+    missing = matches.filter(book => not on_form.has(book))
+    is_there = not matches.is_empty() and missing.is_empty()
+    tab.type("Books read", typed)
+    expect books_named(tab, "[role=option]") == missing
+    expect tab.has_text(css("dialog"), no_such_book) == matches.is_empty()
+    expect tab.has_text(css("dialog"), "already there") == is_there
+    tab.press_in("Save the session", "enter")
+    expect text_of(tab, "form > [role=alert]")
+      == if is_there {
+        explain(:in_the_future)
+      } else {
+        "Pick “{typed}” from the list, or clear it."
+      }
+  }
+}
+
+test "a typed title counts as there only while all its books are on the form" {
+  set_time_limit(2m)
+  tab = open_tab("/")
+  enter_book(tab, BookEntry { ..owl, title: "Cat Says No" })
+  tab.click("Past sessions")
+  tab.click("Correct Feb 22, 2027")
+  tab.type("Books read", "cat says no")
+  tab.click(role(:option, "Cat Says No by Ana Núñez"))
+  tab.type("Books read", "cat says no")
+  expect tab.is_visible("Those books are already there.")
+  tab.click("Remove: Cat Says No by Tom Okada")
+  tab.press_in("Save the session", "enter")
+  expect text_of(tab, "form > [role=alert]") == "Pick “cat says no” from the list, or clear it."
 }
