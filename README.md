@@ -127,7 +127,7 @@ The proofs leave three gaps:
 - If a save fails, the change stays on the page, under a warning with a button to try again, and the browser asks before the page is left. If another tab saves meanwhile, its work is kept, and this tab can neither save nor see that work, such as a new loan, until it's reloaded. The two tabs' work isn't merged.
 - A browser that's killed can lose the last minute of saves.
 - Escape, Cancel or a reload drops a half-filled form without asking.
-- A session's form isn't saved while a title is typed in it but not picked.
+- If what's typed in a session's form matches some book, and every match is already on the form, it says so and can be saved, with no book added again. Any other typed text stops the save until it's picked or cleared.
 - Undo brings a session back without any child who has since been removed. An Undo from before starting over, in any tab, changes nothing and says why.
 - Starting over makes all the children anew, so their faces change.
 - Children who share a name are shown with their family's name too, and aren't told apart if they share that as well.

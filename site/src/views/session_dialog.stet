@@ -35,6 +35,12 @@ pub view SessionDialog(
   // Another tab may start over while the form is open.
   live books_here = @books.filter(book => state.collection.has(book))
 
+  live sought = name_key(@search)
+  live found = state.collection.books.filter(
+    book => text_search.contains(name_key(state.title_of(book)), @sought)
+  )
+  live is_already_there = not @found.is_empty() and @found.all(book => @books.has(book.id))
+
   task stop_asking_for_a_book {
     run while @problem == explain(:no_books) and not @books_here.is_empty()
 
@@ -45,7 +51,7 @@ pub view SessionDialog(
     held_on = @day else return
     children = state.library.still_here(@came)
     session = Session { ..initial, day: held_on, books: @books_here, children }
-    if not @search.is_blank() {
+    if not (@search.is_blank() or @is_already_there) {
       @problem = "Pick “{@search}” from the list, or clear it."
     } else if session.flaw(state.today) is some(flaw) {
       @problem = explain(flaw)
@@ -60,7 +66,7 @@ pub view SessionDialog(
     <h2>{title}</h2>
     <form on.submit={save()}>
       <label>"Held on" <input type="date" required value={edit @day}/></label>
-      <BooksField books={edit @books} search={edit @search}/>
+      <BooksField books={edit @books} found={@found} on.search={@search = value}/>
       <Offers
         books={set_aside.filter(book => not @books.has(book.id))}
         on.add={@books.push(value)}
@@ -80,21 +86,23 @@ fn option_for(book: Book) -> combobox.Option {
   combobox.Option { value: "{Int(book.id)}", label: "{state.title_of(book)}{note}" }
 }
 
-view BooksField(edit books: List<BookId>, edit search: Text) {
-  live sought = name_key(@search)
-  live found = state.collection.books.filter(
-    book => text_search.contains(name_key(state.title_of(book)), @sought)
-  )
+// The list leaves out the books that are on the form, so it can be empty though some were found.
+table why_none_offered(found: Size) -> Str {
+  0    => "No book has that title."
+  1    => "That book is already there."
+  else => "Those books are already there."
+}
 
+view BooksField(edit books: List<BookId>, found: [Book], on.search: Text) {
   <div class="labeled">
     <label for="books-read">"Books read"</label>
     <combobox.MultiSelect
       id="books-read"
       placeholder="Add a title"
       chosen={state.collection.find_all(@books).map(option_for)}
-      options={@found.map(option_for)}
-      no_options="No book has that title."
-      on.search={@search = value}
+      options={found.map(option_for)}
+      no_options={why_none_offered(found.size)}
+      on.search={on.search(value)}
       on.change={@books = value.filter_map(option => option.value.to_int()).map(id => BookId(id))}
     />
   </div>
