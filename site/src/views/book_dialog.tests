@@ -147,3 +147,16 @@ test "the focus stays in the dialog when Withdraw gives way to Reinstate" {
   tab.press_in("Withdraw", "enter")
   expect tab.is_focused(css(".facts"))
 }
+
+test "a hearing gives its year unless it was this year" {
+  tab = open_tab("/")
+  tab.click("Past sessions")
+  tab.click("Correct Feb 22, 2027")
+  tab.type("Held on", "2026-02-22")
+  tab.click("Save the session")
+  tab.click("Find books")
+  tab.click("About Cat Says No")
+  for hearing in ["Theo Feb 22, 2026", "Freya Dec 14, 2026", "Pip Jan 25"] {
+    expect tab.texts(css(".listeners li")).has(hearing)
+  }
+}

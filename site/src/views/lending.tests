@@ -1,4 +1,5 @@
 import test_tabs { css, open_tab, wait }
+import ../rules/sample_books { SampleBook }
 import ./helpers { add_books, in_days, lend, stacked, take_back, text_of }
 
 with test_tabs
@@ -119,4 +120,30 @@ test "a loan for later keeps those that are due before it begins" {
   expect tab.count(css("#book-fish .pick")) == 0
   tab.click("About Hop, Hop, Flop")
   expect text_of(tab, ".lending p") == "On loan from Mar 6 to Mar 13."
+}
+
+test "a loan gives both its years if either isn't this one" {
+  tab = open_tab("/")
+  (book, from, due, dates, card) = each(
+    (SampleBook.bird, "2028-03-01", "2028-03-15", "Mar 1, 2028 to Mar 15, 2028", "Add to stack"),
+    (
+      :turtle,
+      "2027-03-01",
+      "2028-03-15",
+      "Mar 1, 2027 to Mar 15, 2028",
+      "On loan · due Mar 15, 2028",
+    ),
+    (:cat, "2026-12-31", "2027-03-15", "Dec 31, 2026 to Mar 15, 2027", "On loan · due Mar 15"),
+  )
+  tab.click("About {book.title}")
+  tab.click("Add a loan")
+  tab.type("Out from", from)
+  tab.type("Due back", due)
+  tab.click("Save the loan")
+  expect text_of(tab, ".lending p") == "On loan from {dates}."
+  tab.click("Close")
+  expect text_of(tab, "#book-{book.name} .action") == card
+  tab.click("Bedtime")
+  tab.click("About Moon Can't Sleep")
+  expect text_of(tab, ".lending p") == "On loan from Feb 26 to Mar 12."
 }
