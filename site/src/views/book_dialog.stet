@@ -1,6 +1,5 @@
 // One book, with who in the group has heard it, and when.
 import icons { Icon }
-import locale
 import widgets/dialog
 import ../rules/books { Book, BookId }
 import ../rules/families { Child }
@@ -10,6 +9,7 @@ import ../rules/sessions { days_heard }
 import ../state
 import ./book_form { BookCorrection }
 import ./cover { Cover }
+import ./dates
 import ./face { Face, Mood }
 import ./lending { Lending }
 import ./pick_button { PickButton }
@@ -108,6 +108,6 @@ view LastHeard(child: Child, book: BookId) {
   days = days_heard(state.library.sessions, child.id, book, state.group.day)
   last = days.max() else return
 
-  <small>{locale.date(last, :month_and_day)}</small>
+  <small>{dates.brief(last)}</small>
   if days.size > 1 { <small>"{days.size} times"</small> }
 }

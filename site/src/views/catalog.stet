@@ -1,7 +1,6 @@
 // Every book that the library owns.
 import fields
 import icons { Icon }
-import locale
 import time { Date }
 import extra/data_table
 import ../rules/books { Book, BookId }
@@ -11,6 +10,7 @@ import ../state
 import ./book_dialog { BookDialog }
 import ./book_form { NewBook }
 import ./cover { color_class }
+import ./dates
 import ./pick_button { loan_text }
 
 data BookRow { book: Book, mark: Text, last_read: Date?, due: Date? }
@@ -58,7 +58,7 @@ pub view Catalog() {
       view cell(row, field) {
         match field {
           "book.title" => <Title book={row.book} on.open={@open_book = row.book.id}/>
-          "last_read" => if row.last_read is some(day) { {locale.date(day)} } else { "Not yet" }
+          "last_read" => if row.last_read is some(day) { {dates.with_year(day)} } else { "Not yet" }
           "status" => <Status row={row}/>
           else => "{@table.cell_text(row, field)}"
         }

@@ -1,7 +1,6 @@
 // The children who come to story hour, and how much each has heard.
 import fields
 import icons { Icon }
-import locale
 import time { Date }
 import extra/data_table
 import widgets/dialog
@@ -10,6 +9,7 @@ import ../rules/families { Child, Family }
 import ../rules/listening { listening }
 import ../state
 import ./cover { color_class }
+import ./dates
 import ./face { Face }
 import ./family_dialog { FamilyDialog }
 
@@ -91,7 +91,7 @@ pub view Children() {
 view Cell(row: ChildRow, field: Str, text: Str) {
   match field {
     "child.name" => <span class="who"><Face child={row.child.id}/>{row.child.name}</span>
-    "last_came" => if row.last_came is some(day) { {locale.date(day)} } else { "Not yet" }
+    "last_came" => if row.last_came is some(day) { {dates.with_year(day)} } else { "Not yet" }
     "most_heard" => if row.most_heard is some(book) and row.times is some(times) {
       <span>
         <span class="book-tag {color_class(book)}">{state.title_of(book)}</span>" {times} times"

@@ -1,11 +1,11 @@
 // The theme, the day, the room and the filters.
 import icons { Icon }
-import locale
 import time { Date }
 import ../rules/books { PictureSize, Theme }
 import ../rules/listeners { max_rest_weeks }
 import ../rules/wishes { JoiningIn, Length, Room, Wishes }
 import ../state
+import ./dates
 import ./tally { DotKey }
 
 table theme_icon(theme: Theme) -> icons.Drawing {
@@ -71,7 +71,7 @@ view DayField() {
     />
     if @typed != state.group.day {
       <small role="alert">
-        "Pick today or later. This is still for {locale.date(state.group.day, :month_and_day)}."
+        "Pick today or later. This is still for {dates.brief(state.group.day)}."
       </small>
     }
   </label>

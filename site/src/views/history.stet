@@ -1,13 +1,13 @@
 // The sessions that have been held, which can be read again, corrected or deleted.
 import fields
 import icons { Icon }
-import locale
 import time { Date }
 import extra/data_table
 import widgets/toasts
 import ../rules/sessions { Session }
 import ../state
 import ./cover { color_class }
+import ./dates
 import ./read_again { offer_to_read_again }
 import ./session_dialog { SessionDialog }
 
@@ -32,7 +32,7 @@ action delete(session: Session) {
 
   state.delete_session(session.id)
   if await toasts.show_with_button(
-    "The session on {locale.date(session.day)} was deleted.",
+    "The session on {dates.with_year(session.day)} was deleted.",
     "Undo",
   ) {
     state.restore_session(session) catch _ {
@@ -82,7 +82,7 @@ pub view History(on.stacked) {
     >
       view cell(row, field) {
         match field {
-          "day" => "{locale.date(row.day)}"
+          "day" => "{dates.with_year(row.day)}"
           "titles" => <Titles session={row.session}/>
           "again" => <ReadAgainButton day={row.day} on.press={read_again(row.session)}/>
           "actions" => <RowButtons session={row.session} on.correct={@editing = row.session}/>
@@ -129,7 +129,7 @@ view Titles(session: Session) {
 view ReadAgainButton(day: Date, on.press) {
   <button
     class="read-again"
-    aria-label="Read these again: {locale.date(day)}"
+    aria-label="Read these again: {dates.with_year(day)}"
     on.click={on.press()}
   >
     <Icon name={icons.repeat}/>"Read these again"
@@ -137,7 +137,7 @@ view ReadAgainButton(day: Date, on.press) {
 }
 
 view RowButtons(session: Session, on.correct) {
-  day = locale.date(session.day)
+  day = dates.with_year(session.day)
 
   <div class="buttons">
     <button class="ghost icon" aria-label="Correct {day}" on.click={on.correct()}>

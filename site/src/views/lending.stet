@@ -1,9 +1,9 @@
 // A book's loans, and the form that adds one.
-import locale
 import time { Date }
 import ../rules/books { BookId }
 import ../rules/loans { Loan }
 import ../state
+import ./dates
 
 const usual_loan_days = 14
 
@@ -14,9 +14,8 @@ pub view Lending(book: BookId) {
   <section class="lending" aria-label="Loans" tabindex="-1">
     // Two loans may be alike. But by position alone, the next would inherit an ended one's button.
     for i, loan in @loans key "{i} {loan.from} {loan.due}" {
-      dates = "{locale.date(loan.from, :month_and_day)} to {locale.date(loan.due, :month_and_day)}"
       <div class="row">
-        <p>"On loan from {dates}."</p>
+        <p>"On loan from {dates.span(loan.from, loan.due)}."</p>
         <button class="small" on.click={state.end_loan(loan)}>
           if loan.from <= state.today { "It's back" } else { "Cancel the loan" }
         </button>

@@ -1,14 +1,14 @@
 // The button that puts a book in the stack or takes it out, or else the reason that it can't go in.
 import icons { Icon }
-import locale
 import time { Date }
 import ../rules/finder { Listing }
 import ../rules/picks { max_books }
 import ../state
+import ./dates
 
 pub fn loan_text(due: Date) -> Text {
   status = if due < state.today { "Overdue" } else { "On loan" }
-  "{status} · due {locale.date(due, :month_and_day)}"
+  "{status} · due {dates.brief(due)}"
 }
 
 pub view PickButton(listing: Listing) {

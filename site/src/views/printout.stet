@@ -1,8 +1,8 @@
 // The sheet that the librarian takes to the shelves and then to the rug. It shows only on paper.
-import locale
 import ../rules/books { Book }
 import ../state
 import ./cover { Cover }
+import ./dates
 import ./stack { stack_size_text }
 import ./tally { tally_text }
 
@@ -11,7 +11,7 @@ pub view Printout() {
 
   <article class="printout">
     <header>
-      <h1>"Story hour, {locale.date(state.group.day, :full)}"</h1>
+      <h1>"Story hour, {dates.in_full(state.group.day)}"</h1>
       <p>"{state.wishes.room.label} · {@expected} expected · {stack_size_text(state.stack)}"</p>
     </header>
     if state.stack.is_empty() { <p>"There are no books in the stack yet."</p> }

@@ -7,10 +7,11 @@ import ../rules/library { NotStacked }
 import ../rules/picks { max_books }
 import ../rules/sessions { Session }
 import ../state
+import ./dates
 
 // Returns whether the session's books became the stack.
 pub fn offer_to_read_again(session: Session) -> Bool {
-  day = locale.date(session.day)
+  day = dates.with_year(session.day)
   await stack_with_consent(session) catch refusal {
     match refusal {
       :has_picks => {}  // She chose to keep them.
@@ -39,7 +40,7 @@ fn stack_with_consent(session: Session) {
   state.read_again(session, false) catch :has_picks {
     if not await dialog.confirm(
       "Replace your stack?",
-      detail: "The books from {locale.date(session.day)} will replace all that you've picked.",
+      detail: "The books from {dates.with_year(session.day)} will replace all that you've picked.",
       accept: "Replace my stack",
     ) {
       fail NotStacked.has_picks
@@ -61,7 +62,7 @@ fn why_left_out(books: [Book]) -> Text {
 fn reason_for(book: Book) -> Text {
   if book.is_withdrawn { return "withdrawn" }
   if state.stock.due_back(book.id) is none { return "over the limit of {max_books} books" }
-  "on loan on {locale.date(state.stock.day, :month_and_day)}"
+  "on loan on {dates.brief(state.stock.day)}"
 }
 
 // A session can have any number of books, and a long list wouldn't fit in a toast.

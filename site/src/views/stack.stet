@@ -1,6 +1,5 @@
 // The stack of books to read, drawn as a pile of spines.
 import icons { Icon }
-import locale
 import extra/sortable { Sortable }
 import widgets/toasts
 import ../printer { Printer }
@@ -8,6 +7,7 @@ import ../rules/books { Book, BookId }
 import ../rules/picks { comfortable_minutes, max_books, total_minutes }
 import ../state
 import ./cover { color_class }
+import ./dates
 import ./tally { tally_text }
 import ./verdict { Verdict }
 
@@ -15,7 +15,7 @@ pub view StackPanel(on.record) {
   <aside id="stack" aria-labelledby="stack-title" tabindex="-1">
     <hgroup>
       <h2 id="stack-title">"Your stack"</h2>
-      <p>{locale.date(state.group.day, :full)}</p>
+      <p>{dates.in_full(state.group.day)}</p>
     </hgroup>
     <Pile/>
     <SetAside/>

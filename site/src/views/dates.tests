@@ -1,0 +1,39 @@
+import test_tabs { css, open_tab, wait }
+import ./helpers { look_up, text_of }
+
+with test_tabs
+
+test "wherever a day is brief, it has its year just if that isn't today's, whatever is planned" {
+  set_time_limit(2m)
+  tab = open_tab("/")
+  (typed, shown) = each(("2027-12-31", "Dec 31"), ("2028-01-01", "Jan 1, 2028"))
+  tab.type("Day", typed)
+  tab.type("Day", "")
+  expect text_of(tab, ".fields [role=alert]") == "Pick today or later. This is still for {shown}."
+  tab.click("About Cat Says No")
+  expect tab.texts(css(".listeners li")).has("Theo Feb 22")
+  tab.click("Add a loan")
+  tab.type("Due back", typed)
+  tab.click("Save the loan")
+  expect text_of(tab, ".lending p").ends_with(" to {shown}.")
+  expect text_of(tab, "dialog .loan") == "On loan · due {shown}"
+  tab.click("Close")
+  expect look_up(tab, "cat says").ends_with("On loan · due {shown}")
+  tab.click("Past sessions")
+  tab.click("Read these again: Feb 22, 2027")
+  expect text_of(tab, ".toast").contains("“Cat Says No” is on loan on {shown}.")
+}
+
+test "on a page that's left open, days gain and lose their years as the year turns" {
+  open_tab("/").close()
+  wait(24h * 305)
+  tab = open_tab("/")
+  expect tab.value("Day") == "2027-12-31"
+  tab.click("About Hop, Hop, Flop")
+  expect text_of(tab, ".lending p") == "On loan from Jan 5, 2028 to Jan 12, 2028."
+  expect tab.texts(css(".listeners li")).has("Theo Dec 3 2 times")
+  tab.click(css("dialog .pick"))
+  wait(24h + 1m)
+  expect text_of(tab, ".lending p") == "On loan from Jan 5 to Jan 12."
+  expect tab.texts(css(".listeners li")).has("Theo Dec 3, 2027 2 times")
+}
