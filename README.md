@@ -105,6 +105,7 @@ The proofs leave three gaps:
 
 - The page gets a yes in a dialog before it gives the go-ahead to start over, start empty, remove a child or replace her picks with a session's books. That none of these happens without the go-ahead is only tested.
 - Apart from starting over, every change is saved in the same way. That this never writes over an unreadable library is only tested.
+- **A day's year is left out only if it's today's,** and a loan's only if both its days are in today's year. That's proved of the function in site/src/views/dates.stet that chooses the style, and the compiler lets no other file call `locale.date`. That the function is given the right days, and today's date, is only tested.
 - A request to print calls the browser's `print` once. That the button makes the request is tested with a fake printer, and no test opens the browser's own dialog.
 
 **Checked at run time.** A saved library is checked as it's loaded. If it repeats an id, has one that would be given out again, repeats a title and author, names a book that it lacks, picks a withdrawn one, or breaks a book's or the stack's limits, it's treated as unreadable: it's left alone, and isn't repaired. A part that's missing isn't noticed: a save without its sessions loads with no history, and one without its books gets the sample's.
@@ -116,6 +117,7 @@ The proofs leave three gaps:
 - The story room needs medium or big pictures, and the hall needs big ones. A group that's too large for the room gets a warning.
 - A book rests for four weeks, which can be set from 1 to 12. One that was heard exactly that long ago has had its rest.
 - A book that's too recent can still be added by hand. The stack warns about it, about running over 18 minutes, and about pictures that a new room makes too small.
+- A day that isn't in today's year is always shown with its year. A loan's two days both have theirs if either needs it, and a due day that's shown alone has it only if it needs it itself. A message that's already showing at New Year isn't reworded.
 - A book is out on the day that it's due, since it may come back after story hour. A plan for a later day expects it back.
 - An overdue book is out on every day until she opens its cover and presses **It's back**.
 - When one loan follows another, the current loan's due day is shown, though the book stays out of the stack through both.

@@ -20,5 +20,5 @@ fn style_for(days: [Date], today: Date) -> DateStyle {
   claim result is :medium | :month_and_day
   claim (result == :medium) == any day in days { day.year != today.year }
 
-  :month_and_day
+  if days.all(day => day.year == today.year) { :month_and_day } else { :medium }
 }

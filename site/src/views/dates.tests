@@ -37,3 +37,20 @@ test "on a page that's left open, days gain and lose their years as the year tur
   expect text_of(tab, ".lending p") == "On loan from Jan 5 to Jan 12."
   expect tab.texts(css(".listeners li")).has("Theo Dec 3, 2027 2 times")
 }
+
+test "a due day's year isn't cut off in the list of books" {
+  set_time_limit(2m)
+  tab = open_tab("/")
+  tab.click("About Cat Says No")
+  tab.click("Add a loan")
+  tab.type("Due back", "2028-03-25")
+  tab.click("Save the loan")
+  tab.click("Close")
+  tab.click("Books")
+  for width in [320, 360, 490, 770, 1280] {
+    tab.resize(width, 740)
+    badge = css(".badge", text: "On loan · due Mar 25, 2028")
+    (box, ledger) = (tab.bounding_box(badge), tab.bounding_box(css(".ledger > header")))
+    expect box.x + box.width <= ledger.x + ledger.width and not tab.overflows_horizontally(badge)
+  }
+}

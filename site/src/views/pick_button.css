@@ -9,5 +9,6 @@
   font-size: 0.72rem;
   font-weight: 600;
   text-align: center;
+  text-wrap: balance;
   color: var(--destructive);
 }
