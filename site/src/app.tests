@@ -37,6 +37,18 @@ test "every screen fits a phone" {
   }
 }
 
+test "on the narrowest phone, nothing on any screen scrolls sideways" {
+  set_time_limit(2m)
+  tab = open_tab("/")
+  tab.resize(320, 740)
+  for screen in Screen.all {
+    tab.click(screen.label)
+    expect not tab.overflows_horizontally(css("html"))
+    expect not tab.overflows_horizontally(css("[role=tablist]"))
+    expect screen == :planner or not tab.overflows_horizontally(css(":has(> table)"))
+  }
+}
+
 test "after any clicking about, the counts add up and no loaned book is in the stack" {
   set_time_limit(5m)
   tab = open_tab("/")
