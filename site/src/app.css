@@ -16,6 +16,11 @@ main, .screen { min-width: 0; margin: 0; padding: 0 }
 footer, footer button { font-size: 0.8rem }
 footer { text-align: center; color: var(--muted-foreground) }
 
+/* On the narrowest phones, the tabs close up so that all four fit. */
+@media (max-width: 22rem) {
+  header :global([role="tablist"]) { gap: 0.75rem }
+}
+
 @media print {
   header, footer { display: none }
 }
