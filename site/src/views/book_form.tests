@@ -228,3 +228,30 @@ test "a title with a stray space is found on the session form as it's shown" {
   tab.type("Books read", "owl counts")
   expect text_of(tab, "[role=option]") == "Owl Counts"
 }
+
+fn press_animals(tab: BrowserTab, times: Int) {
+  for _ in 0..times { tab.click(css("dialog label", text: "Animals")) }
+}
+
+test "a theme that another tab takes off stops a correction, unless it's put back" {
+  (tab, other) = (open_tab("/"), open_tab("/"))
+  (presses, minutes, themes, is_refused) = each((2, 5, 2, false), (1, 3, 1, true))
+  begin_correction(tab, "Cat Says No")
+  tab.type("Minutes", "5")
+  begin_correction(other, "Cat Says No")
+  press_animals(other, presses)
+  other.click("Save the book")
+  tab.click("Save the book")
+  expect text_of(tab, alert).starts_with("This book was changed") == is_refused
+  cat = saved_library(tab).collection.books[10]
+  expect cat.minutes == minutes and cat.themes.size == themes
+}
+
+test "a refusal goes when a theme is unticked, and is back when that's ticked again" {
+  tab = open_tab("/")
+  enter_book(tab, BookEntry { ..owl, title: "Cat Says No", author: "Tom Okada" })
+  press_animals(tab, 1)
+  expect text_of(tab, alert) == ""
+  press_animals(tab, 1)
+  expect text_of(tab, alert) == "You already have “Cat Says No” by Tom Okada."
+}

@@ -79,7 +79,9 @@ view Title(book: Book, on.open) {
 view Status(row: BookRow) {
   if row.book.is_withdrawn { <span class="badge danger">"Withdrawn"</span>" " }
   if row.due is some(due) {
-    <span class="badge warning" class.with-year={due.year != state.today.year}>{loan_text(due)}</span>
+    <span class="badge warning" class.with-year={due.year != state.today.year}>
+      {loan_text(due)}
+    </span>
   } else if not row.book.is_withdrawn {
     <span class="muted">"In"</span>
   }

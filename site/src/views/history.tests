@@ -1,4 +1,5 @@
-import test_tabs { BoundingBox, css, open_tab }
+import json
+import test_tabs { BoundingBox, css, open_tab, role }
 import ../rules/helpers as rules { ids_for }
 import ./helpers { record, saved_library, text_of }
 
@@ -193,4 +194,49 @@ test "from 320 to 480 px, each card ends with that button alone, however little 
       expect has_last_line(button, [days[i], books[i], children[i], changes[i]])
     }
   }
+}
+
+test "another tab's order of ticks doesn't stop a correction, but its order of books does" {
+  set_time_limit(2m)
+  (tab, other) = (open_tab("/"), open_tab("/"))
+  for it in [tab, other] {
+    it.click("Past sessions")
+    it.click("Correct Feb 22, 2027")
+  }
+
+  tab.click("Juno came")
+  for step in ["Zuri came", "Zuri came", "Save the session"] { other.click(step) }
+  tab.click("Save the session")
+  expect saved_library(tab).sessions[11].children.size == 10
+  for it in [tab, other] { it.click("Correct Feb 22, 2027") }
+  other.click("Remove: Cat Says No")
+  other.type("Books read", "cat says")
+  other.click(role(:option, "Cat Says No"))
+  other.click("Save the session")
+  tab.click("Save the session")
+  expect text_of(tab, "form > [role=alert]").starts_with("This session was changed or deleted")
+  expect saved_library(tab).sessions[11].books == ids_for([:dog, :bus, :apple, :cat])
+}
+
+// An old save may have a child who has left on a register, until that session is next saved.
+test "a child who had already left is no change to a session, but one who leaves meanwhile is" {
+  set_time_limit(2m)
+  (tab, other) = (open_tab("/"), open_tab("/"))
+  tab.click("Kim")
+  library = saved_library(tab)
+  register = json.encode(library.sessions[11].children)
+  with_leaver = register.replace("]", ",{library.families[0].id}]")
+  tab.store(:local, "story-hour", json.encode(library).replace(register, with_leaver))
+  other.reload()
+  tab.click("Past sessions")
+  tab.click("Correct Feb 22, 2027")
+  tab.click("Juno came")
+  (steps, is_refused) = each(
+    (["Past sessions", "Correct Feb 22, 2027", "Save the session"], false),
+    (["Children", "Remove Mia", "Remove"], true),
+  )
+  for step in steps { other.click(step) }
+  tab.click("Save the session")
+  expect tab.is_visible(css("dialog")) == is_refused
+  expect text_of(tab, "tbody tr:first-child").contains("Juno") == not is_refused
 }

@@ -284,3 +284,16 @@ test "with the storage full, the books are stacked under the warning, and can be
   tab.reload()
   expect stacked(tab) == feb_22
 }
+
+test "a session whose child was unticked and ticked again, as the question was open, is stacked" {
+  (tab, other) = (open_tab("/"), open_tab("/"))
+  add_books(tab, [:bird])
+  read_again(tab, "Feb 22, 2027")
+  other.click("Past sessions")
+  for _ in 0..2 {
+    for step in ["Correct Feb 22, 2027", "Mia came", "Save the session"] { other.click(step) }
+  }
+
+  tab.click(agree)
+  expect stacked(tab) == feb_22
+}
