@@ -2,6 +2,7 @@
 import json { Json }
 import unicode
 import ./sample_books { SampleBook }
+import ./ticks { are_same_ticks }
 
 pub table Theme | label: Str {
   animals       | "Animals"
@@ -66,6 +67,15 @@ pub fn Book.shelf_mark(self) -> Text {
 pub fn name_key(name: Str) -> Text { unicode.name_key(unicode.words(name).join(" ")) }
 
 pub fn Book.title_and_author(self) -> (Text, Text) { (name_key(@title), name_key(@author)) }
+
+// Whether nothing differs, unless it's the order in which the themes were ticked.
+pub fn Book.is_same_as(self, other: Book) -> Bool {
+  claim result
+    == (Book { ..self, themes: [] } == Book { ..other, themes: [] }
+      and every theme: Theme { @themes.has(theme) == other.themes.has(theme) })
+
+  self == Book { ..other, themes: @themes } and are_same_ticks(@themes, other.themes)
+}
 
 // The same book, with the details that the form sets taken from `corrected`.
 pub fn Book.corrected_to(self, corrected: Book) -> Book {

@@ -79,11 +79,12 @@ pub fn Collection.add(edit self, book: Book) {
 // `seen` is the book as it was when she began to correct it.
 pub fn Collection.correct(edit self, seen: Book, corrected: Book) {
   spec kept = seen.corrected_to(corrected)
-  claim succeeds == ((old @books).has(seen) and not (old self).has_another_like(kept))
+  spec is_unchanged = any book in old @books { book.is_same_as(seen) }
+  claim succeeds == (is_unchanged and not (old self).has_another_like(kept))
   claim if fails {
     self == old self
   } else {
-    @books == (old @books).map(book => if book == seen { kept } else { book })
+    @books == (old @books).map(book => if book.id == seen.id { kept } else { book })
   }
 
   at = @books.find(seen) else fail BookChanged {}

@@ -129,6 +129,32 @@ pub fn Library.still_here(self, ids: [ChildId]) -> List<ChildId> {
   ids.filter(id => @families.any(family => family.children.any(child => child.id == id)))
 }
 
+// Whether the session is there, and is as she saw it.
+fn Library.still_has(self, seen: Session) -> Bool {
+  claim if @sessions.has(seen) { result }
+
+  @sessions.any(session => @is_as_seen(session, seen))
+}
+
+// The order of the books matters, and that of the children doesn't. An old save may have a child on
+// a register who has left, and whom she therefore can't have seen.
+fn Library.is_as_seen(self, session: Session, seen: Session) -> Bool {
+  claim result
+    == (session.id == seen.id
+      and session.day == seen.day
+      and session.books == seen.books
+      and every id: ChildId {
+        session.children.has(id) == seen.children.has(id)
+          or (session.children.has(id) and every family in @families {
+            every child in family.children { child.id != id }
+          })
+      })
+
+  session == Session { ..seen, children: session.children }
+    and seen.children.all(id => session.children.has(id))
+    and @still_here(session.children).all(id => seen.children.has(id))
+}
+
 pub fn Library.group(self, today: Date) -> Group {
   claim result.sessions == @sessions and result.day == @plan.day(today)
   claim result.rest_weeks == @plan.rest_weeks
@@ -275,7 +301,7 @@ pub fn Library.read_again(edit self, seen: Session, may_replace: Bool, today: Da
 
   spec available = in_use.filter(id => not (old @stock(today)).is_out(id))
   claim succeeds
-    == ((old @sessions).has(seen)
+    == ((old self).still_has(seen)
       and not available.is_empty()
       and (may_replace or (old @plan).picks.picked().is_empty()))
   claim if fails {
@@ -380,11 +406,12 @@ pub fn Library.correct_book(edit self, seen: Book, corrected: Book) {
     sample: seen.sample,
   }
 
-  claim succeeds == (before.has(seen) and not (old @collection).has_another_like(kept))
+  spec is_unchanged = any book in before { book.is_same_as(seen) }
+  claim succeeds == (is_unchanged and not (old @collection).has_another_like(kept))
   claim if fails {
     self == old self
   } else {
-    @collection.books == before.map(book => if book == seen { kept } else { book })
+    @collection.books == before.map(book => if book.id == seen.id { kept } else { book })
   }
 
   // It keeps its sessions, its loans and its place among the picks.
@@ -392,7 +419,7 @@ pub fn Library.correct_book(edit self, seen: Book, corrected: Book) {
   claim agree_on_hearings_and_loans(self, old self)
 
   // Nothing that she hasn't seen is written over.
-  claim every book in before { book == seen or @collection.books.has(book) }
+  claim every book in before { book.is_same_as(seen) or @collection.books.has(book) }
 
   @collection.correct(seen, corrected)
 }
@@ -554,7 +581,7 @@ pub fn Library.delete_session(edit self, id: Int) {
 // changed or deleted since, or if one of the corrected books has gone.
 pub fn Library.correct_session(edit self, seen: Session, corrected: Session) -> Bool {
   spec kept = Session { ..corrected, id: seen.id, children: old @still_here(corrected.children) }
-  claim result == ((old @sessions).has(seen) and @collection.has_all(corrected.books))
+  claim result == ((old self).still_has(seen) and @collection.has_all(corrected.books))
   claim if result {
     @sessions == (old @sessions).filter(other => other.id != seen.id) + [kept]
   }
@@ -563,7 +590,7 @@ pub fn Library.correct_session(edit self, seen: Session, corrected: Session) -> 
   claim @families == old @families and @loans == old @loans and @plan == old @plan
 
   // Nothing that she hasn't seen is written over, and nothing that was deleted comes back.
-  claim every other in old @sessions { other == seen or @sessions.has(other) }
+  claim every other in old @sessions { (old self).is_as_seen(other, seen) or @sessions.has(other) }
   claim every session in @sessions {
     any earlier in old @sessions { earlier.id == session.id }
   }
