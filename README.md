@@ -27,7 +27,7 @@ It's written in Stet, whose pages are experimental. It has been tried only in Ch
 - A book with no theme shows only under *Any theme*. One with no mark has "E" and the first three letters of its author's last word, in capitals. That mark follows a corrected author, and skips what isn't a letter, so O'Brien gives "E OBR", and Bill Martin Jr. "E JR".
 - A book's cover is chosen for it, and a correction doesn't change its picture. A long title is set smaller there, and cut short if need be. Everywhere else it's given in full.
 - A new book is new to every child. Ties on a shelf or in a suggestion go to the book that was added first.
-- A corrected book is the same book, with its sessions, its loans and its place in the stack. A correction is refused if the book has changed since the form opened. A withdrawal is a change, and a loan isn't. A book or a session that was changed and then changed back counts as unchanged.
+- A corrected book is the same book, with its sessions, its loans and its place in the stack. A correction is refused if the book has changed since the form opened. A withdrawal is a change, and a loan isn't. A book or a session that was changed and then changed back counts as unchanged. The order in which children or themes were ticked is never a change, and the order in which books were read is one. Removing a child changes each session that they came to.
 - No book is deleted. A withdrawn one leaves the shelves, their counts and the picks, and is never suggested. It keeps its loans, stays in past sessions and the children's figures, and is offered on both session forms, marked as withdrawn. Reinstating doesn't pick it again.
 - If the only pick is withdrawn before its story hour is recorded, **We read these** goes with it. She has to record first, or pick any book and swap it on the form.
 - Adding, correcting, withdrawing or reinstating a book never changes who has heard a book, or whether one is on loan.
@@ -38,7 +38,7 @@ It's written in Stet, whose pages are experimental. It has been tried only in Ch
 - **Read these again**, on each row of *Past sessions*, makes that session's books the stack, in the order that they were read. It opens *Find books* at the stack, and says how many books are in it and which day they came from.
 - On a phone, from 320 to 480 px wide, the button has a line to itself at the foot of the session's card, away from Delete.
 - It replaces all her picks. If there are any, even ones that are set aside, it asks first. Cancel changes nothing.
-- If the session is corrected or deleted while the question is open, nothing changes, and the page says why. Otherwise a yes goes by the books, the loans and the plan as they are by then.
+- If the session is changed or deleted while the question is open, nothing changes, and the page says why. Otherwise a yes goes by the books, the loans and the plan as they are by then.
 - The stack's rules hold. A withdrawn book is left out, and one that's on loan on the planned day is set aside. Of more than five, the first five that can be read are stacked. The message names the books that aren't there and says why, or counts them if more than five share a reason.
 - If none of the session's books can be in the stack, nothing is asked and nothing changes. She stays on *Past sessions*, and is told why.
 - The theme, the filters, the room, the weeks of rest and the 18 minutes keep no book out. The stack gives its usual warnings, and is a stack like any other.
@@ -58,10 +58,9 @@ It's written in Stet, whose pages are experimental. It has been tried only in Ch
 
 These are proved of the functions in site/src/rules, for every library and day. Her *picks* are the books that she has chosen. The *stack* is those that aren't on loan on the planned day, and the others are *set aside*.
 
-The proofs leave three gaps:
+The proofs leave two gaps:
 
 - **The controls are only tested.** That each passes the right values to the right rule isn't proved. Nor is what happens when she ticks a child, takes a book out of the stack, or sets the day, the theme, the room, a filter or the weeks of rest.
-- **"Still as it was" includes the order of the ticks.** A child or a theme that's unticked and ticked again can count as a change. That's bug 1 in REVIEWS.md.
 - **Nothing is proved across storage that was cleared or can't be read.** There it's tested that her own sessions can't be brought back, and that nothing she adds is mistaken for something from before. One of the sample's sessions can be, as *Starting and saving* says.
 
 **The books**
@@ -70,7 +69,7 @@ The proofs leave three gaps:
 - **A withdrawn book is never on a shelf, suggested, or in the stack.** Withdrawing takes just that book out of the picks, and reinstating changes no pick.
 - **No two books have the same title and author.** A new book is refused if, and only if, another has both. That capitals and extra spaces are ignored, and nothing more, is only tested.
 - A new book goes last, and is in no session or loan. No book is deleted, except by starting over, and no session, loan or pick names a book that the library doesn't have.
-- A correction is saved if, and only if, the book is still as it was when the form opened, and no other has the corrected title and author. It changes nothing but that book's details.
+- A correction is saved if, and only if, the book is still as it was when the form opened, and no other has the corrected title and author. *As it was* means that nothing differs but the order of its themes. It changes nothing but that book's details.
 - Starting over leaves just the sample's books, in their order, under new ids. Starting empty leaves no books, families, sessions, loans, picks or theme.
 
 **Planning**
@@ -96,7 +95,7 @@ The proofs leave three gaps:
 
 - Recording, correcting or deleting a session leaves every other session as it was, even one on the same day. A session is stored with just the given children who haven't left.
 - **Recording a story hour takes out of the picks just the books that were recorded, and changes no loan.** Every other pick stays, in order, even one that's set aside.
-- A correction is saved if, and only if, the session is still as it was when the form opened, and the library has all the books on the form. Undo never replaces a session that's there.
+- A correction is saved if, and only if, the session is still as it was when the form opened, and the library has all the books on the form. *As it was* means the same day, the same books in the same order, and the same children in any order, leaving aside any who had already left. That holds for reading again too. Undo never replaces a session that's there.
 - A session that has just been deleted can be brought back. After starting over, no earlier session can: its Undo is refused, and changes nothing.
 - Removing a child takes them off their family, every session and the plan. Nobody else loses their place, their tick or a session.
 - No two children share an id, and nor do two families or two sessions. A new one gets an id above all that were used before, even after starting over, so a new child has heard nothing.

@@ -1,6 +1,7 @@
 // What's typed in the form for a book, and whether it makes one.
 import unicode
 import ./books { Book, BookId, Chances, Minutes, Name, PictureSize, Theme }
+import ./ticks { are_same_ticks }
 
 pub data BookEntry {
   title: Text = "",
@@ -24,6 +25,10 @@ pub fn entry_for(book: Book) -> BookEntry {
     cue: book.cue,
     own_mark: book.own_mark,
   }
+}
+
+pub fn BookEntry.is_same_as(self, other: BookEntry) -> Bool {
+  self == BookEntry { ..other, themes: @themes } and are_same_ticks(@themes, other.themes)
 }
 
 // The fields that can hold a bad value.

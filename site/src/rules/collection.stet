@@ -87,7 +87,7 @@ pub fn Collection.correct(edit self, seen: Book, corrected: Book) {
     @books == (old @books).map(book => if book.id == seen.id { kept } else { book })
   }
 
-  at = @books.find(seen) else fail BookChanged {}
+  at = @books.find_where(book => book.is_same_as(seen)) else fail BookChanged {}
   book = seen.corrected_to(corrected)
   @refuse_another_like(book)
   @books[at] = book

@@ -327,7 +327,7 @@ pub fn Library.read_again(edit self, seen: Session, may_replace: Bool, today: Da
     @plan.picks.picked().has(pick) or (may_replace and not @stack(today).is_empty())
   }
 
-  if not @sessions.has(seen) { fail NotStacked.session_changed }
+  if not @still_has(seen) { fail NotStacked.session_changed }
   stock = @stock(today)
   picks = Picks.of(seen.books.filter(id => @collection.is_in_use(id)), stock)
   if picks.stack(stock).is_empty() { fail NotStacked.nothing_to_stack }
@@ -595,7 +595,7 @@ pub fn Library.correct_session(edit self, seen: Session, corrected: Session) -> 
     any earlier in old @sessions { earlier.id == session.id }
   }
 
-  if not (@sessions.has(seen) and @collection.has_all(corrected.books)) { return false }
+  if not (@still_has(seen) and @collection.has_all(corrected.books)) { return false }
   came = @still_here(corrected.children)
   @sessions.retain(other => other.id != seen.id)
   @sessions.push(Session { ..corrected, id: seen.id, children: came })

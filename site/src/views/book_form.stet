@@ -122,7 +122,7 @@ view BookForm(title: Str, initial: BookEntry, refusal: Str, on.save: Book, on.cl
       </label>
       if not @bad.is_empty() {
         <p class="danger" role="alert">{@bad.map(field => explain(field)).join(" ")}</p>
-      } else if @sent == @entry and not refusal.is_empty() {
+      } else if @sent is some(sent) and sent.is_same_as(@entry) and not refusal.is_empty() {
         <p class="danger" role="alert">{refusal}</p>
       }
       <footer>

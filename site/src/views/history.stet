@@ -23,7 +23,8 @@ fn row_for(session: Session) -> SessionRow {
     titles: state.collection.find_all(session.books).map(book => state.title_of(book)).join(", "),
     names: came.map(child => state.name_of(child)).join(", "),
     headcount: came.size,
-    session,
+    // This is the session as she sees it, without any child who has left.
+    session: Session { ..session, children: came.map(child => child.id) },
   }
 }
 
