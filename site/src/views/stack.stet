@@ -28,7 +28,7 @@ pub view StackPanel(on.record) {
 }
 
 pub fn stack_size_text(stack: [Book]) -> Text {
-  "{stack.size.with_noun("book", "books")} · {total_minutes(stack)} minutes"
+  "{stack.size.with_noun("book", "books")} · {total_minutes(stack).with_noun("minute", "minutes")}"
 }
 
 view Pile() {
