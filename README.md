@@ -109,7 +109,7 @@ The proofs leave two gaps:
 
 **Checked at run time.** A saved library is checked as it's loaded. If it repeats an id, has one that would be given out again, repeats a title and author, names a book that it lacks, picks a withdrawn one, or breaks a book's or the stack's limits, it's treated as unreadable: it's left alone, and isn't repaired. A part that's missing isn't noticed: a save without its sessions loads with no history, and one without its books gets the sample's.
 
-**Only tested.** That's everything else: all that the page draws and prints, today's date, the messages after **Read these again**, the order of a shelf and how much of it shows, the counts of books that were left out, shelf marks, the figures under *Children*, the names of children and books that are namesakes, the forms with the values that they refuse and the books that they offer, and saving, including with an earlier page's library, full storage, unreadable text or two tabs. Page tests read the shelves, the counts, the tables and the printout back, and compare them with answers worked out by hand.
+**Only tested.** That's everything else: all that the page draws and prints, today's date, the messages after **Read these again**, the order of a shelf and how much of it shows, the counts of books that were left out, shelf marks, the figures under *Children*, the names of children and books that are namesakes, the forms with the values that they refuse, the books that they offer and what they say of a typed title, and saving, including with an earlier page's library, full storage, unreadable text or two tabs. Page tests read the shelves, the counts, the tables and the printout back, and compare them with answers worked out by hand.
 
 ## Other things that you may notice
 
@@ -140,7 +140,7 @@ The proofs leave two gaps:
 
 ## The code
 
-site/src/rules has the rules and the sample, with no vars or views. site/src/state.stet saves the library, and site/src/views draws it. site/src/printer.stet puts printing behind a port, for the tests. saved/ records the layout of what's saved.
+site/src/rules has the rules and the sample, with no vars or views. site/src/state.stet saves the library, and site/src/views draws it. site/src/views/dates.stet writes every day. site/src/printer.stet puts printing behind a port, for the tests. saved/ records the layout of what's saved.
 
 The page uses Stet's look, icons, tabs, dialogs, toasts, MultiSelect, extra/sortable and extra/data_table. It leaves three parts that might have fitted:
 

@@ -1,5 +1,7 @@
 # Reviews
 
+Bugs 1, 3 and 4 below are mended, and so are the missing years. Bug 2 stays, as a limit of the rule on Undo, and the other questions are settled as the page behaves. README.md has the rules.
+
 ## 2027-01-08, of 1ea5278
 
 Two small bugs, and neither loses saved work. Each case below starts from the sample on March 1, 2027, and was seen in the built page in Chromium.
