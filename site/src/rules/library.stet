@@ -131,6 +131,7 @@ pub fn Library.still_here(self, ids: [ChildId]) -> List<ChildId> {
 
 // Whether the session is there, and is as she saw it.
 fn Library.still_has(self, seen: Session) -> Bool {
+  claim result == any session in @sessions { @is_as_seen(session, seen) }
   claim if @sessions.has(seen) { result }
 
   @sessions.any(session => @is_as_seen(session, seen))
