@@ -3,7 +3,7 @@ import test_tabs { BrowserTab, css, open_tab }
 import ./rules/books { Book }
 import ./rules/sample_books { SampleBook, first_books }
 import ./views/helpers {
-  add_books, add_family, enter_book, in_days, numbers_in, owl, saved_library, text_of,
+  add_books, add_family, enter_book, in_days, lend, numbers_in, owl, saved_library, text_of,
 }
 
 with test_tabs
@@ -67,12 +67,7 @@ test "in any list, a double click takes away just one row" {
   set_time_limit(2m)
   tab = open_tab("/")
   add_books(tab, [:rabbit, :bird, :cat, :dog])
-  for book in [SampleBook.bird, :rabbit] {
-    tab.click("About {book.title}")
-    tab.click("Add a loan")
-    tab.click("Save the loan")
-    tab.click("Close")
-  }
+  for book in [SampleBook.bird, :rabbit] { lend(tab, book) }
 
   (opener, buttons, first) = each(
     ("Find books", ".spine button", "Take out Cat Says No"),

@@ -1,7 +1,8 @@
 import test_tabs { BrowserTab, css, open_tab, role }
 import ../rules/book_entry { BookEntry }
 import ./helpers {
-  add_books, enter_book, lend, look_up, saved_library, stacked, take_back, text_of,
+  add_books, begin_book_correction, enter_book, lend, look_up, press_for, saved_library, stacked,
+  take_back, text_of,
 }
 
 with test_tabs
@@ -24,15 +25,6 @@ test "a book can be added from its dialog, which Escape closes" {
   tab.press("escape")
   expect tab.count(css("dialog")) == 0
   expect stacked(tab) == "Come Out, Turtle"
-}
-
-// Presses a button in the book's dialog, by way of the list, and goes back to the shelves.
-fn press_for(tab: BrowserTab, title: Str, button: Str) {
-  _ = look_up(tab, title)
-  tab.click("About {title}")
-  tab.click(button)
-  tab.click("Close")
-  tab.click("Find books")
 }
 
 test "a withdrawn book leaves the shelves and the stack but not the history, and can come back" {
@@ -90,8 +82,7 @@ test "a withdrawn book can't be stacked, suggested or added again" {
 test "a book stays on loan as it's corrected, withdrawn and reinstated" {
   set_time_limit(2m)
   tab = open_tab("/")
-  tab.click("About Do Fish Wear Pajamas?")
-  tab.click("Correct")
+  begin_book_correction(tab, "Do Fish Wear Pajamas?")
   tab.type("Title", "Fish in Pajamas")
   tab.click("Save the book")
   tab.click("Withdraw")
@@ -131,8 +122,7 @@ test "both session forms offer a withdrawn book, and mark it" {
 
 test "a correction that was begun before a withdrawal is refused" {
   (tab, other) = (open_tab("/"), open_tab("/"))
-  tab.click("About Cat Says No")
-  tab.click("Correct")
+  begin_book_correction(tab, "Cat Says No")
   press_for(other, "Cat Says No", "Withdraw")
   before = saved_library(other)
   tab.type("Minutes", "9")

@@ -1,6 +1,7 @@
 import test_tabs { BrowserTab, css, open_tab, role }
 import ./helpers {
-  add_books, enter_book, fill_in_book, look_up, owl, saved_library, stacked, text_of, titles_on,
+  add_books, begin_book_correction, enter_book, enter_loan, fill_in_book, look_up, owl,
+  saved_library, stacked, text_of, titles_on,
 }
 
 with test_tabs
@@ -35,8 +36,7 @@ test "a new book is recorded and lent like the rest" {
   tab.click("Save the session")
   tab.click("About Owl Counts to Three")
   expect text_of(tab, "dialog h3") == "Heard it recently (10)"
-  tab.click("Add a loan")
-  tab.click("Save the loan")
+  enter_loan(tab)
   tab.click("Close")
   expect look_up(tab, "nunez")
     == "Owl Counts to Three Ana Núñez Top shelf Mar 1, 2027 On loan · due Mar 15"
@@ -121,8 +121,7 @@ test "books that share just a title are different books, and are always shown wi
     == "3 min · 10 new · 0 returning | 3 min · 1 new · 9 returning"
   expect tab.is_visible("“{okada}” could use a longer rest.")
   tab.click("About {okada}")
-  tab.click("Add a loan")
-  tab.click("Save the loan")
+  enter_loan(tab)
   tab.click("Close")
   expect text_of(tab, ".set-aside").starts_with("“{okada}” is on loan")
   tab.click("We read these")
@@ -138,16 +137,11 @@ test "books that share just a title are different books, and are always shown wi
   expect text_of(tab, "tbody tr").contains("Mia Chen {okada} 4 times")
 }
 
-fn begin_correction(tab: BrowserTab, title: Str) {
-  tab.click("About {title}")
-  tab.click("Correct")
-}
-
 test "a corrected book keeps its place and its sessions, and the correction shows everywhere" {
   tab = open_tab("/")
   add_books(tab, [:cat])
   tab.click("Books")
-  begin_correction(tab, "Cat Says No")
+  begin_book_correction(tab, "Cat Says No")
   tab.type("Title", "Cat Says Maybe")
   tab.type("Minutes", "19")
   tab.type("Picture size", "Small pictures")
@@ -165,8 +159,8 @@ test "a corrected book keeps its place and its sessions, and the correction show
 
 test "of two tabs that correct the same book, the second is refused" {
   (tab, other) = (open_tab("/"), open_tab("/"))
-  begin_correction(tab, "Do Fish Wear Pajamas?")
-  begin_correction(other, "Do Fish Wear Pajamas?")
+  begin_book_correction(tab, "Do Fish Wear Pajamas?")
+  begin_book_correction(other, "Do Fish Wear Pajamas?")
   tab.type("Minutes", "6")
   tab.click("Save the book")
   other.type("Minutes", "9")
@@ -179,7 +173,7 @@ test "of two tabs that correct the same book, the second is refused" {
 
 test "a correction may respell a book's own title and author, but can't take another's" {
   tab = open_tab("/")
-  begin_correction(tab, "Cat Says No")
+  begin_book_correction(tab, "Cat Says No")
   tab.type("Title", "hop, hop,  flop")
   tab.type("Author", "JUNE ABBOT")
   tab.click("Save the book")
@@ -192,7 +186,7 @@ test "a correction may respell a book's own title and author, but can't take ano
 
 test "a shelf mark that she didn't give follows a corrected author" {
   tab = open_tab("/")
-  begin_correction(tab, "Cat Says No")
+  begin_book_correction(tab, "Cat Says No")
   tab.type("Author", "Lee Wong")
   tab.click(css("dialog label", text: "Feelings"))
   tab.click("Save the book")
@@ -236,9 +230,9 @@ fn press_animals(tab: BrowserTab, times: Int) {
 test "a theme that another tab takes off stops a correction, unless it's put back" {
   (tab, other) = (open_tab("/"), open_tab("/"))
   (presses, minutes, themes, is_refused) = each((2, 5, 2, false), (1, 3, 1, true))
-  begin_correction(tab, "Cat Says No")
+  begin_book_correction(tab, "Cat Says No")
   tab.type("Minutes", "5")
-  begin_correction(other, "Cat Says No")
+  begin_book_correction(other, "Cat Says No")
   press_animals(other, presses)
   other.click("Save the book")
   tab.click("Save the book")

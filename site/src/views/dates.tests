@@ -1,5 +1,5 @@
 import test_tabs { css, open_tab, wait }
-import ./helpers { look_up, text_of }
+import ./helpers { enter_loan, lend, look_up, text_of }
 
 with test_tabs
 
@@ -12,9 +12,7 @@ test "wherever a day is brief, it has its year just if that isn't today's, whate
   expect text_of(tab, ".fields [role=alert]") == "Pick today or later. This is still for {shown}."
   tab.click("About Cat Says No")
   expect tab.texts(css(".listeners li")).has("Theo Feb 22")
-  tab.click("Add a loan")
-  tab.type("Due back", typed)
-  tab.click("Save the loan")
+  enter_loan(tab, due: typed)
   expect text_of(tab, ".lending p").ends_with(" to {shown}.")
   expect text_of(tab, "dialog .loan") == "On loan · due {shown}"
   tab.click("Close")
@@ -41,11 +39,7 @@ test "on a page that's left open, days gain and lose their years as the year tur
 test "a due day's year isn't cut off in the list of books" {
   set_time_limit(2m)
   tab = open_tab("/")
-  tab.click("About Cat Says No")
-  tab.click("Add a loan")
-  tab.type("Due back", "2028-03-25")
-  tab.click("Save the loan")
-  tab.click("Close")
+  lend(tab, :cat, due: "2028-03-25")
   tab.click("Books")
   for width in [320, 360, 490, 770, 1280] {
     tab.resize(width, 740)

@@ -20,10 +20,17 @@ pub fn add_books(tab: BrowserTab, books: [SampleBook]) {
 
 pub fn stacked(tab: BrowserTab) -> Text { text_of(tab, ".spine strong") }
 
-pub fn lend(tab: BrowserTab, book: SampleBook) {
-  tab.click("About {book.title}")
+// Sends the loan form of the book that's open. A day that isn't given stays as the form offers it.
+pub fn enter_loan(tab: BrowserTab, from: Str? = none, due: Str? = none) {
   tab.click("Add a loan")
+  if from is some(day) { tab.type("Out from", day) }
+  if due is some(day) { tab.type("Due back", day) }
   tab.click("Save the loan")
+}
+
+pub fn lend(tab: BrowserTab, book: SampleBook, from: Str? = none, due: Str? = none) {
+  tab.click("About {book.title}")
+  enter_loan(tab, from: from, due: due)
   tab.click("Close")
 }
 
@@ -60,6 +67,20 @@ pub fn look_up(tab: BrowserTab, search: Str) -> Text {
   tab.click("Books")
   tab.type("Title or author", search)
   text_of(tab, "tbody tr")
+}
+
+// Presses a button in the book's dialog, by way of the list, and goes back to the shelves.
+pub fn press_for(tab: BrowserTab, title: Str, button: Str) {
+  _ = look_up(tab, title)
+  tab.click("About {title}")
+  tab.click(button)
+  tab.click("Close")
+  tab.click("Find books")
+}
+
+pub fn begin_book_correction(tab: BrowserTab, title: Str) {
+  tab.click("About {title}")
+  tab.click("Correct")
 }
 
 pub const owl = BookEntry {

@@ -1,6 +1,6 @@
 import test_tabs { css, open_tab, wait }
 import ../rules/sample_books { SampleBook }
-import ./helpers { add_books, in_days, lend, stacked, take_back, text_of }
+import ./helpers { add_books, enter_loan, in_days, lend, stacked, take_back, text_of }
 
 with test_tabs
 
@@ -8,14 +8,11 @@ test "lending a book takes it out of the stack, until it's back" {
   tab = open_tab("/")
   add_books(tab, [:cat, :rabbit])
   tab.click("About Cat Says No")
-  tab.click("Add a loan")
-  tab.click("Save the loan")
+  enter_loan(tab)
   expect text_of(tab, ".lending p") == "On loan from Mar 1 to Mar 15."
   tab.click("Close")
   expect stacked(tab) == "Hop, Hop, Flop"
-  tab.click("About Cat Says No")
-  tab.click("It's back")
-  tab.click("Close")
+  take_back(tab, :cat)
   expect stacked(tab) == "Cat Says No | Hop, Hop, Flop"
   expect text_of(tab, "#book-fish .loan") == "On loan · due Mar 10"
 }
@@ -28,10 +25,7 @@ test "a loan with missing or impossible dates isn't saved" {
     ("{in_days(4)}", in_days(3)),
     ("{in_days(-5)}", in_days(-1)),
   ] {
-    tab.click("Add a loan")
-    tab.type("Out from", from)
-    tab.type("Due back", "{due}")
-    tab.click("Save the loan")
+    enter_loan(tab, from: from, due: "{due}")
     expect tab.is_visible(css(".lending [role=alert]"))
     tab.click("Cancel")
     expect tab.count(css(".lending p")) == 0
@@ -41,9 +35,7 @@ test "a loan with missing or impossible dates isn't saved" {
 test "a book that comes back keeps its later loan" {
   tab = open_tab("/")
   tab.click("About Hop, Hop, Flop")
-  tab.click("Add a loan")
-  tab.type("Due back", "{in_days(0)}")
-  tab.click("Save the loan")
+  enter_loan(tab, due: "{in_days(0)}")
   expect text_of(tab, "dialog .loan") == "On loan · due Mar 1"
   tab.click("It's back")
   expect text_of(tab, ".lending p") == "On loan from Mar 6 to Mar 13."
@@ -54,8 +46,7 @@ test "a book that comes back keeps its later loan" {
 test "a book with two loans at once is out until both have ended" {
   tab = open_tab("/")
   tab.click("About Do Fish Wear Pajamas?")
-  tab.click("Add a loan")
-  tab.click("Save the loan")
+  enter_loan(tab)
   expect text_of(tab, "dialog .loan") == "On loan · due Mar 15"
   tab.click(css(".lending .row:nth-child(2) button"))
   expect text_of(tab, "dialog .loan") == "On loan · due Mar 10"
@@ -65,25 +56,21 @@ test "an overdue book stays out of the stack until it's back" {
   tab = open_tab("/")
   add_books(tab, [:bird, :cat])
   tab.click("About Little Bird, Big Wind")
-  tab.click("Add a loan")
-  tab.click("Save the loan")
+  enter_loan(tab)
   tab.close()
   wait(24h * 15)
   later = open_tab("/")
   later.type("Day", "{in_days(each(0, 7))}")
   expect stacked(later) == "Cat Says No"
   expect text_of(later, "#book-bird .loan") == "Overdue · due Mar 15"
-  later.click("About Little Bird, Big Wind")
-  later.click("It's back")
-  later.click("Close")
+  take_back(later, :bird)
   expect stacked(later) == "Little Bird, Big Wind | Cat Says No"
 }
 
 test "a double click or Enter cancels one loan, and not the next as well" {
   tab = open_tab("/")
   tab.click("About Hop, Hop, Flop")
-  tab.click("Add a loan")
-  tab.click("Save the loan")
+  enter_loan(tab)
   if each(true, false) {
     tab.double_click("Cancel the loan")
   } else {
@@ -110,10 +97,7 @@ test "taking a book back leaves out another that was lent for the same days" {
 test "a loan for later keeps those that are due before it begins" {
   tab = open_tab("/")
   tab.click("About Cat Says No")
-  tab.click("Add a loan")
-  tab.type("Out from", "2027-03-20")
-  tab.type("Due back", "2027-03-27")
-  tab.click("Save the loan")
+  enter_loan(tab, from: "2027-03-20", due: "2027-03-27")
   expect text_of(tab, ".lending p") == "On loan from Mar 20 to Mar 27."
   tab.click("Close")
   expect text_of(tab, "#book-fish .loan") == "On loan · due Mar 10"
@@ -136,10 +120,7 @@ test "a loan gives both its years if either isn't this one" {
     (:cat, "2026-12-31", "2027-03-15", "Dec 31, 2026 to Mar 15, 2027", "On loan · due Mar 15"),
   )
   tab.click("About {book.title}")
-  tab.click("Add a loan")
-  tab.type("Out from", from)
-  tab.type("Due back", due)
-  tab.click("Save the loan")
+  enter_loan(tab, from: from, due: due)
   expect text_of(tab, ".lending p") == "On loan from {dates}."
   tab.click("Close")
   expect text_of(tab, "#book-{book.name} .action") == card

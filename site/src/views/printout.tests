@@ -1,7 +1,7 @@
 import test_tabs { css, open_tab }
 import ../printer { Printer }
 import ../rules/sample_books { SampleBook }
-import ./helpers { add_books, in_days, stacked, text_of }
+import ./helpers { add_books, begin_book_correction, in_days, stacked, text_of }
 
 with test_tabs
 
@@ -53,8 +53,7 @@ test "the button prints once, and leaves the stack to be recorded" with Printer 
 
 test "a stack of one minute says so, on the page and on paper" {
   tab = open_tab("/")
-  tab.click("About Cat Says No")
-  tab.click("Correct")
+  begin_book_correction(tab, "Cat Says No")
   tab.type("Minutes", "1")
   tab.click("Save the book")
   tab.click("Close")

@@ -4,7 +4,9 @@ import ../rules/helpers as rules { id_for, ids_for }
 import ../rules/library { Plan }
 import ../rules/loans { Loan }
 import ../rules/sample_books { SampleBook }
-import ./helpers { add_books, in_days, lend, saved_library, stacked, text_of }
+import ./helpers {
+  add_books, begin_book_correction, in_days, lend, press_for, saved_library, stacked, text_of,
+}
 
 with test_tabs
 
@@ -102,8 +104,7 @@ test "the stack is rearranged and recorded like any other, and the old session s
 
 test "a corrected session gives its books as they are now, however long they take" {
   tab = open_tab("/")
-  tab.click("About Cat Says No")
-  tab.click("Correct")
+  begin_book_correction(tab, "Cat Says No")
   tab.type("Title", "Cat Says Maybe")
   tab.type("Minutes", "19")
   tab.click("Save the book")
@@ -155,12 +156,6 @@ test "she's asked about a pick that's set aside, or that this tab slept through"
   expect stacked(tab) == feb_22 and tab.count(css(".set-aside")) == 0
 }
 
-fn withdraw(tab: BrowserTab, book: SampleBook) {
-  tab.click("About {book.title}")
-  tab.click("Withdraw")
-  tab.click("Close")
-}
-
 // Puts a session of those books in the history, on February 28.
 fn add_session(tab: BrowserTab, books: [SampleBook]) {
   var library = saved_library(tab)
@@ -183,7 +178,7 @@ test "books that another tab withdraws or lends while the question is open are l
   (tab, other) = (open_tab("/"), open_tab("/"))
   add_books(tab, [:bird])
   read_again(tab, "Feb 22, 2027")
-  withdraw(other, :cat)
+  press_for(other, "Cat Says No", "Withdraw")
   lend(other, :dog)
   tab.click(agree)
   expect message(tab)
@@ -209,7 +204,7 @@ test "a long session gives its first five books that can be read, and says what'
 test "if none of a session's books can be read, nothing is asked or changed, and she's told why" {
   tab = open_tab("/")
   add_books(tab, [:bird])
-  withdraw(tab, :cat)
+  press_for(tab, "Cat Says No", "Withdraw")
   add_session(tab, [:cat, :moon])
   before = saved_library(tab)
   read_again(tab, "Feb 28, 2027")

@@ -115,10 +115,7 @@ test "two tabs that have the form open at once each record a session of their ow
 test "a pick that was set aside for a loan isn't recorded as read unless she says so" {
   tab = open_tab("/")
   add_books(tab, [:turtle, :bird])
-  tab.click("About Come Out, Turtle")
-  tab.click("Add a loan")
-  tab.click("Save the loan")
-  tab.click("Close")
+  lend(tab, :turtle)
   tab.click("We read these")
   tab.click("Save the session")
   expect text_of(tab, "#book-bird .tally") == "0 new · 10 returning"
