@@ -1,16 +1,17 @@
-import json
 import test_tabs { BrowserTab, css, open_tab }
 import ./rules/books { Book }
+import ./rules/helpers as rules { today }
 import ./rules/sample_books { SampleBook, first_books }
 import ./views/helpers {
-  add_books, add_family, enter_book, in_days, lend, numbers_in, owl, saved_library, text_of,
+  add_books, add_family, change_elsewhere, enter_book, lend, numbers_in, open_saved_tab, owl,
+  replace_library, saved_library, storage_key, text_of,
 }
 
 with test_tabs
 
 test "saved text that can't be read gives way to the sample" {
   tab = open_tab("/")
-  tab.store(:local, "story-hour", "not a library")
+  tab.store(:local, storage_key, "not a library")
   tab.reload()
   expect tab.texts(css(".headcount")) == ["10 children expected"]
   expect tab.has_text(css(".alert"), "couldn't be read")
@@ -22,8 +23,7 @@ test "starting over asks first" {
   tab.click("Start over")
   tab.click("Cancel")
   expect tab.texts(css(".headcount")) == ["15 children expected"]
-  tab.click("Start over")
-  tab.click("Replace them")
+  replace_library(tab, :sample)
   expect tab.texts(css(".headcount")) == ["10 children expected"]
 }
 
@@ -84,11 +84,6 @@ test "in any list, a double click takes away just one row" {
   expect tab.count(css(buttons)) == before - 1
 }
 
-fn begin_again(tab: BrowserTab, start: Start) {
-  tab.click(if start == :sample { "Start over" } else { "Start empty" })
-  tab.click(if start == :sample { "Replace them" } else { "Remove them" })
-}
-
 test "either start warns that her books will go, and a no changes nothing" {
   tab = open_tab("/")
   tab.click("Everyone")
@@ -105,7 +100,7 @@ test "starting empty leaves nothing, even to undo, and starting over brings back
   add_books(tab, [:bird])
   tab.click("Past sessions")
   tab.click("Delete Feb 22, 2027")
-  begin_again(tab, :empty)
+  replace_library(tab, :empty)
   tab.click("Undo")
   expect text_of(tab, ".toast").contains("the library has started over")
   tab.reload()
@@ -117,7 +112,7 @@ test "starting empty leaves nothing, even to undo, and starting over brings back
   tab.click("Find books")
   add_family(tab, "Ng", "Bo")
   expect text_of(tab, ".shelf :is(.title, .tally)") == "Owl Counts to Three | 1 new · 0 returning"
-  begin_again(tab, :sample)
+  replace_library(tab, :sample)
   sample = saved_library(tab)
   expect sample.collection.books.size == 42 and sample.sessions.size == 12
   for i, book in sample.collection.books { expect book == Book { ..first_books[i], id: book.id } }
@@ -126,7 +121,7 @@ test "starting empty leaves nothing, even to undo, and starting over brings back
 test "in an empty library, each screen says what to do first" {
   set_time_limit(2m)
   tab = open_tab("/")
-  begin_again(tab, :empty)
+  replace_library(tab, :empty)
   expect says(tab, :planner, "Add your first book") and says(tab, :history, "Add your first book")
   expect says(tab, :children, "Add a family to begin.")
     and says(tab, :catalog, "Add a book to begin.")
@@ -147,7 +142,7 @@ test "the footer calls the library made up only while none of it is her own" {
   tab = open_tab("/")
   tab.click("Everyone")
   expect text_of(tab, ".app > footer").contains("made up")
-  each(enter_book(tab, owl), add_family(tab, "Chen", "Bo"), begin_again(tab, :empty))
+  each(enter_book(tab, owl), add_family(tab, "Chen", "Bo"), replace_library(tab, :empty))
   expect text_of(tab, ".app > footer")
     == "Your changes stay in this browser. Start over · Start empty"
 }
@@ -160,12 +155,10 @@ test "no form that was left open saves a book that went, even in a tab that slep
     (["About Cat Says No", "Add a loan"], "Save the loan", "That book has gone"),
     (["About Cat Says No", "Withdraw"], "Reinstate", "That book has gone"),
   )
-  tab = open_tab("/")
-  tab.click("Kim")
+  tab = open_saved_tab()
   for step in opening { tab.click(step) }
-  var library = saved_library(tab)
-  each(library.clear(), sample.start_over(edit library, in_days(0)))
-  tab.store(:local, "story-hour", json.encode(library), is_heard: false)
+  change_elsewhere(tab, it => each(it.clear(), sample.start_over(edit it, today)), is_asleep: true)
+  before = saved_library(tab)
   tab.click(saving)
-  expect saved_library(tab) == library and tab.has_text(css("body"), reason)
+  expect saved_library(tab) == before and tab.has_text(css("body"), reason)
 }

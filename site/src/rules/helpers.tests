@@ -6,7 +6,8 @@ import ./loans { Loan, Stock }
 import ./sample_books { SampleBook }
 import ./sessions { Session }
 
-pub const today = Date { year: 2027, month: 1, day: 8 }
+// This is the day on which the simulated browser starts, so the page tests count from it too.
+pub const today = Date { year: 2027, month: 3, day: 1 }
 
 pub fn in_days(count: Int) -> Date { today.plus_days(count) else panic("no such day") }
 

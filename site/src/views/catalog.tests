@@ -1,5 +1,6 @@
 import test_tabs { css, open_tab }
-import ./helpers { in_days, lend, look_up, take_back, text_of }
+import ../rules/helpers as rules { in_days }
+import ./helpers { lend, look_up, take_back, text_of }
 
 with test_tabs
 

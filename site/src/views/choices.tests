@@ -1,6 +1,7 @@
 import test_tabs { css, open_blank_tab, open_tab, wait }
+import ../rules/helpers as rules { in_days }
 import ../rules/listeners { Shelf }
-import ./helpers { in_days, numbers_in, text_of, titles_on }
+import ./helpers { numbers_in, text_of, titles_on }
 
 with test_tabs
 

@@ -1,18 +1,16 @@
 import json
-import test_tabs { BrowserTab, css }
-import time { Date }
+import test_tabs { BrowserTab, css, open_tab }
 import ../rules/book_entry { BookEntry }
 import ../rules/library { Library }
 import ../rules/listeners { Shelf }
 import ../rules/sample_books { SampleBook }
+import ../state { Start }
+
+pub const storage_key = "story-hour"
 
 pub fn text_of(tab: BrowserTab, selector: Str) -> Text { tab.texts(css(selector)).join(" | ") }
 
 pub fn titles_on(tab: BrowserTab, shelf: Shelf) -> Text { text_of(tab, ".is-{shelf.name} .title") }
-
-pub fn in_days(count: Int) -> Date {
-  time.date(Clock.now()).plus_days(count) else panic("no such day")
-}
 
 pub fn add_books(tab: BrowserTab, books: [SampleBook]) {
   for book in books { tab.click("Add to stack: {book.title}") }
@@ -58,8 +56,29 @@ pub fn add_family(tab: BrowserTab, name: Str, child: Str) {
 }
 
 pub fn saved_library(tab: BrowserTab) -> Library {
-  text = tab.stored(:local, "story-hour") else panic("nothing is saved")
+  text = tab.stored(:local, storage_key) else panic("nothing is saved")
   json.decode_saved<Library>(text)
+}
+
+// The page saves nothing until its first change, so this unticks the Kims. That leaves nine
+// children expected, and a saved library for a test to read or change.
+pub fn open_saved_tab() -> BrowserTab {
+  tab = open_tab("/")
+  tab.click("Kim")
+  tab
+}
+
+// Changes the saved library as another tab would. A tab that's asleep doesn't hear of it.
+pub fn change_elsewhere(tab: BrowserTab, change: fn(edit Library), is_asleep: Bool = false) {
+  var library = saved_library(tab)
+  change(edit library)
+  tab.store(:local, storage_key, json.encode(library), is_heard: not is_asleep)
+}
+
+// Presses Start over or Start empty, and agrees.
+pub fn replace_library(tab: BrowserTab, start: Start) {
+  tab.click(if start == :sample { "Start over" } else { "Start empty" })
+  tab.click(if start == :sample { "Replace them" } else { "Remove them" })
 }
 
 // Goes to the list of books, and returns the rows that a search finds.

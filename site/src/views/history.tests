@@ -1,7 +1,7 @@
 import json
 import test_tabs { BoundingBox, css, open_tab, role }
 import ../rules/helpers as rules { ids_for }
-import ./helpers { record, saved_library, text_of }
+import ./helpers { open_saved_tab, record, replace_library, saved_library, storage_key, text_of }
 
 with test_tabs
 
@@ -61,8 +61,7 @@ test "an Undo after starting over replaces no session, and gives nobody another'
   record(tab, [:bird])
   tab.click("Past sessions")
   tab.click("Delete Mar 1, 2027")
-  tab.click("Start over")
-  tab.click("Replace them")
+  replace_library(tab, :sample)
   tab.click("Find books")
   record(tab, [:turtle])
   tab.click("Undo")
@@ -110,7 +109,7 @@ test "an Undo doesn't write over a session that's there again" {
   tab.click("Delete Feb 22, 2027")
 
   // Clearing the storage brings the sample's sessions back.
-  tab.store(:local, "story-hour", none)
+  tab.store(:local, storage_key, none)
   tab.click("Correct Feb 22, 2027")
   tab.click("Mia came")
   tab.click("Save the session")
@@ -123,8 +122,7 @@ test "an Undo from before starting over, in either tab, adds no session and says
   actor = if each(true, false) { tab } else { open_tab("/") }
   tab.click("Past sessions")
   tab.click("Delete Feb 22, 2027")
-  actor.click("Start over")
-  actor.click("Replace them")
+  replace_library(actor, :sample)
   tab.click("Undo")
   expect tab.count(css("tbody tr")) == 12
   on_that_day = saved_library(tab).sessions.filter(session => "{session.day}" == "2027-02-22")
@@ -221,12 +219,13 @@ test "another tab's order of ticks doesn't stop a correction, but its order of b
 // An old save may have a child who has left on a register, until that session is next saved.
 test "a child who had already left is no change to a session, but one who leaves meanwhile is" {
   set_time_limit(2m)
-  (tab, other) = (open_tab("/"), open_tab("/"))
-  tab.click("Kim")
+  (tab, other) = (open_saved_tab(), open_tab("/"))
+
+  // No method of the library can put such a child there, so its saved text is edited.
   library = saved_library(tab)
   register = json.encode(library.sessions[11].children)
   with_leaver = register.replace("]", ",{library.families[0].id}]")
-  tab.store(:local, "story-hour", json.encode(library).replace(register, with_leaver))
+  tab.store(:local, storage_key, json.encode(library).replace(register, with_leaver))
   other.reload()
   tab.click("Past sessions")
   tab.click("Correct Feb 22, 2027")

@@ -1,6 +1,7 @@
 import test_tabs { css, open_tab, wait }
+import ../rules/helpers as rules { in_days, today }
 import ../rules/sample_books { SampleBook }
-import ./helpers { add_books, enter_loan, in_days, lend, stacked, take_back, text_of }
+import ./helpers { add_books, enter_loan, lend, stacked, take_back, text_of }
 
 with test_tabs
 
@@ -35,7 +36,7 @@ test "a loan with missing or impossible dates isn't saved" {
 test "a book that comes back keeps its later loan" {
   tab = open_tab("/")
   tab.click("About Hop, Hop, Flop")
-  enter_loan(tab, due: "{in_days(0)}")
+  enter_loan(tab, due: "{today}")
   expect text_of(tab, "dialog .loan") == "On loan · due Mar 1"
   tab.click("It's back")
   expect text_of(tab, ".lending p") == "On loan from Mar 6 to Mar 13."
@@ -60,7 +61,7 @@ test "an overdue book stays out of the stack until it's back" {
   tab.close()
   wait(24h * 15)
   later = open_tab("/")
-  later.type("Day", "{in_days(each(0, 7))}")
+  later.type("Day", "{in_days(each(15, 22))}")
   expect stacked(later) == "Cat Says No"
   expect text_of(later, "#book-bird .loan") == "Overdue · due Mar 15"
   take_back(later, :bird)

@@ -1,7 +1,8 @@
 import test_tabs { css, open_tab }
 import ../printer { Printer }
+import ../rules/helpers as rules { in_days }
 import ../rules/sample_books { SampleBook }
-import ./helpers { add_books, begin_book_correction, in_days, stacked, text_of }
+import ./helpers { add_books, begin_book_correction, stacked, text_of }
 
 with test_tabs
 

@@ -1,11 +1,11 @@
-import json
 import test_tabs { BrowserTab, css, open_tab, wait }
-import ../rules/helpers as rules { id_for, ids_for }
+import ../rules/helpers as rules { id_for, ids_for, in_days, today }
 import ../rules/library { Plan }
 import ../rules/loans { Loan }
 import ../rules/sample_books { SampleBook }
 import ./helpers {
-  add_books, begin_book_correction, in_days, lend, press_for, saved_library, stacked, text_of,
+  add_books, begin_book_correction, change_elsewhere, lend, open_saved_tab, press_for,
+  saved_library, stacked, text_of,
 }
 
 with test_tabs
@@ -140,15 +140,12 @@ test "a session that's deleted or corrected while the question is open isn't sta
 }
 
 test "she's asked about a pick that's set aside, or that this tab slept through" {
-  tab = open_tab("/")
+  tab = open_saved_tab()
   if each(true, false) {
     add_books(tab, [:bird])
     lend(tab, :bird)
   } else {
-    tab.click("Kim")
-    var library = saved_library(tab)
-    library.add_to_stack(id_for(:bird), in_days(0))
-    tab.store(:local, "story-hour", json.encode(library), is_heard: false)
+    change_elsewhere(tab, it => it.add_to_stack(id_for(:bird), today), is_asleep: true)
   }
 
   read_again(tab, "Feb 22, 2027")
@@ -158,9 +155,7 @@ test "she's asked about a pick that's set aside, or that this tab slept through"
 
 // Puts a session of those books in the history, on February 28.
 fn add_session(tab: BrowserTab, books: [SampleBook]) {
-  var library = saved_library(tab)
-  library.add_session(in_days(-1), ids_for(books), [library.children()[0].id])
-  tab.store(:local, "story-hour", json.encode(library))
+  change_elsewhere(tab, it => it.add_session(in_days(-1), ids_for(books), [it.children()[0].id]))
 }
 
 test "a book that's on loan on the planned day is named and set aside, and returns in its place" {
@@ -187,8 +182,7 @@ test "books that another tab withdraws or lends while the question is open are l
 }
 
 test "a long session gives its first five books that can be read, and says what's left over" {
-  tab = open_tab("/")
-  tab.click("Kim")
+  tab = open_saved_tab()
   (more, left_over): (List<SampleBook>, Str) = each(
     ([:star, :star], "“Ten Tired Stars” is"),
     ([:star, :soup, :snow, :van, :boat, :leaf], "6 books are"),
@@ -215,12 +209,10 @@ test "if none of a session's books can be read, nothing is asked or changed, and
 }
 
 test "the message goes by a loan that this tab slept through" {
-  tab = open_tab("/")
-  tab.click("Kim")
+  tab = open_saved_tab()
   add_session(tab, [:cat])
-  var library = saved_library(tab)
-  library.add_loan(Loan { book: id_for(:cat), from: in_days(0), due: in_days(1) })
-  tab.store(:local, "story-hour", json.encode(library), is_heard: false)
+  loan = Loan { book: id_for(:cat), from: today, due: in_days(1) }
+  change_elsewhere(tab, it => it.add_loan(loan), is_asleep: true)
   read_again(tab, "Feb 28, 2027")
   expect message(tab).ends_with("as it was. “Cat Says No” is on loan on Mar 1.")
 }

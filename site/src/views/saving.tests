@@ -1,9 +1,11 @@
-import json
 import test_tabs { BrowserTab, css, open_blank_tab, open_tab, wait }
+import ../rules/helpers as rules { id_for, today }
 import ../rules/loans { Loan }
 import ../rules/sample { sample_library }
-import ../rules/sample_books { SampleBook }
-import ./helpers { add_books, add_family, in_days, record, saved_library, stacked, text_of }
+import ./helpers {
+  add_books, add_family, change_elsewhere, record, replace_library, saved_library, stacked,
+  storage_key, text_of,
+}
 
 with test_tabs
 
@@ -64,7 +66,7 @@ const damaged = `{"families":[{"id":1,"name":"Díaz"`
 
 fn open_damaged() -> BrowserTab {
   tab = open_blank_tab()
-  tab.store(:local, "story-hour", damaged)
+  tab.store(:local, storage_key, damaged)
   tab.visit("/")
   tab
 }
@@ -80,7 +82,7 @@ test "text that can't be read is left alone while the sample is used, and can be
   expect tab.downloads().map(file => file.text()) == [damaged]
   tab.reload()
   expect tab.browser_messages() == ["Leave site?"]
-  expect tab.stored(:local, "story-hour") == damaged
+  expect tab.stored(:local, storage_key) == damaged
 }
 
 test "text that can't be read is replaced only after a yes, and then saving resumes" {
@@ -88,7 +90,7 @@ test "text that can't be read is replaced only after a yes, and then saving resu
   tab.click("Everyone")
   tab.click("Replace it")
   tab.click("Cancel")
-  expect tab.stored(:local, "story-hour") == damaged
+  expect tab.stored(:local, storage_key) == damaged
   tab.click("Replace it")
   tab.click("Replace them")
   record(tab, [:bird])
@@ -99,9 +101,9 @@ test "text that can't be read is replaced only after a yes, and then saving resu
 test "an open tab doesn't write over text that it can't read, even if it slept through that" {
   tab = open_tab("/")
   tab.click("No one")
-  tab.store(:local, "story-hour", damaged, is_heard: each(true, false))
+  tab.store(:local, storage_key, damaged, is_heard: each(true, false))
   tab.click("Everyone")
-  expect tab.stored(:local, "story-hour") == damaged
+  expect tab.stored(:local, storage_key) == damaged
   expect text_of(tab, ".saving").starts_with("What was saved here couldn't be read")
 }
 
@@ -111,7 +113,7 @@ test "a replacement that finds the storage full says so, and can be tried again"
   tab.click("Replace it")
   tab.click("Replace them")
   expect text_of(tab, ".saving").contains("Replacing it failed")
-  expect tab.stored(:local, "story-hour") == damaged
+  expect tab.stored(:local, storage_key) == damaged
   tab.set_storage_full(false)
   tab.click("Replace it")
   tab.click("Replace them")
@@ -143,20 +145,17 @@ type Ending = started_over | cleared | cleared_and_started_over | damaged_and_re
 fn end_library(tab: BrowserTab, actor: BrowserTab, ending: Ending) {
   match ending {
     :started_over => {}
-    :cleared | :cleared_and_started_over => tab.store(:local, "story-hour", none)
-    :damaged_and_replaced => tab.store(:local, "story-hour", damaged)
+    :cleared | :cleared_and_started_over => tab.store(:local, storage_key, none)
+    :damaged_and_replaced => tab.store(:local, storage_key, damaged)
   }
 
-  if ending != :cleared {
-    actor.click("Start over")
-    actor.click("Replace them")
-  }
+  if ending != :cleared { replace_library(actor, :sample) }
 }
 
 fn expect_undo_to_be_refused(tab: BrowserTab) {
-  saved = tab.stored(:local, "story-hour")
+  saved = tab.stored(:local, storage_key)
   tab.click("Undo")
-  expect tab.stored(:local, "story-hour") == saved
+  expect tab.stored(:local, storage_key) == saved
   expect tab.count(css("tbody tr")) == 12
   expect text_of(tab, ".toast").contains("the library has started over")
 }
@@ -181,17 +180,17 @@ test "an Undo from before starting over changes nothing, even if that was missed
   record(tab, [:bird])
   tab.click("Past sessions")
   tab.click("Delete Mar 1, 2027")
-  before = tab.stored(:local, "story-hour")
+  before = tab.stored(:local, storage_key)
   tab.set_storage_full(mishap == :not_saved)
   end_library(tab, tab, :started_over)
   match mishap {
     :slept_through => {
-      after = tab.stored(:local, "story-hour")
-      tab.store(:local, "story-hour", before)
-      tab.store(:local, "story-hour", after, is_heard: false)
+      after = tab.stored(:local, storage_key)
+      tab.store(:local, storage_key, before)
+      tab.store(:local, storage_key, after, is_heard: false)
     }
     :not_saved => {}
-    :cleared_afterward => tab.store(:local, "story-hour", none)
+    :cleared_afterward => tab.store(:local, storage_key, none)
   }
 
   expect_undo_to_be_refused(tab)
@@ -222,10 +221,9 @@ test "however a library ends, and in whichever tab, the next shares no new id wi
 test "a tab that slept through a loan takes the book out of its stack as it's shown again" {
   tab = open_tab("/")
   add_books(tab, [:bird, :cat])
-  var library = saved_library(tab)
-  library.add_loan(Loan { ..library.loans[0], book: SampleBook.bird.first_id() })
+  loan = Loan { ..saved_library(tab).loans[0], book: id_for(:bird) }
   tab.hide()
-  tab.store(:local, "story-hour", json.encode(library), is_heard: false)
+  change_elsewhere(tab, it => it.add_loan(loan), is_asleep: true)
   tab.show()
   expect stacked(tab) == "Cat Says No"
 }
@@ -245,14 +243,14 @@ const before_own_books: [u8] = embed "golden/before_own_books.json"
 
 test "a library that was saved before books could be added loses nothing, then or when it's saved" {
   tab = open_blank_tab()
-  tab.store(:local, "story-hour", before_own_books.utf8_lossy())
+  tab.store(:local, storage_key, before_own_books.utf8_lossy())
   tab.visit("/")
   for _ in 0..2 {
     expect tab.count(css(".saving")) == 0
     library = saved_library(tab)
     expect library.collection.books.size == 42 and library.sessions.size == 13
-    expect library.sessions[..12] == sample_library(in_days(0)).sessions
-    expect library.loans[..5] == sample_library(in_days(0)).loans
+    expect library.sessions[..12] == sample_library(today).sessions
+    expect library.loans[..5] == sample_library(today).loans
     expect stacked(tab) == "Little Bird, Big Wind"
     expect text_of(tab, "#book-turtle .loan") == "On loan · due Mar 15"
     expect text_of(tab, "#book-rabbit .tally") == heard
@@ -260,20 +258,18 @@ test "a library that was saved before books could be added loses nothing, then o
     tab.reload()
   }
 
-  expect tab.stored(:local, "story-hour") != before_own_books.utf8_lossy()
+  expect tab.stored(:local, storage_key) != before_own_books.utf8_lossy()
 }
 
 test "starting empty replaces text that can't be read, and says so if the storage is full" {
   tab = open_damaged()
   tab.set_storage_full(true)
-  tab.click("Start empty")
-  tab.click("Remove them")
+  replace_library(tab, :empty)
   expect text_of(tab, ".saving").contains("Replacing it failed")
-  expect tab.stored(:local, "story-hour") == damaged
+  expect tab.stored(:local, storage_key) == damaged
   expect text_of(tab, ".headcount") == "0 children expected"
   expect not text_of(tab, ".saving").contains("sample")
   tab.set_storage_full(false)
-  tab.click("Start empty")
-  tab.click("Remove them")
+  replace_library(tab, :empty)
   expect tab.count(css(".saving")) == 0 and saved_library(tab).collection.books.is_empty()
 }

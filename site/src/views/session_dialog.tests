@@ -1,10 +1,10 @@
-import json
 import test_tabs { BrowserTab, css, in_row, open_tab, role }
 import ../rules/book_entry { BookEntry }
-import ../rules/helpers as rules { ids_for }
+import ../rules/helpers as rules { ids_for, in_days, today }
 import ../rules/sample_books { SampleBook }
 import ./helpers {
-  add_books, enter_book, in_days, lend, owl, saved_library, stacked, take_back, text_of, titles_on,
+  add_books, change_elsewhere, enter_book, lend, open_saved_tab, owl, replace_library,
+  saved_library, stacked, take_back, text_of, titles_on,
 }
 
 with test_tabs
@@ -90,8 +90,7 @@ test "a form whose books and children have all gone, by another tab's doing, rec
   (tab, other) = (open_tab("/"), open_tab("/"))
   add_books(tab, [:bird])
   tab.click("We read these")
-  other.click("Start over")
-  other.click("Replace them")
+  replace_library(other, :sample)
   tab.click("Save the session")
   expect text_of(tab, "form > [role=alert]") == "Add at least one book."
   tab.type("Books read", "turtle")
@@ -324,8 +323,7 @@ test "a title that's already on either form is called that, and doesn't stop the
 }
 
 test "text that matches no book, or one that isn't on the form, stops the save" {
-  tab = open_tab("/")
-  tab.click("Kim")
+  tab = open_saved_tab()
   before = saved_library(tab)
   tab.click("Past sessions")
   tab.click("Correct Feb 22, 2027")
@@ -341,13 +339,13 @@ test "text that matches no book, or one that isn't on the form, stops the save" 
 
 test "whatever is typed, either form says what's true of it, and stops just if a book may be missing" {
   set_time_limit(5m)
-  tab = open_tab("/")
-  tab.click("Kim")
+  tab = open_saved_tab()
   on_form = [SampleBook.bird, :boat, :cat, :bus, :apple]
-  var library = saved_library(tab)
-  library.add_session(in_days(0), ids_for(on_form), [])
-  for book in ids_for(on_form) { library.add_to_stack(book, in_days(0)) }
-  tab.store(:local, "story-hour", json.encode(library))
+  change_elsewhere(tab, it => {
+    it.add_session(today, ids_for(on_form), [])
+    for book in ids_for(on_form) { it.add_to_stack(book, today) }
+  })
+
   for step in each(["We read these"], ["Past sessions", "Correct Mar 1, 2027"]) { tab.click(step) }
 
   // A save that gets past the typed text stops at this day, so the form stays open for the next.

@@ -3,8 +3,9 @@ import json
 import test_tabs { css, open_blank_tab, open_tab }
 import ../rules/books { Book }
 import ../rules/families { Child, ChildId, Family }
+import ../rules/helpers as rules { in_days }
 import ../rules/sample_books { SampleBook }
-import ./helpers { add_books, in_days, stacked, text_of, titles_on }
+import ./helpers { add_books, stacked, storage_key, text_of, titles_on }
 
 with test_tabs
 
@@ -125,7 +126,7 @@ fn large_library() -> Text {
 test "a library of a thousand books is shelved and suggested from" {
   set_time_limit(2m)
   tab = open_blank_tab()
-  tab.store(:local, "story-hour", large_library())
+  tab.store(:local, storage_key, large_library())
   tab.visit("/")
   tab.click(css(".rug li:first-child input"))
   expect text_of(tab, ".shelf .count") == "100 books | 891 books | 9 books"
@@ -139,7 +140,7 @@ test "in that library, even a session of every book can be read again" {
   set_time_limit(2m)
   tab = open_blank_tab()
   every_book = json.encode(List.filled_by(1000, i => i))
-  tab.store(:local, "story-hour", large_library().replace("[0,1,2]", every_book))
+  tab.store(:local, storage_key, large_library().replace("[0,1,2]", every_book))
   tab.visit("/")
   tab.click("Past sessions")
   tab.click(css("tbody tr:first-child .read-again"))

@@ -1,5 +1,6 @@
 import test_tabs { css, open_tab, wait }
-import ./helpers { add_books, in_days, stacked, text_of }
+import ../rules/helpers as rules { in_days }
+import ./helpers { add_books, stacked, text_of }
 
 with test_tabs
 
