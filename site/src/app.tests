@@ -3,8 +3,8 @@ import ./rules/books { Book }
 import ./rules/helpers as rules { today }
 import ./rules/sample_books { SampleBook, first_books }
 import ./views/helpers {
-  add_books, add_family, change_elsewhere, enter_book, lend, numbers_in, open_saved_tab, owl,
-  replace_library, saved_library, storage_key, text_of,
+  add_books, add_family, change_elsewhere, delete_session, enter_book, lend, numbers_in,
+  open_saved_tab, owl, replace_library, saved_library, storage_key, text_of,
 }
 
 with test_tabs
@@ -98,8 +98,7 @@ test "starting empty leaves nothing, even to undo, and starting over brings back
   set_time_limit(2m)
   tab = open_tab("/")
   add_books(tab, [:bird])
-  tab.click("Past sessions")
-  tab.click("Delete Feb 22, 2027")
+  delete_session(tab, "Feb 22, 2027")
   replace_library(tab, :empty)
   tab.click("Undo")
   expect text_of(tab, ".toast").contains("the library has started over")

@@ -1,8 +1,8 @@
 import test_tabs { BrowserTab, css, open_tab, role }
 import ../rules/book_entry { BookEntry }
 import ./helpers {
-  add_books, begin_book_correction, enter_book, lend, look_up, press_for, saved_library, stacked,
-  take_back, text_of,
+  add_books, begin_book_correction, begin_session_correction, enter_book, form_alert, lend, look_up,
+  press_for, saved_library, stacked, take_back, text_of,
 }
 
 with test_tabs
@@ -75,7 +75,7 @@ test "a withdrawn book can't be stacked, suggested or added again" {
     chances: "0",
   })
 
-  expect text_of(tab, "form > [role=alert]")
+  expect form_alert(tab)
     == "You already have “Hop, Hop, Flop” by June Abbot. It's withdrawn, and you can reinstate it."
 }
 
@@ -127,7 +127,7 @@ test "a correction that was begun before a withdrawal is refused" {
   before = saved_library(other)
   tab.type("Minutes", "9")
   tab.click("Save the book")
-  expect text_of(tab, "form > [role=alert]").starts_with("This book was changed")
+  expect form_alert(tab).starts_with("This book was changed")
   expect saved_library(tab) == before
 }
 
@@ -140,8 +140,7 @@ test "the focus stays in the dialog when Withdraw gives way to Reinstate" {
 
 test "a hearing gives its year unless it was this year" {
   tab = open_tab("/")
-  tab.click("Past sessions")
-  tab.click("Correct Feb 22, 2027")
+  begin_session_correction(tab, "Feb 22, 2027")
   tab.type("Held on", "2026-02-22")
   tab.click("Save the session")
   tab.click("Find books")

@@ -1,12 +1,10 @@
 import test_tabs { BrowserTab, css, open_tab, role }
 import ./helpers {
-  add_books, begin_book_correction, enter_book, enter_loan, fill_in_book, look_up, owl,
-  saved_library, stacked, text_of, titles_on,
+  add_books, begin_book_correction, begin_session_correction, enter_book, enter_loan, fill_in_book,
+  form_alert, look_up, owl, saved_library, stacked, text_of, titles_on,
 }
 
 with test_tabs
-
-const alert = "form > [role=alert]"
 
 test "a new book outlasts a reload, and is shelved, suggested and printed like the rest" {
   set_time_limit(2m)
@@ -60,7 +58,7 @@ test "a bad value or a repeated book is refused by name, and what was typed stay
     ),
   )
   enter_book(tab, entry)
-  expect text_of(tab, alert) == reason
+  expect form_alert(tab) == reason
   expect ["Title", "Author", "Minutes", "Chances to join in", "Cue (optional)"].map(
     field => tab.value(field)
   ) == [entry.title, entry.author, entry.minutes, entry.chances, entry.cue]
@@ -72,9 +70,9 @@ test "a bad value or a repeated book is refused by name, and what was typed stay
 test "each bad value is named until it's mended" {
   tab = open_tab("/")
   enter_book(tab, BookEntry { ..owl, title: "", minutes: "2.5" })
-  expect text_of(tab, alert) == "{explain(:title)} {explain(:minutes)}"
+  expect form_alert(tab) == "{explain(:title)} {explain(:minutes)}"
   tab.type("Title", "Owl")
-  expect text_of(tab, alert) == explain(:minutes)
+  expect form_alert(tab) == explain(:minutes)
 }
 
 test "a book with no theme shows only under Any theme" {
@@ -98,9 +96,9 @@ test "of two tabs that add the same book, the second is refused" {
   fill_in_book(tab, owl)
   enter_book(other, owl)
   tab.click("Save the book")
-  expect text_of(tab, alert) == "You already have “Owl Counts to Three” by Ana Núñez."
+  expect form_alert(tab) == "You already have “Owl Counts to Three” by Ana Núñez."
   tab.type("Title", "Owl Counts to Four")
-  expect text_of(tab, alert) == ""
+  expect form_alert(tab) == ""
   tab.click("Save the book")
   expect saved_library(tab).collection.books[42..].map(book => book.title)
     == ["Owl Counts to Three", "Owl Counts to Four"]
@@ -165,8 +163,7 @@ test "of two tabs that correct the same book, the second is refused" {
   tab.click("Save the book")
   other.type("Minutes", "9")
   other.click("Save the book")
-  expect text_of(other, alert).starts_with("This book was changed")
-    and other.value("Minutes") == "9"
+  expect form_alert(other).starts_with("This book was changed") and other.value("Minutes") == "9"
   other.click("Cancel")
   expect text_of(other, ".facts > p").contains("6 min")
 }
@@ -177,7 +174,7 @@ test "a correction may respell a book's own title and author, but can't take ano
   tab.type("Title", "hop, hop,  flop")
   tab.type("Author", "JUNE ABBOT")
   tab.click("Save the book")
-  expect text_of(tab, alert) == "You already have “Hop, Hop, Flop” by June Abbot."
+  expect form_alert(tab) == "You already have “Hop, Hop, Flop” by June Abbot."
   tab.type("Title", "Cat Says NO")
   tab.type("Author", "Tom Okada")
   tab.click("Save the book")
@@ -217,8 +214,7 @@ test "the longest title and author spoil neither the list, the shelves nor the p
 test "a title with a stray space is found on the session form as it's shown" {
   tab = open_tab("/")
   enter_book(tab, BookEntry { ..owl, title: "Owl  Counts" })
-  tab.click("Past sessions")
-  tab.click("Correct Feb 22, 2027")
+  begin_session_correction(tab, "Feb 22, 2027")
   tab.type("Books read", "owl counts")
   expect text_of(tab, "[role=option]") == "Owl Counts"
 }
@@ -236,7 +232,7 @@ test "a theme that another tab takes off stops a correction, unless it's put bac
   press_animals(other, presses)
   other.click("Save the book")
   tab.click("Save the book")
-  expect text_of(tab, alert).starts_with("This book was changed") == is_refused
+  expect form_alert(tab).starts_with("This book was changed") == is_refused
   cat = saved_library(tab).collection.books[10]
   expect cat.minutes == minutes and cat.themes.size == themes
 }
@@ -245,7 +241,7 @@ test "a refusal goes when a theme is unticked, and is back when that's ticked ag
   tab = open_tab("/")
   enter_book(tab, BookEntry { ..owl, title: "Cat Says No", author: "Tom Okada" })
   press_animals(tab, 1)
-  expect text_of(tab, alert) == ""
+  expect form_alert(tab) == ""
   press_animals(tab, 1)
-  expect text_of(tab, alert) == "You already have “Cat Says No” by Tom Okada."
+  expect form_alert(tab) == "You already have “Cat Says No” by Tom Okada."
 }

@@ -1,5 +1,5 @@
 import test_tabs { BrowserTab, css, open_tab }
-import ./helpers { add_books, add_family, record, text_of }
+import ./helpers { add_books, add_family, record, remove_child, text_of }
 
 with test_tabs
 
@@ -17,9 +17,7 @@ test "a child's row counts only the sessions that they came to" {
 
 test "a new family is expected, and inherits nothing from a namesake who left" {
   tab = open_tab("/")
-  tab.click("Children")
-  tab.click("Remove Mia")
-  tab.click("Remove")
+  remove_child(tab, "Mia")
   tab.click("Find books")
   expect not tab.is_visible("Chen")
   tab.click("Add a family")

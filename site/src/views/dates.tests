@@ -1,5 +1,5 @@
 import test_tabs { css, open_tab, wait }
-import ./helpers { enter_loan, lend, look_up, text_of }
+import ./helpers { enter_loan, lend, look_up, read_again, text_of }
 
 with test_tabs
 
@@ -17,8 +17,7 @@ test "wherever a day is brief, it has its year just if that isn't today's, whate
   expect text_of(tab, "dialog .loan") == "On loan · due {shown}"
   tab.click("Close")
   expect look_up(tab, "cat says").ends_with("On loan · due {shown}")
-  tab.click("Past sessions")
-  tab.click("Read these again: Feb 22, 2027")
+  read_again(tab, "Feb 22, 2027")
   expect text_of(tab, ".toast").contains("“Cat Says No” is on loan on {shown}.")
 }
 

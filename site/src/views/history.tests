@@ -1,7 +1,10 @@
 import json
 import test_tabs { BoundingBox, css, open_tab, role }
 import ../rules/helpers as rules { ids_for }
-import ./helpers { open_saved_tab, record, replace_library, saved_library, storage_key, text_of }
+import ./helpers {
+  begin_session_correction, delete_session, form_alert, open_saved_tab, record, remove_child,
+  replace_library, saved_library, storage_key, text_of,
+}
 
 with test_tabs
 
@@ -25,8 +28,7 @@ test "a search finds the sessions that have both a child and a book" {
 
 test "a child who is taken off the register hasn't heard the book after all" {
   tab = open_tab("/")
-  tab.click("Past sessions")
-  tab.click("Correct Jan 18, 2027")
+  begin_session_correction(tab, "Jan 18, 2027")
   tab.click("Mia came")
   tab.click("Save the session")
   expect tab.count(css("tbody tr")) == 12
@@ -36,8 +38,7 @@ test "a child who is taken off the register hasn't heard the book after all" {
 
 test "a deleted session stops counting, and Undo brings it back" {
   tab = open_tab("/")
-  tab.click("Past sessions")
-  tab.click("Delete Jan 18, 2027")
+  delete_session(tab, "Jan 18, 2027")
   tab.click("Find books")
   expect text_of(tab, "#book-cake .tally") == "10 new · 0 returning"
   tab.click("Undo")
@@ -46,11 +47,8 @@ test "a deleted session stops counting, and Undo brings it back" {
 
 test "Undo doesn't bring back the attendance of a child who was removed meanwhile" {
   tab = open_tab("/")
-  tab.click("Past sessions")
-  tab.click("Delete Feb 22, 2027")
-  tab.click("Children")
-  tab.click("Remove Mia")
-  tab.click("Remove")
+  delete_session(tab, "Feb 22, 2027")
+  remove_child(tab, "Mia")
   tab.click("Undo")
   restored = saved_library(tab).sessions[11]
   expect "{restored.day}" == "2027-02-22" and restored.children.size == 8
@@ -59,8 +57,7 @@ test "Undo doesn't bring back the attendance of a child who was removed meanwhil
 test "an Undo after starting over replaces no session, and gives nobody another's history" {
   tab = open_tab("/")
   record(tab, [:bird])
-  tab.click("Past sessions")
-  tab.click("Delete Mar 1, 2027")
+  delete_session(tab, "Mar 1, 2027")
   replace_library(tab, :sample)
   tab.click("Find books")
   record(tab, [:turtle])
@@ -71,8 +68,7 @@ test "an Undo after starting over replaces no session, and gives nobody another'
 
 test "correcting an old session doesn't make it anyone's latest" {
   tab = open_tab("/")
-  tab.click("Past sessions")
-  tab.click("Correct Dec 14, 2026")
+  begin_session_correction(tab, "Dec 14, 2026")
   tab.click("Save the session")
   tab.click("Children")
   expect tab.texts(css("tbody tr")).has("Mia Chen Cat Says No 4 times Feb 22, 2027 12 28")
@@ -84,8 +80,7 @@ test "correcting an old session doesn't make it anyone's latest" {
 
 test "a form that was left open doesn't undo another tab's correction or deletion" {
   (tab, other) = (open_tab("/"), open_tab("/"))
-  tab.click("Past sessions")
-  tab.click("Correct Feb 22, 2027")
+  begin_session_correction(tab, "Feb 22, 2027")
   other.click("Past sessions")
   if each(true, false) {
     other.click("Correct Feb 22, 2027")
@@ -99,14 +94,13 @@ test "a form that was left open doesn't undo another tab's correction or deletio
   tab.click("Juno came")
   tab.click("Save the session")
   expect saved_library(tab).sessions == sessions
-  expect text_of(tab, "form > [role=alert]").starts_with("This session was changed or deleted")
+  expect form_alert(tab).starts_with("This session was changed or deleted")
   expect tab.is_checked("Juno came")
 }
 
 test "an Undo doesn't write over a session that's there again" {
   tab = open_tab("/")
-  tab.click("Past sessions")
-  tab.click("Delete Feb 22, 2027")
+  delete_session(tab, "Feb 22, 2027")
 
   // Clearing the storage brings the sample's sessions back.
   tab.store(:local, storage_key, none)
@@ -120,8 +114,7 @@ test "an Undo doesn't write over a session that's there again" {
 test "an Undo from before starting over, in either tab, adds no session and says why" {
   tab = open_tab("/")
   actor = if each(true, false) { tab } else { open_tab("/") }
-  tab.click("Past sessions")
-  tab.click("Delete Feb 22, 2027")
+  delete_session(tab, "Feb 22, 2027")
   replace_library(actor, :sample)
   tab.click("Undo")
   expect tab.count(css("tbody tr")) == 12
@@ -135,11 +128,8 @@ test "Undo still brings back a session whose only child has been removed" {
   tab.click("No one")
   tab.click("Kim")
   record(tab, [:bird])
-  tab.click("Past sessions")
-  tab.click("Delete Mar 1, 2027")
-  tab.click("Children")
-  tab.click("Remove Juno")
-  tab.click("Remove")
+  delete_session(tab, "Mar 1, 2027")
+  remove_child(tab, "Juno")
   tab.click("Undo")
   restored = saved_library(tab).sessions[12]
   expect restored.books == ids_for([:bird]) and restored.children.is_empty()
@@ -197,10 +187,7 @@ test "from 320 to 480 px, each card ends with that button alone, however little 
 test "another tab's order of ticks doesn't stop a correction, but its order of books does" {
   set_time_limit(2m)
   (tab, other) = (open_tab("/"), open_tab("/"))
-  for it in [tab, other] {
-    it.click("Past sessions")
-    it.click("Correct Feb 22, 2027")
-  }
+  for it in [tab, other] { begin_session_correction(it, "Feb 22, 2027") }
 
   tab.click("Juno came")
   for step in ["Zuri came", "Zuri came", "Save the session"] { other.click(step) }
@@ -212,7 +199,7 @@ test "another tab's order of ticks doesn't stop a correction, but its order of b
   other.click(role(:option, "Cat Says No"))
   other.click("Save the session")
   tab.click("Save the session")
-  expect text_of(tab, "form > [role=alert]").starts_with("This session was changed or deleted")
+  expect form_alert(tab).starts_with("This session was changed or deleted")
   expect saved_library(tab).sessions[11].books == ids_for([:dog, :bus, :apple, :cat])
 }
 
@@ -227,8 +214,7 @@ test "a child who had already left is no change to a session, but one who leaves
   with_leaver = register.replace("]", ",{library.families[0].id}]")
   tab.store(:local, storage_key, json.encode(library).replace(register, with_leaver))
   other.reload()
-  tab.click("Past sessions")
-  tab.click("Correct Feb 22, 2027")
+  begin_session_correction(tab, "Feb 22, 2027")
   tab.click("Juno came")
   (steps, is_refused) = each(
     (["Past sessions", "Correct Feb 22, 2027", "Save the session"], false),

@@ -4,8 +4,8 @@ import ../rules/library { Plan }
 import ../rules/loans { Loan }
 import ../rules/sample_books { SampleBook }
 import ./helpers {
-  add_books, begin_book_correction, change_elsewhere, lend, open_saved_tab, press_for,
-  saved_library, stacked, text_of,
+  add_books, begin_book_correction, begin_session_correction, change_elsewhere, lend, message,
+  open_saved_tab, press_for, read_again, saved_library, stacked, text_of,
 }
 
 with test_tabs
@@ -13,15 +13,7 @@ with test_tabs
 const feb_22 = "Cat Says No | Muddy, Muddy Dog | Room on the Red Bus? | One Red Apple, Two"
 const agree = "Replace my stack"
 
-fn read_again(tab: BrowserTab, day: Str) {
-  tab.click("Past sessions")
-  tab.click("Read these again: {day}")
-}
-
 fn open_screen(tab: BrowserTab) -> Text { text_of(tab, "[role=tab][aria-selected=true]") }
-
-// A toast's text ends with the button that dismisses it.
-fn message(tab: BrowserTab) -> Text { text_of(tab, ".toast").replace(" ×", "") }
 
 fn tallies(tab: BrowserTab) -> List<Text> {
   tab.texts(css(".spine small")).filter_map(text => text.cut_text(" min · ").1)
@@ -109,8 +101,7 @@ test "a corrected session gives its books as they are now, however long they tak
   tab.type("Minutes", "19")
   tab.click("Save the book")
   tab.click("Close")
-  tab.click("Past sessions")
-  tab.click("Correct Jan 25, 2027")
+  begin_session_correction(tab, "Jan 25, 2027")
   for title in ["Tap, Tap, Who's In?", "Stir the Soup", "Bath Before Bed"] {
     tab.click("Remove: {title}")
   }

@@ -3,8 +3,8 @@ import ../rules/helpers as rules { id_for, today }
 import ../rules/loans { Loan }
 import ../rules/sample { sample_library }
 import ./helpers {
-  add_books, add_family, change_elsewhere, record, replace_library, saved_library, stacked,
-  storage_key, text_of,
+  add_books, add_family, change_elsewhere, delete_session, record, replace_library, saved_library,
+  stacked, storage_key, text_of,
 }
 
 with test_tabs
@@ -126,8 +126,7 @@ fn delete_a_newcomers_session(tab: BrowserTab) {
   tab.click("No one")
   add_family(tab, "Ng", "Bo")
   record(tab, [:bird])
-  tab.click("Past sessions")
-  tab.click("Delete Mar 1, 2027")
+  delete_session(tab, "Mar 1, 2027")
   tab.click("Find books")
 }
 
@@ -166,8 +165,7 @@ test "however a library ends, and in whichever tab, an Undo from before changes 
   actor = if each(true, false) { tab } else { open_tab("/") }
   ending = each(Ending.all)
   record(tab, [:bird])
-  tab.click("Past sessions")
-  tab.click("Delete Mar 1, 2027")
+  delete_session(tab, "Mar 1, 2027")
   end_library(tab, actor, ending)
   expect_undo_to_be_refused(tab)
 }
@@ -178,8 +176,7 @@ test "an Undo from before starting over changes nothing, even if that was missed
   tab = open_tab("/")
   mishap = each(Mishap.all)
   record(tab, [:bird])
-  tab.click("Past sessions")
-  tab.click("Delete Mar 1, 2027")
+  delete_session(tab, "Mar 1, 2027")
   before = tab.stored(:local, storage_key)
   tab.set_storage_full(mishap == :not_saved)
   end_library(tab, tab, :started_over)
@@ -207,8 +204,7 @@ test "however a library ends, and in whichever tab, the next shares no new id wi
   record(actor, [:turtle])
 
   // If the new session had the old one's id, deleting it would let the old one back in its place.
-  actor.click("Past sessions")
-  actor.click("Delete Mar 1, 2027")
+  delete_session(actor, "Mar 1, 2027")
   actor.click("Find books")
   older_undo = css("[data-kind=info]:not([data-kind=info] ~ *) button", text: "Undo")
   tab.click(older_undo)

@@ -3,8 +3,8 @@ import ../rules/book_entry { BookEntry }
 import ../rules/helpers as rules { ids_for, in_days, today }
 import ../rules/sample_books { SampleBook }
 import ./helpers {
-  add_books, change_elsewhere, enter_book, lend, open_saved_tab, owl, replace_library,
-  saved_library, stacked, take_back, text_of, titles_on,
+  add_books, begin_session_correction, change_elsewhere, enter_book, form_alert, lend,
+  open_saved_tab, owl, replace_library, saved_library, stacked, take_back, text_of, titles_on,
 }
 
 with test_tabs
@@ -42,7 +42,7 @@ test "a form that's refused or abandoned records nothing" {
   tab.click("Juno came")
   tab.type("Held on", "{in_days(1)}")
   tab.click("Save the session")
-  expect text_of(tab, "form > [role=alert]") == "That day hasn't come yet."
+  expect form_alert(tab) == "That day hasn't come yet."
   tab.press("escape")
   expect stacked(tab) == "Little Bird, Big Wind"
   expect text_of(tab, "#book-bird .tally") == "10 new · 0 returning"
@@ -92,11 +92,11 @@ test "a form whose books and children have all gone, by another tab's doing, rec
   tab.click("We read these")
   replace_library(other, :sample)
   tab.click("Save the session")
-  expect text_of(tab, "form > [role=alert]") == "Add at least one book."
+  expect form_alert(tab) == "Add at least one book."
   tab.type("Books read", "turtle")
   tab.click(role(:option, "Come Out, Turtle"))
   tab.click("Save the session")
-  expect text_of(tab, "form > [role=alert]") == "Tick at least one child."
+  expect form_alert(tab) == "Tick at least one child."
   expect saved_library(tab).sessions.size == 12
 }
 
@@ -128,8 +128,7 @@ test "a title that's typed but not picked isn't dropped from the session" {
   tab.type("Books read", "Come Out, Turtle")
   tab.press_in("Save the session", "enter")
   expect saved_library(tab).sessions.size == 12
-  expect text_of(tab, "form > [role=alert]")
-    == "Pick “Come Out, Turtle” from the list, or clear it."
+  expect form_alert(tab) == "Pick “Come Out, Turtle” from the list, or clear it."
   tab.type("Books read", "turtle")
   tab.click(role(:option, "Come Out, Turtle"))
   tab.click("Save the session")
@@ -143,8 +142,7 @@ test "either form is saved just when no title is left in its field, however it's
   if each(true, false) {
     tab.click("We read these")
   } else {
-    tab.click("Past sessions")
-    tab.click("Correct Feb 22, 2027")
+    begin_session_correction(tab, "Feb 22, 2027")
   }
 
   typed = each(" ", "turt", "tutle")
@@ -176,7 +174,7 @@ test "a story hour can be recorded when every pick is set aside, and canceling c
   expect tab.is_disabled("Print the stack")
   tab.click("We read these")
   tab.click("Save the session")
-  expect text_of(tab, "form > [role=alert]") == "Add at least one book."
+  expect form_alert(tab) == "Add at least one book."
   tab.click("Add to books read: Little Bird, Big Wind")
   tab.click("Cancel")
   expect saved_library(tab).sessions.size == 12 and stacked(tab) == ""
@@ -230,8 +228,7 @@ test "a pick that's set aside isn't offered for a later day's plan, or in a corr
   lend(tab, :bird)
   tab.type("Day", "{in_days(1)}")
   expect not tab.is_visible("We read these")
-  tab.click("Past sessions")
-  tab.click("Correct Feb 22, 2027")
+  begin_session_correction(tab, "Feb 22, 2027")
   expect not tab.has_text(css("dialog"), "Little Bird, Big Wind")
 }
 
@@ -289,7 +286,7 @@ test "the form stops asking for a book once it has one, but goes on about anythi
   )
   tab.type("Held on", "{in_days(days_ahead)}")
   tab.click("Save the session")
-  expect text_of(tab, "form > [role=alert]") == before
+  expect form_alert(tab) == before
   if each(true, false) {
     tab.click("Add to books read: Little Bird, Big Wind")
   } else {
@@ -297,7 +294,7 @@ test "the form stops asking for a book once it has one, but goes on about anythi
     tab.click(role(:option, "Come Out, Turtle"))
   }
 
-  expect text_of(tab, "form > [role=alert]") == after
+  expect form_alert(tab) == after
 }
 
 const no_such_book = "No book has that title."
@@ -305,8 +302,7 @@ const already_there = "That book is already there."
 
 test "a title that's already on either form is called that, and doesn't stop the save" {
   tab = open_tab("/")
-  tab.click("Past sessions")
-  tab.click("Correct Feb 22, 2027")
+  begin_session_correction(tab, "Feb 22, 2027")
   tab.click("Mia came")
   tab.type("Books read", "cat says no")
   expect tab.is_visible(already_there) and not tab.is_visible(no_such_book)
@@ -325,15 +321,14 @@ test "a title that's already on either form is called that, and doesn't stop the
 test "text that matches no book, or one that isn't on the form, stops the save" {
   tab = open_saved_tab()
   before = saved_library(tab)
-  tab.click("Past sessions")
-  tab.click("Correct Feb 22, 2027")
+  begin_session_correction(tab, "Feb 22, 2027")
   tab.click("Mia came")
   (typed, offered) = each(("Cat Says Nope", ""), ("red", "Not Scared at All | Ten Tired Stars"))
   tab.type("Books read", typed)
   expect text_of(tab, "[role=option]") == offered
   expect tab.is_visible(no_such_book) == offered.is_empty() and not tab.is_visible(already_there)
   tab.click("Save the session")
-  expect text_of(tab, "form > [role=alert]") == "Pick “{typed}” from the list, or clear it."
+  expect form_alert(tab) == "Pick “{typed}” from the list, or clear it."
   expect saved_library(tab) == before
 }
 
@@ -361,7 +356,7 @@ test "whatever is typed, either form says what's true of it, and stops just if a
     expect tab.has_text(css("dialog"), no_such_book) == matches.is_empty()
     expect tab.has_text(css("dialog"), "already there") == is_there
     tab.press_in("Save the session", "enter")
-    expect text_of(tab, "form > [role=alert]")
+    expect form_alert(tab)
       == if is_there {
         explain(:in_the_future)
       } else {
@@ -374,13 +369,12 @@ test "a typed title counts as there only while all its books are on the form" {
   set_time_limit(2m)
   tab = open_tab("/")
   enter_book(tab, BookEntry { ..owl, title: "Cat Says No" })
-  tab.click("Past sessions")
-  tab.click("Correct Feb 22, 2027")
+  begin_session_correction(tab, "Feb 22, 2027")
   tab.type("Books read", "cat says no")
   tab.click(role(:option, "Cat Says No by Ana Núñez"))
   tab.type("Books read", "cat says no")
   expect tab.is_visible("Those books are already there.")
   tab.click("Remove: Cat Says No by Tom Okada")
   tab.press_in("Save the session", "enter")
-  expect text_of(tab, "form > [role=alert]") == "Pick “cat says no” from the list, or clear it."
+  expect form_alert(tab) == "Pick “cat says no” from the list, or clear it."
 }
