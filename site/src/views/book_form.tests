@@ -1,7 +1,7 @@
 import test_tabs { BrowserTab, css, open_tab, role }
 import ./helpers {
   add_books, begin_book_correction, begin_session_correction, enter_book, enter_loan, fill_in_book,
-  form_alert, look_up, owl, saved_library, stacked, text_of, titles_on,
+  form_alert, look_up, message, owl, saved_library, stacked, text_of, titles_on,
 }
 
 with test_tabs
@@ -38,6 +38,26 @@ test "a new book is recorded and lent like the rest" {
   tab.click("Close")
   expect look_up(tab, "nunez")
     == "Owl Counts to Three Ana Núñez Top shelf Mar 1, 2027 On loan · due Mar 15"
+}
+
+const curly_tractor = BookEntry { ..owl, title: "Tractor’s Stuck!", author: "Peg Hollis" }
+
+test "a curly apostrophe makes a different book, though a search finds both" {
+  tab = open_tab("/")
+  enter_book(tab, curly_tractor)
+  expect message(tab) == "Added “Tractor’s Stuck!” by Peg Hollis."
+  expect text_of(tab, ".ledger h2") == "Our books (43)"
+  _ = look_up(tab, "tractor's")
+  expect tab.texts(css(".book-tag")).sorted() == ["Tractor's Stuck!", "Tractor’s Stuck!"]
+}
+
+test "with the storage full, a new book is listed under the warning, and isn't called added" {
+  tab = open_tab("/")
+  tab.set_storage_full(true)
+  enter_book(tab, curly_tractor)
+  expect tab.count(css("dialog")) == 0 and text_of(tab, ".ledger h2") == "Our books (43)"
+  expect text_of(tab, ".saving").starts_with("Your latest changes aren't saved.")
+  expect message(tab) == ""
 }
 
 test "a bad value or a repeated book is refused by name, and what was typed stays" {
@@ -188,6 +208,30 @@ test "a shelf mark that she didn't give follows a corrected author" {
   tab.click(css("dialog label", text: "Feelings"))
   tab.click("Save the book")
   expect text_of(tab, ".facts .muted") == "Lee Wong · E WON · Animals"
+}
+
+// The open book's colors, the outlines of its picture, and its scenery.
+fn cover_art(tab: BrowserTab) -> List<Text> {
+  [
+    (".cover", "class"),
+    (".picture path:first-of-type", "d"),
+    (".scene path:first-of-type", "d"),
+  ].map(((part, name)) => tab.attribute(css("dialog {part}"), name) else panic("no {part}"))
+}
+
+test "a book of her own keeps its cover's picture and color when it's corrected" {
+  set_time_limit(2m)
+  tab = open_tab("/")
+  enter_book(tab, curly_tractor)
+  _ = look_up(tab, "hollis")
+  tab.click("About Tractor’s Stuck!")
+  before = cover_art(tab)
+  tab.click("Correct")
+  tab.type("Title", "Polar Bear")
+  tab.type("Author", "Bill Martin Jr.")
+  tab.click("Save the book")
+  expect text_of(tab, "dialog h2") == "Polar Bear" and cover_art(tab) == before
+  expect text_of(tab, ".facts .muted").starts_with("Bill Martin Jr. · E JR ·")
 }
 
 test "the longest title and author spoil neither the list, the shelves nor the printout" {

@@ -34,6 +34,14 @@ test "the list says what's out today, whichever day is being planned" {
   expect look_up(tab, "flop") == "Hop, Hop, Flop June Abbot E ABB Feb 1, 2027 In"
 }
 
+test "a book's dialog is about the planned day, even when it's opened from the list" {
+  tab = open_tab("/")
+  tab.type("Day", "2027-03-08")
+  expect look_up(tab, "flop").ends_with(" In")
+  tab.click("About Hop, Hop, Flop")
+  expect text_of(tab, "dialog .loan") == "On loan · due Mar 13"
+}
+
 test "a book that's on no shelf can be lent and taken back" {
   tab = open_tab("/")
   tab.click("No one")

@@ -1,9 +1,10 @@
 import json
-import test_tabs { BoundingBox, css, open_tab, role }
+import test_tabs { BoundingBox, css, in_row, open_tab, role }
 import ../rules/helpers as rules { ids_for }
+import ../rules/sample_books { SampleBook }
 import ./helpers {
-  begin_session_correction, delete_session, form_alert, open_saved_tab, record, remove_child,
-  replace_library, saved_library, storage_key, text_of,
+  begin_session_correction, delete_session, enter_book, form_alert, open_saved_tab, owl, record,
+  remove_child, replace_library, saved_library, storage_key, text_of,
 }
 
 with test_tabs
@@ -78,6 +79,18 @@ test "correcting an old session doesn't make it anyone's latest" {
     == "Freya | Jan 11 | 2 times | Theo | Jan 11"
 }
 
+test "a session that's corrected goes after the others of its day, even if nothing was changed" {
+  set_time_limit(2m)
+  tab = open_tab("/")
+  record(tab, [:bird])
+  record(tab, [:turtle])
+  tab.click("Past sessions")
+  expect tab.texts(css(".book-tag"))[..2] == ["Little Bird, Big Wind", "Come Out, Turtle"]
+  tab.click(in_row("Little Bird, Big Wind", "Correct Mar 1, 2027"))
+  tab.click("Save the session")
+  expect tab.texts(css(".book-tag"))[..2] == ["Come Out, Turtle", "Little Bird, Big Wind"]
+}
+
 test "a form that was left open doesn't undo another tab's correction or deletion" {
   (tab, other) = (open_tab("/"), open_tab("/"))
   begin_session_correction(tab, "Feb 22, 2027")
@@ -96,6 +109,59 @@ test "a form that was left open doesn't undo another tab's correction or deletio
   expect saved_library(tab).sessions == sessions
   expect form_alert(tab).starts_with("This session was changed or deleted")
   expect tab.is_checked("Juno came")
+}
+
+const session_changed =
+  "This session was changed or deleted while the form was open. Cancel to see it."
+
+test "a refused correction says so under any other problem, and is saved once the session is back" {
+  (tab, other) = (open_tab("/"), open_tab("/"))
+  begin_session_correction(tab, "Feb 22, 2027")
+  delete_session(other, "Feb 22, 2027")
+  tab.click("Save the session")
+  expect form_alert(tab) == session_changed
+  tab.type("Held on", "2027-03-02")
+  expect form_alert(tab) == session_changed
+  tab.click("Save the session")
+  expect form_alert(tab) == "That day hasn't come yet."
+  tab.type("Held on", "2027-02-23")
+  tab.click("Save the session")
+  expect form_alert(tab) == session_changed
+  other.click("Undo")
+  tab.click("Save the session")
+  expect tab.count(css("dialog")) == 0 and tab.count(css("tbody tr")) == 12
+  cells = tab.texts(css("tbody tr:first-child > *"))
+  expect cells[0] == "Feb 23, 2027" and cells[3] == "9"
+  expect text_of(tab, "tbody tr:first-child .book-tag")
+    == "Cat Says No | Muddy, Muddy Dog | Room on the Red Bus? | One Red Apple, Two"
+}
+
+test "a refusal is back, with no save, as soon as the form has stopped asking for a book" {
+  (tab, other) = (open_tab("/"), open_tab("/"))
+  begin_session_correction(tab, "Jan 18, 2027")
+  delete_session(other, "Jan 18, 2027")
+  tab.click("Save the session")
+  for book in [SampleBook.cake, :moon, :rainbow] { tab.click("Remove: {book.title}") }
+  tab.click("Save the session")
+  expect form_alert(tab) == "Add at least one book."
+  tab.type("Books read", "turtle")
+  tab.click(role(:option, "Come Out, Turtle"))
+  expect form_alert(tab) == session_changed
+  tab.click("Remove: Come Out, Turtle")
+  expect form_alert(tab) == session_changed
+}
+
+// Cleared storage brings back the sample's sessions as she saw them, but not her books.
+test "a correction that names a book that went with the storage is refused in the same words" {
+  tab = open_tab("/")
+  enter_book(tab, owl)
+  begin_session_correction(tab, "Feb 22, 2027")
+  tab.type("Books read", "owl")
+  tab.click(role(:option, owl.title))
+  tab.store(:local, storage_key, none, is_heard: false)
+  tab.click("Save the session")
+  expect form_alert(tab) == session_changed
+  expect not text_of(tab, "tbody tr:first-child").contains(owl.title)
 }
 
 test "an Undo doesn't write over a session that's there again" {

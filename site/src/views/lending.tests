@@ -53,6 +53,35 @@ test "a book with two loans at once is out until both have ended" {
   expect text_of(tab, "dialog .loan") == "On loan · due Mar 10"
 }
 
+test "when one loan follows another, a card gives the due day of the one that's running" {
+  set_time_limit(2m)
+  tab = open_tab("/")
+  lend(tab, :fish, from: "2027-03-11", due: "2027-03-20")
+  for (day, card) in [
+    ("2027-03-01", "On loan · due Mar 10"),
+    ("2027-03-10", "On loan · due Mar 10"),
+    ("2027-03-11", "On loan · due Mar 20"),
+    ("2027-03-20", "On loan · due Mar 20"),
+    ("2027-03-21", "Add to stack"),
+  ] {
+    tab.type("Day", day)
+    expect text_of(tab, "#book-fish .action") == card
+  }
+
+  add_books(tab, [:fish])
+  expect stacked(tab) == "Do Fish Wear Pajamas?"
+}
+
+test "two loans for the same days are both listed, and end together" {
+  tab = open_tab("/")
+  lend(tab, :cat)
+  tab.click("About Cat Says No")
+  enter_loan(tab)
+  expect tab.texts(css(".lending p")) == List.filled(2, "On loan from Mar 1 to Mar 15.")
+  tab.click(css(".lending .row:first-child button", text: "It's back"))
+  expect tab.count(css(".lending p")) == 0 and tab.count(css("dialog .pick")) == 1
+}
+
 test "an overdue book stays out of the stack until it's back" {
   tab = open_tab("/")
   add_books(tab, [:bird, :cat])

@@ -93,6 +93,22 @@ test "a shelf counts all its books and shows twelve at a time, but any of them m
   expect tab.texts(css(".shelf .title")) == titles and tab.count(css(".more")) == 0
 }
 
+test "a shelf that was asked for more stays that long until she leaves the screen" {
+  set_time_limit(2m)
+  tab = open_tab("/")
+  for step in ["No one", "Kim", "Any theme"] { tab.click(step) }
+  books = css(".is-new_to_most li")
+  expect tab.count(books) == 12
+  for (step, shown) in [("Show 12 more: New to most", 24), ("Animals", 11), ("Any theme", 24)] {
+    tab.click(step)
+    expect tab.count(books) == shown
+  }
+
+  tab.click("Children")
+  tab.click("Find books")
+  expect tab.count(books) == 12
+}
+
 // It has 1,000 books, 60 families of two, and 300 weekly sessions. Everyone came to each, and heard
 // the next three books, of which the first three were read last week. The last book is the
 // liveliest.

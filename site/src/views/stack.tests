@@ -1,6 +1,11 @@
 import test_tabs { css, open_tab, wait }
-import ../rules/helpers as rules { in_days }
-import ./helpers { add_books, stacked, text_of }
+import ../rules/helpers as rules { id_for, ids_for, in_days, today }
+import ../rules/library { Library }
+import ../rules/loans { Loan }
+import ../rules/sample
+import ./helpers {
+  add_books, change_elsewhere, message, open_saved_tab, read_again, saved_library, stacked, text_of,
+}
 
 with test_tabs
 
@@ -63,6 +68,42 @@ test "two tabs build one stack" {
   expect stacked(tab) == "Hop, Hop, Flop | Cat Says No"
 }
 
+type MissedChange = lent | withdrawn | stacked | five_stacked | started_over
+
+fn make(edit library: Library, change: MissedChange) {
+  cat = id_for(:cat)
+  match change {
+    :lent => library.add_loan(Loan { book: cat, from: today, due: in_days(14) })
+    :withdrawn => library.set_withdrawn(cat, true)
+    :stacked => library.add_to_stack(cat, today)
+    :five_stacked => for book in ids_for([:bird, :egg, :dog, :sun, :bus]) {
+      library.add_to_stack(book, today)
+    }
+    :started_over => sample.start_over(edit library, today)
+  }
+}
+
+test "a tab that slept through a change is told why it can't stack a book, and changes nothing" {
+  set_time_limit(2m)
+  tab = open_saved_tab()
+  (missed, reason, stack) = each(
+    (MissedChange.lent, "That book is on loan that day.", ""),
+    (:withdrawn, "That book has been withdrawn.", ""),
+    (:stacked, "That book is already in the stack.", "Cat Says No"),
+    (
+      :five_stacked,
+      "The stack is full.",
+      "Little Bird, Big Wind | Tap, Tap, Who's In? | Muddy, Muddy Dog | Wake Up, Sun! | Room on the Red Bus?",
+    ),
+    (:started_over, "That book has gone, since the library has started over.", ""),
+  )
+  change_elsewhere(tab, it => make(edit it, missed), is_asleep: true)
+  before = saved_library(tab)
+  add_books(tab, [:cat])
+  expect message(tab) == reason and tab.count(css(".toast[data-kind=warning]")) == 1
+  expect stacked(tab) == stack and saved_library(tab) == before
+}
+
 test "the keys change the reading order" {
   tab = open_tab("/")
   add_books(tab, [:rabbit, :cat])
@@ -71,6 +112,22 @@ test "the keys change the reading order" {
   tab.press("space")
   tab.reload()
   expect stacked(tab) == "Cat Says No | Hop, Hop, Flop"
+}
+
+test "the mouse changes the reading order, which puts a book that's set aside last" {
+  set_time_limit(2m)
+  tab = open_tab("/")
+  read_again(tab, "Dec 7, 2026")
+  expect stacked(tab) == "Hop, Hop, Flop | Stir the Soup | Tractor's Stuck!"
+  (first, second) = (css(".pile li:nth-child(1)"), css(".pile li:nth-child(2)"))
+  height = tab.bounding_box(first).height
+  tab.point_at(first, 100.0, height / 2.0)
+  tab.pointer_down()
+  tab.point_at(second, 100.0, height * 0.9)
+  tab.pointer_up()
+  tab.type("Day", "2027-03-15")
+  expect stacked(tab) == "Stir the Soup | Hop, Hop, Flop | Tractor's Stuck! | Moon Can't Sleep"
+  expect text_of(tab, ".total") == "4 books · 16 minutes"
 }
 
 test "a suggested stack has two fresh stories around an old favorite" {
