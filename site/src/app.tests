@@ -27,20 +27,11 @@ test "starting over asks first" {
   expect tab.texts(css(".headcount")) == ["10 children expected"]
 }
 
-test "every screen fits a phone" {
-  tab = open_tab("/")
-  tab.resize(360, 740)
-  tab.click("Suggest a stack")
-  for screen in Screen.all {
-    tab.click(screen.label)
-    expect not tab.overflows_horizontally(css("html"))
-  }
-}
-
-test "on the narrowest phone, nothing on any screen scrolls sideways" {
+test "on a phone, nothing on any screen scrolls sideways, with a stack or without" {
   set_time_limit(2m)
   tab = open_tab("/")
-  tab.resize(320, 740)
+  tab.resize(each(320, 360), 740)
+  if each(true, false) { tab.click("Suggest a stack") }
   for screen in Screen.all {
     tab.click(screen.label)
     expect not tab.overflows_horizontally(css("html"))

@@ -210,31 +210,16 @@ fn has_last_line(button: BoundingBox, cells: [BoundingBox]) -> Bool {
   })
 }
 
-test "on a phone, Read these again has a line to itself, and the titles have room" {
+test "from 320 to 480 px, each card ends with Read these again alone, and its titles have room" {
   set_time_limit(2m)
   tab = open_tab("/")
-  tab.click("Past sessions")
-  card = "tbody tr:first-child"
-  for width in [320, 360, 375, 390, 412, 430, 480] {
-    tab.resize(width, 740)
-    button = tab.bounding_box("Read these again: Feb 22, 2027")
-    contents = tab.bounding_boxes(css("{card} > :not(.again, .wide-only)"))
-    expect has_last_line(button, contents) and not tab.overflows_horizontally(css("html"))
 
-    // A title is 23 px tall on one line, 40 on two and 57 on three.
-    titles = tab.bounding_boxes(css("{card} .book-tag"))
-    expect titles.size == 4 and (width < 360 or titles.all(title => title.height < 50))
-  }
-}
-
-test "from 320 to 480 px, each card ends with that button alone, however little it holds" {
-  set_time_limit(2m)
-  tab = open_tab("/")
+  // This session's card holds as little as one can. It goes above Feb 22's.
   tab.click("No one")
   tab.click("Kim")
   record(tab, [:cat])
   tab.click("Past sessions")
-  for width in 320..=480 by 5 {
+  for width in List.filled_by(33, i => 320 + 5 * i) + [412] {
     tab.resize(width, 740)
     (buttons, days, books, children, changes) = (
       tab.bounding_boxes(css(".read-again")),
@@ -247,6 +232,10 @@ test "from 320 to 480 px, each card ends with that button alone, however little 
     for i, button in buttons {
       expect has_last_line(button, [days[i], books[i], children[i], changes[i]])
     }
+
+    // A title is 23 px tall on one line, 40 on two and 57 on three.
+    titles = tab.bounding_boxes(css("tbody tr:nth-child(2) .book-tag"))
+    expect titles.size == 4 and (width < 360 or titles.all(title => title.height < 50))
   }
 }
 
