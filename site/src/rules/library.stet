@@ -1,5 +1,6 @@
 // Everything that the page keeps between visits. This file says what's true of every library, and
-// its parts in library/ have the methods, by subject.
+// its parts in library/ have the methods, by subject. A method says that nothing else changes by
+// claiming `self == Library { ..old self, … }`, which lists just the fields that may.
 import json { Json }
 import time { Date }
 import ./books { Book, BookId }

@@ -18,7 +18,7 @@ pub fn Library.still_here(self, ids: [ChildId]) -> List<ChildId> {
 pub fn Library.add_family(edit self, name: Str, child_names: [Text]) -> Family {
   claim result.name == name and result.children.map(child => child.name) == child_names
   claim @families == old @families + [result]
-  claim @sessions == old @sessions and @loans == old @loans and @plan == old @plan
+  claim self == Library { ..old self, families: @families, last_id: @last_id }
   claim result.id > old @last_id and every child in result.children { Int(child.id) > old @last_id }
 
   // A child who has just joined has heard nothing.
@@ -57,7 +57,12 @@ pub fn Library.remove_child(edit self, id: ChildId) {
     every other in (old @sessions)[i].children { @sessions[i].children.has(other) == (other != id) }
   }
 
-  claim @loans == old @loans and @plan == Plan { ..old @plan, expected: @plan.expected }
+  claim self == Library {
+    ..old self,
+    families: @families,
+    sessions: @sessions,
+    plan: Plan { ..old @plan, expected: @plan.expected },
+  }
 
   for edit family in @families { family.children.retain(child => child.id != id) }
   for edit session in @sessions { session.children.retain(child => child != id) }

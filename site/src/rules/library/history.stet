@@ -6,7 +6,7 @@ pub fn Library.add_session(edit self, day: Date, books: List<BookId>, children: 
   claim @sessions
     == old @sessions + [Session { id: @last_id, day, books, children: old @still_here(children) }]
   claim @last_id > old @last_id
-  claim @families == old @families and @loans == old @loans and @plan == old @plan
+  claim self == Library { ..old self, sessions: @sessions, last_id: @last_id }
 
   came = @still_here(children)
   id = @new_id()
@@ -24,8 +24,12 @@ pub fn Library.finish_story_hour(edit self, session: Session) {
     @sessions == old @sessions + [Session { ..kept, id: @last_id }]
   }
 
-  claim @plan == Plan { ..old @plan, picks: @plan.picks }
-  claim @families == old @families and @loans == old @loans
+  claim self == Library {
+    ..old self,
+    sessions: @sessions,
+    plan: Plan { ..old @plan, picks: @plan.picks },
+    last_id: @last_id,
+  }
 
   // Just the picks that were read go. The rest stay in order, whether or not they're set aside.
   claim if succeeds {
@@ -50,7 +54,7 @@ pub fn Library.correct_session(edit self, seen: Session, corrected: Session) -> 
   }
 
   claim if not result { self == old self }
-  claim @families == old @families and @loans == old @loans and @plan == old @plan
+  claim self == Library { ..old self, sessions: @sessions }
 
   // Nothing that she hasn't seen is written over, and nothing that was deleted comes back.
   claim every other in old @sessions { (old self).is_as_seen(other, seen) or @sessions.has(other) }
@@ -109,7 +113,8 @@ pub fn Library.restore_session(edit self, session: Session) {
   spec is_back = any other in old @sessions { other.id == session.id }
   claim succeeds == ((old self).remembers(session.id) and @collection.has_all(session.books))
   claim if fails or is_back { self == old self } else { @sessions == old @sessions + [kept] }
-  claim @families == old @families and @loans == old @loans and @plan == old @plan
+  claim self
+    == Library { ..old self, sessions: @sessions, deleted_session_ids: @deleted_session_ids }
   claim every other in old @sessions { @sessions.has(other) }
 
   if not @collection.has_all(session.books) { fail StartedOver {} }

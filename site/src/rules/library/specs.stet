@@ -10,14 +10,6 @@ spec fn is_among(id: Int, sessions: [Session], deleted_ids: [Int]) -> Bool {
   deleted_ids.has(id) or any session in sessions { session.id == id }
 }
 
-spec fn differ_only_in_picks(a: Library, b: Library) -> Bool {
-  a.collection == b.collection
-    and a.families == b.families
-    and a.sessions == b.sessions
-    and a.loans == b.loans
-    and a.plan == Plan { ..b.plan, picks: a.plan.picks }
-}
-
 // The same children have heard each book, and the same books are out, on every day.
 spec fn agree_on_hearings_and_loans(a: Library, b: Library) -> Bool {
   every book: BookId {

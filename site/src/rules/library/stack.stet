@@ -38,7 +38,7 @@ pub fn Library.add_to_stack(edit self, id: BookId, today: Date) {
   }
 
   claim if fails { self == old self }
-  claim differ_only_in_picks(self, old self)
+  claim self == Library { ..old self, plan: Plan { ..old @plan, picks: @plan.picks } }
 
   wanted = @collection.find(id) else fail StartedOver {}
   if wanted.is_withdrawn { fail Refusal.withdrawn }
@@ -77,7 +77,7 @@ pub fn Library.add_suggestions(edit self, count: Size, today: Date) -> Size {
   }
 
   claim if result > 0 { @stack(today).sum(book => book.minutes) <= 18 } else { self == old self }
-  claim differ_only_in_picks(self, old self)
+  claim self == Library { ..old self, plan: Plan { ..old @plan, picks: @plan.picks } }
 
   // It stops short only if the stack is full, or no suitable book is left that fits.
   claim if result < count and @stack(today).size < 5 {
@@ -94,7 +94,7 @@ pub fn Library.add_suggestions(edit self, count: Size, today: Date) -> Size {
       self == old self
     }
 
-    invariant differ_only_in_picks(self, old self)
+    invariant self == Library { ..old self, plan: Plan { ..old @plan, picks: @plan.picks } }
     invariant every book in @stack(today) {
       before.has(book) or is_suitable(book, group, @plan.wishes, @stock(today))
     }
