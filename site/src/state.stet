@@ -1,16 +1,15 @@
-// The library as it's saved in the browser, and the changes that the views can make to it.
+// The library as it's saved in the browser, and the changes that the views can make to it. A change
+// that's refused fails with one of rules/refusals.stet, for the view to explain.
 import browser
 import locale
 import router
 import storage
 import time { Date }
-import widgets/toasts
 import ./rules/books { Book, BookId }
 import ./rules/families { Child, ChildId, display_names }
-import ./rules/library { Library, StartedOver }
+import ./rules/library { Library }
 import ./rules/listeners { RestWeeks }
 import ./rules/loans { Loan }
-import ./rules/picks { Refusal }
 import ./rules/sample { sample_library }
 import ./rules/sessions { Session }
 import ./rules/wishes { Wishes }
@@ -127,24 +126,9 @@ pub fn set_day(day: Date) { change(it => it.set_day(day)) }
 pub fn set_wishes(chosen: Wishes) { change(it => it.set_wishes(chosen)) }
 pub fn set_rest_weeks(weeks: RestWeeks) { change(it => it.set_rest_weeks(weeks)) }
 
-// The page offers only books that can be added, but another tab may have just changed that.
 pub fn add_to_stack(book: BookId) {
   day = @today
-  change(it => it.add_to_stack(book, day)) catch error {
-    match error {
-      Refusal(refusal) => toasts.show(explain(refusal), kind: :warning)
-      StartedOver(_) => toasts.show(book_has_gone, kind: :warning)
-    }
-  }
-}
-
-pub const book_has_gone = "That book has gone, since the library has started over."
-
-table explain(refusal: Refusal) -> Str {
-  :on_loan        => "That book is on loan that day."
-  :already_picked => "That book is already in the stack."
-  :full           => "The stack is full."
-  :withdrawn      => "That book has been withdrawn."
+  change(it => it.add_to_stack(book, day))
 }
 
 pub fn remove_from_stack(book: BookId) { change(it => it.remove_from_stack(book)) }
@@ -160,19 +144,14 @@ pub fn read_again(seen: Session, may_replace: Bool) {
   change(it => it.read_again(seen, may_replace, day))
 }
 
-pub fn add_loan(loan: Loan) {
-  change(it => it.add_loan(loan)) catch _ { toasts.show(book_has_gone, kind: :warning) }
-}
-
+pub fn add_loan(loan: Loan) { change(it => it.add_loan(loan)) }
 pub fn end_loan(loan: Loan) { change(it => it.end_loan(loan)) }
 
 pub fn add_book(book: Book) { change(it => it.add_book(book)) }
 pub fn correct_book(seen: Book, corrected: Book) { change(it => it.correct_book(seen, corrected)) }
 
 pub fn set_withdrawn(book: BookId, is_withdrawn: Bool) {
-  change(it => it.set_withdrawn(book, is_withdrawn)) catch _ {
-    toasts.show(book_has_gone, kind: :warning)
-  }
+  change(it => it.set_withdrawn(book, is_withdrawn))
 }
 
 // Today's session as it was planned. It gets its id when it's recorded.
@@ -187,8 +166,12 @@ pub fn finish_story_hour(session: Session) { change(it => it.finish_story_hour(s
 pub fn delete_session(id: Int) { change(it => it.delete_session(id)) }
 pub fn restore_session(session: Session) { change(it => it.restore_session(session)) }
 
-pub fn correct_session(seen: Session, corrected: Session) -> Bool {
-  change(it => it.correct_session(seen, corrected))
+// No other change saves anything when it's refused. This one saves the library as it found it.
+pub fn correct_session(seen: Session, corrected: Session) {
+  change(it => it.correct_session(seen, corrected)) catch refusal {
+    save_again()
+    fail refusal
+  }
 }
 
 pub fn welcome_family(name: Str, child_names: [Text]) {

@@ -1,13 +1,8 @@
 // The books that a library owns, in the order that they were added.
 import json { Json }
 import ./books { Book, BookId, name_key }
+import ./refusals { AlreadyOwned, NotAsSeen }
 import ./sample_books { SampleBook }
-
-// Another book has that title and author.
-pub data AlreadyOwned { book: Book }
-
-// The book has changed, or gone, since she began to correct it.
-pub type BookChanged {}
 
 pub type Collection { pub readonly books: List<Book> }
   // allow(slow-guard): a thousand books are checked in a moment, as the library is loaded
@@ -87,7 +82,7 @@ pub fn Collection.correct(edit self, seen: Book, corrected: Book) {
     @books == (old @books).map(book => if book.id == seen.id { kept } else { book })
   }
 
-  at = @books.find_where(book => book.is_same_as(seen)) else fail BookChanged {}
+  at = @books.find_where(book => book.is_same_as(seen)) else fail NotAsSeen {}
   book = seen.corrected_to(corrected)
   @refuse_another_like(book)
   @books[at] = book

@@ -8,8 +8,9 @@ import ./collection { Collection, first_collection }
 import ./families { Child, ChildId, Family, are_distinct, children_are_distinct, have_distinct_ids }
 import ./listeners { Group, RestWeeks }
 import ./loans { Loan, Stock }
-import ./picks { Picks, Refusal, first_five, has_no_repeats }
+import ./picks { Picks, first_five, has_no_repeats }
 import ./plan { Plan }
+import ./refusals { NotAsSeen, NotReadAgain, NotStacked, StartedOver }
 import ./sessions { Session }
 import ./suggest { fits, is_suitable, next_book }
 import ./wishes { Wishes }
@@ -21,12 +22,6 @@ part library/planning
 part library/stack
 part library/history
 part library/specs
-
-// Why a session or a book that's still on the screen isn't known.
-pub type StartedOver {}
-
-// Why a session's books weren't made the stack.
-pub type NotStacked = session_changed | nothing_to_stack | has_picks
 
 pub type Library {
   // A library that was saved before it had books of its own has the sample's.

@@ -113,7 +113,7 @@ test "a book that went with the storage can't return by a correction or an Undo"
   var library = sample_library(today)
   seen = copy library.sessions[11]
   with_lost_book = Session { ..seen, books: seen.books + [BookId(40)] }
-  expect not library.correct_session(seen, with_lost_book)
+  expect library.correct_session(seen, with_lost_book) fails StartedOver {}
   library.delete_session(seen.id)
   expect library.restore_session(with_lost_book) fails StartedOver {}
 }
@@ -141,7 +141,7 @@ test "a saved library isn't loaded if two books share an id, or a title and an a
 test "a tab that missed a withdrawal can't stack the book" {
   var library = sample_library(today)
   library.set_withdrawn(id_for(:cat), true)
-  expect library.add_to_stack(id_for(:cat), today) fails Refusal.withdrawn
+  expect library.add_to_stack(id_for(:cat), today) fails :withdrawn
 }
 
 test "a session that's read again loses a withdrawn book, and sets aside one that's on loan" {
@@ -162,8 +162,8 @@ test "reading again keeps her picks unless she agrees, and the session is as she
   var library = sample_library(today)
   library.add_to_stack(id_for(:bird), today)
   (before, seen) = (copy library, copy library.sessions[11])
-  expect library.read_again(seen, false, today) fails :has_picks
-  expect library.read_again(Session { ..seen, children: [] }, true, today) fails :session_changed
+  expect library.read_again(seen, false, today) fails :needs_consent
+  expect library.read_again(Session { ..seen, children: [] }, true, today) fails NotAsSeen {}
   expect library == before
   library.read_again(seen, true, today)
   expect library.stack(today) == books_for([:cat, :dog, :bus, :apple])

@@ -2,14 +2,13 @@
 import json { Json }
 import ./books { Book, BookId }
 import ./loans { Stock }
+import ./refusals { NotStacked }
 import ./sample_books { SampleBook }
 
 pub const max_books = 5
 
 // About as much reading as toddlers will sit through.
 pub const comfortable_minutes = 18
-
-pub type Refusal = on_loan | already_picked | full | withdrawn
 
 // `books` is private, so the only way to get a stack is to ask for one day's, which leaves out what
 // is on loan. A change of date or a new loan therefore can't leave a stale book in it.
@@ -96,9 +95,9 @@ pub fn Picks.add(edit self, book: BookId, stock: Stock) {
   claim every pick in @books { pick == book or (old @books).has(pick) }
 
   stack = @stack(stock)
-  if stock.due_back(book) is not none { fail Refusal.on_loan }
-  if stack.has(book) { fail Refusal.already_picked }
-  if stack.size == max_books { fail Refusal.full }
+  if stock.due_back(book) is not none { fail NotStacked.on_loan }
+  if stack.has(book) { fail NotStacked.already_picked }
+  if stack.size == max_books { fail NotStacked.full }
   if @books.size == max_books {
     spare = @books.find_last_where(pick => stock.due_back(pick) is not none)
       else panic("a stack that's short of its picks has one set aside")

@@ -14,6 +14,7 @@ import ./face { Face, Mood }
 import ./lending { Lending }
 import ./pick_button { PickButton }
 import ./tally { tally_text }
+import ./warnings { book_has_gone, warn_if_refused }
 
 table reaction(listener: Listener) -> (Str, Mood) {
   :new    => ("New to it", :amazed)
@@ -30,7 +31,7 @@ pub view BookDialog(id: BookId, on.close) {
     <AboutBook book={book} on.correct={@correcting = book} on.close={on.close()}/>
   } else {
     <dialog.Dialog aria-label="A book that has gone" on.close={on.close()}>
-      <p>{state.book_has_gone}</p>
+      <p>{book_has_gone}</p>
       <footer><button on.click={on.close()}>"Close"</button></footer>
     </dialog.Dialog>
   }
@@ -38,6 +39,10 @@ pub view BookDialog(id: BookId, on.close) {
 
 view AboutBook(book: Book, on.correct, on.close) {
   live listing = finder.listing(book, state.group, state.stock)
+
+  fn set_withdrawn(is_withdrawn: Bool) {
+    warn_if_refused(() => state.set_withdrawn(book.id, is_withdrawn))
+  }
 
   <dialog.Dialog class="book" aria-label={state.title_of(book)} on.close={on.close()}>
     <button class="ghost icon close" aria-label="Close" on.click={on.close()}>
@@ -64,12 +69,12 @@ view AboutBook(book: Book, on.correct, on.close) {
           </button>
           // These are two buttons, so that a double click doesn't undo itself.
           if book.is_withdrawn {
-            <button class="small" on.click={state.set_withdrawn(book.id, false)}>
+            <button class="small" on.click={set_withdrawn(false)}>
               <Icon name={icons.archive_restore}/>"Reinstate"
             </button>
             <span class="badge danger">"Withdrawn"</span>
           } else {
-            <button class="small" on.click={state.set_withdrawn(book.id, true)}>
+            <button class="small" on.click={set_withdrawn(true)}>
               <Icon name={icons.archive}/>"Withdraw"
             </button>
           }

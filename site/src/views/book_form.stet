@@ -3,7 +3,7 @@ import widgets/dialog
 import widgets/toasts
 import ../rules/book_entry { BookEntry, Field, entry_for }
 import ../rules/books { Book, PictureSize, Theme }
-import ../rules/collection { AlreadyOwned, BookChanged }
+import ../rules/refusals { AlreadyOwned, NotAsSeen }
 import ../state
 
 table explain(bad: Field) -> Str {
@@ -52,8 +52,7 @@ pub view BookCorrection(seen: Book, on.close) {
     state.correct_book(seen, corrected) catch error {
       @refusal = match error {
         AlreadyOwned(owned) => already_owned_text(owned.book)
-        BookChanged(_) =>
-          "This book was changed, or went, while the form was open. Cancel to see it."
+        NotAsSeen(_) => "This book was changed, or went, while the form was open. Cancel to see it."
       }
 
       return

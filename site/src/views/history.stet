@@ -102,11 +102,12 @@ view Correction(seen: Session, on.close) {
   var refusal = ""
 
   fn save(corrected: Session) {
-    if state.correct_session(seen, corrected) {
-      on.close()
-    } else {
+    state.correct_session(seen, corrected) catch _ {
       @refusal = "This session was changed or deleted while the form was open. Cancel to see it."
+      return
     }
+
+    on.close()
   }
 
   <SessionDialog

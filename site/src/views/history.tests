@@ -1,6 +1,7 @@
 import json
 import test_tabs { BoundingBox, css, in_row, open_tab, role }
-import ../rules/helpers as rules { ids_for }
+import ../rules/helpers as rules { ids_for, today }
+import ../rules/sample { sample_library }
 import ../rules/sample_books { SampleBook }
 import ./helpers {
   begin_session_correction, delete_session, enter_book, form_alert, open_saved_tab, owl, record,
@@ -162,6 +163,18 @@ test "a correction that names a book that went with the storage is refused in th
   tab.click("Save the session")
   expect form_alert(tab) == session_changed
   expect not text_of(tab, "tbody tr:first-child").contains(owl.title)
+}
+
+test "a refused correction saves the library as it is, if nothing was saved" {
+  tab = open_tab("/")
+  begin_session_correction(tab, "Feb 22, 2027")
+  tab.click("Mia came")
+  tab.click("Save the session")
+  tab.click("Correct Feb 22, 2027")
+  tab.store(:local, storage_key, none)
+  tab.click("Save the session")
+  expect form_alert(tab) == session_changed
+  expect saved_library(tab).sessions == sample_library(today).sessions
 }
 
 test "an Undo doesn't write over a session that's there again" {

@@ -4,6 +4,7 @@ import ../rules/books { BookId }
 import ../rules/loans { Loan }
 import ../state
 import ./dates
+import ./warnings { warn_if_refused }
 
 const usual_loan_days = 14
 
@@ -36,7 +37,7 @@ view LoanForm(book: BookId, on.close) {
 
   fn save() {
     if @from is some(from) and @due is some(due) and from <= due and state.today <= due {
-      state.add_loan(Loan { book, from, due })
+      warn_if_refused(() => state.add_loan(Loan { book, from, due }))
       on.close()
     } else {
       @problem = "A loan needs both dates, and can't be due before it starts or before today."

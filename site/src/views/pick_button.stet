@@ -5,6 +5,7 @@ import ../rules/finder { Listing }
 import ../rules/picks { max_books }
 import ../state
 import ./dates
+import ./warnings { warn_if_refused }
 
 pub fn loan_text(due: Date) -> Text {
   status = if due < state.today { "Overdue" } else { "On loan" }
@@ -32,7 +33,11 @@ pub view PickButton(listing: Listing) {
       aria-label="{label}: {state.title_of(book)}"
       disabled={is_full}
       on.click={
-        if is_picked { state.remove_from_stack(book.id) } else { state.add_to_stack(book.id) }
+        if is_picked {
+          state.remove_from_stack(book.id)
+        } else {
+          warn_if_refused(() => state.add_to_stack(book.id))
+        }
       }
     >
       if not is_full {

@@ -10,6 +10,7 @@ import ./rug { Rug }
 import ./session_dialog { SessionDialog }
 import ./shelves { Shelves }
 import ./stack { StackPanel }
+import ./warnings { warn_if_refused }
 
 fn record(session: Session) {
   state.finish_story_hour(session)
@@ -25,8 +26,10 @@ pub view Planner() {
   var is_recording = false
 
   fn save(session: Session) {
-    record(session) catch _ { return toasts.show(state.book_has_gone, kind: :warning) }
-    @is_recording = false
+    warn_if_refused(() => {
+      record(session)
+      @is_recording = false
+    })
   }
 
   <div class="planner">

@@ -3,27 +3,48 @@ import locale
 import widgets/dialog
 import widgets/toasts
 import ../rules/books { Book }
-import ../rules/library { NotStacked }
 import ../rules/picks { max_books }
+import ../rules/refusals { NotAsSeen, NotReadAgain }
 import ../rules/sessions { Session }
 import ../state
 import ./dates
 
 // Returns whether the session's books became the stack.
 pub fn offer_to_read_again(session: Session) -> Bool {
-  day = dates.with_year(session.day)
-  await stack_with_consent(session) catch refusal {
-    match refusal {
-      :has_picks => {}  // She chose to keep them.
-      :session_changed => warn("That session was changed or deleted, so your stack is as it was.")
-      :nothing_to_stack => warn(
-        "No book from {day} can be stacked, so your stack is as it was. {why_left_out(books_of(session))}"
-      )
-    }
+  is_stacked = await stack_with_consent(session) catch refusal {
+    warn(match refusal {
+      NotAsSeen(_) => "That session was changed or deleted, so your stack is as it was."
+      NotReadAgain(:nothing_to_stack) => nothing_to_stack_text(session)
+      NotReadAgain(:needs_consent) => panic("she has been asked, and has agreed")
+    })
 
     return false
   }
 
+  if is_stacked { announce_stack(session) }
+  is_stacked
+}
+
+// Returns false if she chooses to keep her picks. The saved library says whether there's anything
+// to ask, since this tab may have missed a pick.
+fn stack_with_consent(session: Session) -> Bool {
+  state.read_again(session, false) catch NotReadAgain.needs_consent {
+    if not await dialog.confirm(
+      "Replace your stack?",
+      detail: "The books from {dates.with_year(session.day)} will replace all that you've picked.",
+      accept: "Replace my stack",
+    ) {
+      return false
+    }
+
+    state.read_again(session, true)
+  }
+
+  true
+}
+
+fn announce_stack(session: Session) {
+  day = dates.with_year(session.day)
   news = "Stacked {state.stack.size.with_noun("book", "books")} from {day}."
   left_out = books_of(session).filter(book => not state.stack.has(book))
   if left_out.is_empty() {
@@ -31,23 +52,11 @@ pub fn offer_to_read_again(session: Session) -> Bool {
   } else {
     warn("{news} {why_left_out(left_out)}")
   }
-
-  true
 }
 
-// The saved library says whether there's anything to ask, since this tab may have missed a pick.
-fn stack_with_consent(session: Session) {
-  state.read_again(session, false) catch :has_picks {
-    if not await dialog.confirm(
-      "Replace your stack?",
-      detail: "The books from {dates.with_year(session.day)} will replace all that you've picked.",
-      accept: "Replace my stack",
-    ) {
-      fail NotStacked.has_picks
-    }
-
-    state.read_again(session, true)
-  }
+fn nothing_to_stack_text(session: Session) -> Text {
+  (day, reasons) = (dates.with_year(session.day), why_left_out(books_of(session)))
+  "No book from {day} can be stacked, so your stack is as it was. {reasons}"
 }
 
 fn books_of(session: Session) -> List<Book> {

@@ -44,16 +44,17 @@ pub fn Library.finish_story_hour(edit self, session: Session) {
   @plan.picks.remove(session.books)
 }
 
-// `seen` is the session as it was when she began to correct it. Returns false if it has been
-// changed or deleted since, or if one of the corrected books has gone.
-pub fn Library.correct_session(edit self, seen: Session, corrected: Session) -> Bool {
+// `seen` is the session as it was when she began to correct it. Fails if it has been changed or
+// deleted since, or if one of the corrected books has gone.
+pub fn Library.correct_session(edit self, seen: Session, corrected: Session) {
   spec kept = Session { ..corrected, id: seen.id, children: old @still_here(corrected.children) }
-  claim result == ((old self).still_has(seen) and @collection.has_all(corrected.books))
-  claim if result {
+  claim succeeds == ((old self).still_has(seen) and @collection.has_all(corrected.books))
+  claim if fails {
+    self == old self
+  } else {
     @sessions == (old @sessions).filter(other => other.id != seen.id) + [kept]
   }
 
-  claim if not result { self == old self }
   claim self == Library { ..old self, sessions: @sessions }
 
   // Nothing that she hasn't seen is written over, and nothing that was deleted comes back.
@@ -62,11 +63,11 @@ pub fn Library.correct_session(edit self, seen: Session, corrected: Session) -> 
     any earlier in old @sessions { earlier.id == session.id }
   }
 
-  if not (@still_has(seen) and @collection.has_all(corrected.books)) { return false }
+  if not @still_has(seen) { fail NotAsSeen {} }
+  if not @collection.has_all(corrected.books) { fail StartedOver {} }
   came = @still_here(corrected.children)
   @sessions.retain(other => other.id != seen.id)
   @sessions.push(Session { ..corrected, id: seen.id, children: came })
-  true
 }
 
 // Whether the session is there, and is as she saw it.

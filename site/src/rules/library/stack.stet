@@ -41,7 +41,7 @@ pub fn Library.add_to_stack(edit self, id: BookId, today: Date) {
   claim self == Library { ..old self, plan: Plan { ..old @plan, picks: @plan.picks } }
 
   wanted = @collection.find(id) else fail StartedOver {}
-  if wanted.is_withdrawn { fail Refusal.withdrawn }
+  if wanted.is_withdrawn { fail NotStacked.withdrawn }
   stock = @stock(today)
   @plan.picks.add(id, stock)
 }
@@ -142,10 +142,10 @@ pub fn Library.read_again(edit self, seen: Session, may_replace: Bool, today: Da
     @plan.picks.picked().has(pick) or (may_replace and not @stack(today).is_empty())
   }
 
-  if not @still_has(seen) { fail NotStacked.session_changed }
+  if not @still_has(seen) { fail NotAsSeen {} }
   stock = @stock(today)
   picks = Picks.of(seen.books.filter(id => @collection.is_in_use(id)), stock)
-  if picks.stack(stock).is_empty() { fail NotStacked.nothing_to_stack }
-  if not (may_replace or @plan.picks.is_empty()) { fail NotStacked.has_picks }
+  if picks.stack(stock).is_empty() { fail NotReadAgain.nothing_to_stack }
+  if not (may_replace or @plan.picks.is_empty()) { fail NotReadAgain.needs_consent }
   @plan.picks = picks
 }
