@@ -2,7 +2,10 @@ import test_tabs { BrowserTab, css, open_tab }
 import ./rules/books { Book }
 import ./rules/helpers as rules { today }
 import ./rules/sample_books { SampleBook, first_books }
-import ./views/helpers { add_books, add_family, change_elsewhere, delete_session, enter_book, lend, numbers_in, open_saved_tab, owl, replace_library, saved_library, storage_key, text_of }
+import ./views/helpers {
+  add_books, add_family, change_elsewhere, delete_session, enter_book, lend, numbers_in,
+  open_saved_tab, owl, replace_library, saved_library, storage_key, text_of,
+}
 
 with test_tabs
 

@@ -9,7 +9,7 @@ import ../state
 import ./cover { color_class }
 import ./dates
 import ./read_again { offer_to_read_again }
-import ./session_dialog { SessionDialog }
+import ./session_form { SessionCorrection }
 
 // The titles and the names are spelled out so that the table can search them.
 data SessionRow { day: Date, titles: Text, names: Text, headcount: Int, session: Session }
@@ -94,30 +94,8 @@ pub view History(on.stacked) {
     <data_table.Footer table={@table}/>
   </div>
   if @editing is some(session) {
-    <Correction key={session.id} seen={session} on.close={@editing = none}/>
+    <SessionCorrection key={session.id} seen={session} on.close={@editing = none}/>
   }
-}
-
-view Correction(seen: Session, on.close) {
-  var refusal = ""
-
-  fn save(corrected: Session) {
-    state.correct_session(seen, corrected) catch _ {
-      @refusal = "This session was changed or deleted while the form was open. Cancel to see it."
-      return
-    }
-
-    on.close()
-  }
-
-  <SessionDialog
-    key={seen.id}
-    title="Correct this session"
-    initial={seen}
-    refusal={@refusal}
-    on.save={save(value)}
-    on.close={on.close()}
-  />
 }
 
 view Titles(session: Session) {

@@ -3,7 +3,9 @@ import ../rules/helpers as rules { id_for, ids_for, in_days, today }
 import ../rules/library { Library }
 import ../rules/loans { Loan }
 import ../rules/sample
-import ./helpers { add_books, change_elsewhere, message, open_saved_tab, read_again, saved_library, stacked, text_of }
+import ./helpers {
+  add_books, change_elsewhere, message, open_saved_tab, read_again, saved_library, stacked, text_of,
+}
 
 with test_tabs
 

@@ -2,7 +2,10 @@ import test_tabs { BrowserTab, css, in_row, open_tab, role }
 import ../rules/book_entry { BookEntry }
 import ../rules/helpers as rules { ids_for, in_days, today }
 import ../rules/sample_books { SampleBook }
-import ./helpers { add_books, begin_session_correction, change_elsewhere, enter_book, form_alert, lend, open_saved_tab, owl, replace_library, saved_library, stacked, take_back, text_of, titles_on }
+import ./helpers {
+  add_books, begin_session_correction, change_elsewhere, enter_book, form_alert, lend,
+  open_saved_tab, owl, replace_library, saved_library, stacked, take_back, text_of, titles_on,
+}
 
 with test_tabs
 
@@ -355,7 +358,7 @@ test "whatever is typed, either form says what's true of it, and stops just if a
     tab.press_in("Save the session", "enter")
     expect form_alert(tab)
       == if is_there {
-        explain(:in_the_future)
+        "That day hasn't come yet."
       } else {
         "Pick “{typed}” from the list, or clear it."
       }

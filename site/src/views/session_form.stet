@@ -1,23 +1,80 @@
 // The form that says what was read at a session, and who was there to hear it.
 import icons { Icon }
-import text_search
 import time { Date }
-import widgets/combobox
 import widgets/dialog
-import ../rules/books { Book, BookId, name_key }
+import widgets/toasts
+import ../rules/books { Book, BookId }
 import ../rules/families { ChildId }
 import ../rules/sessions { Flaw, Session }
 import ../state
+import ./books_field { BooksField, title_search }
 import ./face { Face }
+import ./warnings { warn_if_refused }
 
-table explain(flaw: Flaw) -> Str {
-  :in_the_future => "That day hasn't come yet."
-  :no_books      => "Add at least one book."
-  :nobody_came   => "Tick at least one child."
+// Why the form wasn't sent.
+type Problem = unpicked(title: Text) | flaw(Flaw)
+
+fn explain(problem: Problem) -> Text {
+  match problem {
+    :unpicked(title) => "Pick “{title}” from the list, or clear it."
+    :flaw(:in_the_future) => "That day hasn't come yet."
+    :flaw(:no_books) => "Add at least one book."
+    :flaw(:nobody_came) => "Tick at least one child."
+  }
+}
+
+pub view NewSession(on.close) {
+  fn save(session: Session) {
+    warn_if_refused(() => {
+      state.finish_story_hour(session)
+      say_whether_recorded()
+      on.close()
+    })
+  }
+
+  <SessionForm
+    key="new"
+    title="Record this story hour"
+    initial={state.planned_session}
+    set_aside={state.set_aside}
+    on.save={save(value)}
+    on.close={on.close()}
+  />
+}
+
+fn say_whether_recorded() {
+  if state.has_unsaved_changes {
+    toasts.show("This session isn't saved. See the warning at the top of the page.", kind: :error)
+  } else {
+    toasts.show("Recorded. The shelves now know who heard what.", kind: :success)
+  }
+}
+
+pub view SessionCorrection(seen: Session, on.close) {
+  var refusal = ""
+
+  fn save(corrected: Session) {
+    state.correct_session(seen, corrected) catch _ {
+      @refusal = "This session was changed or deleted while the form was open. Cancel to see it."
+      return
+    }
+
+    on.close()
+  }
+
+  <SessionForm
+    key={seen.id}
+    title="Correct this session"
+    initial={seen}
+    refusal={@refusal}
+    on.save={save(value)}
+    on.close={on.close()}
+  />
 }
 
 // The caller closes the form once the session is taken, or else says why it wasn't in `refusal`.
-pub view SessionDialog(
+// That shows whenever the form has no problem of its own.
+view SessionForm(
   title: Str,
   initial: Session,
   set_aside: [Book] = [],
@@ -27,38 +84,31 @@ pub view SessionDialog(
 ) {
   var day: Date? = initial.day
   var books = initial.books
-  var search = ""
   var came = initial.children
-  var problem = ""
-  live alert: Text = if @problem.is_empty() { refusal } else { @problem }
+  var problem: Problem? = none
+  live search = title_search(@books)
 
   // Another tab may start over while the form is open.
   live books_here = @books.filter(book => state.collection.has(book))
 
-  live sought = name_key(@search)
-  live found = state.collection.books.filter(
-    book => text_search.contains(name_key(state.title_of(book)), @sought)
-  )
-  live is_already_there = not @found.is_empty() and @found.all(book => @books.has(book.id))
-
+  // Any other problem stays until she next tries to save.
   task stop_asking_for_a_book {
-    run while @problem == explain(:no_books) and not @books_here.is_empty()
+    run while @problem == :flaw(:no_books) and not @books_here.is_empty()
 
-    @problem = ""
+    @problem = none
+  }
+
+  fn find_problem(session: Session) -> Problem? {
+    if @search.unpicked_title() is some(typed) { return :unpicked(typed) }
+    :flaw(try session.flaw(state.today))
   }
 
   fn save() {
     held_on = @day else return
     children = state.library.still_here(@came)
     session = Session { ..initial, day: held_on, books: @books_here, children }
-    if not (@search.is_blank() or @is_already_there) {
-      @problem = "Pick “{@search}” from the list, or clear it."
-    } else if session.flaw(state.today) is some(flaw) {
-      @problem = explain(flaw)
-    } else {
-      @problem = ""
-      on.save(session)
-    }
+    @problem = find_problem(session)
+    if @problem is none { on.save(session) }
   }
 
   // A stray click outside doesn't close this kind of dialog, so it can't lose the ticks.
@@ -66,46 +116,23 @@ pub view SessionDialog(
     <h2>{title}</h2>
     <form on.submit={save()}>
       <label>"Held on" <input type="date" required value={edit @day}/></label>
-      <BooksField books={edit @books} found={@found} on.search={@search = value}/>
+      <BooksField books={edit @books} search={@search}/>
       <Offers
         books={set_aside.filter(book => not @books.has(book.id))}
         on.add={@books.push(value)}
       />
       <Attendance came={edit @came}/>
-      if not @alert.is_empty() { <p class="danger" role="alert">{@alert}</p> }
+      if @problem is some(problem) {
+        <p class="danger" role="alert">{explain(problem)}</p>
+      } else if not refusal.is_empty() {
+        <p class="danger" role="alert">{refusal}</p>
+      }
       <footer>
         <button type="button" on.click={on.close()}>"Cancel"</button>
         <button class="primary">"Save the session"</button>
       </footer>
     </form>
   </dialog.AlertDialog>
-}
-
-fn option_for(book: Book) -> combobox.Option {
-  note = if book.is_withdrawn { " (withdrawn)" } else { "" }
-  combobox.Option { value: "{Int(book.id)}", label: "{state.title_of(book)}{note}" }
-}
-
-// The list leaves out the books that are on the form, so it can be empty though some were found.
-table why_none_offered(found: Size) -> Str {
-  0    => "No book has that title."
-  1    => "That book is already there."
-  else => "Those books are already there."
-}
-
-view BooksField(edit books: List<BookId>, found: [Book], on.search: Text) {
-  <div class="labeled">
-    <label for="books-read">"Books read"</label>
-    <combobox.MultiSelect
-      id="books-read"
-      placeholder="Add a title"
-      chosen={state.collection.find_all(@books).map(option_for)}
-      options={found.map(option_for)}
-      no_options={why_none_offered(found.size)}
-      on.search={on.search(value)}
-      on.change={@books = value.filter_map(option => option.value.to_int()).map(id => BookId(id))}
-    />
-  </div>
 }
 
 // The page can't know whether a pick was lent before the story hour or after it was read.
