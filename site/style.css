@@ -59,17 +59,5 @@ dialog > h2 { margin-bottom: 0.8rem }
 .ledger hgroup { flex: 1 1 16rem }
 .ledger .wrap { overflow-wrap: anywhere }
 
-.book-tag {
-  display: inline-block;
-  padding: 0.2rem 0.55rem;
-  border-left: 4px solid #0003;
-  border-radius: 2px 6px 6px 2px;
-  font: 700 0.88rem var(--font-heading);
-  color: var(--cover-text);
-  background: var(--cover);
-  print-color-adjust: exact;
-  overflow-wrap: anywhere;
-}
-
 /* A field whose label has to stand outside it. */
 .labeled { display: grid; gap: 0.35rem }

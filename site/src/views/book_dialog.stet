@@ -14,7 +14,8 @@ import ./face { Face, Mood }
 import ./lending { Lending }
 import ./pick_button { PickButton }
 import ./tally { tally_text }
-import ./warnings { book_has_gone, warn_if_refused }
+import ./warnings { warn_if_refused }
+import ./wording { book_has_gone }
 
 table reaction(listener: Listener) -> (Str, Mood) {
   :new    => ("New to it", :amazed)

@@ -9,9 +9,9 @@ import ../rules/sessions { last_read }
 import ../state
 import ./book_dialog { BookDialog }
 import ./book_form { NewBook }
-import ./cover { color_class }
+import ./book_tag { BookTag }
 import ./dates
-import ./pick_button { loan_text }
+import ./wording { last_time_text, loan_text }
 
 data BookRow { book: Book, mark: Text, last_read: Date?, due: Date? }
 
@@ -58,7 +58,7 @@ pub view Catalog() {
       view cell(row, field) {
         match field {
           "book.title" => <Title book={row.book} on.open={@open_book = row.book.id}/>
-          "last_read" => if row.last_read is some(day) { {dates.with_year(day)} } else { "Not yet" }
+          "last_read" => "{last_time_text(row.last_read)}"
           "status" => <Status row={row}/>
           else => "{@table.cell_text(row, field)}"
         }
@@ -72,16 +72,14 @@ pub view Catalog() {
 
 view Title(book: Book, on.open) {
   <button class="plain" aria-label="About {state.title_of(book)}" on.click={on.open()}>
-    <span class="book-tag {color_class(book)}">{book.title}</span>
+    <BookTag book={book} is_beside_author={true}/>
   </button>
 }
 
 view Status(row: BookRow) {
   if row.book.is_withdrawn { <span class="badge danger">"Withdrawn"</span>" " }
   if row.due is some(due) {
-    <span class="badge warning" class.with-year={due.year != state.today.year}>
-      {loan_text(due)}
-    </span>
+    <span class="badge warning" class.with-year={dates.needs_year(due)}>{loan_text(due)}</span>
   } else if not row.book.is_withdrawn {
     <span class="muted">"In"</span>
   }

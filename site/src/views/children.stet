@@ -8,10 +8,10 @@ import ../rules/books { Book }
 import ../rules/families { Child, Family }
 import ../rules/listening { listening }
 import ../state
-import ./cover { color_class }
-import ./dates
+import ./book_tag { BookTag }
 import ./face { Face }
 import ./family_dialog { FamilyDialog }
+import ./wording { last_time_text }
 
 data ChildRow {
   child: Child,
@@ -91,10 +91,10 @@ pub view Children() {
 view Cell(row: ChildRow, field: Str, text: Str) {
   match field {
     "child.name" => <span class="who"><Face child={row.child.id}/>{row.child.name}</span>
-    "last_came" => if row.last_came is some(day) { {dates.with_year(day)} } else { "Not yet" }
+    "last_came" => "{last_time_text(row.last_came)}"
     "most_heard" => if row.most_heard is some(book) and row.times is some(times) {
       <span>
-        <span class="book-tag {color_class(book)}">{state.title_of(book)}</span>" {times} times"
+        <BookTag book={book}/>" {times} times"
       </span>
     } else {
       <span class="muted">"No repeats yet"</span>

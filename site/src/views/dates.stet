@@ -15,6 +15,9 @@ pub fn span(from: Date, to: Date) -> Text {
   "{locale.date(from, style)} to {locale.date(to, style)}"
 }
 
+// Whether `brief` gives this day's year.
+pub fn needs_year(day: Date) -> Bool { style_for([day], state.today) == :medium }
+
 // Days that are shown together all give their years, or none does.
 fn style_for(days: [Date], today: Date) -> DateStyle {
   claim result is :medium | :month_and_day

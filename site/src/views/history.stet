@@ -6,7 +6,7 @@ import extra/data_table
 import widgets/toasts
 import ../rules/sessions { Session }
 import ../state
-import ./cover { color_class }
+import ./book_tag { BookTag }
 import ./dates
 import ./read_again { offer_to_read_again }
 import ./session_form { SessionCorrection }
@@ -101,7 +101,7 @@ pub view History(on.stacked) {
 view Titles(session: Session) {
   <div class="titles">
     for book in state.collection.find_all(session.books) {
-      <span class="book-tag {color_class(book)}">{state.title_of(book)}</span>
+      <BookTag book={book}/>
     }
   </div>
 }

@@ -1,16 +1,10 @@
 // The button that puts a book in the stack or takes it out, or else the reason that it can't go in.
 import icons { Icon }
-import time { Date }
 import ../rules/finder { Listing }
 import ../rules/picks { max_books }
 import ../state
-import ./dates
 import ./warnings { warn_if_refused }
-
-pub fn loan_text(due: Date) -> Text {
-  status = if due < state.today { "Overdue" } else { "On loan" }
-  "{status} · due {dates.brief(due)}"
-}
+import ./wording { loan_text }
 
 pub view PickButton(listing: Listing) {
   book = listing.book

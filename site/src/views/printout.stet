@@ -3,8 +3,8 @@ import ../rules/books { Book }
 import ../state
 import ./cover { Cover }
 import ./dates
-import ./stack { stack_size_text }
 import ./tally { tally_text }
+import ./wording { stack_size_text }
 
 pub view Printout() {
   live expected = state.group.children.size.with_noun("child", "children")

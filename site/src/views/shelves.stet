@@ -1,5 +1,5 @@
 // The three shelves of books.
-import ../rules/books { BookId }
+import ../rules/books { Book, BookId }
 import ../rules/finder { Listing, books_on }
 import ../rules/listeners { Shelf }
 import ../state
@@ -65,11 +65,16 @@ view Bookcase(shelf: Shelf, on.open: BookId) {
   </section>
 }
 
+// Only the tests use a card's id, to find it. A sample book's card goes by a name, as in
+// "#book-cat", because that's easy to read, and the book's own id changes on starting over.
+fn card_id(book: Book) -> HtmlName {
+  if book.sample is some(sample) { "book-{sample.name}" } else { "book-{Int(book.id)}" }
+}
+
 view BookCard(listing: Listing, on.open) {
   book = listing.book
-  name = if book.sample is some(sample) { "{sample.name}" } else { "{Int(book.id)}" }
 
-  <li id="book-{name}" class.on-loan={listing.due is not none}>
+  <li id={card_id(book)} class.on-loan={listing.due is not none}>
     <div class="ledge">
       <button class="plain" aria-label="About {state.title_of(book)}" on.click={on.open()}>
         <Cover book={book}/>

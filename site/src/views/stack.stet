@@ -4,12 +4,13 @@ import extra/sortable { Sortable }
 import widgets/toasts
 import ../printer { Printer }
 import ../rules/books { Book, BookId }
-import ../rules/picks { comfortable_minutes, max_books, total_minutes }
+import ../rules/picks { comfortable_minutes, max_books }
 import ../state
 import ./cover { color_class }
 import ./dates
 import ./tally { tally_text }
 import ./verdict { Verdict }
+import ./wording { stack_size_text }
 
 pub view StackPanel(on.record) {
   <aside id="stack" aria-labelledby="stack-title" tabindex="-1">
@@ -25,10 +26,6 @@ pub view StackPanel(on.record) {
     }
     <Actions on.record={on.record()}/>
   </aside>
-}
-
-pub fn stack_size_text(stack: [Book]) -> Text {
-  "{stack.size.with_noun("book", "books")} · {total_minutes(stack).with_noun("minute", "minutes")}"
 }
 
 view Pile() {

@@ -2,8 +2,7 @@
 // This file tells her so.
 import widgets/toasts
 import ../rules/refusals { NotStacked, StartedOver }
-
-pub const book_has_gone = "That book has gone, since the library has started over."
+import ./wording { book_has_gone }
 
 table explain(refusal: NotStacked) -> Str {
   :withdrawn      => "That book has been withdrawn."
