@@ -11,12 +11,12 @@ import ./views/planner { Planner }
 import ./views/saving { SavingWarning }
 
 // These can't be undone, so they never happen without a yes.
-claim before state.start_over(_) { dialog.confirm returned true }
+claim before state.replace_library(_) { dialog.confirm returned true }
 claim before state.remove_child(_) { dialog.confirm returned true }
 claim before state.read_again(_, may_replace) { not may_replace or dialog.confirm returned true }
 
 // No handler goes around the check for saved text that can't be read.
-claim never uses Storage.set except [state.change, state.start_over]
+claim never uses Storage.set except [state.change, state.replace_library]
 
 with Printer = BrowserPrinter {}
 
@@ -53,7 +53,7 @@ view Page() {
         view label(item) { {item.label} }
       </tabs.Tabs>
     </header>
-    <SavingWarning on.replace={start_over(:sample)}/>
+    <SavingWarning on.replace={ask_to_replace_library(:sample)}/>
     <main>
       <tabs.Panel id="screens" class="screen">
         match @screen {
@@ -70,7 +70,7 @@ view Page() {
   </div>
 }
 
-action start_over(start: Start) {
+action ask_to_replace_library(start: Start) {
   skip if running
 
   (question, detail, accept) = match start {
@@ -87,7 +87,7 @@ action start_over(start: Start) {
   }
 
   if await dialog.confirm(question, detail: detail, accept: accept, is_destructive: true) {
-    state.start_over(start)
+    state.replace_library(start)
   }
 }
 
@@ -95,8 +95,8 @@ view Footer() {
   <footer>
     if is_made_up(state.library) { "The books, families and histories are made up. " }
     "Your changes stay in this browser. "
-    <button class="link" on.click={start_over(:sample)}>"Start over"</button>
+    <button class="link" on.click={ask_to_replace_library(:sample)}>"Start over"</button>
     " · "
-    <button class="link" on.click={start_over(:empty)}>"Start empty"</button>
+    <button class="link" on.click={ask_to_replace_library(:empty)}>"Start empty"</button>
   </footer>
 }

@@ -1,7 +1,7 @@
 import test_tabs { BrowserTab, css, open_tab }
 import ./rules/books { Book }
 import ./rules/helpers as rules { today }
-import ./rules/sample_books { SampleBook, first_books }
+import ./rules/sample_books { SampleBook, sample_books }
 import ./views/helpers {
   add_books, add_family, change_elsewhere, delete_session, enter_book, lend, numbers_in,
   open_saved_tab, owl, replace_library, saved_library, storage_key, text_of,
@@ -105,7 +105,7 @@ test "starting empty leaves nothing, even to undo, and starting over brings back
   replace_library(tab, :sample)
   sample = saved_library(tab)
   expect sample.collection.books.size == 42 and sample.sessions.size == 12
-  for i, book in sample.collection.books { expect book == Book { ..first_books[i], id: book.id } }
+  for i, book in sample.collection.books { expect book == Book { ..sample_books[i], id: book.id } }
 }
 
 test "in an empty library, each screen says what to do first" {
@@ -147,7 +147,11 @@ test "no form that was left open saves a book that went, even in a tab that slep
   )
   tab = open_saved_tab()
   for step in opening { tab.click(step) }
-  change_elsewhere(tab, it => each(it.clear(), sample.start_over(edit it, today)), is_asleep: true)
+  change_elsewhere(
+    tab,
+    it => each(it.start_empty(), sample.start_over(edit it, today)),
+    is_asleep: true,
+  )
   before = saved_library(tab)
   tab.click(saving)
   expect saved_library(tab) == before and tab.has_text(css("body"), reason)

@@ -90,7 +90,7 @@ fn id_to_skip_to() -> Int {
   if @store.found is none { Random.below(1 << 40) } else { 0 }
 }
 
-// Every change but starting over goes through here.
+// Every change goes through here, except for replacing the library.
 fn change<R: Owned, E>(make_change: pure fn(edit Library) -> R fails E) -> R fails E {
   // A tab that was asleep may not have heard that another wrote what it can't read.
   @store.read_again()
@@ -183,10 +183,10 @@ pub fn welcome_family(name: Str, child_names: [Text]) {
 
 pub fn remove_child(id: ChildId) { change(it => it.remove_child(id)) }
 
-// What a library starts over with.
+// What takes the library's place: the sample for Start over, or nothing for Start empty.
 pub type Start = sample | empty
 
-pub fn start_over(start: Start) {
+pub fn replace_library(start: Start) {
   @store.read_again()
   (day, id) = (@today, id_to_skip_to())
   @stand_in = none
@@ -194,7 +194,7 @@ pub fn start_over(start: Start) {
     it.skip_ids_to(id)
     match start {
       :sample => sample.start_over(edit it, day)
-      :empty => it.clear()
+      :empty => it.start_empty()
     }
   })
 }

@@ -1,4 +1,4 @@
-import ./sample_books { first_books }
+import ./sample_books { sample_books }
 
 const owl = BookEntry { title: "Owl", author: "Ana Núñez", minutes: "3", chances: "15" }
 
@@ -54,7 +54,7 @@ test mark_for {
 }
 
 test "a correction that changes no field leaves the book as it was" {
-  for book in first_books + [Book { ..first_books[0], own_mark: "Top shelf" }] {
+  for book in sample_books + [Book { ..sample_books[0], own_mark: "Top shelf" }] {
     expect entry_for(book).book().map(it => book.corrected_to(it)) == book
   }
 }

@@ -23,7 +23,8 @@ spec fn have_distinct_names(books: [Book]) -> Bool {
 
 pub fn Collection.new() -> Collection { Collection { books: [] } }
 
-pub fn first_collection() -> Collection {
+// The sample's books as a collection, under the ids that they have on a first visit.
+pub fn sample_collection() -> Collection {
   claim every book in result.books { Int(book.id) < 0 }
 
   var collection = Collection()

@@ -1,10 +1,10 @@
 import ./helpers { all_in, group_of, id_for, session, stock_with, today }
 import ./loans { Loan }
-import ./sample_books { SampleBook, first_books }
+import ./sample_books { SampleBook, sample_books }
 import ./wishes { Narrowing }
 
 fn allowed(wishes: Wishes) -> List<SampleBook> {
-  books_on(:new_to_most, first_books, group_of(1, []), wishes, all_in)
+  books_on(:new_to_most, sample_books, group_of(1, []), wishes, all_in)
     .filter_map(it => it.book.sample)
 }
 
@@ -28,7 +28,7 @@ test "each filter keeps a book that's right on its limit" {
 }
 
 test "a book that's left out is counted under one reason" {
-  expect Wishes { theme: :vehicles, joining_in: :lots }.narrowing(first_books)
+  expect Wishes { theme: :vehicles, joining_in: :lots }.narrowing(sample_books)
     == Narrowing { shown: 3, too_small_for_room: 2, filtered_out: 5 }
 }
 
@@ -37,7 +37,7 @@ test "the freshest books come first, and a loaned one comes last" {
   loans = [Loan { book: id_for(:boat), from: today, due: today }]
   shelf = books_on(
     :new_to_most,
-    first_books,
+    sample_books,
     group,
     Wishes { theme: :vehicles, room: :hall },
     stock_with(loans),

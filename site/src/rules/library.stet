@@ -4,7 +4,7 @@
 import json { Json }
 import time { Date }
 import ./books { Book, BookId }
-import ./collection { Collection, first_collection }
+import ./collection { Collection, sample_collection }
 import ./families { Child, ChildId, Family, are_distinct, children_are_distinct, have_distinct_ids }
 import ./listeners { Group, RestWeeks }
 import ./loans { Loan, Stock }
@@ -25,7 +25,7 @@ part library/specs
 
 pub type Library {
   // A library that was saved before it had books of its own has the sample's.
-  pub readonly collection: Collection = first_collection(),
+  pub readonly collection: Collection = sample_collection(),
   pub readonly families: List<Family> = [],
   pub readonly sessions: List<Session> = [],
   // The sessions that an Undo may bring back. Starting over forgets them.
@@ -59,8 +59,8 @@ pub type Library {
     any book in @collection.books { book.id == pick and not book.is_withdrawn }
   }
   claim every method { @last_id >= old @last_id }
-  // No book is deleted, except by starting over.
-  claim every method except [clear] {
+  // No book is deleted, except by starting empty, which is also the first step of starting over.
+  claim every method except [start_empty] {
     every book in (old @collection).books { @collection.has(book.id) }
   }
   // A session that has been forgotten never comes back, whatever is done afterward.
@@ -76,7 +76,7 @@ pub Library is Json { is_saved = true }
 
 pub fn Library.new() -> Library { Library {} }
 
-pub fn Library.clear(edit self) {
+pub fn Library.start_empty(edit self) {
   claim @collection.books.is_empty() and @families.is_empty() and @sessions.is_empty()
   claim @loans.is_empty() and @plan.picks.picked().is_empty() and @plan.wishes.theme is none
 

@@ -64,14 +64,13 @@ pub fn Tally.returning(self) -> Int { @rested + @recent }
 // A book is too recent once a third of the group has heard it lately, even if it's new to all the
 // others. "Most" is more than half.
 pub fn Tally.shelf(self) -> Shelf {
+  // A third of the group is one child for every two of the others.
   claim if @recent > 0 { (result == :too_recent) == (2 * @recent >= @new + @rested) }
   claim if result != :too_recent {
     (result == :new_to_most) == (2 * @new > @new + @rested + @recent)
   }
 
-  // A book that half the room has just heard is never offered, and one that nobody has just heard
-  // is never held back.
-  claim if @recent > 0 and @recent >= @new + @rested { result == :too_recent }
+  // A book that nobody has just heard is never held back.
   claim if @recent == 0 { result != :too_recent }
 
   if @recent > 0 and 3 * @recent >= @new + @returning() { return :too_recent }

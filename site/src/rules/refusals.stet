@@ -5,7 +5,7 @@ import ./books { Book }
 // The book or the session has changed, or gone, since she was shown it.
 pub data NotAsSeen {}
 
-// The change names a book or a session that went when the library started over.
+// The change names a book or a session that went when the library started over, or started empty.
 pub data StartedOver {}
 
 // Another book has that title and author.

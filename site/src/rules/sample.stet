@@ -4,7 +4,7 @@ import ./books { Book, BookId }
 import ./collection { Collection }
 import ./library { Library }
 import ./loans { Loan }
-import ./sample_books { SampleBook, first_books }
+import ./sample_books { SampleBook, sample_books }
 import ./wishes { Wishes }
 
 table SampleFamily | surname: Str | children: List<Text> | is_expected: Bool {
@@ -73,9 +73,9 @@ pub fn start_over(edit library: Library, today: Date) {
   claim every book in library.collection.books { Int(book.id) > old library.last_id }
 
   // It has just the sample's books, as they were and in their order.
-  claim library.collection.books.size == first_books.size
-  claim every i in 0..first_books.size {
-    library.collection.books[i] == Book { ..first_books[i], id: library.collection.books[i].id }
+  claim library.collection.books.size == sample_books.size
+  claim every i in 0..sample_books.size {
+    library.collection.books[i] == Book { ..sample_books[i], id: library.collection.books[i].id }
   }
 
   // No Undo from before can bring a session back.
@@ -83,8 +83,8 @@ pub fn start_over(edit library: Library, today: Date) {
     if (old library).remembers(id) { not library.remembers(id) }
   }
 
-  library.clear()
-  for book in first_books {
+  library.start_empty()
+  for book in sample_books {
     library.add_book(book) catch _ { panic("no two of the sample's books share a title") }
   }
 

@@ -114,4 +114,5 @@ pub fn SampleBook.book(self) -> Book {
   }
 }
 
-pub const first_books = SampleBook.all.map(sample => sample.book())
+// The table's rows as books, in its order.
+pub const sample_books = SampleBook.all.map(sample => sample.book())

@@ -1,12 +1,12 @@
 import ./helpers { all_in, books_for, group_of, id_for, session, stock_with, today }
 import ./loans { Loan }
-import ./sample_books { SampleBook, first_books }
+import ./sample_books { SampleBook, sample_books }
 
 // These wishes allow boat, bus, rocket, tractor and truck, of which bus is the liveliest.
 const vehicles = Wishes { theme: :vehicles, room: :hall }
 
 fn next_after(stack: [SampleBook], group: Group, wishes: Wishes, stock: Stock) -> SampleBook? {
-  next_book(first_books, books_for(stack), group, wishes, stock)?.sample
+  next_book(sample_books, books_for(stack), group, wishes, stock)?.sample
 }
 
 test "a child who has heard the whole stack gets something new first" {
