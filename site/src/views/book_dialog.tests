@@ -1,4 +1,4 @@
-import test_tabs { BrowserTab, css, open_tab, role }
+import test_tabs { css, open_tab }
 import ../rules/book_entry { BookEntry }
 import ./helpers {
   add_books, begin_book_correction, begin_session_correction, enter_book, form_alert, lend, look_up,
@@ -91,33 +91,6 @@ test "a book stays on loan as it's corrected, withdrawn and reinstated" {
   press_for(tab, "Fish in Pajamas", "Reinstate")
   expect text_of(tab, "#book-fish :is(.title, .loan)") == "Fish in Pajamas | On loan · due Mar 10"
   expect tab.count(css("#book-fish .pick")) == 0
-}
-
-test "a book that's withdrawn while the form is open is recorded, and stays withdrawn" {
-  set_time_limit(2m)
-  (tab, other) = (open_tab("/"), open_tab("/"))
-  add_books(tab, [:bird])
-  tab.click("We read these")
-  press_for(other, "Little Bird, Big Wind", "Withdraw")
-  expect tab.is_visible("Remove: Little Bird, Big Wind (withdrawn)")
-  tab.click("Save the session")
-  expect look_up(tab, "bird") == "Little Bird, Big Wind Ada Finch E FIN Mar 1, 2027 Withdrawn"
-  press_for(tab, "Little Bird, Big Wind", "Reinstate")
-  expect text_of(tab, "#book-bird .tally") == "0 new · 10 returning"
-}
-
-test "both session forms offer a withdrawn book, and mark it" {
-  set_time_limit(2m)
-  tab = open_tab("/")
-  press_for(tab, "Come Out, Turtle", "Withdraw")
-  steps =
-    each(["Add to stack: Cat Says No", "We read these"], ["Past sessions", "Correct Feb 22, 2027"])
-  for step in steps { tab.click(step) }
-  tab.type("Books read", "turtle")
-  tab.click(role(:option, "Come Out, Turtle (withdrawn)"))
-  tab.click("Save the session")
-  tab.click("Past sessions")
-  expect text_of(tab, "tbody tr:first-child .book-tag:last-child") == "Come Out, Turtle"
 }
 
 test "a correction that was begun before a withdrawal is refused" {

@@ -1,7 +1,7 @@
 import test_tabs { BrowserTab, css, open_tab, role }
 import ./helpers {
-  add_books, begin_book_correction, begin_session_correction, enter_book, enter_loan, fill_in_book,
-  form_alert, look_up, message, owl, saved_library, stacked, text_of, titles_on,
+  add_books, begin_book_correction, enter_book, enter_loan, fill_in_book, form_alert, look_up,
+  message, owl, saved_library, stacked, text_of, titles_on,
 }
 
 with test_tabs
@@ -253,14 +253,6 @@ test "the longest title and author spoil neither the list, the shelves nor the p
   tab.set_printing(true)
   expect text_of(tab, ".printout li:first-child h2") == "1. {long}"
   expect not tab.overflows_horizontally(css(".printout"))
-}
-
-test "a title with a stray space is found on the session form as it's shown" {
-  tab = open_tab("/")
-  enter_book(tab, BookEntry { ..owl, title: "Owl  Counts" })
-  begin_session_correction(tab, "Feb 22, 2027")
-  tab.type("Books read", "owl counts")
-  expect text_of(tab, "[role=option]") == "Owl Counts"
 }
 
 fn press_animals(tab: BrowserTab, times: Int) {

@@ -7,7 +7,7 @@ import ../rules/listeners { Shelf }
 import ../rules/sample_books { SampleBook }
 import ../state { Start }
 
-// --- Reading the page ---
+// ## Reading the page
 
 pub fn text_of(tab: BrowserTab, selector: Str) -> Text { tab.texts(css(selector)).join(" | ") }
 
@@ -20,11 +20,16 @@ pub fn message(tab: BrowserTab) -> Text { text_of(tab, ".toast").replace(" ×", 
 
 pub fn form_alert(tab: BrowserTab) -> Text { text_of(tab, "form > [role=alert]") }
 
+pub fn books_named(tab: BrowserTab, selector: Str) -> List<SampleBook> {
+  tab.texts(css(selector))
+    .flat_map(text => SampleBook.all.filter(book => text.contains(book.title)))
+}
+
 pub fn numbers_in(text: Str) -> List<Int> {
   text.split(' ').list().filter_map(word => word.to_int())
 }
 
-// --- Books and loans ---
+// ## Books and loans
 
 pub const owl = BookEntry {
   title: "Owl Counts to Three",
@@ -96,7 +101,7 @@ pub fn take_back(tab: BrowserTab, book: SampleBook) {
   tab.click("Close")
 }
 
-// --- Families ---
+// ## Families
 
 pub fn add_family(tab: BrowserTab, name: Str, child: Str) {
   tab.click("Add a family")
@@ -111,7 +116,7 @@ pub fn remove_child(tab: BrowserTab, name: Str) {
   tab.click("Remove")
 }
 
-// --- The stack and the history ---
+// ## The stack and the history
 
 pub fn add_books(tab: BrowserTab, books: [SampleBook]) {
   for book in books { tab.click("Add to stack: {book.title}") }
@@ -138,7 +143,7 @@ pub fn read_again(tab: BrowserTab, day: Str) {
   tab.click("Read these again: {day}")
 }
 
-// --- What's saved ---
+// ## What's saved
 
 pub const storage_key = "story-hour"
 

@@ -1,11 +1,11 @@
-import test_tabs { BrowserTab, css, open_tab, wait }
+import test_tabs { BoundingBox, BrowserTab, css, open_tab, wait }
 import ../rules/helpers as rules { id_for, ids_for, in_days, today }
 import ../rules/loans { Loan }
 import ../rules/plan { Plan }
 import ../rules/sample_books { SampleBook }
 import ./helpers {
   add_books, begin_book_correction, begin_session_correction, change_elsewhere, lend, message,
-  open_saved_tab, press_for, read_again, saved_library, stacked, text_of,
+  open_saved_tab, press_for, read_again, record, saved_library, stacked, text_of,
 }
 
 with test_tabs
@@ -19,6 +19,8 @@ fn tallies(tab: BrowserTab) -> List<Text> {
   tab.texts(css(".spine small")).filter_map(text => text.cut_text(" min · ").1)
 }
 
+// ## The stack that it makes
+
 test "with nothing picked, a session's books become the stack at once, and are saved" {
   tab = open_tab("/")
   read_again(tab, "Feb 22, 2027")
@@ -31,26 +33,6 @@ test "with nothing picked, a session's books become the stack at once, and are s
   expect saved_library(tab).sessions.size == 12
   tab.reload()
   expect stacked(tab) == feb_22
-}
-
-test "her picks are replaced only once she agrees" {
-  tab = open_tab("/")
-  add_books(tab, [:bird, :turtle])
-  before = saved_library(tab)
-  read_again(tab, "Jan 4, 2027")
-  each(tab.click("Cancel"), tab.press("escape"))
-  expect open_screen(tab) == "Past sessions" and tab.count(css(".toast")) == 0
-  expect saved_library(tab) == before
-  tab.click("Find books")
-  expect stacked(tab) == "Little Bird, Big Wind | Come Out, Turtle"
-  read_again(tab, "Jan 4, 2027")
-  tab.click(agree)
-  expect stacked(tab)
-    == "Snail Is Nearly There | Wake Up, Sun! | Rocket to Bed | A Pocketful of Hugs"
-  expect text_of(tab, ".total") == "4 books · 14 minutes"
-  expect tallies(tab) == List.filled(4, "4 new · 6 returning")
-  expect tab.texts(css(".verdict li")).filter(it => it.contains("hard to see"))
-    == ["“A Pocketful of Hugs” will be hard to see in this room."]
 }
 
 test "the rest of her plan stays, and the printout is for its day and its children" {
@@ -113,6 +95,54 @@ test "a corrected session gives its books as they are now, however long they tak
   expect tab.is_visible("That's over 18 minutes. Plan a wiggle break.")
 }
 
+test "with the storage full, the books are stacked under the warning, and can be saved later" {
+  tab = open_tab("/")
+  tab.set_storage_full(true)
+  read_again(tab, "Feb 22, 2027")
+  expect stacked(tab) == feb_22
+  expect text_of(tab, ".saving").starts_with("Your latest changes aren't saved.")
+  tab.set_storage_full(false)
+  tab.click("Try saving again")
+  tab.reload()
+  expect stacked(tab) == feb_22
+}
+
+// ## The question
+
+test "her picks are replaced only once she agrees" {
+  tab = open_tab("/")
+  add_books(tab, [:bird, :turtle])
+  before = saved_library(tab)
+  read_again(tab, "Jan 4, 2027")
+  each(tab.click("Cancel"), tab.press("escape"))
+  expect open_screen(tab) == "Past sessions" and tab.count(css(".toast")) == 0
+  expect saved_library(tab) == before
+  tab.click("Find books")
+  expect stacked(tab) == "Little Bird, Big Wind | Come Out, Turtle"
+  read_again(tab, "Jan 4, 2027")
+  tab.click(agree)
+  expect stacked(tab)
+    == "Snail Is Nearly There | Wake Up, Sun! | Rocket to Bed | A Pocketful of Hugs"
+  expect text_of(tab, ".total") == "4 books · 14 minutes"
+  expect tallies(tab) == List.filled(4, "4 new · 6 returning")
+  expect tab.texts(css(".verdict li")).filter(it => it.contains("hard to see"))
+    == ["“A Pocketful of Hugs” will be hard to see in this room."]
+}
+
+test "she's asked about a pick that's set aside, or that this tab slept through" {
+  tab = open_saved_tab()
+  if each(true, false) {
+    add_books(tab, [:bird])
+    lend(tab, :bird)
+  } else {
+    change_elsewhere(tab, it => it.add_to_stack(id_for(:bird), today), is_asleep: true)
+  }
+
+  read_again(tab, "Feb 22, 2027")
+  tab.click(agree)
+  expect stacked(tab) == feb_22 and tab.count(css(".set-aside")) == 0
+}
+
 test "a session that's deleted or corrected while the question is open isn't stacked" {
   (tab, other) = (open_tab("/"), open_tab("/"))
   add_books(tab, [:bird])
@@ -130,19 +160,20 @@ test "a session that's deleted or corrected while the question is open isn't sta
   expect stacked(tab) == "Little Bird, Big Wind"
 }
 
-test "she's asked about a pick that's set aside, or that this tab slept through" {
-  tab = open_saved_tab()
-  if each(true, false) {
-    add_books(tab, [:bird])
-    lend(tab, :bird)
-  } else {
-    change_elsewhere(tab, it => it.add_to_stack(id_for(:bird), today), is_asleep: true)
+test "a session whose child was unticked and ticked again, as the question was open, is stacked" {
+  (tab, other) = (open_tab("/"), open_tab("/"))
+  add_books(tab, [:bird])
+  read_again(tab, "Feb 22, 2027")
+  other.click("Past sessions")
+  for _ in 0..2 {
+    for step in ["Correct Feb 22, 2027", "Mia came", "Save the session"] { other.click(step) }
   }
 
-  read_again(tab, "Feb 22, 2027")
   tab.click(agree)
-  expect stacked(tab) == feb_22 and tab.count(css(".set-aside")) == 0
+  expect stacked(tab) == feb_22
 }
+
+// ## Books that are left out
 
 // Puts a session of those books in the history, on February 28.
 fn add_session(tab: BrowserTab, books: [SampleBook]) {
@@ -208,6 +239,46 @@ test "the message goes by a loan that this tab slept through" {
   expect message(tab).ends_with("as it was. “Cat Says No” is on loan on Mar 1.")
 }
 
+// ## On a phone
+
+// Whether the button is tall enough for a thumb, below all the cells, and as wide as they are.
+fn has_last_line(button: BoundingBox, cells: [BoundingBox]) -> Bool {
+  button.height >= 44 and cells.all(cell => {
+    cell.y + cell.height <= button.y
+      and button.x <= cell.x
+      and cell.x + cell.width <= button.x + button.width
+  })
+}
+
+test "from 320 to 480 px, each card ends with Read these again alone, and its titles have room" {
+  set_time_limit(2m)
+  tab = open_tab("/")
+
+  // This session's card holds as little as one can. It goes above Feb 22's.
+  tab.click("No one")
+  tab.click("Kim")
+  record(tab, [:cat])
+  tab.click("Past sessions")
+  for width in List.filled_by(33, i => 320 + 5 * i) + [412] {
+    tab.resize(width, 740)
+    (buttons, days, books, children, changes) = (
+      tab.bounding_boxes(css(".read-again")),
+      tab.bounding_boxes(css("tbody tr > :nth-child(1)")),
+      tab.bounding_boxes(css("tbody tr > :nth-child(2)")),
+      tab.bounding_boxes(css("tbody tr > :nth-child(3)")),
+      tab.bounding_boxes(css("tbody tr > :last-child")),
+    )
+    expect buttons.size == 13 and not tab.overflows_horizontally(css("html"))
+    for i, button in buttons {
+      expect has_last_line(button, [days[i], books[i], children[i], changes[i]])
+    }
+
+    // A title is 23 px tall on one line, 40 on two and 57 on three.
+    titles = tab.bounding_boxes(css("tbody tr:nth-child(2) .book-tag"))
+    expect titles.size == 4 and (width < 360 or titles.all(title => title.height < 50))
+  }
+}
+
 fn is_in_view(tab: BrowserTab, label: Str, width: Int, height: Int) -> Bool {
   box = tab.bounding_box(label)
   box.x >= 0
@@ -249,29 +320,4 @@ test "a double click presses nothing on the screen that takes the button's place
   _ = tab.bounding_box("Read these again: Feb 22, 2027")
   tab.double_click("Read these again: Feb 22, 2027")
   expect stacked(tab) == feb_22 and message(tab) == "Stacked 4 books from Feb 22, 2027."
-}
-
-test "with the storage full, the books are stacked under the warning, and can be saved later" {
-  tab = open_tab("/")
-  tab.set_storage_full(true)
-  read_again(tab, "Feb 22, 2027")
-  expect stacked(tab) == feb_22
-  expect text_of(tab, ".saving").starts_with("Your latest changes aren't saved.")
-  tab.set_storage_full(false)
-  tab.click("Try saving again")
-  tab.reload()
-  expect stacked(tab) == feb_22
-}
-
-test "a session whose child was unticked and ticked again, as the question was open, is stacked" {
-  (tab, other) = (open_tab("/"), open_tab("/"))
-  add_books(tab, [:bird])
-  read_again(tab, "Feb 22, 2027")
-  other.click("Past sessions")
-  for _ in 0..2 {
-    for step in ["Correct Feb 22, 2027", "Mia came", "Save the session"] { other.click(step) }
-  }
-
-  tab.click(agree)
-  expect stacked(tab) == feb_22
 }
