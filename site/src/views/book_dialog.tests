@@ -1,8 +1,8 @@
 import test_tabs { css, open_tab }
 import ../rules/book_entry { BookEntry }
 import ./helpers {
-  add_books, begin_book_correction, begin_session_correction, enter_book, form_alert, lend, look_up,
-  press_for, saved_library, stacked, take_back, text_of,
+  add_books, begin_book_correction, enter_book, form_alert, lend, look_up, press_for, stacked,
+  take_back, text_of,
 }
 
 with test_tabs
@@ -26,6 +26,8 @@ test "a book can be added from its dialog, which Escape closes" {
   expect tab.count(css("dialog")) == 0
   expect stacked(tab) == "Come Out, Turtle"
 }
+
+// ## Withdrawing and reinstating
 
 test "a withdrawn book leaves the shelves and the stack but not the history, and can come back" {
   set_time_limit(2m)
@@ -93,32 +95,9 @@ test "a book stays on loan as it's corrected, withdrawn and reinstated" {
   expect tab.count(css("#book-fish .pick")) == 0
 }
 
-test "a correction that was begun before a withdrawal is refused" {
-  (tab, other) = (open_tab("/"), open_tab("/"))
-  begin_book_correction(tab, "Cat Says No")
-  press_for(other, "Cat Says No", "Withdraw")
-  before = saved_library(other)
-  tab.type("Minutes", "9")
-  tab.click("Save the book")
-  expect form_alert(tab).starts_with("This book was changed")
-  expect saved_library(tab) == before
-}
-
 test "the focus stays in the dialog when Withdraw gives way to Reinstate" {
   tab = open_tab("/")
   tab.click("About Cat Says No")
   tab.press_in("Withdraw", "enter")
   expect tab.is_focused(css(".facts"))
-}
-
-test "a hearing gives its year unless it was this year" {
-  tab = open_tab("/")
-  begin_session_correction(tab, "Feb 22, 2027")
-  tab.type("Held on", "2026-02-22")
-  tab.click("Save the session")
-  tab.click("Find books")
-  tab.click("About Cat Says No")
-  for hearing in ["Theo Feb 22, 2026", "Freya Dec 14, 2026", "Pip Jan 25"] {
-    expect tab.texts(css(".listeners li")).has(hearing)
-  }
 }

@@ -1,10 +1,12 @@
 import test_tabs { BrowserTab, css, open_tab, role }
 import ./helpers {
   add_books, begin_book_correction, enter_book, enter_loan, fill_in_book, form_alert, look_up,
-  message, owl, saved_library, stacked, text_of, titles_on,
+  message, owl, press_for, saved_library, stacked, text_of, titles_on,
 }
 
 with test_tabs
+
+// ## Adding a book
 
 test "a new book outlasts a reload, and is shelved, suggested and printed like the rest" {
   set_time_limit(2m)
@@ -40,6 +42,74 @@ test "a new book is recorded and lent like the rest" {
     == "Owl Counts to Three Ana Núñez Top shelf Mar 1, 2027 On loan · due Mar 15"
 }
 
+test "a book with no theme shows only under Any theme" {
+  tab = open_tab("/")
+  enter_book(tab, BookEntry { ..owl, themes: [], cue: "" })
+  tab.click("Find books")
+  tab.type("Chances to join in", "8 or more")
+  for theme in Theme.all {
+    tab.click(theme.label)
+    expect not titles_on(tab, :new_to_most).contains("Owl")
+  }
+
+  tab.click("Any theme")
+  tab.click("About Owl Counts to Three")
+  expect text_of(tab, ".facts > p")
+    == "Ana Núñez · E NÚÑ | 3 min · Big pictures · 15 chances to join in"
+}
+
+test "books that share just a title are different books, and are always shown with their authors" {
+  set_time_limit(2m)
+  tab = open_tab("/")
+  title = each("Cat Says No", "CAT says no")
+  (okada, wong) = ("Cat Says No by Tom Okada", "{title} by Lee Wong")
+  enter_book(tab, BookEntry { ..owl, title, author: "Lee Wong" })
+  tab.click("Find books")
+  expect text_of(tab, ".byline") == "by Lee Wong | by Tom Okada"
+  tab.click("Add to stack: {wong}")
+  tab.click("Add to stack: {okada}")
+  expect stacked(tab) == "{wong} | {okada}"
+  expect text_of(tab, ".spine small")
+    == "3 min · 10 new · 0 returning | 3 min · 1 new · 9 returning"
+  expect tab.is_visible("“{okada}” could use a longer rest.")
+  tab.click("About {okada}")
+  enter_loan(tab)
+  tab.click("Close")
+  expect text_of(tab, ".set-aside").starts_with("“{okada}” is on loan")
+  tab.click("We read these")
+  expect text_of(tab, ".offers button") == okada
+  tab.click("Remove: {wong}")
+  tab.type("Books read", "cat says")
+  expect tab.texts(css("[role=option]")) == [okada, wong]
+  tab.click(role(:option, wong))
+  tab.click("Save the session")
+  tab.click("Past sessions")
+  expect tab.texts(css(".book-tag"))[..3] == [wong, okada, "Muddy, Muddy Dog"]
+  tab.click("Children")
+  expect text_of(tab, "tbody tr").contains("Mia Chen {okada} 4 times")
+}
+
+test "the longest title and author spoil neither the list, the shelves nor the printout" {
+  set_time_limit(2m)
+  tab = open_tab("/")
+  tab.resize(each(360, 1280), 900)
+  long = "W".repeat(100)
+  enter_book(tab, BookEntry { ..owl, title: long, author: long, cue: long, own_mark: long })
+  _ = look_up(tab, long)
+  expect tab.bounding_box(css("table")).width <= tab.bounding_box(css(".ledger")).width
+  tab.click("Find books")
+  tab.click("Suggest a stack")
+  expect stacked(tab).starts_with(long)
+  expect not tab.overflows_horizontally(css("html"))
+    and not tab.overflows_horizontally(css("#stack"))
+  title = tab.bounding_box(css(".is-new_to_most li:nth-child(3) .title span"))
+  cover = tab.bounding_box(css(".is-new_to_most li:nth-child(3) .cover"))
+  expect title.width < cover.width and title.height < cover.height / 3.0
+  tab.set_printing(true)
+  expect text_of(tab, ".printout li:first-child h2") == "1. {long}"
+  expect not tab.overflows_horizontally(css(".printout"))
+}
+
 const curly_tractor = BookEntry { ..owl, title: "Tractor’s Stuck!", author: "Peg Hollis" }
 
 test "a curly apostrophe makes a different book, though a search finds both" {
@@ -59,6 +129,8 @@ test "with the storage full, a new book is listed under the warning, and isn't c
   expect text_of(tab, ".saving").starts_with("Your latest changes aren't saved.")
   expect message(tab) == ""
 }
+
+// ## What the form refuses
 
 test "a bad value or a repeated book is refused by name, and what was typed stays" {
   set_time_limit(2m)
@@ -95,22 +167,6 @@ test "each bad value is named until it's mended" {
   expect form_alert(tab) == explain(:minutes)
 }
 
-test "a book with no theme shows only under Any theme" {
-  tab = open_tab("/")
-  enter_book(tab, BookEntry { ..owl, themes: [], cue: "" })
-  tab.click("Find books")
-  tab.type("Chances to join in", "8 or more")
-  for theme in Theme.all {
-    tab.click(theme.label)
-    expect not titles_on(tab, :new_to_most).contains("Owl")
-  }
-
-  tab.click("Any theme")
-  tab.click("About Owl Counts to Three")
-  expect text_of(tab, ".facts > p")
-    == "Ana Núñez · E NÚÑ | 3 min · Big pictures · 15 chances to join in"
-}
-
 test "of two tabs that add the same book, the second is refused" {
   (tab, other) = (open_tab("/"), open_tab("/"))
   fill_in_book(tab, owl)
@@ -124,36 +180,20 @@ test "of two tabs that add the same book, the second is refused" {
     == ["Owl Counts to Three", "Owl Counts to Four"]
 }
 
-test "books that share just a title are different books, and are always shown with their authors" {
-  set_time_limit(2m)
-  tab = open_tab("/")
-  title = each("Cat Says No", "CAT says no")
-  (okada, wong) = ("Cat Says No by Tom Okada", "{title} by Lee Wong")
-  enter_book(tab, BookEntry { ..owl, title, author: "Lee Wong" })
-  tab.click("Find books")
-  expect text_of(tab, ".byline") == "by Lee Wong | by Tom Okada"
-  tab.click("Add to stack: {wong}")
-  tab.click("Add to stack: {okada}")
-  expect stacked(tab) == "{wong} | {okada}"
-  expect text_of(tab, ".spine small")
-    == "3 min · 10 new · 0 returning | 3 min · 1 new · 9 returning"
-  expect tab.is_visible("“{okada}” could use a longer rest.")
-  tab.click("About {okada}")
-  enter_loan(tab)
-  tab.click("Close")
-  expect text_of(tab, ".set-aside").starts_with("“{okada}” is on loan")
-  tab.click("We read these")
-  expect text_of(tab, ".offers button") == okada
-  tab.click("Remove: {wong}")
-  tab.type("Books read", "cat says")
-  expect tab.texts(css("[role=option]")) == [okada, wong]
-  tab.click(role(:option, wong))
-  tab.click("Save the session")
-  tab.click("Past sessions")
-  expect tab.texts(css(".book-tag"))[..3] == [wong, okada, "Muddy, Muddy Dog"]
-  tab.click("Children")
-  expect text_of(tab, "tbody tr").contains("Mia Chen {okada} 4 times")
+fn press_animals(tab: BrowserTab, times: Int) {
+  for _ in 0..times { tab.click(css("dialog label", text: "Animals")) }
 }
+
+test "a refusal goes when a theme is unticked, and is back when that's ticked again" {
+  tab = open_tab("/")
+  enter_book(tab, BookEntry { ..owl, title: "Cat Says No", author: "Tom Okada" })
+  press_animals(tab, 1)
+  expect form_alert(tab) == ""
+  press_animals(tab, 1)
+  expect form_alert(tab) == "You already have “Cat Says No” by Tom Okada."
+}
+
+// ## Correcting a book
 
 test "a corrected book keeps its place and its sessions, and the correction shows everywhere" {
   tab = open_tab("/")
@@ -173,19 +213,6 @@ test "a corrected book keeps its place and its sessions, and the correction show
   expect text_of(tab, ".narrowing") == "10 books · 3 more too small for the room"
   tab.click("Past sessions")
   expect tab.texts(css(".book-tag", showing: "Cat Says")) == List.filled(4, "Cat Says Maybe")
-}
-
-test "of two tabs that correct the same book, the second is refused" {
-  (tab, other) = (open_tab("/"), open_tab("/"))
-  begin_book_correction(tab, "Do Fish Wear Pajamas?")
-  begin_book_correction(other, "Do Fish Wear Pajamas?")
-  tab.type("Minutes", "6")
-  tab.click("Save the book")
-  other.type("Minutes", "9")
-  other.click("Save the book")
-  expect form_alert(other).starts_with("This book was changed") and other.value("Minutes") == "9"
-  other.click("Cancel")
-  expect text_of(other, ".facts > p").contains("6 min")
 }
 
 test "a correction may respell a book's own title and author, but can't take another's" {
@@ -234,29 +261,19 @@ test "a book of her own keeps its cover's picture and color when it's corrected"
   expect text_of(tab, ".facts .muted").starts_with("Bill Martin Jr. · E JR ·")
 }
 
-test "the longest title and author spoil neither the list, the shelves nor the printout" {
-  set_time_limit(2m)
-  tab = open_tab("/")
-  tab.resize(each(360, 1280), 900)
-  long = "W".repeat(100)
-  enter_book(tab, BookEntry { ..owl, title: long, author: long, cue: long, own_mark: long })
-  _ = look_up(tab, long)
-  expect tab.bounding_box(css("table")).width <= tab.bounding_box(css(".ledger")).width
-  tab.click("Find books")
-  tab.click("Suggest a stack")
-  expect stacked(tab).starts_with(long)
-  expect not tab.overflows_horizontally(css("html"))
-    and not tab.overflows_horizontally(css("#stack"))
-  title = tab.bounding_box(css(".is-new_to_most li:nth-child(3) .title span"))
-  cover = tab.bounding_box(css(".is-new_to_most li:nth-child(3) .cover"))
-  expect title.width < cover.width and title.height < cover.height / 3.0
-  tab.set_printing(true)
-  expect text_of(tab, ".printout li:first-child h2") == "1. {long}"
-  expect not tab.overflows_horizontally(css(".printout"))
-}
+// ## Correcting a book that has changed
 
-fn press_animals(tab: BrowserTab, times: Int) {
-  for _ in 0..times { tab.click(css("dialog label", text: "Animals")) }
+test "of two tabs that correct the same book, the second is refused" {
+  (tab, other) = (open_tab("/"), open_tab("/"))
+  begin_book_correction(tab, "Do Fish Wear Pajamas?")
+  begin_book_correction(other, "Do Fish Wear Pajamas?")
+  tab.type("Minutes", "6")
+  tab.click("Save the book")
+  other.type("Minutes", "9")
+  other.click("Save the book")
+  expect form_alert(other).starts_with("This book was changed") and other.value("Minutes") == "9"
+  other.click("Cancel")
+  expect text_of(other, ".facts > p").contains("6 min")
 }
 
 test "a theme that another tab takes off stops a correction, unless it's put back" {
@@ -273,11 +290,13 @@ test "a theme that another tab takes off stops a correction, unless it's put bac
   expect cat.minutes == minutes and cat.themes.size == themes
 }
 
-test "a refusal goes when a theme is unticked, and is back when that's ticked again" {
-  tab = open_tab("/")
-  enter_book(tab, BookEntry { ..owl, title: "Cat Says No", author: "Tom Okada" })
-  press_animals(tab, 1)
-  expect form_alert(tab) == ""
-  press_animals(tab, 1)
-  expect form_alert(tab) == "You already have “Cat Says No” by Tom Okada."
+test "a correction that was begun before a withdrawal is refused" {
+  (tab, other) = (open_tab("/"), open_tab("/"))
+  begin_book_correction(tab, "Cat Says No")
+  press_for(other, "Cat Says No", "Withdraw")
+  before = saved_library(other)
+  tab.type("Minutes", "9")
+  tab.click("Save the book")
+  expect form_alert(tab).starts_with("This book was changed")
+  expect saved_library(tab) == before
 }

@@ -1,5 +1,6 @@
 import test_tabs { css, open_tab, wait }
-import ./helpers { enter_loan, lend, look_up, read_again, text_of }
+import ../rules/sample_books { SampleBook }
+import ./helpers { begin_session_correction, enter_loan, lend, look_up, read_again, text_of }
 
 with test_tabs
 
@@ -19,6 +20,41 @@ test "wherever a day is brief, it has its year just if that isn't today's, whate
   expect look_up(tab, "cat says").ends_with("On loan · due {shown}")
   read_again(tab, "Feb 22, 2027")
   expect text_of(tab, ".toast").contains("“Cat Says No” is on loan on {shown}.")
+}
+
+test "a hearing gives its year unless it was this year" {
+  tab = open_tab("/")
+  begin_session_correction(tab, "Feb 22, 2027")
+  tab.type("Held on", "2026-02-22")
+  tab.click("Save the session")
+  tab.click("Find books")
+  tab.click("About Cat Says No")
+  for hearing in ["Theo Feb 22, 2026", "Freya Dec 14, 2026", "Pip Jan 25"] {
+    expect tab.texts(css(".listeners li")).has(hearing)
+  }
+}
+
+test "a loan gives both its years if either isn't this one" {
+  tab = open_tab("/")
+  (book, from, due, dates, card) = each(
+    (SampleBook.bird, "2028-03-01", "2028-03-15", "Mar 1, 2028 to Mar 15, 2028", "Add to stack"),
+    (
+      :turtle,
+      "2027-03-01",
+      "2028-03-15",
+      "Mar 1, 2027 to Mar 15, 2028",
+      "On loan · due Mar 15, 2028",
+    ),
+    (:cat, "2026-12-31", "2027-03-15", "Dec 31, 2026 to Mar 15, 2027", "On loan · due Mar 15"),
+  )
+  tab.click("About {book.title}")
+  enter_loan(tab, from: from, due: due)
+  expect text_of(tab, ".lending p") == "On loan from {dates}."
+  tab.click("Close")
+  expect text_of(tab, "#book-{book.name} .action") == card
+  tab.click("Bedtime")
+  tab.click("About Moon Can't Sleep")
+  expect text_of(tab, ".lending p") == "On loan from Feb 26 to Mar 12."
 }
 
 test "on a page that's left open, days gain and lose their years as the year turns" {

@@ -1,9 +1,10 @@
 import test_tabs { css, open_tab, wait }
 import ../rules/helpers as rules { in_days, today }
-import ../rules/sample_books { SampleBook }
 import ./helpers { add_books, enter_loan, lend, stacked, take_back, text_of }
 
 with test_tabs
+
+// ## Lending a book
 
 test "lending a book takes it out of the stack, until it's back" {
   tab = open_tab("/")
@@ -33,16 +34,22 @@ test "a loan with missing or impossible dates isn't saved" {
   }
 }
 
-test "a book that comes back keeps its later loan" {
+test "an overdue book stays out of the stack until it's back" {
   tab = open_tab("/")
-  tab.click("About Hop, Hop, Flop")
-  enter_loan(tab, due: "{today}")
-  expect text_of(tab, "dialog .loan") == "On loan · due Mar 1"
-  tab.click("It's back")
-  expect text_of(tab, ".lending p") == "On loan from Mar 6 to Mar 13."
-  tab.click("Cancel the loan")
-  expect tab.count(css(".lending p")) == 0
+  add_books(tab, [:bird, :cat])
+  tab.click("About Little Bird, Big Wind")
+  enter_loan(tab)
+  tab.close()
+  wait(24h * 15)
+  later = open_tab("/")
+  later.type("Day", "{in_days(each(15, 22))}")
+  expect stacked(later) == "Cat Says No"
+  expect text_of(later, "#book-bird .loan") == "Overdue · due Mar 15"
+  take_back(later, :bird)
+  expect stacked(later) == "Little Bird, Big Wind | Cat Says No"
 }
+
+// ## Several loans of one book
 
 test "a book with two loans at once is out until both have ended" {
   tab = open_tab("/")
@@ -82,19 +89,15 @@ test "two loans for the same days are both listed, and end together" {
   expect tab.count(css(".lending p")) == 0 and tab.count(css("dialog .pick")) == 1
 }
 
-test "an overdue book stays out of the stack until it's back" {
+test "a book that comes back keeps its later loan" {
   tab = open_tab("/")
-  add_books(tab, [:bird, :cat])
-  tab.click("About Little Bird, Big Wind")
-  enter_loan(tab)
-  tab.close()
-  wait(24h * 15)
-  later = open_tab("/")
-  later.type("Day", "{in_days(each(15, 22))}")
-  expect stacked(later) == "Cat Says No"
-  expect text_of(later, "#book-bird .loan") == "Overdue · due Mar 15"
-  take_back(later, :bird)
-  expect stacked(later) == "Little Bird, Big Wind | Cat Says No"
+  tab.click("About Hop, Hop, Flop")
+  enter_loan(tab, due: "{today}")
+  expect text_of(tab, "dialog .loan") == "On loan · due Mar 1"
+  tab.click("It's back")
+  expect text_of(tab, ".lending p") == "On loan from Mar 6 to Mar 13."
+  tab.click("Cancel the loan")
+  expect tab.count(css(".lending p")) == 0
 }
 
 test "a double click or Enter cancels one loan, and not the next as well" {
@@ -112,6 +115,8 @@ test "a double click or Enter cancels one loan, and not the next as well" {
   tab.press_in("It's back", "enter")
   expect tab.count(css(".lending p")) == 0
 }
+
+// ## The loans of other books
 
 test "taking a book back leaves out another that was lent for the same days" {
   tab = open_tab("/")
@@ -134,27 +139,4 @@ test "a loan for later keeps those that are due before it begins" {
   expect tab.count(css("#book-fish .pick")) == 0
   tab.click("About Hop, Hop, Flop")
   expect text_of(tab, ".lending p") == "On loan from Mar 6 to Mar 13."
-}
-
-test "a loan gives both its years if either isn't this one" {
-  tab = open_tab("/")
-  (book, from, due, dates, card) = each(
-    (SampleBook.bird, "2028-03-01", "2028-03-15", "Mar 1, 2028 to Mar 15, 2028", "Add to stack"),
-    (
-      :turtle,
-      "2027-03-01",
-      "2028-03-15",
-      "Mar 1, 2027 to Mar 15, 2028",
-      "On loan · due Mar 15, 2028",
-    ),
-    (:cat, "2026-12-31", "2027-03-15", "Dec 31, 2026 to Mar 15, 2027", "On loan · due Mar 15"),
-  )
-  tab.click("About {book.title}")
-  enter_loan(tab, from: from, due: due)
-  expect text_of(tab, ".lending p") == "On loan from {dates}."
-  tab.click("Close")
-  expect text_of(tab, "#book-{book.name} .action") == card
-  tab.click("Bedtime")
-  tab.click("About Moon Can't Sleep")
-  expect text_of(tab, ".lending p") == "On loan from Feb 26 to Mar 12."
 }

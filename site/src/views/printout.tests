@@ -1,8 +1,7 @@
 import test_tabs { css, open_tab }
 import ../printer { Printer }
 import ../rules/helpers as rules { in_days }
-import ../rules/sample_books { SampleBook }
-import ./helpers { add_books, begin_book_correction, stacked, text_of }
+import ./helpers { add_books, stacked, text_of }
 
 with test_tabs
 
@@ -50,19 +49,4 @@ test "the button prints once, and leaves the stack to be recorded" with Printer 
   tab.click("Print the stack")
   expect Printer.print.calls.size == 1
   expect stacked(tab) == "Snail Is Nearly There"
-}
-
-test "a stack of one minute says so, on the page and on paper" {
-  tab = open_tab("/")
-  begin_book_correction(tab, "Cat Says No")
-  tab.type("Minutes", "1")
-  tab.click("Save the book")
-  tab.click("Close")
-  for (book, size) in [(SampleBook.cat, "1 book · 1 minute"), (:rabbit, "2 books · 3 minutes")] {
-    add_books(tab, [book])
-    expect text_of(tab, ".total") == size
-    tab.set_printing(true)
-    expect text_of(tab, ".printout header p") == "Story room · 10 children expected · {size}"
-    tab.set_printing(false)
-  }
 }

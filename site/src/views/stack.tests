@@ -3,33 +3,15 @@ import ../rules/helpers as rules { id_for, ids_for, in_days, today }
 import ../rules/library { Library }
 import ../rules/loans { Loan }
 import ../rules/sample
+import ../rules/sample_books { SampleBook }
 import ./helpers {
-  add_books, change_elsewhere, message, open_saved_tab, read_again, saved_library, stacked, text_of,
+  add_books, begin_book_correction, change_elsewhere, message, open_saved_tab, read_again,
+  saved_library, stacked, text_of,
 }
 
 with test_tabs
 
-test "the stack adds up its minutes, and names the children who would hear nothing new" {
-  tab = open_tab("/")
-  add_books(tab, [:cake, :snail])
-  expect text_of(tab, ".spine small") == "4 min · 7 new · 3 returning | 5 min · 4 new · 6 returning"
-  expect text_of(tab, ".total") == "2 books · 9 minutes"
-  expect text_of(tab, ".verdict li") == "Nothing new for Mia and Theo."
-  add_books(tab, [:bird])
-  expect text_of(tab, ".verdict li") == "Every child hears something new."
-  tab.click("No one")
-  expect text_of(tab, ".verdict li") == ""
-}
-
-test "a tired book and a long stack are allowed, with a word of warning" {
-  tab = open_tab("/")
-  add_books(tab, [:turtle, :snail, :bird, :egg])
-  expect text_of(tab, ".total") == "4 books · 18 minutes"
-  expect tab.count(css(".verdict li")) == 1
-  add_books(tab, [:cat])
-  expect tab.texts(css(".verdict li"))[1..]
-    == ["“Cat Says No” could use a longer rest.", "That's over 18 minutes. Plan a wiggle break."]
-}
+// ## Adding books
 
 test "a full stack takes no more until a book comes out" {
   tab = open_tab("/")
@@ -43,22 +25,15 @@ test "a full stack takes no more until a book comes out" {
     == "Little Bird, Big Wind | Tap, Tap, Who's In? | Cat Says No | Muddy, Muddy Dog"
 }
 
-test "a book that's on loan shows when it's due, in place of its button" {
+test "a suggested stack has two fresh stories around an old favorite" {
   tab = open_tab("/")
-  expect tab.value("Day") == "2027-03-01"
-  expect text_of(tab, "#book-fish .loan") == "On loan · due Mar 10"
-  expect tab.count(css("#book-fish .pick")) == 0 and tab.count(css("#book-cat .pick")) == 1
-}
-
-test "a book leaves the stack on a day when it's out, and returns with the day" {
-  tab = open_tab("/")
-  add_books(tab, [:rabbit, :cat])
-  tab.type("Day", "{in_days(5)}")
-  expect stacked(tab) == "Cat Says No"
-  expect text_of(tab, ".total") == "1 book · 3 minutes"
-  expect text_of(tab, ".set-aside").starts_with("“Hop, Hop, Flop” is on loan that day")
-  tab.type("Day", "{in_days(4)}")
-  expect stacked(tab) == "Hop, Hop, Flop | Cat Says No"
+  tab.click("Suggest a stack")
+  expect stacked(tab) == "Little Bird, Big Wind | Hop, Hop, Flop | Who Sat on the Cake?"
+  tab.click("Suggest one more")
+  expect text_of(tab, ".total") == "4 books · 17 minutes"
+  tab.click("Suggest one more")
+  expect text_of(tab, ".total") == "4 books · 17 minutes"
+  expect tab.has_text(css(".toast"), "No more fresh or rested books")
 }
 
 test "two tabs build one stack" {
@@ -104,6 +79,55 @@ test "a tab that slept through a change is told why it can't stack a book, and c
   expect stacked(tab) == stack and saved_library(tab) == before
 }
 
+// ## What the stack says of itself
+
+test "the stack adds up its minutes, and names the children who would hear nothing new" {
+  tab = open_tab("/")
+  add_books(tab, [:cake, :snail])
+  expect text_of(tab, ".spine small") == "4 min · 7 new · 3 returning | 5 min · 4 new · 6 returning"
+  expect text_of(tab, ".total") == "2 books · 9 minutes"
+  expect text_of(tab, ".verdict li") == "Nothing new for Mia and Theo."
+  add_books(tab, [:bird])
+  expect text_of(tab, ".verdict li") == "Every child hears something new."
+  tab.click("No one")
+  expect text_of(tab, ".verdict li") == ""
+}
+
+test "a stack of one minute says so, on the page and on paper" {
+  tab = open_tab("/")
+  begin_book_correction(tab, "Cat Says No")
+  tab.type("Minutes", "1")
+  tab.click("Save the book")
+  tab.click("Close")
+  for (book, size) in [(SampleBook.cat, "1 book · 1 minute"), (:rabbit, "2 books · 3 minutes")] {
+    add_books(tab, [book])
+    expect text_of(tab, ".total") == size
+    tab.set_printing(true)
+    expect text_of(tab, ".printout header p") == "Story room · 10 children expected · {size}"
+    tab.set_printing(false)
+  }
+}
+
+test "a tired book and a long stack are allowed, with a word of warning" {
+  tab = open_tab("/")
+  add_books(tab, [:turtle, :snail, :bird, :egg])
+  expect text_of(tab, ".total") == "4 books · 18 minutes"
+  expect tab.count(css(".verdict li")) == 1
+  add_books(tab, [:cat])
+  expect tab.texts(css(".verdict li"))[1..]
+    == ["“Cat Says No” could use a longer rest.", "That's over 18 minutes. Plan a wiggle break."]
+}
+
+test "a move to a larger room points out the book that no longer suits it" {
+  tab = open_tab("/")
+  add_books(tab, [:bird, :snail])
+  tab.type("Room", "Big hall (40)")
+  expect tab.texts(css(".verdict li"))[1..]
+    == ["“Snail Is Nearly There” will be hard to see in this room."]
+}
+
+// ## The reading order
+
 test "the keys change the reading order" {
   tab = open_tab("/")
   add_books(tab, [:rabbit, :cat])
@@ -112,6 +136,15 @@ test "the keys change the reading order" {
   tab.press("space")
   tab.reload()
   expect stacked(tab) == "Cat Says No | Hop, Hop, Flop"
+}
+
+test "a move that's abandoned leaves the order alone" {
+  tab = open_tab("/")
+  add_books(tab, [:rabbit, :cat])
+  tab.press_in(css(".pile li:first-child > button"), "space")
+  tab.press("down")
+  tab.press("escape")
+  expect stacked(tab) == "Hop, Hop, Flop | Cat Says No"
 }
 
 test "the mouse changes the reading order, which puts a book that's set aside last" {
@@ -130,31 +163,23 @@ test "the mouse changes the reading order, which puts a book that's set aside la
   expect text_of(tab, ".total") == "4 books · 16 minutes"
 }
 
-test "a suggested stack has two fresh stories around an old favorite" {
+// ## Books that are on loan
+
+test "a book that's on loan shows when it's due, in place of its button" {
   tab = open_tab("/")
-  tab.click("Suggest a stack")
-  expect stacked(tab) == "Little Bird, Big Wind | Hop, Hop, Flop | Who Sat on the Cake?"
-  tab.click("Suggest one more")
-  expect text_of(tab, ".total") == "4 books · 17 minutes"
-  tab.click("Suggest one more")
-  expect text_of(tab, ".total") == "4 books · 17 minutes"
-  expect tab.has_text(css(".toast"), "No more fresh or rested books")
+  expect tab.value("Day") == "2027-03-01"
+  expect text_of(tab, "#book-fish .loan") == "On loan · due Mar 10"
+  expect tab.count(css("#book-fish .pick")) == 0 and tab.count(css("#book-cat .pick")) == 1
 }
 
-test "a move to a larger room points out the book that no longer suits it" {
-  tab = open_tab("/")
-  add_books(tab, [:bird, :snail])
-  tab.type("Room", "Big hall (40)")
-  expect tab.texts(css(".verdict li"))[1..]
-    == ["“Snail Is Nearly There” will be hard to see in this room."]
-}
-
-test "a move that's abandoned leaves the order alone" {
+test "a book leaves the stack on a day when it's out, and returns with the day" {
   tab = open_tab("/")
   add_books(tab, [:rabbit, :cat])
-  tab.press_in(css(".pile li:first-child > button"), "space")
-  tab.press("down")
-  tab.press("escape")
+  tab.type("Day", "{in_days(5)}")
+  expect stacked(tab) == "Cat Says No"
+  expect text_of(tab, ".total") == "1 book · 3 minutes"
+  expect text_of(tab, ".set-aside").starts_with("“Hop, Hop, Flop” is on loan that day")
+  tab.type("Day", "{in_days(4)}")
   expect stacked(tab) == "Hop, Hop, Flop | Cat Says No"
 }
 
