@@ -4,41 +4,12 @@ import ./rules/helpers as rules { today }
 import ./rules/sample_books { SampleBook, sample_books }
 import ./views/helpers {
   add_books, add_family, change_elsewhere, delete_session, enter_book, lend, numbers_in,
-  open_saved_tab, owl, replace_library, saved_library, storage_key, text_of,
+  open_saved_tab, owl, replace_library, saved_library, text_of,
 }
 
 with test_tabs
 
-test "saved text that can't be read gives way to the sample" {
-  tab = open_tab("/")
-  tab.store(:local, storage_key, "not a library")
-  tab.reload()
-  expect tab.texts(css(".headcount")) == ["10 children expected"]
-  expect tab.has_text(css(".alert"), "couldn't be read")
-}
-
-test "starting over asks first" {
-  tab = open_tab("/")
-  tab.click("Everyone")
-  tab.click("Start over")
-  tab.click("Cancel")
-  expect tab.texts(css(".headcount")) == ["15 children expected"]
-  replace_library(tab, :sample)
-  expect tab.texts(css(".headcount")) == ["10 children expected"]
-}
-
-test "on a phone, nothing on any screen scrolls sideways, with a stack or without" {
-  set_time_limit(2m)
-  tab = open_tab("/")
-  tab.resize(each(320, 360), 740)
-  if each(true, false) { tab.click("Suggest a stack") }
-  for screen in Screen.all {
-    tab.click(screen.label)
-    expect not tab.overflows_horizontally(css("html"))
-    expect not tab.overflows_horizontally(css("[role=tablist]"))
-    expect screen == :planner or not tab.overflows_horizontally(css(":has(> table)"))
-  }
-}
+// ## Every screen
 
 test "after any clicking about, the counts add up and no loaned book is in the stack" {
   set_time_limit(5m)
@@ -75,6 +46,60 @@ test "in any list, a double click takes away just one row" {
   expect tab.count(css(buttons)) == before - 1
 }
 
+test "on a phone, nothing on any screen scrolls sideways, with a stack or without" {
+  set_time_limit(2m)
+  tab = open_tab("/")
+  tab.resize(each(320, 360), 740)
+  if each(true, false) { tab.click("Suggest a stack") }
+  for screen in Screen.all {
+    tab.click(screen.label)
+    expect not tab.overflows_horizontally(css("html"))
+    expect not tab.overflows_horizontally(css("[role=tablist]"))
+    expect screen == :planner or not tab.overflows_horizontally(css(":has(> table)"))
+  }
+}
+
+test "in an empty library, each screen says what to do first" {
+  set_time_limit(2m)
+  tab = open_tab("/")
+  replace_library(tab, :empty)
+  expect says(tab, :planner, "Add your first book") and says(tab, :history, "Add your first book")
+  expect says(tab, :children, "Add a family to begin.")
+    and says(tab, :catalog, "Add a book to begin.")
+  enter_book(tab, owl)
+  expect says(tab, :history, "Add a family under")
+    and says(tab, :planner, "Add a family to the rug")
+  add_family(tab, "Ng", "Bo")
+  expect says(tab, :history, "Build a stack")
+}
+
+fn says(tab: BrowserTab, screen: Screen, advice: Str) -> Bool {
+  tab.click(screen.label)
+  tab.has_text(css("main"), advice)
+}
+
+test "the footer calls the library made up only while none of it is her own" {
+  set_time_limit(2m)
+  tab = open_tab("/")
+  tab.click("Everyone")
+  expect text_of(tab, ".app > footer").contains("made up")
+  each(enter_book(tab, owl), add_family(tab, "Chen", "Bo"), replace_library(tab, :empty))
+  expect text_of(tab, ".app > footer")
+    == "Your changes stay in this browser. Start over · Start empty"
+}
+
+// ## Starting over and starting empty
+
+test "starting over asks first" {
+  tab = open_tab("/")
+  tab.click("Everyone")
+  tab.click("Start over")
+  tab.click("Cancel")
+  expect tab.texts(css(".headcount")) == ["15 children expected"]
+  replace_library(tab, :sample)
+  expect tab.texts(css(".headcount")) == ["10 children expected"]
+}
+
 test "either start warns that her books will go, and a no changes nothing" {
   tab = open_tab("/")
   tab.click("Everyone")
@@ -106,35 +131,6 @@ test "starting empty leaves nothing, even to undo, and starting over brings back
   sample = saved_library(tab)
   expect sample.collection.books.size == 42 and sample.sessions.size == 12
   for i, book in sample.collection.books { expect book == Book { ..sample_books[i], id: book.id } }
-}
-
-test "in an empty library, each screen says what to do first" {
-  set_time_limit(2m)
-  tab = open_tab("/")
-  replace_library(tab, :empty)
-  expect says(tab, :planner, "Add your first book") and says(tab, :history, "Add your first book")
-  expect says(tab, :children, "Add a family to begin.")
-    and says(tab, :catalog, "Add a book to begin.")
-  enter_book(tab, owl)
-  expect says(tab, :history, "Add a family under")
-    and says(tab, :planner, "Add a family to the rug")
-  add_family(tab, "Ng", "Bo")
-  expect says(tab, :history, "Build a stack")
-}
-
-fn says(tab: BrowserTab, screen: Screen, advice: Str) -> Bool {
-  tab.click(screen.label)
-  tab.has_text(css("main"), advice)
-}
-
-test "the footer calls the library made up only while none of it is her own" {
-  set_time_limit(2m)
-  tab = open_tab("/")
-  tab.click("Everyone")
-  expect text_of(tab, ".app > footer").contains("made up")
-  each(enter_book(tab, owl), add_family(tab, "Chen", "Bo"), replace_library(tab, :empty))
-  expect text_of(tab, ".app > footer")
-    == "Your changes stay in this browser. Start over · Start empty"
 }
 
 test "no form that was left open saves a book that went, even in a tab that slept through it" {

@@ -21,6 +21,42 @@ test "a session that's saved says so, and outlasts a reload that asks nothing" {
   expect text_of(tab, "#book-bird .tally") == heard
 }
 
+test "a tab that slept through a loan takes the book out of its stack as it's shown again" {
+  tab = open_tab("/")
+  add_books(tab, [:bird, :cat])
+  loan = Loan { ..saved_library(tab).loans[0], book: id_for(:bird) }
+  tab.hide()
+  change_elsewhere(tab, it => it.add_loan(loan), is_asleep: true)
+  tab.show()
+  expect stacked(tab) == "Cat Says No"
+}
+
+// The last page whose books were fixed saved this, after it recorded the rabbit book for the ten
+// children, stacked the bird book and lent the turtle book.
+const before_own_books: [u8] = embed "golden/before_own_books.json"
+
+test "a library that was saved before books could be added loses nothing, then or when it's saved" {
+  tab = open_blank_tab()
+  tab.store(:local, storage_key, before_own_books.utf8_lossy())
+  tab.visit("/")
+  for _ in 0..2 {
+    expect tab.count(css(".saving")) == 0
+    library = saved_library(tab)
+    expect library.collection.books.size == 42 and library.sessions.size == 13
+    expect library.sessions[..12] == sample_library(today).sessions
+    expect library.loans[..5] == sample_library(today).loans
+    expect stacked(tab) == "Little Bird, Big Wind"
+    expect text_of(tab, "#book-turtle .loan") == "On loan · due Mar 15"
+    expect text_of(tab, "#book-rabbit .tally") == heard
+    tab.type("Room", "Cozy corner (8)")
+    tab.reload()
+  }
+
+  expect tab.stored(:local, storage_key) != before_own_books.utf8_lossy()
+}
+
+// ## Storage that's full
+
 test "with the storage full, a session isn't called recorded, and the warning stays" {
   tab = open_tab("/")
   tab.set_storage_full(true)
@@ -62,6 +98,8 @@ test "if another tab saves first, its session is kept, and this tab goes on warn
   expect text_of(tab, "#book-turtle .tally") == heard
 }
 
+// ## Saved text that can't be read
+
 const damaged = `{"families":[{"id":1,"name":"Díaz"`
 
 fn open_damaged() -> BrowserTab {
@@ -69,6 +107,14 @@ fn open_damaged() -> BrowserTab {
   tab.store(:local, storage_key, damaged)
   tab.visit("/")
   tab
+}
+
+test "saved text that can't be read gives way to the sample" {
+  tab = open_tab("/")
+  tab.store(:local, storage_key, "not a library")
+  tab.reload()
+  expect tab.texts(css(".headcount")) == ["10 children expected"]
+  expect tab.has_text(css(".alert"), "couldn't be read")
 }
 
 test "text that can't be read is left alone while the sample is used, and can be downloaded" {
@@ -85,6 +131,15 @@ test "text that can't be read is left alone while the sample is used, and can be
   expect tab.stored(:local, storage_key) == damaged
 }
 
+test "an open tab doesn't write over text that it can't read, even if it slept through that" {
+  tab = open_tab("/")
+  tab.click("No one")
+  tab.store(:local, storage_key, damaged, is_heard: each(true, false))
+  tab.click("Everyone")
+  expect tab.stored(:local, storage_key) == damaged
+  expect text_of(tab, ".saving").starts_with("What was saved here couldn't be read")
+}
+
 test "text that can't be read is replaced only after a yes, and then saving resumes" {
   tab = open_damaged()
   tab.click("Everyone")
@@ -98,13 +153,13 @@ test "text that can't be read is replaced only after a yes, and then saving resu
   expect text_of(tab, "#book-bird .tally") == heard
 }
 
-test "an open tab doesn't write over text that it can't read, even if it slept through that" {
-  tab = open_tab("/")
-  tab.click("No one")
-  tab.store(:local, storage_key, damaged, is_heard: each(true, false))
-  tab.click("Everyone")
-  expect tab.stored(:local, storage_key) == damaged
-  expect text_of(tab, ".saving").starts_with("What was saved here couldn't be read")
+test "the warning about unreadable text says that a replacement keeps nothing done meanwhile" {
+  tab = open_damaged()
+  record(tab, [:bird])
+  expect text_of(tab, ".saving").contains("Nothing that you do now will be kept.")
+  tab.click("Replace it")
+  tab.click("Replace them")
+  expect text_of(tab, "#book-bird .tally") == unheard
 }
 
 test "a replacement that finds the storage full says so, and can be tried again" {
@@ -120,6 +175,21 @@ test "a replacement that finds the storage full says so, and can be tried again"
   record(tab, [:bird])
   expect tab.count(css(".saving")) == 0 and saved_library(tab).sessions.size == 13
 }
+
+test "starting empty replaces text that can't be read, and says so if the storage is full" {
+  tab = open_damaged()
+  tab.set_storage_full(true)
+  replace_library(tab, :empty)
+  expect text_of(tab, ".saving").contains("Replacing it failed")
+  expect tab.stored(:local, storage_key) == damaged
+  expect text_of(tab, ".headcount") == "0 children expected"
+  expect not text_of(tab, ".saving").contains("sample")
+  tab.set_storage_full(false)
+  replace_library(tab, :empty)
+  expect tab.count(css(".saving")) == 0 and saved_library(tab).collection.books.is_empty()
+}
+
+// ## An Undo from a library that has ended
 
 // Leaves an Undo on offer, for a session at which only a new child heard the bird book.
 fn delete_a_newcomers_session(tab: BrowserTab) {
@@ -212,60 +282,4 @@ test "however a library ends, and in whichever tab, the next shares no new id wi
   expect text_of(tab, "#book-bird .tally") == "11 new · 0 returning"
   expect text_of(tab, "#book-turtle .tally") == "0 new · 11 returning"
   expect saved_library(tab).sessions.size == 13
-}
-
-test "a tab that slept through a loan takes the book out of its stack as it's shown again" {
-  tab = open_tab("/")
-  add_books(tab, [:bird, :cat])
-  loan = Loan { ..saved_library(tab).loans[0], book: id_for(:bird) }
-  tab.hide()
-  change_elsewhere(tab, it => it.add_loan(loan), is_asleep: true)
-  tab.show()
-  expect stacked(tab) == "Cat Says No"
-}
-
-test "the warning about unreadable text says that a replacement keeps nothing done meanwhile" {
-  tab = open_damaged()
-  record(tab, [:bird])
-  expect text_of(tab, ".saving").contains("Nothing that you do now will be kept.")
-  tab.click("Replace it")
-  tab.click("Replace them")
-  expect text_of(tab, "#book-bird .tally") == unheard
-}
-
-// The last page whose books were fixed saved this, after it recorded the rabbit book for the ten
-// children, stacked the bird book and lent the turtle book.
-const before_own_books: [u8] = embed "golden/before_own_books.json"
-
-test "a library that was saved before books could be added loses nothing, then or when it's saved" {
-  tab = open_blank_tab()
-  tab.store(:local, storage_key, before_own_books.utf8_lossy())
-  tab.visit("/")
-  for _ in 0..2 {
-    expect tab.count(css(".saving")) == 0
-    library = saved_library(tab)
-    expect library.collection.books.size == 42 and library.sessions.size == 13
-    expect library.sessions[..12] == sample_library(today).sessions
-    expect library.loans[..5] == sample_library(today).loans
-    expect stacked(tab) == "Little Bird, Big Wind"
-    expect text_of(tab, "#book-turtle .loan") == "On loan · due Mar 15"
-    expect text_of(tab, "#book-rabbit .tally") == heard
-    tab.type("Room", "Cozy corner (8)")
-    tab.reload()
-  }
-
-  expect tab.stored(:local, storage_key) != before_own_books.utf8_lossy()
-}
-
-test "starting empty replaces text that can't be read, and says so if the storage is full" {
-  tab = open_damaged()
-  tab.set_storage_full(true)
-  replace_library(tab, :empty)
-  expect text_of(tab, ".saving").contains("Replacing it failed")
-  expect tab.stored(:local, storage_key) == damaged
-  expect text_of(tab, ".headcount") == "0 children expected"
-  expect not text_of(tab, ".saving").contains("sample")
-  tab.set_storage_full(false)
-  replace_library(tab, :empty)
-  expect tab.count(css(".saving")) == 0 and saved_library(tab).collection.books.is_empty()
 }
