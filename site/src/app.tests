@@ -1,13 +1,45 @@
-import test_tabs { BrowserTab, css, open_tab }
+import test_tabs { BrowserTab, css, open_tab, wait }
 import ./rules/books { Book }
 import ./rules/helpers as rules { today }
 import ./rules/sample_books { SampleBook, sample_books }
 import ./views/helpers {
   add_books, add_family, change_elsewhere, delete_session, enter_book, lend, numbers_in,
-  open_saved_tab, owl, replace_library, saved_library, text_of,
+  open_saved_tab, owl, replace_library, saved_library, stacked, text_of, titles_on,
 }
 
 with test_tabs
+
+test "the example in README.md runs as shown, on any day" {
+  set_time_limit(2m)
+  open_tab("/").close()
+  wait(24h * each(0, 310))
+  tab = open_tab("/")
+  if each(true, false) { replace_library(tab, :sample) }
+  expect tab.count(css(".rug .coming")) == 8
+  for step in ["López", "Nico", "Weather"] { tab.click(step) }
+  expect text_of(tab, ".headcount") == "11 children expected"
+  tab.type("Room", "Big hall (40)")
+  tab.type("Reading time", "Up to 5 min")
+  expect titles_on(tab, :new_to_most)
+    == "Little Bird, Big Wind | Drip Goes the Ice Cream | After the Rain"
+  expect titles_on(tab, :ready) == "Wake Up, Sun! | Tractor's Stuck!"
+  expect titles_on(tab, :too_recent) == "Hush, Here Comes Snow | Muddy, Muddy Dog"
+
+  tab.click("Suggest a stack")
+  expect stacked(tab) == "Drip Goes the Ice Cream | Tractor's Stuck! | After the Rain"
+  expect text_of(tab, ".total") == "3 books · 12 minutes"
+
+  tab.set_printing(true)
+  expect text_of(tab, ".printout li:first-child :is(.cue, .mark)")
+    == "Catch each drip with a big slurp. | E BRU"
+  expect tab.count(css(".register li")) == 11
+  tab.set_printing(false)
+
+  for step in ["We read these", "Juno came", "Save the session"] { tab.click(step) }
+  for book in [SampleBook.ice_cream, :tractor, :rainbow] {
+    expect text_of(tab, ".is-too_recent #book-{book.name} .tally") == "1 new · 10 returning"
+  }
+}
 
 // ## Every screen
 

@@ -2,10 +2,7 @@ import test_tabs { BrowserTab, css, open_blank_tab, open_tab, wait }
 import ../rules/helpers as rules { id_for, today }
 import ../rules/loans { Loan }
 import ../rules/sample { sample_library }
-import ./helpers {
-  add_books, add_family, change_elsewhere, delete_session, record, replace_library, saved_library,
-  stacked, storage_key, text_of,
-}
+import ./helpers { add_books, add_family, change_elsewhere, delete_session, record, replace_library, saved_library, stacked, storage_key, text_of }
 
 with test_tabs
 
