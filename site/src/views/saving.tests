@@ -2,7 +2,10 @@ import test_tabs { BrowserTab, css, open_blank_tab, open_tab, wait }
 import ../rules/helpers as rules { id_for, today }
 import ../rules/loans { Loan }
 import ../rules/sample { sample_library }
-import ./helpers { add_books, add_family, change_elsewhere, delete_session, record, replace_library, saved_library, stacked, storage_key, text_of }
+import ./helpers {
+  add_books, add_family, change_elsewhere, delete_session, record, replace_library, saved_library,
+  stacked, storage_key, text_of,
+}
 
 with test_tabs
 
@@ -106,6 +109,11 @@ fn open_damaged() -> BrowserTab {
   tab
 }
 
+fn replace_damaged(tab: BrowserTab) {
+  tab.click("Replace it")
+  tab.click("Replace them")
+}
+
 test "saved text that can't be read gives way to the sample" {
   tab = open_tab("/")
   tab.store(:local, storage_key, "not a library")
@@ -143,8 +151,7 @@ test "text that can't be read is replaced only after a yes, and then saving resu
   tab.click("Replace it")
   tab.click("Cancel")
   expect tab.stored(:local, storage_key) == damaged
-  tab.click("Replace it")
-  tab.click("Replace them")
+  replace_damaged(tab)
   record(tab, [:bird])
   expect tab.count(css(".saving")) == 0 and saved_library(tab).sessions.size == 13
   expect text_of(tab, "#book-bird .tally") == heard
@@ -154,21 +161,18 @@ test "the warning about unreadable text says that a replacement keeps nothing do
   tab = open_damaged()
   record(tab, [:bird])
   expect text_of(tab, ".saving").contains("Nothing that you do now will be kept.")
-  tab.click("Replace it")
-  tab.click("Replace them")
+  replace_damaged(tab)
   expect text_of(tab, "#book-bird .tally") == unheard
 }
 
 test "a replacement that finds the storage full says so, and can be tried again" {
   tab = open_damaged()
   tab.set_storage_full(true)
-  tab.click("Replace it")
-  tab.click("Replace them")
+  replace_damaged(tab)
   expect text_of(tab, ".saving").contains("Replacing it failed")
   expect tab.stored(:local, storage_key) == damaged
   tab.set_storage_full(false)
-  tab.click("Replace it")
-  tab.click("Replace them")
+  replace_damaged(tab)
   record(tab, [:bird])
   expect tab.count(css(".saving")) == 0 and saved_library(tab).sessions.size == 13
 }
@@ -200,8 +204,7 @@ fn delete_a_newcomers_session(tab: BrowserTab) {
 test "an Undo after unreadable text is replaced gives nobody another child's history" {
   tab = open_damaged()
   delete_a_newcomers_session(tab)
-  tab.click("Replace it")
-  tab.click("Replace them")
+  replace_damaged(tab)
   tab.click("Undo")
   expect text_of(tab, "#book-bird .tally") == unheard
 }
