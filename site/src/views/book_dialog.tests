@@ -1,6 +1,9 @@
 import test_tabs { css, open_tab }
 import ../rules/book_entry { BookEntry }
-import ./helpers { add_books, begin_book_correction, enter_book, form_alert, lend, look_up, press_for, stacked, take_back, text_of }
+import ./helpers {
+  add_books, begin_book_correction, enter_book, form_alert, lend, look_up, press_for, stacked,
+  take_back, text_of,
+}
 
 with test_tabs
 

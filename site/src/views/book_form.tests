@@ -1,5 +1,8 @@
 import test_tabs { BrowserTab, css, open_tab, role }
-import ./helpers { add_books, begin_book_correction, enter_book, enter_loan, fill_in_book, form_alert, look_up, message, owl, press_for, saved_library, stacked, text_of, titles_on }
+import ./helpers {
+  add_books, begin_book_correction, enter_book, enter_loan, fill_in_book, form_alert, look_up,
+  message, owl, press_for, saved_library, stacked, text_of, titles_on,
+}
 
 with test_tabs
 

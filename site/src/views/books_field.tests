@@ -2,7 +2,10 @@ import test_tabs { css, open_tab, role }
 import ../rules/book_entry { BookEntry }
 import ../rules/helpers as rules { ids_for, in_days, today }
 import ../rules/sample_books { SampleBook }
-import ./helpers { add_books, begin_session_correction, books_named, change_elsewhere, enter_book, form_alert, open_saved_tab, owl, press_for, saved_library, text_of }
+import ./helpers {
+  add_books, begin_session_correction, books_named, change_elsewhere, enter_book, form_alert,
+  open_saved_tab, owl, press_for, saved_library, text_of,
+}
 
 with test_tabs
 

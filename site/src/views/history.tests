@@ -1,6 +1,8 @@
 import test_tabs { css, open_tab }
 import ../rules/helpers as rules { ids_for }
-import ./helpers { delete_session, record, remove_child, replace_library, saved_library, storage_key, text_of }
+import ./helpers {
+  delete_session, record, remove_child, replace_library, saved_library, storage_key, text_of,
+}
 
 with test_tabs
 

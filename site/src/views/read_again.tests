@@ -3,7 +3,10 @@ import ../rules/helpers as rules { id_for, ids_for, in_days, today }
 import ../rules/loans { Loan }
 import ../rules/plan { Plan }
 import ../rules/sample_books { SampleBook }
-import ./helpers { add_books, begin_book_correction, begin_session_correction, change_elsewhere, lend, message, open_saved_tab, press_for, read_again, record, saved_library, stacked, text_of }
+import ./helpers {
+  add_books, begin_book_correction, begin_session_correction, change_elsewhere, lend, message,
+  open_saved_tab, press_for, read_again, record, saved_library, stacked, text_of,
+}
 
 with test_tabs
 

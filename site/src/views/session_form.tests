@@ -3,7 +3,11 @@ import test_tabs { css, in_row, open_tab, role }
 import ../rules/helpers as rules { ids_for, in_days, today }
 import ../rules/sample { sample_library }
 import ../rules/sample_books { SampleBook }
-import ./helpers { add_books, begin_session_correction, books_named, delete_session, enter_book, form_alert, lend, look_up, open_saved_tab, owl, press_for, record, replace_library, saved_library, stacked, storage_key, take_back, text_of, titles_on }
+import ./helpers {
+  add_books, begin_session_correction, books_named, delete_session, enter_book, form_alert, lend,
+  look_up, open_saved_tab, owl, press_for, record, replace_library, saved_library, stacked,
+  storage_key, take_back, text_of, titles_on,
+}
 
 with test_tabs
 

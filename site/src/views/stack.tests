@@ -4,7 +4,10 @@ import ../rules/library { Library }
 import ../rules/loans { Loan }
 import ../rules/sample
 import ../rules/sample_books { SampleBook }
-import ./helpers { add_books, begin_book_correction, change_elsewhere, message, open_saved_tab, read_again, saved_library, stacked, text_of }
+import ./helpers {
+  add_books, begin_book_correction, change_elsewhere, message, open_saved_tab, read_again,
+  saved_library, stacked, text_of,
+}
 
 with test_tabs
 
